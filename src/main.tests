@@ -1,5 +1,19 @@
 // These tests run the real main on a simulated machine, whose /proc is made of ordinary files.
 import server/scenarios { CommandResult, main_host, run_command, start_command, write_file }
+import ./kernel { Comparison, Kernel }
+
+// `shared_files` lists the (pid, fd) pairs that all lead to one open file.
+shared type FakeKernel { shared_files: List<(i32, i32)> = [], has_kcmp: Bool = true }
+
+FakeKernel is Kernel {
+  fn compare(self, pid: i32, fd: i32, other_pid: i32, other_fd: i32) -> Comparison {
+    if not @has_kcmp { return :unknown }
+    is_same = @shared_files.has((pid, fd)) and @shared_files.has((other_pid, other_fd))
+    if is_same { :same } else { :different }
+  }
+}
+
+with Kernel = FakeKernel {}
 
 fn with_machine(scene: fn()) { scenarios.run(main, autostart: false, scene) }
 
@@ -34,6 +48,28 @@ test "counts each process's watches, however often it's named" with scenarios {
 
       """
     expect run_command("-p 200,31 --pid 200") == CommandResult { stdout: expected }
+  })
+}
+
+test "an instance that's shared is counted once, even if it changes between reads" with scenarios {
+  Kernel.shared_files = [(1, 3), (1, 4), (2, 3)]
+  with_machine(() => {
+    add_process(1, "parent", [watching_elsewhere([1, 2]), watching_elsewhere([1, 2])])
+    add_process(2, "child", [watching_elsewhere([1, 2, 3]), watching_elsewhere([1, 2])])
+    result = run_command("-p 2,1")
+    expect result.exit_code == 0 and result.stdout.starts_with("4 watches in 2 processes")
+    expect result.stdout.contains("also holds watches counted under 1\n")
+  })
+}
+
+test "without kcmp, identical instances are counted once, with a warning" with scenarios {
+  Kernel.has_kcmp = false
+  with_machine(() => {
+    add_process(1, "parent", [watching_elsewhere([1, 2])])
+    add_process(2, "child", [watching_elsewhere([1, 2]), watching_elsewhere([1])])
+    result = run_command("-p 1,2")
+    expect result.exit_code == 3 and result.stdout.starts_with("3 watches in 2 processes")
+    expect result.stderr.contains("those with identical watches were counted once")
   })
 }
 

@@ -2,15 +2,18 @@
 import io
 import ./fdinfo
 import ./identity { FileId }
+import ./kernel { Kernel }
 
 pub type Pid = Int where 1 <= it <= 0x7fff_ffff
 
-pub data Process { pid: Pid, name: Text, instance_count: Int }
+// An inotify instance that several processes hold belongs to the one with the lowest ID. The others
+// have that ID in `shares_with`, and leave the instance out of their count.
+pub data Process { pid: Pid, name: Text, instance_count: Int = 0, shares_with: List<Pid> = [] }
 
 // One of the watches that the kernel charges for.
 pub data Watch { pid: Pid, file: FileId }
 
-// `warnings` says why anything may be missing.
+// `warnings` says why anything may be missing or miscounted.
 pub data Survey {
   processes: List<Process> = [],
   watches: List<Watch> = [],
@@ -20,10 +23,35 @@ pub data Survey {
 // An open inotify instance, as one process sees it.
 data Descriptor { pid: Pid, fd: i32, entries: List<fdinfo.Entry> }
 
+// Has the first descriptor that was seen for each inotify instance.
+type Instances { distinct: List<Descriptor> = [], has_guessed: Bool = false }
+
+// Adds the descriptor's instance, or if that's already here, returns the process that it's under.
+//
+// Equal watches don't settle it. Two runs of one tool have them, and are charged twice, while one
+// instance may change between two reads. So they only count if the kernel won't say.
+fn Instances.add(edit self, take descriptor: Descriptor) -> Pid? {
+  var lookalike: Pid? = none, is_unsure = false
+  for known in @distinct {
+    match Kernel.compare(i32(known.pid), known.fd, i32(descriptor.pid), descriptor.fd) {
+      :same => return known.pid
+      :different => {}
+      :unknown => {
+        is_unsure = true
+        if known.entries == descriptor.entries { lookalike = known.pid }
+      }
+    }
+  }
+
+  if is_unsure { @has_guessed = true }
+  if lookalike is none { @distinct.push(descriptor) }
+  lookalike
+}
+
 // Reads each of the processes once, in the order of their IDs. One that can't be read in full is
 // left out, with a warning.
 pub fn survey(pids: [Pid]) -> Survey {
-  var found = Survey {}
+  var found = Survey {}, instances = Instances {}
   for pid in Set.of(pids).keys().sorted() {
     (name, descriptors) = read_process(pid) catch e {
       reason = match e {
@@ -35,10 +63,28 @@ pub fn survey(pids: [Pid]) -> Survey {
       continue
     }
 
-    found.processes.push(Process { pid, name, instance_count: descriptors.size })
-    for descriptor in descriptors {
-      for entry in descriptor.entries { found.watches.push(Watch { pid, file: entry.file }) }
+    var process = Process { pid, name }
+    for descriptor in take descriptors {
+      match instances.add(descriptor) {
+        none => process.instance_count += 1
+        some(holder) => if holder != pid { process.shares_with.push_unique(holder) }
+      }
     }
+
+    found.processes.push(process)
+  }
+
+  for instance in instances.distinct {
+    for entry in instance.entries {
+      found.watches.push(Watch { pid: instance.pid, file: entry.file })
+    }
+  }
+
+  if instances.has_guessed {
+    found.warnings.push(
+      "the kernel wouldn't say which descriptors share an inotify instance, "
+        + "so those with identical watches were counted once"
+    )
   }
 
   found
