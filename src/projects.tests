@@ -1,0 +1,56 @@
+import system { FakeDisk }
+
+fn project_disk() -> FakeDisk {
+  var disk = FakeDisk.new()
+  for path in ["app/a/b/deep.js", "app/a/quiet.js", "app/c/main.js", "apple/x.js"] {
+    disk.files[path] = []
+  }
+
+  disk
+}
+
+with Fs, Disk, FileInfo, FileControl = project_disk()
+
+fn id_of(path: Path) -> FileId {
+  file_id(file_details.metadata(path, follow: false) else panic("the test made this file"))
+}
+
+fn Projects.paths(self) -> List<Text> {
+  List.filled_by(@tree.nodes.size, at => @tree.path(at).utf8_lossy())
+}
+
+const app_folders: List<Text> = ["/here/app", "/here/app/a", "/here/app/a/b", "/here/app/c"]
+
+test "finds every folder, and only the files that are watched" {
+  found = walk(["app"], Set.of([id_of("app/a/quiet.js")]))
+  expect found.paths()
+    == ["/here/app", "/here/app/a", "/here/app/a/b", "/here/app/a/quiet.js", "/here/app/c"]
+  expect found.tree.nodes[3].file == id_of("app/a/quiet.js") and not found.tree.nodes[3].is_folder
+  expect found.warnings.is_empty()
+}
+
+test "folders that overlap are walked once, however they're spelled" {
+  file_details.make_symlink("app", "alias")
+  expect walk(["app/a", "alias", "app/", "app/c/.."], Set()).paths() == app_folders
+  expect walk(["app", "apple"], Set()).paths() == app_folders + ["/here/apple"]
+}
+
+test "a link inside a project isn't followed" {
+  file_details.make_symlink("../apple", "app/out")
+  file_details.make_symlink("..", "app/a/loop")
+  expect walk(["app"], Set()).paths() == app_folders
+}
+
+test "a folder that can't be read is named, and the walk goes on" {
+  file_details.chmod("app/a", 0)
+  found = walk(["app"], Set())
+  expect found.paths() == ["/here/app", "/here/app/a", "/here/app/c"]
+  expect found.warnings == [`couldn't look at "/here/app/a": access is denied`]
+}
+
+test "a project folder has to be a folder" {
+  expect walk(["app", "app/gone"], Set()) fails io.Error { reason: :missing, .. }
+  expect walk(["app/c/main.js"], Set()) fails io.Error { reason: :not_folder, .. }
+}
+
+test "the root's path has one slash" { expect walk(["/"], Set()).paths().has("/here/app") }
