@@ -2,15 +2,21 @@
 import cli
 import io
 import system
+import ./census
 import ./processes { Pid }
+import ./projects
 import ./report
 
 // Shows which paths the file watches of some processes are on.
 data Options {
-  pids: PidLists,  // the processes to look at, with commas between them
+  pids: PidLists,    // the processes to look at, with commas between them
+  folders: Folders,  // the project folders
+  list: Bool,        // print each watch's process and path in place of the report
 }
 
-Options is cli.Cli { pids as "-p --pid PIDS" }
+Options is cli.Cli { pids as "-p --pid PIDS", folders as "FOLDER" }
+
+type Folders = List<cli.File> where it.size > 0
 
 type PidLists = List<PidList> where it.size > 0, "is needed"
 
@@ -42,8 +48,18 @@ fn run(options: Options) -> Outcome {
   for warning in survey.warnings { complain(warning) }
   if survey.processes.is_empty() { return :failed }
 
-  io.with_stdout(add => add(report.overview(survey)))
-  if survey.warnings.is_empty() { :done } else { :incomplete }
+  watched = Set.of(survey.watches.map(watch => watch.file))
+  found = projects.walk(options.folders.map(folder => folder.path()), watched)
+  for warning in found.warnings { complain(warning) }
+
+  placed = census.place(survey.watches, found.tree.nodes)
+  io.with_stdout(add => if options.list {
+    for watch in placed { add(report.listed(watch, found.tree)) }
+  } else {
+    add(report.overview(survey.processes, placed))
+  })
+
+  if survey.warnings.is_empty() and found.warnings.is_empty() { :done } else { :incomplete }
 }
 
 fn complain(message: Str) { Log.line("watch-budget: {system.unquoted_line(message)}") }

@@ -1,4 +1,5 @@
 // These tests run the real main on a simulated machine, whose /proc is made of ordinary files.
+import file_details
 import server/scenarios { CommandResult, main_host, run_command, start_command, write_file }
 import ./kernel { Comparison, Kernel }
 
@@ -15,7 +16,20 @@ FakeKernel is Kernel {
 
 with Kernel = FakeKernel {}
 
-fn with_machine(scene: fn()) { scenarios.run(main, autostart: false, scene) }
+const project_files: List<Text> = [
+  "app/build/out.js",
+  "app/node_modules/left/index.js",
+  "app/node_modules/right/lib/index.js",
+  "app/src/main.js",
+  "docs/index.md",
+]
+
+fn with_machine(scene: fn()) {
+  scenarios.run(main, autostart: false, () => {
+    for path in project_files { write_file(path, "") }
+    scene()
+  })
+}
 
 fn watch_line(number: Int, device: Int, inode: Int) -> Text {
   "inotify wd:{number.hex(1)} ino:{inode.hex(1)} sdev:{device.hex(1)} mask:fff ignored_mask:0\n"
@@ -24,6 +38,18 @@ fn watch_line(number: Int, device: Int, inode: Int) -> Text {
 // Returns the fdinfo of an instance whose watches are on a disk that the machine doesn't have.
 fn watching_elsewhere(inodes: [Int]) -> Text {
   inodes.map(inode => watch_line(inode, 0x7f0_0001, inode)).join("")
+}
+
+// Returns the fdinfo of an instance that watches these paths.
+fn watching(paths: [Path]) -> Text {
+  var lines = ""
+  for index, path in paths {
+    metadata = file_details.metadata(path, follow: true) else panic("the test made this file")
+    (major, minor) = (metadata.device / 256, metadata.device % 256)
+    lines.add(watch_line(index + 1, (major << 20) + minor, metadata.inode))
+  }
+
+  lines
 }
 
 // Adds a process whose descriptors, from 3 up, have this fdinfo.
@@ -37,17 +63,61 @@ fn add_process(pid: Int, name: Str, descriptors: [Text]) {
 
 test "counts each process's watches, however often it's named" with scenarios {
   with_machine(() => {
-    add_process(200, "node", [watching_elsewhere([1, 2]), watching_elsewhere([1])])
+    add_process(200, "node", [watching(["app", "docs"]), watching(["app"])])
     add_process(31, "vim", [])
     expected = """
-      3 watches in 2 processes.
+      3 watches in 2 processes: 2 in the project folders, 1 unresolved.
 
-      PID  PROCESS  INSTANCES  WATCHES
-       31  vim              0        0
-      200  node             2        3
+      PID  PROCESS  INSTANCES  WATCHES  UNRESOLVED
+       31  vim              0        0           0
+      200  node             2        3           1
 
       """
-    expect run_command("-p 200,31 --pid 200") == CommandResult { stdout: expected }
+    expect run_command("app -p 200,31 --pid 200") == CommandResult { stdout: expected }
+  })
+}
+
+test "--list gives each watch's path, and tells one disk's inodes from another's" with scenarios {
+  with_machine(() => {
+    inode = file_details.metadata("app", follow: true)?.inode else panic("it was just made")
+    add_process(7, "code", [watching(["app", "app/src/main.js"]) + watching_elsewhere([inode])])
+    add_process(8, "tsc", [watching(["docs", "app"])])
+    expect run_command("app docs -p 7,8 --list").stdout.lines() == [
+      "7\t/here/app",
+      "7\t/here/app/src/main.js",
+      "7\tunresolved: inode {inode} on device 127:1",
+      "8\t/here/docs",
+      "8\t/here/app",
+    ]
+  })
+}
+
+test "a watch on a file with two names is counted once" with scenarios {
+  with_machine(() => {
+    file_details.make_hard_link("app/src/main.js", "app/build/main.js")
+    add_process(7, "code", [watching(["app/src/main.js"])])
+    expect run_command("app -p 7 --list")
+      == CommandResult { stdout: "7\t/here/app/build/main.js\n" }
+  })
+}
+
+test "the watches in a folder that can't be read are unresolved, with a warning" with scenarios {
+  with_machine(() => {
+    add_process(7, "code", [watching(["app/src", "app/src/main.js"])])
+    file_details.chmod("app/src", 0)
+    result = run_command("app -p 7")
+    expect result.exit_code == 3
+      and result.stdout.contains("1 in the project folders, 1 unresolved")
+    expect result.stderr == "watch-budget: couldn't look at \"/here/app/src\": access is denied\n"
+  })
+}
+
+test "a project folder has to exist" with scenarios {
+  with_machine(() => {
+    add_process(7, "code", [])
+    expect run_command("app gone -p 7")
+      == CommandResult { exit_code: 2, stderr: "watch-budget: \"gone\": no such file or folder\n" }
+    expect run_command("-p 7").exit_code == 2
   })
 }
 
@@ -56,7 +126,7 @@ test "an instance that's shared is counted once, even if it changes between read
   with_machine(() => {
     add_process(1, "parent", [watching_elsewhere([1, 2]), watching_elsewhere([1, 2])])
     add_process(2, "child", [watching_elsewhere([1, 2, 3]), watching_elsewhere([1, 2])])
-    result = run_command("-p 2,1")
+    result = run_command("app -p 2,1")
     expect result.exit_code == 0 and result.stdout.starts_with("4 watches in 2 processes")
     expect result.stdout.contains("also holds watches counted under 1\n")
   })
@@ -67,7 +137,7 @@ test "without kcmp, identical instances are counted once, with a warning" with s
   with_machine(() => {
     add_process(1, "parent", [watching_elsewhere([1, 2])])
     add_process(2, "child", [watching_elsewhere([1, 2]), watching_elsewhere([1])])
-    result = run_command("-p 1,2")
+    result = run_command("app -p 1,2")
     expect result.exit_code == 3 and result.stdout.starts_with("3 watches in 2 processes")
     expect result.stderr.contains("those with identical watches were counted once")
   })
@@ -79,7 +149,7 @@ test "a process that can't be read is left out, with a warning" with scenarios {
     add_process(2, "agent", [watching_elsewhere([2])])
     add_process(3, "odd", [watching_elsewhere([3]), "inotify wd:1\n"])
     main_host().edit_disk(disk => disk.denied = ["/proc/2/fdinfo/3"])
-    result = run_command("-p 1,2,3,4")
+    result = run_command("app -p 1,2,3,4")
     expect result.exit_code == 3 and result.stdout.starts_with("1 watch in 1 process")
     expect result.stderr.lines() == [
       `watch-budget: left out process 2: "/proc/2/fdinfo/3": access is denied`,
@@ -91,7 +161,7 @@ test "a process that can't be read is left out, with a warning" with scenarios {
 
 test "there's no report if no process can be read" with scenarios {
   with_machine(() => {
-    expect run_command("-p 4") == CommandResult {
+    expect run_command("app -p 4") == CommandResult {
       exit_code: 2,
       stderr: "watch-budget: left out process 4: it isn't running\n",
     }
@@ -101,7 +171,7 @@ test "there's no report if no process can be read" with scenarios {
 test "a wrong command line is refused" with scenarios {
   with_machine(() => {
     for arguments in ["", "-p 0", "-p 1,", "-p one", "-p 2147483648", "-p ''"] {
-      result = run_command(arguments)
+      result = run_command("app {arguments}")
       expect result.exit_code == 2 and result.stdout == "" and result.stderr.contains("--pid")
     }
   })
@@ -110,7 +180,7 @@ test "a wrong command line is refused" with scenarios {
 test "a reader that goes away ends the tool with 141" with scenarios {
   with_machine(() => {
     add_process(1, "code", [])
-    process = start_command("-p 1")
+    process = start_command("app -p 1")
     process.close_output()
     expect process.wait_for_exit(1m) == 141
   })

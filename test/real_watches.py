@@ -5,16 +5,47 @@ import subprocess
 
 from watching import expect, run, watch
 
+app = os.path.realpath("app")
+me = os.getpid()
+
+
+def listed(*arguments, pids=()):
+    return sorted(run("--list", *arguments, pids=pids))
+
+
+def lines_for(paths):
+    return sorted(f"{me}\t{path}" for path in paths)
+
+
 os.makedirs("app/src")
-instance = watch(["app", "app/src"])
-watch(["app"])
-expect(run()[0], "3 watches in 1 process.")
+open("app/src/main.js", "w").close()
+paths = [app, f"{app}/src", f"{app}/src/main.js"]
+instance = watch(paths)
+expect(listed("app"), lines_for(paths))
 
 # A second instance with the very same watches is charged again.
-watch(["app", "app/src"])
-expect(run()[0], "5 watches in 1 process.")
+watch(paths)
+expect(listed("app"), lines_for(paths * 2))
 
 # A second descriptor for one instance isn't, whether it's in this process or in a child.
 os.dup(instance)
 with subprocess.Popen(["cat"], stdin=subprocess.PIPE, pass_fds=[instance]) as child:
-    expect(run(pids=[child.pid])[0], "5 watches in 2 processes.")
+    expect(
+        run("app", pids=[child.pid])[0],
+        "6 watches in 2 processes: 6 in the project folders, 0 unresolved.",
+    )
+
+# Folders that overlap don't count anything twice, and a link may name one.
+os.symlink("app", "alias")
+expect(listed("app/src", "alias", "app/"), lines_for(paths * 2))
+
+# A watch outside the project is unresolved, even if a link in the project leads to it. A name that
+# isn't safe to print is quoted.
+os.mkdir("outside")
+os.symlink("../outside", "app/link")
+os.mkdir(b"app/odd\n\xff")
+watch(["app/link", b"app/odd\n\xff"])
+outside = os.stat("outside")
+device = f"{os.major(outside.st_dev)}:{os.minor(outside.st_dev)}"
+extras = [f"unresolved: inode {outside.st_ino} on device {device}", f"$'{app}/odd\\x0a\\xff'"]
+expect(listed("app"), lines_for(paths * 2 + extras))

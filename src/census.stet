@@ -1,0 +1,39 @@
+// Puts each watch under a path, or leaves it unresolved.
+import ./identity { FileId }
+import ./processes { Pid, Watch }
+import ./tree { Node }
+
+// `node` is where the watched file is in the tree. It's none if the watch is unresolved.
+pub data Placed { pid: Pid, file: FileId, node: Size? }
+
+pub fn place(watches: [Watch], nodes: [Node]) -> List<Placed> {
+  // Each watch appears exactly once.
+  claim result.size == watches.size
+  claim every at, placed in result {
+    placed.pid == watches[at].pid and placed.file == watches[at].file
+  }
+
+  // It's under a name of the very file that it's on, and unresolved only if the tree has none.
+  claim every placed in result {
+    match placed.node {
+      some(at) => at < nodes.size and nodes[at].file == placed.file
+      none => every node in nodes { node.file != placed.file }
+    }
+  }
+
+  homes = homes_of(nodes)
+  watches.map(watch => Placed { pid: watch.pid, file: watch.file, node: homes.get(watch.file) })
+}
+
+// Chooses one node for each file, which may have several by hard links or bind mounts.
+fn homes_of(nodes: [Node]) -> Map<FileId, Size> {
+  claim every file, at in result { at < nodes.size and nodes[at].file == file }
+  claim every node in nodes { result.has(node.file) }
+
+  var homes = Map<FileId, Size>()
+  for at, node in nodes {
+    if not homes.has(node.file) { homes[node.file] = at }
+  }
+
+  homes
+}
