@@ -6,16 +6,20 @@ import ./census
 import ./processes { Pid }
 import ./projects
 import ./report
+import ./usage
 
 // Shows which paths the file watches of some processes are on.
 data Options {
   pids: PidLists,    // the processes to look at, with commas between them
   folders: Folders,  // the project folders
+  depth: Count = 2,  // how many levels of subfolders to show
+  top: Count = 10,   // how many subfolders to show for each folder
   list: Bool,        // print each watch's process and path in place of the report
 }
 
 Options is cli.Cli { pids as "-p --pid PIDS", folders as "FOLDER" }
 
+type Count = Int where 0 <= it
 type Folders = List<cli.File> where it.size > 0
 
 type PidLists = List<PidList> where it.size > 0, "is needed"
@@ -57,6 +61,9 @@ fn run(options: Options) -> Outcome {
     for watch in placed { add(report.listed(watch, found.tree)) }
   } else {
     add(report.overview(survey.processes, placed))
+    add("\n")
+    totals = usage.by_subtree(found.tree, placed)
+    add(report.subtrees(found.tree, totals, survey.processes, options.depth, options.top))
   })
 
   if survey.warnings.is_empty() and found.warnings.is_empty() { :done } else { :incomplete }

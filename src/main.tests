@@ -72,8 +72,53 @@ test "counts each process's watches, however often it's named" with scenarios {
        31  vim              0        0           0
       200  node             2        3           1
 
+      WATCHES  PATHS  TIMES  SUBTREE    WATCHED BY
+            2      1    2.0  /here/app  node[200] 2
+
       """
     expect run_command("app -p 200,31 --pid 200") == CommandResult { stdout: expected }
+  })
+}
+
+// An editor watches every folder in app, and a build tool some of them again.
+fn add_editor_and_builder() {
+  modules: List<Path> = [
+    "app/node_modules",
+    "app/node_modules/left",
+    "app/node_modules/right",
+    "app/node_modules/right/lib",
+  ]
+  add_process(7, "code", [watching(modules + ["app", "app/build", "app/src"])])
+  add_process(8, "tsc", [
+    watching(modules + ["app/src/main.js"]),
+    watching(["app/node_modules/right"]),
+  ])
+}
+
+// Returns the part of a report that comes after this many blank lines.
+fn paragraph(result: CommandResult, index: Int) -> List<Text> {
+  (result.stdout.split_text("\n\n").get(index) else "").lines().map(line => Text(line))
+}
+
+test "shows which subtrees are watched, by whom and how many times over" with scenarios {
+  with_machine(() => {
+    add_editor_and_builder()
+    expect paragraph(run_command("app docs -p 7,8"), 2) == [
+      "WATCHES  PATHS  TIMES  SUBTREE         WATCHED BY",
+      "     13      8    1.6  /here/app       code[7] 7, tsc[8] 6",
+      "      9      4    2.3    node_modules  tsc[8] 5, code[7] 4",
+      "      5      2    2.5      right       tsc[8] 3, code[7] 2",
+      "      2      1    2.0      left        code[7] 1, tsc[8] 1",
+      "      2      2    1.0    src           code[7] 1, tsc[8] 1",
+      "      1      1    1.0    build         code[7] 1",
+      "      0      0         /here/docs",
+    ]
+    expect paragraph(run_command("app -p 7,8 --depth 1 --top 1"), 2) == [
+      "WATCHES  PATHS  TIMES  SUBTREE             WATCHED BY",
+      "     13      8    1.6  /here/app           code[7] 7, tsc[8] 6",
+      "      9      4    2.3    node_modules      tsc[8] 5, code[7] 4",
+      "      3      3    1.0    (2 more folders)  code[7] 2, tsc[8] 1",
+    ]
   })
 }
 

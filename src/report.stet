@@ -4,6 +4,7 @@ import ./census { Placed }
 import ./processes { Pid, Process }
 import ./quoting { shown }
 import ./tree { Tree }
+import ./usage { Usage }
 
 pub fn overview(processes: [Process], placed: [Placed]) -> Text {
   var held = Map<Pid, Int>(), unresolved = Map<Pid, Int>()
@@ -29,6 +30,60 @@ pub fn overview(processes: [Process], placed: [Placed]) -> Text {
     + "{resolved.with_commas()} in the project folders, "
     + "{(placed.size - resolved).with_commas()} unresolved.\n\n"
     + unicode.format_table(rows, [:right, :left, :right, :right, :right])
+}
+
+// Returns a table of the watched folders, down to `depth` levels below each project folder. Each
+// is followed by its `top` largest subfolders.
+pub fn subtrees(tree: Tree, usage: [Usage], processes: [Process], depth: Int, top: Int) -> Text {
+  var tops = List<Size>(), subfolders = List.filled(tree.nodes.size, List<Size>())
+  for at, node in tree.nodes {
+    match node.parent {
+      none => tops.push(at)
+      some(parent) => if node.is_folder and usage[at].watches > 0 { subfolders[parent].push(at) }
+    }
+  }
+
+  names = Map.of(processes, process => (process.pid, process.name))
+  var rows: List<List<Text>> = [["WATCHES", "PATHS", "TIMES", "SUBTREE", "WATCHED BY"]]
+  var pending: List<(Line, Size)> = tops.reversed().map(at => (Line.folder(at), Size(0)))
+  while pending.pop() is some((line, level)) {
+    indent = "  ".repeat(level)
+    match line {
+      :folder(at) => {
+        rows.push(usage_row(indent + shown(tree.nodes[at].name), usage[at], names))
+        if level == depth { continue }
+        var largest = subfolders[at].sorted_by(below => -usage[below].watches)
+        if largest.size > top { pending.push((:others(largest.split_off(top)), level + 1)) }
+        for below in reverse largest { pending.push((:folder(below), level + 1)) }
+      }
+      :others(folders) => {
+        var total = Usage {}
+        for at in folders { total.include(usage[at]) }
+        label = "({counted(folders.size, "more folder", "more folders")})"
+        rows.push(usage_row(indent + label, total, names))
+      }
+    }
+  }
+
+  unicode.format_table(rows, [:right, :right, :right])
+}
+
+// A line of that table is for one folder, or for the smaller ones that didn't get their own.
+type Line = folder(Size) | others(List<Size>)
+
+fn usage_row(label: Str, usage: Usage, names: Map<Pid, Text>) -> List<Text> {
+  if usage.paths == 0 { return ["0", "0", "", label] }
+  times = F64(usage.watches) / F64(usage.paths)
+  watchers = usage.by_process.entry_list()
+    .sorted_by(entry => (-entry.value, entry.key))
+    .map(entry => "{names[entry.key]}[{entry.key}] {entry.value.with_commas()}")
+  [
+    usage.watches.with_commas(),
+    usage.paths.with_commas(),
+    times.to_fixed(1),
+    label,
+    watchers.join(", "),
+  ]
 }
 
 // Returns the watch's line for --list.
