@@ -1,0 +1,58 @@
+import ./samples { Sample, Sketch }
+
+fn Sample.may_exclude(self, folder: Size) -> Bool {
+  node = @tree.nodes[folder]
+  node.is_folder and node.parent is not none
+}
+
+fn Sample.left_by(self, folders: [Size]) -> Int {
+  @placed.count(
+    watch => not (watch.node is some(at) and folders.any(folder => @covers(folder, at)))
+  )
+}
+
+// Returns every set of folders that could be excluded, whether or not they nest.
+fn Sample.every_choice(self) -> List<List<Size>> {
+  var choices: List<List<Size>> = [[]]
+  for folder in 0..@tree.nodes.size {
+    if @may_exclude(folder) { choices += choices.map(choice => choice + [folder]) }
+  }
+
+  choices
+}
+
+test "a plan keeps the rules and its promises" (sketches: List<Sketch>, target: u8) {
+  sample = Sample.of(sketches.first_items(30))
+  plan = propose(sample.tree, sample.placed, Int(target) % (sample.placed.size + 1))
+  folders = plan.exclusions.map(exclusion => exclusion.folder)
+  expect plan.remaining == sample.left_by(folders)
+  for exclusion in plan.exclusions {
+    expect sample.may_exclude(exclusion.folder)
+    expect exclusion.saving == sample.watches_beneath(exclusion.folder).size
+      and exclusion.saving > 0
+    expect folders.count(other => sample.covers(other, exclusion.folder)) == 1
+  }
+}
+
+test "no other choice is shorter, or as short and saves more" (sketches: List<Sketch>) {
+  sample = Sample.of(sketches.first_items(8))
+  outcomes = sample.every_choice().map(choice => (choice.size, sample.left_by(choice)))
+  fewest_left = outcomes.map(((_, left)) => left).min() else panic("excluding nothing is a choice")
+  for target in 0..=sample.placed.size {
+    plan = propose(sample.tree, sample.placed, target)
+    best = outcomes.filter(((_, left)) => left <= max(target, fewest_left)).min()
+    expect best == (plan.exclusions.size, plan.remaining)
+  }
+}
+
+test "a tie goes to the folder that was found first" {
+  unwatched = Sketch { parent: 0, is_file: false, by_editor: 0, by_builder: 0 }
+  watched = Sketch { ..unwatched, by_editor: 2 }
+  sample = Sample.of([unwatched, watched, watched])
+  expect propose(sample.tree, sample.placed, 3)
+    == Plan { exclusions: [Exclusion { folder: 1, saving: 2 }], remaining: 3 }
+}
+
+test "with no watches there's nothing to exclude" {
+  expect propose(Tree(), [], 0) == Plan { exclusions: [], remaining: 0 }
+}
