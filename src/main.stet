@@ -2,16 +2,20 @@
 import cli
 import io
 import system
-import ./census
-import ./processes { Pid }
+import ./census { Placed }
+import ./plan
+import ./processes { Pid, Process }
 import ./projects
 import ./report
+import ./target { Target }
+import ./tree { Tree }
 import ./usage
 
-// Shows which paths the file watches of some processes are on.
+// Shows which paths the file watches of some processes are on, and which folders to exclude.
 data Options {
   pids: PidLists,    // the processes to look at, with commas between them
   folders: Folders,  // the project folders
+  target: Count?,    // the most watches that may remain, or else 80% of the kernel's limit
   depth: Count = 2,  // how many levels of subfolders to show
   top: Count = 10,   // how many subfolders to show for each folder
   list: Bool,        // print each watch's process and path in place of the report
@@ -41,10 +45,11 @@ PidList is FromText {
   }
 }
 
-table Outcome | exit_code: u8 {
-  done        | 0
-  failed      | 2
-  incomplete  | 3
+table Outcome  | exit_code: u8 {
+  done         | 0
+  out_of_reach | 1
+  failed       | 2
+  incomplete   | 3
 }
 
 fn run(options: Options) -> Outcome {
@@ -57,16 +62,32 @@ fn run(options: Options) -> Outcome {
   for warning in found.warnings { complain(warning) }
 
   placed = census.place(survey.watches, found.tree.nodes)
-  io.with_stdout(add => if options.list {
-    for watch in placed { add(report.listed(watch, found.tree)) }
+  outcome = if options.list {
+    io.with_stdout(add => for watch in placed { add(report.listed(watch, found.tree)) })
+    Outcome.done
   } else {
-    add(report.overview(survey.processes, placed))
-    add("\n")
-    totals = usage.by_subtree(found.tree, placed)
-    add(report.subtrees(found.tree, totals, survey.processes, options.depth, options.top))
-  })
+    print_report(options, survey.processes, found.tree, placed)
+  }
 
-  if survey.warnings.is_empty() and found.warnings.is_empty() { :done } else { :incomplete }
+  if survey.warnings.is_empty() and found.warnings.is_empty() { outcome } else { :incomplete }
+}
+
+fn print_report(options: Options, holders: [Process], tree: Tree, placed: [Placed]) -> Outcome {
+  target = if options.target is some(watches) {
+    Target { watches }
+  } else {
+    Target.from_allowance()
+  }
+
+  proposed = plan.propose(tree, placed, target.watches)
+  sections = [
+    report.overview(holders, placed),
+    report.subtrees(tree, usage.by_subtree(tree, placed), holders, options.depth, options.top),
+    report.proposal(proposed, target, tree),
+  ]
+
+  io.with_stdout(add => add(sections.join("\n")))
+  if proposed.remaining <= target.watches { :done } else { :out_of_reach }
 }
 
 fn complain(message: Str) { Log.line("watch-budget: {system.unquoted_line(message)}") }

@@ -27,6 +27,7 @@ const project_files: List<Text> = [
 fn with_machine(scene: fn()) {
   scenarios.run(main, autostart: false, () => {
     for path in project_files { write_file(path, "") }
+    write_file("/proc/sys/fs/inotify/max_user_watches", "8192\n")
     scene()
   })
 }
@@ -75,6 +76,9 @@ test "counts each process's watches, however often it's named" with scenarios {
       WATCHES  PATHS  TIMES  SUBTREE    WATCHED BY
             2      1    2.0  /here/app  node[200] 2
 
+      The target is at most 6,553 watches, 80% of the 8,192 that the kernel allows each user.
+      It's already met, so nothing needs excluding.
+
       """
     expect run_command("app -p 200,31 --pid 200") == CommandResult { stdout: expected }
   })
@@ -119,6 +123,70 @@ test "shows which subtrees are watched, by whom and how many times over" with sc
       "      9      4    2.3    node_modules      tsc[8] 5, code[7] 4",
       "      3      3    1.0    (2 more folders)  code[7] 2, tsc[8] 1",
     ]
+  })
+}
+
+// Returns the exit code, and the lines of the report from the target on.
+fn proposal(arguments: Str) -> (Int, List<Text>) {
+  result = run_command(arguments)
+  expect result.stderr == ""
+  (result.exit_code, paragraph(result, 3) + paragraph(result, 4))
+}
+
+test "proposes just enough exclusions to reach the target" with scenarios {
+  with_machine(() => {
+    add_editor_and_builder()
+    expect proposal("app -p 7,8 --target 13")
+      == (0, ["The target is at most 13 watches.", "It's already met, so nothing needs excluding."])
+    expect proposal("app -p 7,8 --target 4")
+      == (
+        0,
+        [
+          "The target is at most 4 watches.",
+          "Excluding 1 folder saves 9 watches and leaves 4.",
+          "SAVES  EXCLUDE",
+          "    9  /here/app/node_modules",
+        ],
+      )
+    expect proposal("app -p 7,8 --target 3").1.last() == "    2  /here/app/src"
+  })
+}
+
+test "says when the target is out of reach" with scenarios {
+  with_machine(() => {
+    add_editor_and_builder()
+    expect proposal("app -p 7,8 --target 0")
+      == (
+        1,
+        [
+          "The target is at most 0 watches.",
+          "Excluding 3 folders saves 12 watches and leaves 1.",
+          "That's still 1 too many, and nothing else may be excluded.",
+          "SAVES  EXCLUDE",
+          "    9  /here/app/node_modules",
+          "    2  /here/app/src",
+          "    1  /here/app/build",
+        ],
+      )
+    expect proposal("docs -p 7,8 --target 12")
+      == (
+        1,
+        [
+          "The target is at most 12 watches.",
+          "It can't be reached: no watch is in a folder that may be excluded.",
+        ],
+      )
+  })
+}
+
+test "without the kernel's limit, a target has to be given" with scenarios {
+  with_machine(() => {
+    add_editor_and_builder()
+    write_file("/proc/sys/fs/inotify/max_user_watches", "lots\n")
+    result = run_command("app -p 7")
+    expect result.exit_code == 2 and result.stderr.contains("max_user_watches")
+    expect run_command("app -p 7 --target 7").exit_code == 0
+    expect run_command("app -p 7 --target=-1").exit_code == 2
   })
 }
 

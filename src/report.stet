@@ -1,8 +1,10 @@
 // Words the findings for a person. Nothing here uses a port.
 import unicode
 import ./census { Placed }
+import ./plan { Plan }
 import ./processes { Pid, Process }
 import ./quoting { shown }
+import ./target { Target, default_percent }
 import ./tree { Tree }
 import ./usage { Usage }
 
@@ -84,6 +86,41 @@ fn usage_row(label: Str, usage: Usage, names: Map<Pid, Text>) -> List<Text> {
     label,
     watchers.join(", "),
   ]
+}
+
+pub fn proposal(plan: Plan, target: Target, tree: Tree) -> Text {
+  var text = "The target is at most {watches(target.watches)}"
+  if target.allowance is some(allowance) {
+    text.add(
+      ", {default_percent}% of the {allowance.with_commas()} that the kernel allows each user"
+    )
+  }
+
+  excess = plan.remaining - target.watches
+  if plan.exclusions.is_empty() {
+    return text
+      + if excess > 0 {
+        ".\nIt can't be reached: no watch is in a folder that may be excluded.\n"
+      } else {
+        ".\nIt's already met, so nothing needs excluding.\n"
+      }
+  }
+
+  saving = plan.exclusions.sum(exclusion => exclusion.saving)
+  text.add(
+    ".\nExcluding {counted(plan.exclusions.size, "folder", "folders")} saves {watches(saving)}"
+  )
+  text.add(" and leaves {plan.remaining.with_commas()}.\n")
+  if excess > 0 {
+    text.add("That's still {excess.with_commas()} too many, and nothing else may be excluded.\n")
+  }
+
+  var rows: List<List<Text>> = [["SAVES", "EXCLUDE"]]
+  for exclusion in plan.exclusions {
+    rows.push([exclusion.saving.with_commas(), shown(tree.path(exclusion.folder))])
+  }
+
+  text + "\n" + unicode.format_table(rows, [:right])
 }
 
 // Returns the watch's line for --list.

@@ -35,6 +35,12 @@ with subprocess.Popen(["cat"], stdin=subprocess.PIPE, pass_fds=[instance]) as ch
         "6 watches in 2 processes: 6 in the project folders, 0 unresolved.",
     )
 
+# The default target comes from the real limit.
+with open("/proc/sys/fs/inotify/max_user_watches") as limit:
+    assert f"80% of the {int(limit.read()):,} that" in run("app")[-2]
+expect(run("app", "--target", "2")[-1], f"    4  {app}/src")
+run("app", "--target", "1", exit_code=1)
+
 # Folders that overlap don't count anything twice, and a link may name one.
 os.symlink("app", "alias")
 expect(listed("app/src", "alias", "app/"), lines_for(paths * 2))
