@@ -2,7 +2,9 @@ stet 55 sha384:26ddffcae810c9e652173bd82c143449b901fbec22662ef3d37be99e9c436ea6b
 
 // All that this program may access. If its code needs more, stet check says what to add.
 limits src/main.stet
-  may read /proc, args
+  // It reads /proc and the project folders, but also looks for links at each step of an essential
+  // folder's path, which may begin anywhere.
+  may read anything
 
 // It has to be trusted, since a sandboxed library may not ask about other processes.
 foreign src/kernel trusted

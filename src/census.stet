@@ -25,14 +25,20 @@ pub fn place(watches: [Watch], nodes: [Node]) -> List<Placed> {
   watches.map(watch => Placed { pid: watch.pid, file: watch.file, node: homes.get(watch.file) })
 }
 
-// Chooses one node for each file, which may have several by hard links or bind mounts.
+// Chooses one node for each file, which may have several by hard links or bind mounts. An
+// essential name comes first, since the file stays watched there whatever is excluded.
 fn homes_of(nodes: [Node]) -> Map<FileId, Size> {
   claim every file, at in result { at < nodes.size and nodes[at].file == file }
   claim every node in nodes { result.has(node.file) }
 
   var homes = Map<FileId, Size>()
   for at, node in nodes {
-    if not homes.has(node.file) { homes[node.file] = at }
+    is_better = match homes.get(node.file) {
+      none => true
+      some(home) => node.is_essential and not nodes[home].is_essential
+    }
+
+    if is_better { homes[node.file] = at }
   }
 
   homes

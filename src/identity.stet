@@ -1,9 +1,15 @@
 // How the kernel names a watched file. /proc and stat spell the same device in different ways, so
 // both are turned into these types before they're compared.
+import unix { Metadata }
 
 pub data Device { major: u32, minor: u32 }
 
 pub data FileId { device: Device, inode: u64 }
+
+// An inode number has 64 bits, so the largest ones are negative in a Metadata.
+pub fn FileId.of(metadata: Metadata) -> FileId {
+  FileId { device: Device.from_stat(u64.wrap(metadata.device)), inode: u64.wrap(metadata.inode) }
+}
 
 // Decodes the kernel's own form, which fdinfo prints: 12 bits of major above 20 bits of minor.
 pub fn Device.from_kernel(number: u32) -> Device {

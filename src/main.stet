@@ -3,6 +3,7 @@ import cli
 import io
 import system
 import ./census { Placed }
+import ./essential { Mark }
 import ./plan
 import ./processes { Pid, Process }
 import ./projects
@@ -13,15 +14,21 @@ import ./usage
 
 // Shows which paths the file watches of some processes are on, and which folders to exclude.
 data Options {
-  pids: PidLists,    // the processes to look at, with commas between them
-  folders: Folders,  // the project folders
-  target: Count?,    // the most watches that may remain, or else 80% of the kernel's limit
-  depth: Count = 2,  // how many levels of subfolders to show
-  top: Count = 10,   // how many subfolders to show for each folder
-  list: Bool,        // print each watch's process and path in place of the report
+  pids: PidLists,             // the processes to look at, with commas between them
+  folders: Folders,           // the project folders
+  target: Count?,             // the most watches that may remain, or else 80% of the kernel's limit
+  essential: List<cli.File>,  // a folder that has to stay watched
+  depth: Count = 2,           // how many levels of subfolders to show
+  top: Count = 10,            // how many subfolders to show for each folder
+  list: Bool,                 // print each watch's process and path in place of the report
 }
 
-Options is cli.Cli { pids as "-p --pid PIDS", folders as "FOLDER" }
+Options is cli.Cli {
+  pids as "-p --pid PIDS",
+  folders as "FOLDER",
+  target as "-t --target N",
+  essential as "-e --essential FOLDER"
+}
 
 type Count = Int where 0 <= it
 type Folders = List<cli.File> where it.size > 0
@@ -58,7 +65,8 @@ fn run(options: Options) -> Outcome {
   if survey.processes.is_empty() { return :failed }
 
   watched = Set.of(survey.watches.map(watch => watch.file))
-  found = projects.walk(options.folders.map(folder => folder.path()), watched)
+  marks = options.essential.map(folder => Mark.of(folder.setting()))
+  found = projects.walk(options.folders.map(folder => folder.path()), watched, marks)
   for warning in found.warnings { complain(warning) }
 
   placed = census.place(survey.watches, found.tree.nodes)

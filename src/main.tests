@@ -179,6 +179,74 @@ test "says when the target is out of reach" with scenarios {
   })
 }
 
+// Returns the rows of the exclusions that are proposed when all that can be saved is wanted.
+fn exclusions(arguments: Str) -> List<Text> {
+  proposal("{arguments} -p 7,8 --target 0").1
+    .filter(line => line.contains("  /here/"))
+    .map(line => line.trim())
+}
+
+test "an essential folder isn't covered, however it's spelled" with scenarios {
+  with_machine(() => {
+    add_editor_and_builder()
+    file_details.make_symlink("app/node_modules/right/lib", "shortcut")
+    for spelling in [
+      "app/node_modules/right/lib",
+      "/here/app/node_modules/right/lib/",
+      "./app/src/../node_modules//right/lib/.",
+      "shortcut",
+    ] {
+      expect exclusions("app --essential {spelling}")
+        == ["2  /here/app/node_modules/left", "2  /here/app/src", "1  /here/app/build"]
+    }
+  })
+}
+
+test "nothing in an essential folder is excluded" with scenarios {
+  with_machine(() => {
+    add_editor_and_builder()
+    expect exclusions("app -e app/node_modules -e app/src") == ["1  /here/app/build"]
+    expect exclusions("app -e app").is_empty()
+    expect exclusions("app/node_modules -e app").is_empty()
+  })
+}
+
+test "a link in an essential folder's path isn't covered either" with scenarios {
+  with_machine(() => {
+    add_editor_and_builder()
+    file_details.make_symlink("../src", "app/node_modules/ours")
+    file_details.make_symlink("../../docs", "app/build/manual")
+    packages: List<Text> = ["5  /here/app/node_modules/right", "2  /here/app/node_modules/left"]
+    expect exclusions("app -e app/node_modules/ours/") == packages + ["1  /here/app/build"]
+    expect exclusions("app -e app/build/manual")
+      == ["9  /here/app/node_modules", "2  /here/app/src"]
+  })
+}
+
+test "a file with an essential name isn't promised as a saving under another" with scenarios {
+  with_machine(() => {
+    add_editor_and_builder()
+    file_details.make_hard_link("app/src/main.js", "app/build/main.js")
+    expect exclusions("app -e app/src") == ["9  /here/app/node_modules", "1  /here/app/build"]
+  })
+}
+
+test "an essential folder that can't be found is refused" with scenarios {
+  with_machine(() => {
+    add_editor_and_builder()
+    file_details.chmod("app/node_modules/right", 0o100)
+    for (folder, message) in [
+      ("app/scr", "no such file or folder"),
+      ("app/src/main.js", "folder"),
+      ("docs", "the essential folder docs wasn't found in the project folders"),
+      ("app/node_modules/right/lib", "wasn't found in the project folders"),
+    ] {
+      result = run_command("app -p 7 -e {folder}")
+      expect result.exit_code == 2 and result.stdout == "" and result.stderr.contains(message)
+    }
+  })
+}
+
 test "without the kernel's limit, a target has to be given" with scenarios {
   with_machine(() => {
     add_editor_and_builder()

@@ -35,16 +35,27 @@ pub fn propose(tree: Tree, placed: [Placed], target: Int) -> Plan {
 }
 
 // Returns, for each node, the outermost folder that covers it and may be excluded. A whole project
-// folder may not be.
+// folder may not be, and nor may one that covers anything essential.
 fn outermost_excludable(tree: Tree) -> List<Size?> {
+  is_kept = covers_essential(tree)
   var outermost = List<Size?>()
   for at, node in tree.nodes {
     outermost.push(match node.parent {
       some(parent) if outermost[parent] is some(folder) => some(folder)
-      some(_) if node.is_folder => some(at)
+      some(_) if node.is_folder and not is_kept[at] => some(at)
       else => none
     })
   }
 
   outermost
+}
+
+// Returns, for each node, whether it or anything below it is essential.
+fn covers_essential(tree: Tree) -> List<Bool> {
+  var covers = tree.nodes.map(node => node.is_essential)
+  for at, node in reverse tree.nodes {
+    if covers[at] and node.parent is some(parent) { covers[parent] = true }
+  }
+
+  covers
 }

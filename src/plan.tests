@@ -2,7 +2,9 @@ import ./samples { Sample, Sketch }
 
 fn Sample.may_exclude(self, folder: Size) -> Bool {
   node = @tree.nodes[folder]
-  node.is_folder and node.parent is not none
+  node.is_folder
+    and node.parent is not none
+    and not @marked.any(marked => @covers(folder, marked) or @covers(marked, folder))
 }
 
 fn Sample.left_by(self, folders: [Size]) -> Int {

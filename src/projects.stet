@@ -3,20 +3,36 @@ import file_details
 import file_trees
 import io
 import system
-import unix { Metadata }
-import ./identity { Device, FileId }
+import ./essential { Mark }
+import ./identity { FileId }
 import ./tree { Node, Tree }
 
 // `warnings` names what couldn't be read. Any watches there will be unresolved.
 pub data Projects { tree: Tree = Tree(), warnings: List<Text> = [] }
 
-// Finds every folder, and each other file that's in `watched`. It follows no link below a project
-// folder. One that's given twice, or lies inside another, is only walked once.
-pub fn walk(folders: [Path], watched: Set<FileId>) -> Projects {
+// An essential folder that the walk didn't come across. It's probably a slip, and if it's below a
+// folder that can't be read, an exclusion might cover it unnoticed.
+pub data NotFound { path: Text }
+
+NotFound is Shown {
+  fn text(self) -> LogLine {
+    "the essential folder {@path} wasn't found in the project folders"
+  }
+}
+
+// Finds every folder, and each other file that's watched or marked. It follows no link below a
+// project folder. One that's given twice, or lies inside another, is only walked once.
+pub fn walk(folders: [Path], watched: Set<FileId>, marks: [Mark] = []) -> Projects {
   var found = Projects {}
   for at, path in folders {
     folder = io.Folder.open_to_read(path)
-    if not is_covered_by_another(folders, at) { found.add(io.real_path(path), folder, watched) }
+    if not is_covered_by_another(folders, at) { found.add(path, folder, watched, marks) }
+  }
+
+  for mark in marks {
+    if not is_accounted_for(mark, folders, found.tree) {
+      fail NotFound { path: mark.path.display() }
+    }
   }
 
   found
@@ -33,12 +49,25 @@ fn is_covered_by_another(folders: [Path], at: Size) -> Bool {
   false
 }
 
-fn Projects.add(edit self, real_path: Str, folder: io.Folder, watched: Set<FileId>) {
+fn is_accounted_for(mark: Mark, folders: [Path], tree: Tree) -> Bool {
+  if tree.nodes.any(node => node.file == mark.folder) { return true }
+  if folders.any(folder => io.is_within(mark.path, folder)) { return false }
+
+  // It isn't in a project, but it may hold one, or be reached by a link in one.
+  folders.any(folder => io.is_within(folder, mark.path))
+    or tree.nodes.any(node => mark.links.has(node.file))
+}
+
+fn Projects.add(edit self, path: Path, folder: io.Folder, watched: Set<FileId>, marks: [Mark]) {
+  marked = Set.of(marks.flat_map(mark => mark.links + [mark.folder]))
+  real_path = io.real_path(path)
+  top_file = FileId.of(file_details.metadata_of(folder))
   top = Node {
     name: system.raw_name_bytes(real_path),
     parent: none,
-    file: file_id(file_details.metadata_of(folder)),
+    file: top_file,
     is_folder: true,
+    is_essential: marked.has(top_file) or marks.any(mark => io.is_within(path, mark.path)),
   }
 
   // The folders that lead to the current entry, with one for each depth.
@@ -52,11 +81,12 @@ fn Projects.add(edit self, real_path: Str, folder: io.Folder, watched: Set<FileI
       return :skip
     }
 
-    (file, is_folder) = (file_id(metadata), kind is :folder)
-    if is_folder or watched.has(file) {
+    file = FileId.of(metadata)
+    (is_folder, is_essential) = (kind is :folder, marked.has(file))
+    if is_folder or is_essential or watched.has(file) {
       trail.truncate(entry.depth)
-      at = @tree.add(Node { name: entry.name, parent: trail[entry.depth - 1], file, is_folder })
-      trail.push(at)
+      parent = trail[entry.depth - 1]
+      trail.push(@tree.add(Node { name: entry.name, parent, file, is_folder, is_essential }))
     }
 
     :enter
@@ -66,9 +96,4 @@ fn Projects.add(edit self, real_path: Str, folder: io.Folder, watched: Set<FileI
 fn Projects.warn(edit self, top: Str, entry: file_trees.WalkEntry, reason: system.FsError) {
   path = "{top.trim_suffix("/")}/{system.decode_file_name(entry.relative_path)}"
   @warnings.push("couldn't look at {io.Error { path, reason }}")
-}
-
-// An inode number has 64 bits, so the largest ones are negative in a Metadata.
-fn file_id(metadata: Metadata) -> FileId {
-  FileId { device: Device.from_stat(u64.wrap(metadata.device)), inode: u64.wrap(metadata.inode) }
 }

@@ -12,7 +12,7 @@ fn project_disk() -> FakeDisk {
 with Fs, Disk, FileInfo, FileControl = project_disk()
 
 fn id_of(path: Path) -> FileId {
-  file_id(file_details.metadata(path, follow: false) else panic("the test made this file"))
+  FileId.of(file_details.metadata(path, follow: false) else panic("the test made this file"))
 }
 
 fn Projects.paths(self) -> List<Text> {

@@ -3,12 +3,16 @@
 import ./identity { FileId }
 
 // A project folder has no parent, and its name is its whole path.
-pub data Node { name: List<u8>, parent: Size?, file: FileId, is_folder: Bool }
+pub data Node { name: List<u8>, parent: Size?, file: FileId, is_folder: Bool, is_essential: Bool }
 
 pub type Tree { pub readonly nodes: List<Node> = [] }
   // A folder comes before all that's in it.
   claim every at, node in @nodes {
     if node.parent is some(parent) { parent < at }
+  }
+  // All that's in an essential folder is essential.
+  claim every node in @nodes {
+    if node.parent is some(parent) and @nodes[parent].is_essential { node.is_essential }
   }
 
 pub fn Tree.new() -> Tree { Tree {} }
@@ -17,6 +21,7 @@ pub fn Tree.new() -> Tree { Tree {} }
 pub fn Tree.add(edit self, take node: Node) -> Size {
   require if node.parent is some(parent) { parent < @nodes.size }
 
+  if node.parent is some(parent) and @nodes[parent].is_essential { node.is_essential = true }
   @nodes.push(node)
   @nodes.size - 1
 }

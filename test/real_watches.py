@@ -55,3 +55,14 @@ outside = os.stat("outside")
 device = f"{os.major(outside.st_dev)}:{os.minor(outside.st_dev)}"
 extras = [f"unresolved: inode {outside.st_ino} on device {device}", f"$'{app}/odd\\x0a\\xff'"]
 expect(listed("app"), lines_for(paths * 2 + extras))
+
+# An essential folder may be named through links, in the project or outside it.
+os.makedirs("app/modules/big")
+os.symlink("../src", "app/modules/ours")
+os.symlink("../../outside", "app/modules/theirs")
+watch(["app/modules", "app/modules/big"])
+for spelling in ["alias/modules/ours", f"{app}/modules/ours/", "app/modules/theirs"]:
+    report = run("app", "--target", "0", f"--essential={spelling}", exit_code=1)
+    excluded = [line.split()[1] for line in report[report.index("SAVES  EXCLUDE") + 1 :]]
+    assert f"{app}/modules/big" in excluded and f"{app}/modules" not in excluded, report
+    assert (f"{app}/src" in excluded) == ("theirs" in spelling), report
