@@ -1,6 +1,8 @@
 // Parses /proc/PID/fdinfo/FD. For an inotify instance, that has a line for each watch:
 //
 //     inotify wd:3 ino:984062 sdev:fe00000 mask:fff ignored_mask:0 fhandle-bytes:8 …
+import codec
+import ./btrfs
 import ./identity { Device, FileId }
 
 // `number` is the watch descriptor, and `mask` is the events that were asked for.
@@ -27,8 +29,13 @@ fn parse_entry(line: [u8]) -> Entry? {
   Entry {
     number: try u32.of(try hex_field(line, " wd:")),
     mask: try u32.of(try hex_field(line, " mask:")),
-    file: FileId { device, inode: try hex_field(line, " ino:") },
+    file: FileId { device, subvolume: subvolume(line), inode: try hex_field(line, " ino:") },
   }
+}
+
+fn subvolume(line: [u8]) -> u64? {
+  kind = try hex_field(line, " fhandle-type:")
+  btrfs.subvolume_in(kind, try codec.from_hex(try field(line, " f_handle:")))
 }
 
 fn field(line: [u8], label: Str) -> [u8]? {

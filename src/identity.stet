@@ -4,7 +4,8 @@ import unix { Metadata }
 
 pub data Device { major: u32, minor: u32 }
 
-pub data FileId { device: Device, inode: u64 }
+// Only btrfs has subvolumes.
+pub data FileId { device: Device, subvolume: u64? = none, inode: u64 }
 
 // An inode number has 64 bits, so the largest ones are negative in a Metadata.
 pub fn FileId.of(metadata: Metadata) -> FileId {

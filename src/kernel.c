@@ -1,12 +1,39 @@
 // The C side of kernel.stet.
 // cc:
 #include "stet.h"
+#include <fcntl.h>
+#include <limits.h>
 #include <linux/kcmp.h>
+#include <string.h>
 #include <sys/syscall.h>
 #include <unistd.h>
 
 static Comparison kernel_compare(int32_t pid, int32_t fd, int32_t other_pid, int32_t other_fd) {
-  long order = syscall(SYS_kcmp, (long)pid, (long)other_pid, (long)KCMP_FILE, (long)fd, (long)other_fd);
+  long order =
+    syscall(SYS_kcmp, (long)pid, (long)other_pid, (long)KCMP_FILE, (long)fd, (long)other_fd);
   if (order < 0) return Comparison_unknown;
   return order == 0 ? Comparison_same : Comparison_different;
+}
+
+static FileHandleOrNone kernel_file_handle(Bytes path) {
+  FileHandleOrNone none = {.is_some = false};
+  char name[PATH_MAX];
+  if (path.size >= sizeof name) return none;
+  memcpy(name, path.data, path.size);
+  name[path.size] = 0;
+
+  union {
+    struct file_handle handle;
+    char room[sizeof(struct file_handle) + MAX_HANDLE_SZ];
+  } found;
+  found.handle.handle_bytes = MAX_HANDLE_SZ;
+  int mount;
+  if (name_to_handle_at(AT_FDCWD, name, &found.handle, &mount, 0) != 0) return none;
+
+  FileHandle handle = {
+    .mount = mount,
+    .kind_ = (uint32_t)found.handle.handle_type,
+    .bytes = stet_bytes(found.handle.f_handle, found.handle.handle_bytes),
+  };
+  return (FileHandleOrNone){.is_some = true, .value = handle};
 }

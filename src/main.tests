@@ -1,10 +1,16 @@
 // These tests run the real main on a simulated machine, whose /proc is made of ordinary files.
+import codec
 import file_details
 import server/scenarios { CommandResult, main_host, run_command, start_command, write_file }
-import ./kernel { Comparison, Kernel }
+import ./kernel { Comparison, FileHandle, Kernel }
 
-// `shared_files` lists the (pid, fd) pairs that all lead to one open file.
-shared type FakeKernel { shared_files: List<(i32, i32)> = [], has_kcmp: Bool = true }
+// `shared_files` lists the (pid, fd) pairs that all lead to one open file. `subvolumes` has the
+// paths at which btrfs subvolumes of mount 40 begin.
+shared type FakeKernel {
+  shared_files: List<(i32, i32)> = [],
+  has_kcmp: Bool = true,
+  subvolumes: Map<Text, u64> = Map(),
+}
 
 FakeKernel is Kernel {
   fn compare(self, pid: i32, fd: i32, other_pid: i32, other_fd: i32) -> Comparison {
@@ -12,6 +18,18 @@ FakeKernel is Kernel {
     is_same = @shared_files.has((pid, fd)) and @shared_files.has((other_pid, other_fd))
     if is_same { :same } else { :different }
   }
+
+  fn file_handle(self, path: [u8]) -> FileHandle? {
+    FileHandle {
+      mount: 40,
+      kind: 0x4d,
+      bytes: btrfs_handle(0, try @subvolumes.get(path.utf8_lossy())),
+    }
+  }
+}
+
+fn btrfs_handle(inode: u64, subvolume: u64) -> List<u8> {
+  concat([inode.le_bytes(), subvolume.le_bytes(), [9, 0, 0, 0]])
 }
 
 with Kernel = FakeKernel {}
@@ -270,6 +288,38 @@ test "--list gives each watch's path, and tells one disk's inodes from another's
       "8\t/here/docs",
       "8\t/here/app",
     ]
+  })
+}
+
+// Returns the fdinfo line of a watch on the inode number that `path` has, in this btrfs subvolume.
+fn watching_in_subvolume(subvolume: u64, path: Path) -> Text {
+  inode = file_details.metadata(path, follow: true)?.inode else panic("the test made this file")
+  watch_line(1, 0x23, inode).trim_end()
+    + " fhandle-bytes:14 fhandle-type:4d f_handle:{codec.hex(btrfs_handle(u64(inode), subvolume))}\n"
+}
+
+test "on btrfs, a watch is matched by its mount's device and its subvolume" with scenarios {
+  Kernel.subvolumes = Map.of_pairs([("/here/app", 256), ("/here/app/build", 300)])
+  with_machine(() => {
+    main_host().edit_disk(disk => disk.mount("app/build"))
+    add_process(7, "code", [
+      watching_in_subvolume(256, "app/src")
+        + watching_in_subvolume(300, "app/build/out.js")
+        + watching_in_subvolume(257, "app/src"),
+    ])
+    write_file(
+      "/proc/self/mountinfo",
+      "400 1 0:7 / /x rw - tmpfs x rw\n40 1 0:35 /home /here rw - btrfs /dev/sda rw\n",
+    )
+    lines = run_command("app -p 7 --list").stdout.lines().map(line => Text(line))
+    expect lines[..2] == ["7\t/here/app/src", "7\t/here/app/build/out.js"]
+    expect lines[2].starts_with("7\tunresolved") and lines[2].ends_with("0:35, subvolume 257")
+    expect run_command("app -p 7 -t 2 -e app/src").stdout.ends_with("    1  /here/app/build\n")
+
+    write_file("/proc/self/mountinfo", "")
+    result = run_command("app -p 7")
+    expect result.exit_code == 3 and result.stdout.contains("0 in the project folders")
+    expect result.stderr.contains("couldn't find the btrfs mount of /here/app in")
   })
 }
 

@@ -3,12 +3,20 @@ import file_details
 import file_trees
 import io
 import system
+import unix { Metadata }
+import ./btrfs { Volume }
 import ./essential { Mark }
 import ./identity { FileId }
+import ./quoting { shown }
 import ./tree { Node, Tree }
 
 // `warnings` names what couldn't be read. Any watches there will be unresolved.
-pub data Projects { tree: Tree = Tree(), warnings: List<Text> = [] }
+pub type Projects {
+  pub readonly tree: Tree = Tree(),
+  pub readonly warnings: List<Text> = [],
+  marks_seen: Set<FileId> = Set(),
+  volumes: Map<Int, Volume?> = Map(),  // by the device that stat gives
+}
 
 // An essential folder that the walk didn't come across. It's probably a slip, and if it's below a
 // folder that can't be read, an exclusion might cover it unnoticed.
@@ -30,7 +38,7 @@ pub fn walk(folders: [Path], watched: Set<FileId>, marks: [Mark] = []) -> Projec
   }
 
   for mark in marks {
-    if not is_accounted_for(mark, folders, found.tree) {
+    if not is_accounted_for(mark, folders, found.marks_seen) {
       fail NotFound { path: mark.path.display() }
     }
   }
@@ -49,40 +57,40 @@ fn is_covered_by_another(folders: [Path], at: Size) -> Bool {
   false
 }
 
-fn is_accounted_for(mark: Mark, folders: [Path], tree: Tree) -> Bool {
-  if tree.nodes.any(node => node.file == mark.folder) { return true }
+fn is_accounted_for(mark: Mark, folders: [Path], seen: Set<FileId>) -> Bool {
+  if seen.has(mark.folder) { return true }
   if folders.any(folder => io.is_within(mark.path, folder)) { return false }
 
   // It isn't in a project, but it may hold one, or be reached by a link in one.
-  folders.any(folder => io.is_within(folder, mark.path))
-    or tree.nodes.any(node => mark.links.has(node.file))
+  folders.any(folder => io.is_within(folder, mark.path)) or mark.links.any(link => seen.has(link))
 }
 
 fn Projects.add(edit self, path: Path, folder: io.Folder, watched: Set<FileId>, marks: [Mark]) {
   marked = Set.of(marks.flat_map(mark => mark.links + [mark.folder]))
-  real_path = io.real_path(path)
-  top_file = FileId.of(file_details.metadata_of(folder))
-  top = Node {
-    name: system.raw_name_bytes(real_path),
+  top = system.raw_name_bytes(io.real_path(path))
+  top_metadata = file_details.metadata_of(folder)
+  top_node = Node {
+    name: top,
     parent: none,
-    file: top_file,
+    file: @identify(top_metadata, top, []),
     is_folder: true,
-    is_essential: marked.has(top_file) or marks.any(mark => io.is_within(path, mark.path)),
+    is_essential: @notice_mark(top_metadata, marked)
+      or marks.any(mark => io.is_within(path, mark.path)),
   }
 
   // The folders that lead to the current entry, with one for each depth.
-  var trail: List<Size> = [@tree.add(top)]
+  var trail: List<Size> = [@tree.add(top_node)]
   file_trees.walk_in(folder, entry => {
-    if entry.event is :failed(reason) { @warn(real_path, entry, reason) }
+    if entry.event is :failed(reason) { @warn(joined(top, entry.relative_path), reason) }
     if entry.event is not :found(kind) { return :skip }
 
     metadata = (file_trees.metadata_of(entry) else return :skip) catch e {
-      @warn(real_path, entry, e.reason)
+      @warn(joined(top, entry.relative_path), e.reason)
       return :skip
     }
 
-    file = FileId.of(metadata)
-    (is_folder, is_essential) = (kind is :folder, marked.has(file))
+    file = @identify(metadata, top, entry.relative_path)
+    (is_folder, is_essential) = (kind is :folder, @notice_mark(metadata, marked))
     if is_folder or is_essential or watched.has(file) {
       trail.truncate(entry.depth)
       parent = trail[entry.depth - 1]
@@ -93,7 +101,32 @@ fn Projects.add(edit self, path: Path, folder: io.Folder, watched: Set<FileId>, 
   })
 }
 
-fn Projects.warn(edit self, top: Str, entry: file_trees.WalkEntry, reason: system.FsError) {
-  path = "{top.trim_suffix("/")}/{system.decode_file_name(entry.relative_path)}"
-  @warnings.push("couldn't look at {io.Error { path, reason }}")
+// Returns the file's identity as fdinfo would give it.
+fn Projects.identify(edit self, metadata: Metadata, top: [u8], below: [u8]) -> FileId {
+  if not @volumes.has(metadata.device) {
+    path = joined(top, below)
+    @volumes[metadata.device] = btrfs.volume_of(path) catch _ {
+      @warnings.push("couldn't find the btrfs mount of {shown(path)} in /proc/self/mountinfo")
+      none
+    }
+  }
+
+  file = FileId.of(metadata)
+  volume = @volumes[metadata.device] else return file
+  FileId { ..file, device: volume.device, subvolume: volume.subvolume }
+}
+
+// Returns whether the file is marked, and if so remembers that it was seen.
+fn Projects.notice_mark(edit self, metadata: Metadata, marked: Set<FileId>) -> Bool {
+  file = FileId.of(metadata)
+  if marked.has(file) { @marks_seen.add(file) }
+  marked.has(file)
+}
+
+fn Projects.warn(edit self, path: [u8], reason: system.FsError) {
+  @warnings.push("couldn't look at {io.Error { path: system.decode_file_name(path), reason }}")
+}
+
+fn joined(top: [u8], below: [u8]) -> List<u8> {
+  concat([top, if below.is_empty() or top == "/" { "" } else { "/" }, below])
 }

@@ -1,4 +1,12 @@
 import system { FakeDisk }
+import ./kernel { Comparison, FileHandle, Kernel }
+
+data KernelWithoutHandles {}
+
+KernelWithoutHandles is Kernel {
+  fn compare(self, _pid: i32, _fd: i32, _other_pid: i32, _other_fd: i32) -> Comparison { :unknown }
+  fn file_handle(self, _path: [u8]) -> FileHandle? { none }
+}
 
 fn project_disk() -> FakeDisk {
   var disk = FakeDisk.new()
@@ -9,7 +17,7 @@ fn project_disk() -> FakeDisk {
   disk
 }
 
-with Fs, Disk, FileInfo, FileControl = project_disk()
+with Fs, Disk, FileInfo, FileControl = project_disk(), Kernel = KernelWithoutHandles {}
 
 fn id_of(path: Path) -> FileId {
   FileId.of(file_details.metadata(path, follow: false) else panic("the test made this file"))

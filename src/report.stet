@@ -1,6 +1,7 @@
 // Words the findings for a person. Nothing here uses a port.
 import unicode
 import ./census { Placed }
+import ./identity { FileId }
 import ./plan { Plan }
 import ./processes { Pid, Process }
 import ./quoting { shown }
@@ -126,8 +127,9 @@ pub fn proposal(plan: Plan, target: Target, tree: Tree) -> Text {
 // Returns the watch's line for --list.
 pub fn listed(watch: Placed, tree: Tree) -> Text {
   if watch.node is some(at) { return "{watch.pid}\t{shown(tree.path(at))}\n" }
-  device = watch.file.device
-  "{watch.pid}\tunresolved: inode {watch.file.inode} on device {device.major}:{device.minor}\n"
+  FileId { device, subvolume, inode } = watch.file
+  within = if subvolume is some(number) { ", subvolume {number}" } else { "" }
+  "{watch.pid}\tunresolved: inode {inode} on device {device.major}:{device.minor}{within}\n"
 }
 
 fn sharing(process: Process) -> Text {
