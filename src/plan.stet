@@ -1,11 +1,31 @@
 // Chooses the folders to exclude.
 import ./census { Placed }
-import ./tree { Tree }
+import ./tree { Tree, covering_is_transitive, overlap_means_nesting }
 
 pub data Exclusion { folder: Size, saving: Int }
 
 // `remaining` is how many watches the exclusions leave, unresolved ones included.
 pub data Plan { exclusions: List<Exclusion>, remaining: Int }
+
+spec fn is_beneath(tree: Tree, watch: Placed, folder: Int) -> Bool {
+  watch.node is some(at) and tree.covers(folder, at)
+}
+
+spec fn is_excluded(tree: Tree, watch: Placed, exclusions: [Exclusion]) -> Bool {
+  any exclusion in exclusions { is_beneath(tree, watch, exclusion.folder) }
+}
+
+spec fn covers_essential(tree: Tree, folder: Int) -> Bool {
+  any at, node in tree.nodes { node.is_essential and tree.covers(folder, at) }
+}
+
+// A whole project folder may not be excluded, and nor may one that covers anything essential.
+spec fn may_exclude(tree: Tree, folder: Int) -> Bool {
+  tree.nodes.get(folder) is some(node)
+    and node.is_folder
+    and node.parent is not none
+    and not covers_essential(tree, folder)
+}
 
 // Returns the fewest exclusions that leave at most `target` watches, and of those the ones that
 // save the most. If the target can't be reached, it returns all that save anything.
@@ -13,20 +33,52 @@ pub data Plan { exclusions: List<Exclusion>, remaining: Int }
 // Any folder that may be excluded lies in an outermost one, which saves at least as much. Those
 // don't overlap, so taking the largest first can't be beaten.
 pub fn propose(tree: Tree, placed: [Placed], target: Int) -> Plan {
-  outermost = outermost_excludable(tree)
-  var savings = List.filled(tree.nodes.size, 0)
-  for watch in placed {
-    if watch.node is some(at) and outermost[at] is some(folder) { savings[folder] += 1 }
+  claim every exclusion in result.exclusions { may_exclude(tree, exclusion.folder) }
+
+  // No exclusion is inside another, or is given twice.
+  claim every i, outer in result.exclusions {
+    every j, inner in result.exclusions { i == j or not tree.covers(outer.folder, inner.folder) }
   }
 
-  var candidates = List<Exclusion>()
-  for folder, saving in savings {
-    if saving > 0 { candidates.push(Exclusion { folder, saving }) }
+  // Each saving is the number of watches beneath that folder.
+  claim every exclusion in result.exclusions {
+    exclusion.saving == placed.count(watch => is_beneath(tree, watch, exclusion.folder))
   }
 
+  // No watch is promised twice.
+  claim result.remaining == placed.size - result.exclusions.sum(exclusion => exclusion.saving)
+  claim result.remaining == placed.count(watch => not is_excluded(tree, watch, result.exclusions))
+
+  // Nothing that's essential stops being watched.
+  claim every watch in placed {
+    if watch.node is some(at) and tree.nodes.get(at) is some(node) and node.is_essential {
+      not is_excluded(tree, watch, result.exclusions)
+    }
+  }
+
+  // It stops as soon as the target is met.
+  claim if result.exclusions.last() is some(last) { result.remaining + last.saving > target }
+
+  // It only misses the target if no other exclusion would help.
+  claim if result.remaining > target {
+    every watch in placed {
+      every folder in 0..tree.nodes.size {
+        if may_exclude(tree, folder) and is_beneath(tree, watch, folder) {
+          is_excluded(tree, watch, result.exclusions)
+        }
+      }
+    }
+  }
+
+  largest_first = candidates(tree, placed).sorted_by(candidate => -candidate.saving)
   var plan = Plan { exclusions: [], remaining: placed.size }
-  for candidate in candidates.sorted_by(candidate => -candidate.saving) {
+  for at, candidate in largest_first {
+    invariant plan.exclusions == largest_first[..at]
+    invariant plan.remaining == placed.size - plan.exclusions.sum(exclusion => exclusion.saving)
+    invariant plan.remaining == placed.count(watch => not is_excluded(tree, watch, plan.exclusions))
+
     if plan.remaining <= target { break }
+    proof excluding_one_more(tree, placed, plan.exclusions, candidate)
     plan.exclusions.push(candidate)
     plan.remaining -= candidate.saving
   }
@@ -34,10 +86,108 @@ pub fn propose(tree: Tree, placed: [Placed], target: Int) -> Plan {
   plan
 }
 
-// Returns, for each node, the outermost folder that covers it and may be excluded. A whole project
-// folder may not be, and nor may one that covers anything essential.
+// A folder that doesn't nest with the others shares no watch with them.
+proof fn excluding_one_more(tree: Tree, placed: [Placed], others: [Exclusion], next: Exclusion) {
+  require every other in others {
+    not tree.covers(other.folder, next.folder) and not tree.covers(next.folder, other.folder)
+  }
+
+  decreases placed.size
+  claim placed.count(watch => not is_excluded(tree, watch, others + [next]))
+    == placed.count(watch => not is_excluded(tree, watch, others))
+      - placed.count(watch => is_beneath(tree, watch, next.folder))
+
+  last = placed.last() else return
+  excluding_one_more(tree, placed[..placed.size - 1], others, next)
+  if last.node is some(at) {
+    prove every other in others {
+      not (tree.covers(other.folder, at) and tree.covers(next.folder, at))
+    } by {
+      overlap_means_nesting(tree, other.folder, next.folder, at)
+    }
+  }
+
+  prove is_excluded(tree, last, others + [next])
+    == (is_excluded(tree, last, others) or is_beneath(tree, last, next.folder))
+}
+
+// Returns the outermost folders that may be excluded and have watches beneath them.
+fn candidates(tree: Tree, placed: [Placed]) -> List<Exclusion> {
+  claim every exclusion in result { may_exclude(tree, exclusion.folder) }
+  claim every i, outer in result {
+    every j, inner in result { i == j or not tree.covers(outer.folder, inner.folder) }
+  }
+
+  claim every exclusion in result {
+    exclusion.saving == placed.count(watch => is_beneath(tree, watch, exclusion.folder))
+  }
+
+  claim every watch in placed {
+    every folder in 0..tree.nodes.size {
+      if may_exclude(tree, folder) and is_beneath(tree, watch, folder) {
+        is_excluded(tree, watch, result)
+      }
+    }
+  }
+
+  outermost = outermost_excludable(tree)
+  var savings = List.filled(tree.nodes.size, 0)
+  for done, watch in placed {
+    invariant savings.size == tree.nodes.size
+    invariant every folder, saving in savings {
+      saving
+        == if outermost[folder] == folder {
+          placed[..done].count(each => is_beneath(tree, each, folder))
+        } else {
+          0
+        }
+    }
+
+    if watch.node is some(at) and outermost[at] is some(folder) { savings[folder] += 1 }
+  }
+
+  var found = List<Exclusion>()
+  for folder, saving in savings {
+    invariant every each in found {
+      each.folder < folder and each.saving == savings[each.folder] and each.saving > 0
+    }
+
+    invariant every i, first in found {
+      every j, second in found {
+        if i < j { first.folder < second.folder }
+      }
+    }
+
+    invariant every earlier in 0..folder {
+      if savings[earlier] > 0 {
+        any each in found { each.folder == earlier }
+      }
+    }
+
+    if saving > 0 { found.push(Exclusion { folder, saving }) }
+  }
+
+  found
+}
+
+// Returns, for each node, the outermost folder that covers it and may be excluded.
 fn outermost_excludable(tree: Tree) -> List<Size?> {
-  is_kept = covers_essential(tree)
+  claim result.size == tree.nodes.size
+  claim every at, found in result {
+    match found {
+      some(folder) =>
+        may_exclude(tree, folder) and tree.covers(folder, at) and result[folder] == found
+      none => not may_exclude(tree, at)
+    }
+  }
+
+  claim every outer, found in result {
+    every inner in 0..result.size {
+      if found is not none and tree.covers(outer, inner) { result[inner] == found }
+    }
+  }
+
+  is_kept = find_kept(tree)
   var outermost = List<Size?>()
   for at, node in tree.nodes {
     outermost.push(match node.parent {
@@ -51,11 +201,56 @@ fn outermost_excludable(tree: Tree) -> List<Size?> {
 }
 
 // Returns, for each node, whether it or anything below it is essential.
-fn covers_essential(tree: Tree) -> List<Bool> {
-  var covers = tree.nodes.map(node => node.is_essential)
+fn find_kept(tree: Tree) -> List<Bool> {
+  claim result.size == tree.nodes.size
+  claim every at, is_kept in result { is_kept == covers_essential(tree, at) }
+
+  var is_kept = tree.nodes.map(node => node.is_essential)
   for at, node in reverse tree.nodes {
-    if covers[at] and node.parent is some(parent) { covers[parent] = true }
+    invariant is_kept.size == tree.nodes.size
+    invariant every i, each in tree.nodes {
+      if each.is_essential { is_kept[i] }
+    }
+
+    invariant every i, kept in is_kept {
+      if kept { covers_essential(tree, i) }
+    }
+
+    invariant is_passed_up(tree, is_kept, at)
+
+    if is_kept[at] and node.parent is some(parent) {
+      prove every inner in 0..tree.nodes.size {
+        if tree.covers(at, inner) { tree.covers(parent, inner) }
+      } by {
+        covering_is_transitive(tree, parent, at, inner)
+      }
+
+      is_kept[parent] = true
+    }
   }
 
-  covers
+  prove every outer in 0..is_kept.size {
+    every inner in 0..is_kept.size {
+      if is_kept[inner] and tree.covers(outer, inner) { is_kept[outer] }
+    }
+  } by {
+    reaches_the_top(tree, is_kept, outer, inner)
+  }
+
+  is_kept
+}
+
+// Whether each flag that's set, from position `first` on, is set for the node's parent too.
+spec fn is_passed_up(tree: Tree, flags: [Bool], first: Int) -> Bool {
+  flags.size == tree.nodes.size and every at, node in tree.nodes {
+    if at >= first and flags[at] and node.parent is some(parent) { flags[parent] }
+  }
+}
+
+proof fn reaches_the_top(tree: Tree, flags: [Bool], outer: Int, inner: Int) {
+  require is_passed_up(tree, flags, 0), 0 <= inner < flags.size
+  decreases inner
+  claim if flags[inner] and tree.covers(outer, inner) { flags[outer] }
+
+  if tree.nodes[inner].parent is some(parent) { reaches_the_top(tree, flags, outer, parent) }
 }
