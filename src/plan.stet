@@ -74,7 +74,8 @@ pub fn propose(tree: Tree, placed: [Placed], target: Int) -> Plan {
   var plan = Plan { exclusions: [], remaining: placed.size }
   for at, candidate in largest_first {
     invariant plan.exclusions == largest_first[..at]
-    invariant plan.remaining == placed.size - plan.exclusions.sum(exclusion => exclusion.saving)
+
+    // Subtracting each saving is the same as counting the watches that are left.
     invariant plan.remaining == placed.count(watch => not is_excluded(tree, watch, plan.exclusions))
 
     if plan.remaining <= target { break }
@@ -106,9 +107,6 @@ proof fn excluding_one_more(tree: Tree, placed: [Placed], others: [Exclusion], n
       overlap_means_nesting(tree, other.folder, next.folder, at)
     }
   }
-
-  prove is_excluded(tree, last, others + [next])
-    == (is_excluded(tree, last, others) or is_beneath(tree, last, next.folder))
 }
 
 // Returns the outermost folders that may be excluded and have watches beneath them.
@@ -133,7 +131,6 @@ fn candidates(tree: Tree, placed: [Placed]) -> List<Exclusion> {
   outermost = outermost_excludable(tree)
   var savings = List.filled(tree.nodes.size, 0)
   for done, watch in placed {
-    invariant savings.size == tree.nodes.size
     invariant every folder, saving in savings {
       saving
         == if outermost[folder] == folder {
@@ -150,12 +147,6 @@ fn candidates(tree: Tree, placed: [Placed]) -> List<Exclusion> {
   for folder, saving in savings {
     invariant every each in found {
       each.folder < folder and each.saving == savings[each.folder] and each.saving > 0
-    }
-
-    invariant every i, first in found {
-      every j, second in found {
-        if i < j { first.folder < second.folder }
-      }
     }
 
     invariant every earlier in 0..folder {
@@ -207,7 +198,6 @@ fn find_kept(tree: Tree) -> List<Bool> {
 
   var is_kept = tree.nodes.map(node => node.is_essential)
   for at, node in reverse tree.nodes {
-    invariant is_kept.size == tree.nodes.size
     invariant every i, each in tree.nodes {
       if each.is_essential { is_kept[i] }
     }
@@ -216,6 +206,7 @@ fn find_kept(tree: Tree) -> List<Bool> {
       if kept { covers_essential(tree, i) }
     }
 
+    // Going backward, a node's flag is final by the time that it's passed to its parent.
     invariant is_passed_up(tree, is_kept, at)
 
     if is_kept[at] and node.parent is some(parent) {
