@@ -390,6 +390,15 @@ test "a process that can't be read is left out, with a warning" with scenarios {
   })
 }
 
+test "a descriptor that isn't a number isn't silently skipped" with scenarios {
+  with_machine(() => {
+    add_process(1, "code", [])
+    write_file("/proc/1/fdinfo/x", watching_elsewhere([1]))
+    result = run_command("app -p 1")
+    expect result.exit_code == 2 and result.stderr.contains("/proc/1/fdinfo/x")
+  })
+}
+
 test "there's no report if no process can be read" with scenarios {
   with_machine(() => {
     expect run_command("app -p 4") == CommandResult {

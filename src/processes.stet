@@ -94,7 +94,7 @@ pub fn survey(pids: [Pid]) -> Survey {
 fn read_process(pid: Pid) -> (Text, List<Descriptor>) {
   var descriptors = List<Descriptor>()
   for name in io.list_names("/proc/{pid}/fdinfo") {
-    fd = i32.of(name.to_int() else continue) else continue
+    fd = parse_fd(name) else fail io.error("/proc/{pid}/fdinfo/{name}", :invalid)
 
     // A descriptor that has been closed since the listing holds no watches.
     contents = io.read("/proc/{pid}/fdinfo/{fd}") catch io.Error { reason: :missing, .. } {
@@ -109,3 +109,5 @@ fn read_process(pid: Pid) -> (Text, List<Descriptor>) {
   name = io.read("/proc/{pid}/comm").utf8_lossy()
   (name.trim_suffix("\n"), descriptors)
 }
+
+fn parse_fd(name: Str) -> i32? { i32.of(try name.parse_digits(10)) }
