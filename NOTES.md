@@ -18,3 +18,25 @@
 5. The saving that I'm promised is the number of watches that were seen beneath the exclusions.
 6. If exclusions can reach my target, I'm offered as few as will do it. If they can't, I'm told.
 7. If something couldn't be read, I'm told. Nothing on my machine is changed.
+
+## Other rules that a user would notice
+- Only inotify watches count. Marks made with fanotify have a limit of their own. An instance with no
+  watches isn't shown.
+- The kernel's limit is for all of a user's processes, but only the given ones are counted.
+- Processes are read one after another and keep running, so a count is as of when each was read.
+- A process that's gone or can't be read is left out, with a warning. If all are, there's no report.
+- If the kernel won't compare descriptors, as in some containers, instances with identical watches
+  count as one and the rest as separate, with a warning.
+- The walk enters mounts, and follows no link below a project folder. A project folder that lies in
+  another is treated as just a part of that one.
+- Unresolved watches count against the target, and are never promised as a saving.
+- Only folders are excluded. Of the shortest lists, the one that saves the most is proposed, and a
+  tie goes to the folder that the walk found first. If the target is out of reach, all that would
+  help is listed.
+- Excluding one name of a hard-linked or bind-mounted file frees its watch only if the tool doesn't
+  also watch it by another name.
+- A symbolic link in an essential folder's path, as it was typed, is essential too.
+- An essential folder is refused unless it's found in a project folder, holds one, or is reached by
+  a link in one.
+- Paths are printed in full, with links resolved. One that has a control character or isn't UTF-8 is
+  quoted as `$'…'`.
