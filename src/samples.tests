@@ -10,7 +10,8 @@ type Few = Int where 0 <= it <= 3
 // it essential, or hardly anything could be excluded.
 pub data Sketch { parent: u8, is_file: Bool, by_editor: Few, by_builder: Few, mark: Few = 0 }
 
-pub data Sample { tree: Tree, placed: List<Placed>, marked: List<Size> }
+// `paths` has each node's path, written out as the node was made, so it doesn't rely on the tree.
+pub data Sample { tree: Tree, paths: List<Text>, placed: List<Placed>, marked: List<Size> }
 
 fn file_numbered(inode: Size) -> FileId {
   FileId { device: Device { major: 8, minor: 1 }, inode: u64(inode) }
@@ -18,7 +19,7 @@ fn file_numbered(inode: Size) -> FileId {
 
 // Builds the tree and its watches, one of which is unresolved.
 pub fn Sample.of(sketches: [Sketch]) -> Sample {
-  var tree = Tree(), folders = List<Size>(), marked = List<Size>()
+  var tree = Tree(), paths = List<Text>(), folders = List<Size>(), marked = List<Size>()
   var placed: List<Placed> = [Placed { pid: 1, file: file_numbered(sketches.size), node: none }]
   for at, sketch in sketches {
     parent: Size? = folders.get(Int(sketch.parent) % (folders.size + 1))
@@ -26,17 +27,18 @@ pub fn Sample.of(sketches: [Sketch]) -> Sample {
     name = if parent is none { "/{at}" } else { "{at}" }
     is_essential = sketch.mark == 2
     _ = tree.add(Node { name: name.bytes, parent, file, is_folder, is_essential })
+    paths.push(if parent is some(folder) { "{paths[folder]}/{name}" } else { name })
     if is_essential { marked.push(at) }
     if is_folder { folders.push(at) }
     placed.grow_by(sketch.by_editor, Placed { pid: 1, file, node: at })
     placed.grow_by(sketch.by_builder, Placed { pid: 2, file, node: at })
   }
 
-  Sample { tree, placed, marked }
+  Sample { tree, paths, placed, marked }
 }
 
 pub fn Sample.covers(self, outer: Size, inner: Size) -> Bool {
-  concat([@tree.path(inner), "/"]).starts_with(concat([@tree.path(outer), "/"]))
+  "{@paths[inner]}/".starts_with("{@paths[outer]}/")
 }
 
 pub fn Sample.watches_beneath(self, folder: Size) -> List<Placed> {

@@ -21,7 +21,13 @@ pub fn Tree.new() -> Tree { Tree {} }
 pub fn Tree.add(edit self, take node: Node) -> Size {
   require if node.parent is some(parent) { parent < @nodes.size }
   claim result == (old @nodes).size and @nodes.size == result + 1 and @nodes[..result] == old @nodes
-  claim if (old node).is_essential { @nodes[result].is_essential }
+
+  // It's kept as it was given, and only becomes essential by being in an essential folder.
+  claim @nodes[result] == Node {
+    ..old node,
+    is_essential: (old node).is_essential
+      or ((old node).parent is some(parent) and @nodes[parent].is_essential),
+  }
 
   if node.parent is some(parent) and @nodes[parent].is_essential { node.is_essential = true }
   @nodes.push(node)
@@ -57,15 +63,42 @@ pub proof fn overlap_means_nesting(tree: Tree, one: Int, other: Int, inner: Int)
   }
 }
 
+// A folder's path, with the slash that comes before the names in it.
+spec fn with_slash(path: [u8]) -> [u8] {
+  if path == "/" { path } else { path + ['/'] }
+}
+
+// A node's path is its parent's, then a slash, and then its own name.
+pub spec fn Tree.path_of(self, at: Int) -> [u8] {
+  decreases max(at, 0)
+
+  node = @nodes.get(at) else return []
+  if node.parent is some(parent) and parent < at {
+    with_slash(@path_of(parent)) + node.name
+  } else {
+    node.name
+  }
+}
+
 pub fn Tree.path(self, at: Size) -> List<u8> {
+  require at < @nodes.size
+  claim result == @path_of(at)
+
   var below = List<Size>(), top = at
   while @nodes[top].parent is some(parent) {
+    invariant top < @nodes.size and (below + [top])[0] == at
+    invariant every i, step in below {
+      step < @nodes.size and @nodes[step].parent == (below + [top])[i + 1]
+    }
+
     below.push(top)
     top = parent
   }
 
   var path = copy @nodes[top].name
-  for step in reverse below {
+  for i, step in reverse below {
+    invariant path == @path_of((below + [top])[i])
+
     if path != "/" { path.push('/') }
     path.extend(@nodes[step].name)
   }

@@ -1,0 +1,6 @@
+import ./samples { Sample, Sketch }
+
+test "a node has the path that it was made at" (sketches: List<Sketch>) {
+  sample = Sample.of(sketches.first_items(30))
+  for at, path in sample.paths { expect sample.tree.path(at) == path.bytes }
+}
