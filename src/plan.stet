@@ -1,6 +1,9 @@
 // Chooses the folders to exclude.
 import ./census { Placed }
-import ./tree { Tree, covering_is_transitive, overlap_means_nesting }
+import ./tree {
+  Tree, covering_is_transitive, essential_all_the_way_down, lies_in, overlap_means_nesting,
+  paths_show_nesting,
+}
 
 pub data Exclusion { folder: Size, saving: Int }
 
@@ -85,6 +88,50 @@ pub fn propose(tree: Tree, placed: [Placed], target: Int) -> Plan {
   }
 
   plan
+}
+
+// The same rules, as a user would check them: by the paths alone.
+pub proof fn paths_keep_the_rules(tree: Tree, placed: [Placed], target: Int, plan: Plan) {
+  require tree.has_real_names(), plan == propose(tree, placed, target)
+  claim every i, one in plan.exclusions {
+    every j, other in plan.exclusions {
+      i == j or not lies_in(tree.path_of(one.folder), tree.path_of(other.folder))
+    }
+  }
+
+  claim every exclusion in plan.exclusions {
+    every at, node in tree.nodes {
+      if node.is_essential {
+        not lies_in(tree.path_of(at), tree.path_of(exclusion.folder))
+          and not lies_in(tree.path_of(exclusion.folder), tree.path_of(at))
+      }
+    }
+  }
+
+  claim every exclusion in plan.exclusions {
+    exclusion.saving
+      == placed.count(watch => is_listed_in(tree, watch, tree.path_of(exclusion.folder)))
+  }
+
+  prove every outer in 0..tree.nodes.size {
+    every inner in 0..tree.nodes.size {
+      lies_in(tree.path_of(inner), tree.path_of(outer)) == tree.covers(outer, inner)
+    }
+  } by {
+    paths_show_nesting(tree, outer, inner)
+  }
+
+  prove every exclusion in plan.exclusions {
+    every at, node in tree.nodes {
+      if node.is_essential { not tree.covers(at, exclusion.folder) }
+    }
+  } by {
+    essential_all_the_way_down(tree, at, exclusion.folder)
+  }
+}
+
+spec fn is_listed_in(tree: Tree, watch: Placed, path: [u8]) -> Bool {
+  watch.node is some(at) and at < tree.nodes.size and lies_in(tree.path_of(at), path)
 }
 
 // A folder that doesn't nest with the others shares no watch with them.

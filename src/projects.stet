@@ -31,6 +31,9 @@ NotFound is Shown {
 // Finds every folder, and each other file that's watched or marked. It follows no link below a
 // project folder. One that's given twice, or lies inside another, is only walked once.
 pub fn walk(folders: [Path], watched: Set<FileId>, marks: [Mark] = []) -> Projects {
+  // The proofs about printed paths rely on this.
+  tested claim if succeeds { result.tree.has_real_names() }
+
   var found = Projects {}
   for at, path in folders {
     folder = io.Folder.open_to_read(path)

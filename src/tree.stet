@@ -1,5 +1,7 @@
 // The project folders: every folder in them, and the files that matter. A node is named by its
 // position in `nodes`.
+part proofs/tree
+
 import ./identity { FileId }
 
 // A project folder has no parent, and its name is its whole path.
@@ -63,6 +65,17 @@ pub proof fn overlap_means_nesting(tree: Tree, one: Int, other: Int, inner: Int)
   }
 }
 
+pub proof fn essential_all_the_way_down(tree: Tree, outer: Int, inner: Int) {
+  decreases max(inner, 0)
+  claim if tree.covers(outer, inner) and tree.nodes[outer].is_essential {
+    tree.nodes[inner].is_essential
+  }
+
+  if tree.nodes.get(inner)?.parent is some(parent) {
+    essential_all_the_way_down(tree, outer, parent)
+  }
+}
+
 // A folder's path, with the slash that comes before the names in it.
 spec fn with_slash(path: [u8]) -> [u8] {
   if path == "/" { path } else { path + ['/'] }
@@ -104,4 +117,39 @@ pub fn Tree.path(self, at: Size) -> List<u8> {
   }
 
   path
+}
+
+// Whether a person who reads the two paths would say that `inner` is `outer`, or lies in it.
+pub spec fn lies_in(inner: [u8], outer: [u8]) -> Bool {
+  with_slash(outer).is_prefix_of(with_slash(inner))
+}
+
+// Whether the names are ones that a disk could have. None below a project folder is empty, has a
+// slash or comes twice in one folder, and no project folder lies in another.
+pub spec fn Tree.has_real_names(self) -> Bool {
+  (every node in @nodes {
+    if node.parent is not none {
+      node.name.size > 0 and every byte in node.name { byte != '/' }
+    }
+  })
+    and every i, one in @nodes {
+      every j, other in @nodes {
+        if i != j and one.parent == other.parent {
+          if one.parent is none {
+            not lies_in(one.name, other.name)
+          } else {
+            one.name != other.name
+          }
+        }
+      }
+    }
+}
+
+// So what's proved about positions in the tree is true of the paths that are printed.
+pub proof fn paths_show_nesting(tree: Tree, outer: Int, inner: Int) {
+  require tree.has_real_names(), 0 <= outer < tree.nodes.size, 0 <= inner < tree.nodes.size
+  claim lies_in(tree.path_of(inner), tree.path_of(outer)) == tree.covers(outer, inner)
+
+  covered_path_lies_in(tree, outer, inner)
+  if lies_in(tree.path_of(inner), tree.path_of(outer)) { inner_path_is_covered(tree, outer, inner) }
 }
