@@ -1,4 +1,6 @@
 // Chooses the folders to exclude.
+part proofs/plan
+
 import ./census { Placed }
 import ./tree {
   Tree, covering_is_transitive, essential_all_the_way_down, lies_in, overlap_means_nesting,
@@ -28,6 +30,27 @@ spec fn may_exclude(tree: Tree, folder: Int) -> Bool {
     and node.is_folder
     and node.parent is not none
     and not covers_essential(tree, folder)
+}
+
+// How many watches would be left if these folders were excluded. They may nest or repeat.
+spec fn left_by(tree: Tree, placed: [Placed], folders: [Size]) -> Int {
+  placed.count(watch => every folder in folders { not is_beneath(tree, watch, folder) })
+}
+
+spec fn is_largest_first(exclusions: [Exclusion]) -> Bool {
+  every i, earlier in exclusions {
+    every j, later in exclusions {
+      if i < j { earlier.saving >= later.saving }
+    }
+  }
+}
+
+// Compares a plan with a rival that has `size` folders and leaves `left` watches. A shorter rival
+// misses the target and leaves more, one that's as short leaves no fewer, and if the plan misses
+// the target then no rival at all leaves fewer.
+spec fn is_no_worse(plan: Plan, size: Int, left: Int, target: Int) -> Bool {
+  (if size < plan.exclusions.size { left > target and left > plan.remaining })
+    and (if size == plan.exclusions.size or plan.remaining > target { left >= plan.remaining })
 }
 
 // Returns the fewest exclusions that leave at most `target` watches, and of those the ones that
@@ -73,6 +96,17 @@ pub fn propose(tree: Tree, placed: [Placed], target: Int) -> Plan {
     }
   }
 
+  // The largest come first, and each one saves something.
+  claim is_largest_first(result.exclusions)
+  claim every exclusion in result.exclusions { exclusion.saving > 0 }
+
+  // No other choice of folders is better.
+  claim every rival: List<Size> {
+    if every folder in rival { may_exclude(tree, folder) } {
+      is_no_worse(result, rival.size, left_by(tree, placed, rival), target)
+    }
+  }
+
   largest_first = candidates(tree, placed).sorted_by(candidate => -candidate.saving)
   var plan = Plan { exclusions: [], remaining: placed.size }
   for at, candidate in largest_first {
@@ -85,6 +119,14 @@ pub fn propose(tree: Tree, placed: [Placed], target: Int) -> Plan {
     proof excluding_one_more(tree, placed, plan.exclusions, candidate)
     plan.exclusions.push(candidate)
     plan.remaining -= candidate.saving
+  }
+
+  prove every rival: List<Size> {
+    if every folder in rival { may_exclude(tree, folder) } {
+      is_no_worse(plan, rival.size, left_by(tree, placed, rival), target)
+    }
+  } by {
+    none_is_better(tree, placed, target, largest_first, plan, rival)
   }
 
   plan
@@ -156,6 +198,19 @@ proof fn excluding_one_more(tree: Tree, placed: [Placed], others: [Exclusion], n
   }
 }
 
+// Whether each folder that may be excluded, and has a watch beneath it, is in one of these.
+spec fn covers_all_that_help(tree: Tree, placed: [Placed], exclusions: [Exclusion]) -> Bool {
+  every watch in placed {
+    every folder in 0..tree.nodes.size {
+      if may_exclude(tree, folder) and is_beneath(tree, watch, folder) {
+        any exclusion in exclusions {
+          tree.covers(exclusion.folder, folder) and is_beneath(tree, watch, exclusion.folder)
+        }
+      }
+    }
+  }
+}
+
 // Returns the outermost folders that may be excluded and have watches beneath them.
 fn candidates(tree: Tree, placed: [Placed]) -> List<Exclusion> {
   claim every exclusion in result { may_exclude(tree, exclusion.folder) }
@@ -167,13 +222,8 @@ fn candidates(tree: Tree, placed: [Placed]) -> List<Exclusion> {
     exclusion.saving == placed.count(watch => is_beneath(tree, watch, exclusion.folder))
   }
 
-  claim every watch in placed {
-    every folder in 0..tree.nodes.size {
-      if may_exclude(tree, folder) and is_beneath(tree, watch, folder) {
-        is_excluded(tree, watch, result)
-      }
-    }
-  }
+  claim every exclusion in result { exclusion.saving > 0 }
+  claim covers_all_that_help(tree, placed, result)
 
   outermost = outermost_excludable(tree)
   var savings = List.filled(tree.nodes.size, 0)

@@ -1,3 +1,4 @@
+import random
 import ./samples { Sample, Sketch }
 
 fn Sample.may_exclude(self, folder: Size) -> Bool {
@@ -28,6 +29,7 @@ test "a plan keeps the rules and its promises" (sketches: List<Sketch>, target: 
   plan = propose(sample.tree, sample.placed, Int(target) % (sample.placed.size + 1))
   folders = plan.exclusions.map(exclusion => exclusion.folder)
   expect plan.remaining == sample.left_by(folders)
+  expect plan.exclusions.map(exclusion => -exclusion.saving).is_sorted()
   for exclusion in plan.exclusions {
     expect sample.may_exclude(exclusion.folder)
     expect exclusion.saving == sample.watches_beneath(exclusion.folder).size
@@ -45,6 +47,52 @@ test "no other choice is shorter, or as short and saves more" (sketches: List<Sk
     best = outcomes.filter(((_, left)) => left <= max(target, fewest_left)).min()
     expect best == (plan.exclusions.size, plan.remaining)
   }
+}
+
+// Returns the most that can be saved in `folder`, or in all the projects, by each number of
+// exclusions from 0 up. It tries every way to share them out among the subfolders.
+fn Sample.best_savings(self, folder: Size?) -> List<Int> {
+  var best: List<Int> = [0]
+  for at, node in @tree.nodes {
+    if node.parent != folder { continue }
+    below = @best_savings(at)
+    var shared = List.filled(best.size + below.size - 1, 0)
+    for i, so_far in best {
+      for j, here in below { shared[i + j] = max(shared[i + j], so_far + here) }
+    }
+
+    best = shared
+  }
+
+  if folder is some(at) and @may_exclude(at) { [0, @watches_beneath(at).size] } else { best }
+}
+
+fn expect_the_best_plans(sample: Sample) {
+  left = sample.best_savings(none).map(saving => sample.placed.size - saving)
+  fewest_left = left.min() else panic("excluding nothing is a choice")
+
+  // The best plan only changes at these targets.
+  for target in left.flat_map(count => [count - 1, count]) {
+    plan = propose(sample.tree, sample.placed, target)
+    expect left.find_where(count => count <= max(target, fewest_left)) == plan.exclusions.size
+    expect plan.remaining == left[plan.exclusions.size]
+  }
+}
+
+test "nor is any in a tree that's too large to list the choices" (seed: u32) {
+  var rng = random.new(Int(seed)), sketches = List<Sketch>()
+  for at in 0..60 {
+    // Few marks, and parents among the first folders, leave many folders to choose from.
+    sketches.push(Sketch {
+      parent: u8(rng.below(at / 4 + 1)),
+      is_file: rng.below(4) == 0,
+      by_editor: rng.below(4),
+      by_builder: rng.below(2),
+      mark: if at > 10 and rng.below(12) == 0 { 2 } else { 0 },
+    })
+  }
+
+  expect_the_best_plans(Sample.of(sketches))
 }
 
 test "a tie goes to the folder that was found first" {
