@@ -2,6 +2,7 @@
 part proofs/plan
 
 import ./census { Placed }
+import ./processes { Watch }
 import ./tree {
   Tree, covering_is_transitive, essential_all_the_way_down, lies_in, overlap_means_nesting,
   paths_show_nesting,
@@ -169,6 +170,23 @@ pub proof fn paths_keep_the_rules(tree: Tree, placed: [Placed], target: Int, pla
     }
   } by {
     essential_all_the_way_down(tree, at, exclusion.folder)
+  }
+}
+
+// A file that has an essential name stays watched, so its watches are never promised as a saving,
+// whatever other names it has.
+pub proof fn essential_files_are_never_promised(
+  tree: Tree,
+  watches: [Watch],
+  target: Int,
+  placed: [Placed],
+  plan: Plan,
+) {
+  require placed == census.place(watches, tree.nodes), plan == propose(tree, placed, target)
+  claim every watch in placed {
+    if any node in tree.nodes { node.file == watch.file and node.is_essential } {
+      not is_excluded(tree, watch, plan.exclusions)
+    }
   }
 }
 

@@ -35,6 +35,9 @@ test "a plan keeps the rules and its promises" (sketches: List<Sketch>, target: 
     expect exclusion.saving == sample.watches_beneath(exclusion.folder).size
       and exclusion.saving > 0
     expect folders.count(other => sample.covers(other, exclusion.folder)) == 1
+    for watch in sample.watches_beneath(exclusion.folder) {
+      expect not sample.names_of(watch.file).any(name => sample.is_essential(name))
+    }
   }
 }
 
