@@ -35,8 +35,9 @@
   help is listed.
 - Excluding one name of a hard-linked or bind-mounted file frees its watch only if the tool doesn't
   also watch it by another name.
-- A symbolic link in an essential folder's path, as it was typed, is essential too.
+- Each symbolic link that an essential folder's path goes through is essential too, whether it was
+  typed or is in another link's target. A folder that the path only enters and leaves by `..` isn't.
 - An essential folder is refused unless it's found in a project folder, holds one, or is reached by
-  a link in one.
+  a link in one. It's also refused if one of its links is in a part of a project that can't be read.
 - Paths are printed in full, with links resolved. One that has a control character or isn't UTF-8 is
   quoted as `$'…'`.

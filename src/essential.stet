@@ -5,25 +5,48 @@ import io
 import system { Setting }
 import ./identity { FileId }
 
-// `links` are the symbolic links in the path as it was given. In node_modules/ours, where ours is a
-// link to a workspace, excluding node_modules would hide the very path that was marked.
-pub data Mark { path: Path, folder: FileId, links: List<FileId> }
+// `links` are all the symbolic links that the path goes through, including those in other links'
+// targets. In node_modules/ours, where ours is a link to a workspace, excluding node_modules would
+// hide the very path that was marked.
+pub data Mark { path: Path, folder: FileId, links: List<Link> }
+
+// `folder` is where the link itself is.
+pub data Link { file: FileId, folder: Path }
+
+// Linux follows no more than this for one path, so only links that change as they're read reach it.
+const max_links = 40
 
 pub fn Mark.of(given: Setting) -> Mark {
   path: Path = "{given}"
   metadata = file_details.metadata(path, follow: true) else fail io.error(path, :missing)
   if metadata.kind is not :folder { fail io.error(path, :not_folder) }
-  Mark { path, folder: FileId.of(metadata), links: links_in(given) }
+
+  var mark = Mark { path, folder: FileId.of(metadata), links: [] }
+  mark.add_links(".", given.exact_bytes())
+  mark
 }
 
-fn links_in(given: Setting) -> List<FileId> {
-  var links = List<FileId>(), prefix: Setting = if given.starts_with("/") { "/" } else { "." }
-  for name in given.split_settings("/") {
+// Adds the links that `route` goes through, if it's followed from the folder `start`. Each `..` is
+// left for the kernel, since after a link it doesn't lead back to the name before.
+fn Mark.add_links(edit self, start: [u8], route: [u8]) {
+  var folder: List<u8> = if route.starts_with("/") { "/".bytes } else { start }
+  for name in route.split('/') {
     if name.is_empty() { continue }
-    prefix = prefix.join_path(name)
-    found = file_details.metadata("{prefix}", follow: false)
-    if found is some(metadata) and metadata.kind is :link { links.push(FileId.of(metadata)) }
-  }
+    next = concat([folder, if folder == "/" { "" } else { "/" }, name])
+    found = file_details.metadata(path_of(next), follow: false)
+    if found is some(metadata) and metadata.kind is :link {
+      if @links.size == max_links { fail io.error(@path, :changed) }
+      @links.push(Link { file: FileId.of(metadata), folder: path_of(folder) })
 
-  links
+      // One such as /proc/PID/cwd jumps straight to its folder, and may not be read.
+      if not io.is_within(path_of(folder), "/proc") {
+        @add_links(folder, file_details.link_target(path_of(next)))
+      }
+    }
+
+    folder = next
+  }
 }
+
+// A link's target may name any path. It's only looked at, as the kernel does to follow the link.
+fn path_of(bytes: [u8]) -> Path { system.any_path(system.decode_file_name(bytes)) }

@@ -241,6 +241,29 @@ test "a link in an essential folder's path isn't covered either" with scenarios 
   })
 }
 
+test "nor is a link that another link leads through" with scenarios {
+  with_machine(() => {
+    write_file("app/real/src/main.js", "")
+    write_file("app/links/notes", "")
+    file_details.make_symlink("links/mid", "app/first")
+    file_details.make_symlink("../real", "app/links/mid")
+    add_process(7, "code", [watching(["app/links", "app/real/src"])])
+    add_process(8, "tsc", [watching(["app/build"])])
+    expect exclusions("app -e app/first/src") == ["1  /here/app/build"]
+  })
+}
+
+test "an essential folder is refused if a link on the way to it can't be seen" with scenarios {
+  with_machine(() => {
+    add_editor_and_builder()
+    file_details.make_symlink("../../../src", "app/node_modules/right/lib/ours")
+    file_details.chmod("app/node_modules/right", 0o100)
+    result = run_command("app -p 7 -t 0 -e app/node_modules/right/lib/ours")
+    expect result.exit_code == 2 and result.stdout == ""
+    expect result.stderr.contains("wasn't found in the project folders")
+  })
+}
+
 test "a file with an essential name isn't promised as a saving under another" with scenarios {
   with_machine(() => {
     add_editor_and_builder()

@@ -18,8 +18,8 @@ pub type Projects {
   volumes: Map<Int, Volume?> = Map(),  // by the device that stat gives
 }
 
-// An essential folder that the walk didn't come across. It's probably a slip, and if it's below a
-// folder that can't be read, an exclusion might cover it unnoticed.
+// The walk didn't come across an essential folder, or a link on the way to it. It's probably a
+// slip, and if it's below a folder that can't be read, an exclusion might cover it unnoticed.
 pub data NotFound { path: Text }
 
 NotFound is Shown {
@@ -61,15 +61,24 @@ fn is_covered_by_another(folders: [Path], at: Size) -> Bool {
 }
 
 fn is_accounted_for(mark: Mark, folders: [Path], seen: Set<FileId>) -> Bool {
+  for link in mark.links {
+    if not seen.has(link.file) and is_in_a_project(link.folder, folders) { return false }
+  }
+
   if seen.has(mark.folder) { return true }
-  if folders.any(folder => io.is_within(mark.path, folder)) { return false }
+  if is_in_a_project(mark.path, folders) { return false }
 
   // It isn't in a project, but it may hold one, or be reached by a link in one.
-  folders.any(folder => io.is_within(folder, mark.path)) or mark.links.any(link => seen.has(link))
+  folders.any(folder => io.is_within(folder, mark.path))
+    or mark.links.any(link => seen.has(link.file))
+}
+
+fn is_in_a_project(path: Path, folders: [Path]) -> Bool {
+  folders.any(folder => io.is_within(path, folder))
 }
 
 fn Projects.add(edit self, path: Path, folder: io.Folder, watched: Set<FileId>, marks: [Mark]) {
-  marked = Set.of(marks.flat_map(mark => mark.links + [mark.folder]))
+  marked = Set.of(marks.flat_map(mark => mark.links.map(link => link.file) + [mark.folder]))
   top = system.raw_name_bytes(io.real_path(path))
   top_metadata = file_details.metadata_of(folder)
   top_node = Node {

@@ -66,3 +66,13 @@ for spelling in ["alias/modules/ours", f"{app}/modules/ours/", "app/modules/thei
     excluded = [line.split()[1] for line in report[report.index("SAVES  EXCLUDE") + 1 :]]
     assert f"{app}/modules/big" in excluded and f"{app}/modules" not in excluded, report
     assert (f"{app}/src" in excluded) == ("theirs" in spelling), report
+
+# Links that aren't typed count too, whatever their names, and /proc's own links can be followed.
+os.mkdir("app/links")
+os.symlink("../src", b"app/links/mid\xff")
+os.symlink(b"./links/./mid\xff/", "app/first")
+watch(["app/links"])
+for spelling in ["app/first", "app/./first/../first/.", f"/proc/{me}/cwd/alias/first"]:
+    report = run("app", "--target", "0", f"--essential={spelling}", exit_code=1)
+    excluded = [line.split()[1] for line in report[report.index("SAVES  EXCLUDE") + 1 :]]
+    expect(excluded, [f"{app}/modules", f"$'{app}/odd\\x0a\\xff'"])
