@@ -1,5 +1,6 @@
 import system { FakeDisk }
 import ./kernel { Comparison, FileHandle, Kernel }
+import ./layouts { Layout, path_of }
 
 data KernelWithoutHandles {}
 
@@ -62,3 +63,27 @@ test "a project folder has to be a folder" {
 }
 
 test "the root's path has one slash" { expect walk(["/"], Set()).paths().has("/here/app") }
+
+test "just the marked folders, their contents and their links are essential" (seed: u32)
+    with Fs, Disk, FileInfo, FileControl = FakeDisk.new() {
+  layout = Layout.draw(seed)
+  layout.make()
+  folders = layout.projects.map(project => path_of(project.text))
+  marks = layout.marks.map(mark => Mark.of(system.any_setting(mark.text)))
+  everything = Set.of(layout.entries.keys().map(path => id_of(path_of(path))))
+  if layout.marks.any(mark => layout.is_stray(mark)) {
+    expect walk(folders, everything, marks) fails NotFound { .. }
+    return
+  }
+
+  found = walk(folders, everything, marks)
+  paths = found.paths()
+  expect paths.sorted()
+    == layout.entries.keys().filter(path => layout.is_in_a_project(path)).sorted()
+  expect found.warnings.is_empty()
+  for at, node in found.tree.nodes {
+    expect (paths[at], node.is_essential) == (paths[at], layout.is_essential(paths[at]))
+    expect node.file == id_of(path_of(paths[at]))
+    expect node.is_folder == (layout.entries[paths[at]] is :folder)
+  }
+}

@@ -1,0 +1,121 @@
+// Drawn disks with symbolic and hard links, and drawn ways to spell the folders on them. A spelling
+// is made by wandering about, so where it leads is known without resolving it.
+import file_details
+import io
+import random { Rng }
+import system
+
+// `text` leads to the folder `end`, through the symbolic links at `links`.
+pub data Route { text: Text, end: Text, links: List<Text> = [] }
+
+// A file's `original` is the first name that it had.
+pub type Kind = folder | file(original: Text) | link(Route)
+
+// `entries` has all that's in /here, by its real path.
+pub data Layout { entries: Map<Text, Kind>, projects: List<Route> = [], marks: List<Route> = [] }
+
+// Some names begin with others, which a comparison of paths could mistake for nesting.
+const names: List<Text> = ["a", "ab", "a.b", "b", "..b"]
+
+// This keeps a route within the 40 links that Linux will follow.
+const max_links = 20
+
+pub fn is_within(inner: Str, outer: Str) -> Bool { "{inner}/".starts_with("{outer}/") }
+
+fn parent_of(path: Str) -> Str { path.cut_last('/').0 }
+
+pub fn path_of(text: Str) -> Path { system.any_path(text) }
+
+pub fn Layout.draw(seed: u32) -> Layout {
+  var rng = random.new(Int(seed)), layout = Layout { entries: Map.of_pairs([("/here", :folder)]) }
+  for round in 0..36 {
+    parent = one_of(layout.folders(), edit rng)
+    path = "{parent}/{one_of(names, edit rng)}"
+    if layout.entries.has(path) { continue }
+    originals = layout.entries.filter_map((_, kind) => if kind is :file(original) {
+      some(original)
+    } else {
+      none
+    })
+
+    layout.entries[path] = match if round < 8 { 0 } else { rng.below(8) } {
+      0..=2 => :folder
+      3 => :file(path)
+      4 => :file(rng.choice(originals) else path)
+      else => :link(layout.wander(parent, rng.between(1, 4), edit rng))
+    }
+  }
+
+  for _ in 0..rng.between(1, 3) {
+    layout.projects.push(layout.wander("/here", rng.between(1, 3), edit rng))
+  }
+
+  for _ in 0..rng.between(0, 3) {
+    layout.marks.push(layout.wander("/here", rng.between(2, 8), edit rng))
+  }
+
+  layout
+}
+
+fn one_of(choices: [Text], edit rng: Rng) -> Text {
+  rng.choice(choices) else panic("there's always a choice")
+}
+
+fn Layout.wander(self, start: Str, steps: Int, edit rng: Rng) -> Route {
+  var route = Route { text: "", end: start }
+  if rng.below(5) == 0 { route = Route { text: "/here/", end: "/here" } }
+  for _ in 0..steps {
+    var moves: List<Route> = [Route { text: ".", end: route.end }]
+    if route.end != "/here" { moves.push(Route { text: "..", end: parent_of(route.end) }) }
+    for path, kind in @entries {
+      (parent, some(name)) = path.cut_last('/') else panic("the paths are absolute")
+      if parent != route.end { continue }
+      match kind {
+        :folder => moves.push(Route { text: name, end: path })
+        :file(_) => {}
+        :link(target) => if route.links.size + target.links.size < max_links {
+          moves.grow_by(2, Route { text: name, end: target.end, links: target.links + [path] })
+        }
+      }
+    }
+
+    move = rng.choice(moves) else panic("it can always stay put")
+    route.text += move.text + if rng.below(6) == 0 { "//" } else { "/" }
+    route.end = move.end
+    route.links += move.links
+  }
+
+  if rng.below(3) > 0 { route.text = route.text.trim_suffix("/") }
+  route
+}
+
+// Makes it on the test's disk.
+pub fn Layout.make(self) {
+  for path, kind in @entries {
+    match kind {
+      :folder => io.make_folders(path_of(path))
+      :file(original) if original == path => io.save(path_of(path), "")
+      :file(original) => file_details.make_hard_link(path_of(original), path_of(path))
+      :link(target) => file_details.make_symlink(path_of(target.text), path_of(path))
+    }
+  }
+}
+
+pub fn Layout.folders(self) -> List<Text> {
+  @entries.keys().filter(path => @entries[path] is :folder)
+}
+
+pub fn Layout.is_in_a_project(self, path: Str) -> Bool {
+  @projects.any(project => is_within(path, project.end))
+}
+
+pub fn Layout.is_essential(self, path: Str) -> Bool {
+  @marks.any(mark => is_within(path, mark.end) or mark.links.has(path))
+}
+
+// Whether the mark has nothing to do with the project folders.
+pub fn Layout.is_stray(self, mark: Route) -> Bool {
+  not @is_in_a_project(mark.end)
+    and not @projects.any(project => is_within(project.end, mark.end))
+    and not mark.links.any(link => @is_in_a_project(link))
+}
