@@ -105,6 +105,11 @@ pub fn Layout.folders(self) -> List<Text> {
   @entries.keys().filter(path => @entries[path] is :folder)
 }
 
+pub fn Layout.names_of(self, path: Str) -> List<Text> {
+  if @entries[path] is not :file(_) { return [path] }
+  @entries.keys().filter(other => @entries[other] == @entries[path])
+}
+
 pub fn Layout.is_in_a_project(self, path: Str) -> Bool {
   @projects.any(project => is_within(path, project.end))
 }

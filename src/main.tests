@@ -1,8 +1,10 @@
 // These tests run the real main on a simulated machine, whose /proc is made of ordinary files.
 import codec
 import file_details
+import random
 import server/scenarios { CommandResult, main_host, run_command, start_command, write_file }
 import ./kernel { Comparison, FileHandle, Kernel }
+import ./layouts { Layout, is_within, path_of }
 
 // `shared_files` lists the (pid, fd) pairs that all lead to one open file. `subvolumes` has the
 // paths at which btrfs subvolumes of mount 40 begin.
@@ -269,6 +271,46 @@ test "a file with an essential name isn't promised as a saving under another" wi
     add_editor_and_builder()
     file_details.make_hard_link("app/src/main.js", "app/build/main.js")
     expect exclusions("app -e app/src") == ["9  /here/app/node_modules", "1  /here/app/build"]
+  })
+}
+
+// Returns the rows that should be proposed for a target of 0, given each watch's listed path.
+fn Layout.all_exclusions(self, listed: [Str]) -> List<Text> {
+  allowed = @folders().filter(folder => {
+    @projects.any(project => folder != project.end and is_within(folder, project.end))
+      and not @entries.any((path, _) => is_within(path, folder) and @is_essential(path))
+  })
+
+  allowed
+    .filter(folder => allowed.count(other => is_within(folder, other)) == 1)
+    .map(folder => "{listed.count(path => is_within(path, folder))}  {folder}")
+    .filter(row => not row.starts_with("0 "))
+}
+
+test "on a drawn disk, the printed paths and savings keep the rules" (seed: u32) with scenarios {
+  var layout = Layout.draw(seed), rng = random.new(Int(seed) + 1)
+  layout.marks = layout.marks.filter(mark => not layout.is_stray(mark))
+  words = layout.projects.map(project => project.text) + layout.marks.map(mark => "-e {mark.text}")
+  watchable = layout.entries.keys().filter(path => layout.entries[path] is not :link(_))
+  (editor, builder) = (watchable, rng.sample(watchable, watchable.size / 2))
+  scenarios.run(main, autostart: false, () => {
+    layout.make()
+    add_process(7, "code", [watching(editor.map(path => path_of(path)))])
+    add_process(8, "tsc", [watching(builder.map(path => path_of(path)))])
+    output = run_command("{words.join(" ")} -p 7,8 --list").stdout
+    listed = output.lines().map(line => line.cut('\t').1 else panic("each line has a tab"))
+    expect listed.size == editor.size + builder.size
+    for at, watched in editor + builder {
+      names = layout.names_of(watched).filter(name => layout.is_in_a_project(name))
+      if names.is_empty() {
+        expect listed[at].starts_with("unresolved: ")
+      } else {
+        expect names.has(listed[at])
+        expect layout.is_essential(listed[at]) == names.any(name => layout.is_essential(name))
+      }
+    }
+
+    expect exclusions(words.join(" ")).sorted() == layout.all_exclusions(listed).sorted()
   })
 }
 
