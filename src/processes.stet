@@ -2,7 +2,7 @@
 import io
 import ./fdinfo
 import ./identity { FileId }
-import ./kernel { Kernel }
+import ./kernel { Comparison, Kernel }
 
 pub type Pid = Int where 1 <= it <= 0x7fff_ffff
 
@@ -26,11 +26,34 @@ data Descriptor { pid: Pid, fd: i32, entries: List<fdinfo.Entry> }
 // Has the first descriptor that was seen for each inotify instance.
 type Instances { distinct: List<Descriptor> = [], has_guessed: Bool = false }
 
+spec fn was_compared(one: Descriptor, other: Descriptor, answer: Comparison) -> Bool {
+  any Kernel.compare(pid, fd, other_pid, other_fd) returned given {
+    pid == one.pid
+      and fd == one.fd
+      and other_pid == other.pid
+      and other_fd == other.fd
+      and given == answer
+  }
+}
+
 // Adds the descriptor's instance, or if that's already here, returns the process that it's under.
 //
 // Equal watches don't settle it. Two runs of one tool have them, and are charged twice, while one
 // instance may change between two reads. So they only count if the kernel won't say.
 fn Instances.add(edit self, take descriptor: Descriptor) -> Pid? {
+  claim @distinct == if result is none { old @distinct + [old descriptor] } else { old @distinct }
+  claim if old @has_guessed { @has_guessed }
+
+  // Unless it owns up to a guess, it goes by the kernel's word alone.
+  claim if not @has_guessed {
+    match result {
+      none => every known in old @distinct { was_compared(known, old descriptor, :different) }
+      some(holder) => any known in old @distinct {
+        known.pid == holder and was_compared(known, old descriptor, :same)
+      }
+    }
+  }
+
   var lookalike: Pid? = none, is_unsure = false
   for known in @distinct {
     match Kernel.compare(i32(known.pid), known.fd, i32(descriptor.pid), descriptor.fd) {
