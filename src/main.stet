@@ -60,6 +60,12 @@ table Outcome  | exit_code: u8 {
 }
 
 fn run(options: Options) -> Outcome {
+  // If anything couldn't be read, the exit code says so.
+  claim if succeeds and result is :done | :out_of_reach {
+    (every processes.survey(_) returned read { read.warnings.is_empty() })
+      and every projects.walk(_, _, _) returned walked { walked.warnings.is_empty() }
+  }
+
   survey = processes.survey(options.pids.flat_map(list => list.pids))
   for warning in survey.warnings { complain(warning) }
   if survey.processes.is_empty() { return :failed }
@@ -81,6 +87,16 @@ fn run(options: Options) -> Outcome {
 }
 
 fn print_report(options: Options, holders: [Process], tree: Tree, placed: [Placed]) -> Outcome {
+  // The exit code says whether the plan meets the target that the user gave.
+  claim if succeeds and options.target is some(most) {
+    result
+      == if plan.propose(tree, placed, most).remaining <= most {
+        Outcome.done
+      } else {
+        Outcome.out_of_reach
+      }
+  }
+
   target = if options.target is some(watches) {
     Target { watches }
   } else {

@@ -408,6 +408,35 @@ test "the watches in a folder that can't be read are unresolved, with a warning"
   })
 }
 
+test "whichever call to the disk fails, the answer is the same or there's a warning"
+    with scenarios {
+  with_machine(() => {
+    add_editor_and_builder()
+    file_details.make_symlink("../src", "app/node_modules/ours")
+    file_details.make_symlink("app/node_modules/ours", "shortcut")
+    arguments = "app app/src docs -p 7,8 -t 5 -e shortcut -e app/build"
+    expected = run_command(arguments)
+    expect expected.exit_code == 1 and expected.stderr == ""
+
+    var calls_before = 0, is_past_the_end = false
+    while not is_past_the_end {
+      main_host().edit_disk(disk => disk.failing_calls = [calls_before])
+      result = run_command(arguments)
+      expect result == expected or (result.exit_code is 2 | 3 and result.stderr != "")
+
+      // Even a report that's incomplete spares what's essential.
+      for folder in ["node_modules", "src", "build"] {
+        expect not paragraph(result, 4).any(row => row.ends_with("/here/app/{folder}"))
+      }
+
+      main_host().edit_disk(disk => is_past_the_end = not disk.failing_calls.is_empty())
+      calls_before += 1
+    }
+
+    expect calls_before > 50
+  })
+}
+
 test "a project folder has to exist" with scenarios {
   with_machine(() => {
     add_process(7, "code", [])
