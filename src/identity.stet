@@ -14,11 +14,20 @@ pub fn FileId.of(metadata: Metadata) -> FileId {
 
 // Decodes the kernel's own form, which fdinfo prints: 12 bits of major above 20 bits of minor.
 pub fn Device.from_kernel(number: u32) -> Device {
+  claim result.major * (1 << 20) + result.minor == number and result.minor < 1 << 20
+
   Device { major: number >> 20, minor: number & 0xf_ffff }
 }
 
 // Decodes the form that stat returns, in which the major sits between the two parts of the minor.
 pub fn Device.from_stat(number: u64) -> Device {
+  // This is the C library's makedev.
+  claim number
+    == result.minor % (1 << 8)
+      + result.major % (1 << 12) * (1 << 8)
+      + result.minor / (1 << 8) * (1 << 20)
+      + result.major / (1 << 12) * (1 << 44)
+
   Device {
     major: u32(((number >> 8) & 0xfff) | ((number >> 32) & 0xffff_f000)),
     minor: u32((number & 0xff) | ((number >> 12) & 0xffff_ff00)),
