@@ -150,6 +150,5 @@ pub proof fn paths_show_nesting(tree: Tree, outer: Int, inner: Int) {
   require tree.has_real_names(), 0 <= outer < tree.nodes.size, 0 <= inner < tree.nodes.size
   claim lies_in(tree.path_of(inner), tree.path_of(outer)) == tree.covers(outer, inner)
 
-  covered_path_lies_in(tree, outer, inner)
   if lies_in(tree.path_of(inner), tree.path_of(outer)) { inner_path_is_covered(tree, outer, inner) }
 }

@@ -93,7 +93,6 @@ proof fn the_first_save_most(all: [Exclusion], is_picked: fn(Exclusion) -> Bool,
   rest = all[..all.size - 1]
   if is_picked(last) or count == all.size {
     the_first_save_most(rest, is_picked, count - 1)
-    prove total(all[..count]) == total(rest[..count - 1]) + all[count - 1].saving
   } else {
     the_first_save_most(rest, is_picked, count)
   }
@@ -145,10 +144,8 @@ proof fn none_is_better(
   claim is_no_worse(plan, rival.size, left_by(tree, placed, rival), target)
 
   size = plan.exclusions.size
-  prove plan.exclusions == all[..size]
   if rival.size < size {
     rival_saves_no_more(tree, placed, all, rival, size - 1)
-    prove total(all[..size]) == total(all[..size - 1]) + all[size - 1].saving
   } else if rival.size == size or size == all.size {
     rival_saves_no_more(tree, placed, all, rival, size)
   }
