@@ -42,16 +42,21 @@ pub fn Layout.draw(seed: u32) -> Layout {
       0..=2 => :folder
       3 => :file(path)
       4 => :file(rng.choice(originals) else path)
-      else => :link(layout.wander(parent, rng.between(1, 4), edit rng))
+      else => :link(layout.wander(parent, rng.below(3), edit rng))
     }
   }
 
   for _ in 0..rng.between(1, 3) {
-    layout.projects.push(layout.wander("/here", rng.between(1, 3), edit rng))
+    layout.projects.push(layout.wander("/here", rng.below(3), edit rng))
   }
 
-  for _ in 0..rng.between(0, 3) {
-    layout.marks.push(layout.wander("/here", rng.between(2, 8), edit rng))
+  // Half of the time, there's a project folder that holds all the others.
+  if rng.below(2) == 0 {
+    layout.projects.insert(rng.below(layout.projects.size + 1), Route { text: ".", end: "/here" })
+  }
+
+  for _ in 0..rng.between(1, 3) {
+    layout.marks.push(layout.wander("/here", rng.below(4), edit rng))
   }
 
   layout
@@ -61,20 +66,22 @@ fn one_of(choices: [Text], edit rng: Rng) -> Text {
   rng.choice(choices) else panic("there's always a choice")
 }
 
+// Goes to any folder or link, and then takes some steps from there. Links are the likelier choice,
+// so that routes often go through several.
 fn Layout.wander(self, start: Str, steps: Int, edit rng: Rng) -> Route {
-  var route = Route { text: "", end: start }
-  if rng.below(5) == 0 { route = Route { text: "/here/", end: "/here" } }
-  for _ in 0..steps {
+  to_the_top = if rng.below(4) == 0 { "/here/" } else { "../".repeat(start.count("/") - 1) }
+  var route = Route { text: to_the_top, end: "/here" }
+  for step in 0..=steps {
     var moves: List<Route> = [Route { text: ".", end: route.end }]
     if route.end != "/here" { moves.push(Route { text: "..", end: parent_of(route.end) }) }
     for path, kind in @entries {
-      (parent, some(name)) = path.cut_last('/') else panic("the paths are absolute")
-      if parent != route.end { continue }
+      below = path.strip_prefix("{route.end}/") else continue
+      if step > 0 and below.has('/') { continue }
       match kind {
-        :folder => moves.push(Route { text: name, end: path })
+        :folder => moves.push(Route { text: below, end: path })
         :file(_) => {}
         :link(target) => if route.links.size + target.links.size < max_links {
-          moves.grow_by(2, Route { text: name, end: target.end, links: target.links + [path] })
+          moves.grow_by(3, Route { text: below, end: target.end, links: target.links + [path] })
         }
       }
     }
