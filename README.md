@@ -54,20 +54,45 @@ warned that something couldn't be read or told apart, it exits with 3, whatever 
 
 **Proved,** for any list of watches and any tree of folders:
 - Matching keeps each watch exactly once. It's put under a file with its device and inode, and is
-  unresolved only if the tree has no such file.
+  unresolved only if the tree has no such file. Both of the kernel's forms of a device number are
+  decoded exactly.
+- A file with several names in the tree is counted under the first essential one, or else the first.
+  If it has an essential one, its watches are never promised as a saving.
 - No exclusion is inside another, is a whole project folder, or covers anything that the tree has
-  marked essential. All that's in an essential folder is marked too.
+  marked essential. A node is marked just when it was added as essential or is in a folder that was.
 - Each saving is the number of watches beneath that folder. No watch is promised twice, and the
   number that's left is the number beneath no exclusion.
-- The list stops once the target is met, and misses it only if no other exclusion would help.
+- No shorter list of folders that may be excluded reaches the target, and none that's as short saves
+  more. If the target is missed, no such list leaves fewer watches. The largest come first, and each
+  saves something.
+- A node's path is its parent's, a slash and its name. What's said above about nesting, covering and
+  savings is true of those paths too, if no name in the tree is empty, has a slash or comes twice in
+  a folder, and no project folder lies in another. That the walk gives such a tree is only tested.
+
+**Proved of single steps:**
+- A descriptor is taken for a known instance, or for a new one, only on the kernel's word, unless
+  it's recorded as a guess. Turning the instances into watches, and a guess into a warning, is only
+  tested.
+- If reading /proc or the walk gave a warning, the run doesn't count as complete. A report with
+  `--target` counts as a success just when its plan meets the target. That each failure gives a
+  warning, and the exit codes themselves, are only tested.
+
+**Checked when it's built:** the Stet code may only read files, and may not run programs or use the
+network.
 
 **Only tested:**
-- Getting that list and that tree: reading /proc, counting an instance once when a dup or a fork
-  shares it, walking the folders, and finding the essential ones. The scripts in test/ check these
-  against real watches. By hand, 206,000 watches on 137,000 paths took 1.6 s.
-- That no shorter list would reach the target, against a search of every choice in small trees.
-- The totals for subtrees, and the printing of every path and number.
-- Matching on btrfs, which has only been tried on a simulated disk.
+- Reading /proc, and counting each instance once. Drawn mixes of dups, forks and identical instances
+  are tried on a simulated kernel and on the real one. Nothing checks a process that reuses a
+  descriptor's number while it's being read, which can make a count wrong with no warning.
+- Walking the folders, and finding the essential ones and the links that lead to them. Drawn disks
+  with chains of links, `..`, hard links, overlapping project folders and several marks are run
+  through the whole program. The scripts in test/ try fixed cases and a large project with real
+  watches. By hand, 206,000 watches on 137,000 paths took 1.6 s.
+- That a failed read is reported, by failing each of one run's calls to a simulated disk in turn.
+- Which folder wins a tie, the default target, the totals for subtrees, and the printing of every
+  path and number. A quoted path is checked to read back as the same bytes.
+- Matching on btrfs, which has only been tried on a simulated disk, and bind mounts, which have only
+  been tried as trees that have a folder twice.
 
 Two system calls, `kcmp` and `name_to_handle_at`, are made by src/kernel.c. That runs inside the
-program, and the proofs assume that it behaves.
+program, and the proofs and the check above assume that it behaves.
