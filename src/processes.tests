@@ -1,33 +1,40 @@
-// Draws a history of opens, dups, forks and closes, and compares the survey with what the kernel
-// would charge for it.
+// Draws a history of opens, dups, forks, closes and threads, and compares the survey with what the
+// kernel would charge for it.
 import system { FakeDisk }
 import ./kernel { FileHandle }
 
 // With so few inodes to watch, separate instances are often identical.
 type Inodes = Int where 0 <= it <= 2
 
-// `by` picks one of the processes, and `which` one of its descriptors.
+// `by` picks one of the threads, and `which` one of its descriptors.
 type Step =
   | open(by: u8, watching: Inodes)
   | dup(by: u8, which: u8)
   | close(by: u8, which: u8)
   | fork(by: u8)
+  | start_thread(by: u8, has_own_table: Bool)
+  | end_thread(by: u8)
 
 // Process IDs wrap around, so a child's may be lower than its parent's.
 const pids: List<Pid> = [50, 7, 300, 12, 9]
 
-// `tables` has each process's descriptors, and the instance that each leads to. An instance watches
-// the inodes from 1 to its number in `sizes`. The kernel won't compare those of `secretive`.
+// `table` is a position in the machine's `tables`. A main thread's ID is its process's.
+data Thread { pid: Pid, table: Size }
+
+// A table has descriptors, and the instance that each leads to. An instance watches the inodes from
+// 1 to its number in `sizes`. The kernel won't compare the threads of `secretive`.
 shared type Machine {
-  tables: Map<Pid, Map<Int, Size>> = Map.of_pairs([(pids[0], Map())]),
+  threads: Map<Pid, Thread> = Map.of_pairs([(pids[0], Thread { pid: pids[0], table: 0 })]),
+  tables: List<Map<Int, Size>> = [Map()],
   sizes: List<Inodes> = [],
   secretive: List<Pid> = [],
 }
 
 Machine is Kernel {
-  fn compare(self, pid: i32, fd: i32, other_pid: i32, other_fd: i32) -> Comparison {
-    if @secretive.has(Pid(pid)) or @secretive.has(Pid(other_pid)) { return :unknown }
-    is_same = @tables[Pid(pid)][Int(fd)] == @tables[Pid(other_pid)][Int(other_fd)]
+  fn compare(self, id: i32, fd: i32, other_id: i32, other_fd: i32) -> Comparison {
+    (one, other) = (@threads[Pid(id)], @threads[Pid(other_id)])
+    if @secretive.has(one.pid) or @secretive.has(other.pid) { return :unknown }
+    is_same = @tables[one.table][Int(fd)] == @tables[other.table][Int(other_fd)]
     if is_same { :same } else { :different }
   }
 
@@ -40,11 +47,18 @@ fn pick<T: Copy>(choices: [T], number: u8) -> T? { choices.get(Int(number) % max
 
 // Takes the steps, writes /proc, and returns the processes' IDs.
 fn play(steps: [Step]) -> List<Pid> {
-  var tables = Kernel.tables, sizes = List<Inodes>()
+  var threads = Kernel.threads, tables = Kernel.tables, sizes = List<Inodes>()
+  var running: List<Pid> = [pids[0]]
   for at, step in steps.first_items(24) {
-    (:open(by, _) | :dup(by, _) | :close(by, _) | :fork(by)) = step
-    pid = pids[Int(by) % tables.size]
-    var table = copy tables[pid]
+    (:open(by, _)
+      | :dup(by, _)
+      | :close(by, _)
+      | :fork(by)
+      | :start_thread(by, _)
+      | :end_thread(by)) = step
+    id = pick(threads.keys(), by) else panic("a process's last thread never ends")
+    thread = threads[id]
+    var table = copy tables[thread.table]
     match step {
       :open(_, size) => {
         table[at] = sizes.size
@@ -52,25 +66,63 @@ fn play(steps: [Step]) -> List<Pid> {
       }
       :dup(_, which) => if pick(table.values(), which) is some(instance) { table[at] = instance }
       :close(_, which) => if pick(table.keys(), which) is some(fd) { _ = table.swap_remove(fd) }
-      :fork(_) => if pids.get(tables.size) is some(child) { tables[child] = table }
+      :fork(_) => if pids.get(running.size) is some(child) {
+        running.push(child)
+        threads[child] = Thread { pid: child, table: tables.size }
+        tables.push(table)
+      }
+      :start_thread(_, has_own_table) => {
+        threads[100 + at] = if has_own_table {
+          Thread { ..thread, table: tables.size }
+        } else {
+          thread
+        }
+
+        tables.push(table)
+      }
+      :end_thread(_) => if threads.count((_, other) => other.pid == thread.pid) > 1 {
+        _ = threads.swap_remove(id)
+      }
     }
 
-    tables[pid] = table
+    tables[thread.table] = table
   }
 
-  for pid, table in tables {
-    Fs.write_file("/proc/{pid}/comm", "tool\n")
-    Fs.write_file("/proc/{pid}/fdinfo/99", "pos:\t0\n")
-    for fd, instance in table {
-      lines =
-        inodes_to(sizes[instance]).map(inode => "inotify wd:{inode} ino:{inode} sdev:1 mask:2\n")
-      Fs.write_file("/proc/{pid}/fdinfo/{fd}", lines.join(""))
-    }
-  }
-
+  Kernel.threads = threads
   Kernel.tables = tables
   Kernel.sizes = sizes
-  tables.keys()
+  write_proc(running)
+  running
+}
+
+fn write_proc(running: [Pid]) {
+  // A main thread that has ended is still listed, with no descriptors.
+  for pid in running {
+    Fs.write_file("/proc/{pid}/comm", "tool\n")
+    io.make_folders("/proc/{pid}/fdinfo")
+    io.make_folders("/proc/{pid}/task/{pid}/fdinfo")
+  }
+
+  for id, thread in Kernel.threads {
+    var folders: List<Text> = ["/proc/{thread.pid}/task/{id}/fdinfo"]
+    if id == thread.pid { folders.push("/proc/{id}/fdinfo") }
+    for folder in folders {
+      Fs.write_file("{folder}/99", "pos:\t0\n")
+      for fd, instance in Kernel.tables[thread.table] {
+        lines = inodes_to(Kernel.sizes[instance])
+          .map(inode => "inotify wd:{inode} ino:{inode} sdev:1 mask:2\n")
+        Fs.write_file("{folder}/{fd}", lines.join(""))
+      }
+    }
+  }
+}
+
+// Returns the instance of each descriptor that any of the process's threads has.
+fn held_by(pid: Pid) -> List<Size> {
+  descriptors = Kernel.threads.values()
+    .filter(thread => thread.pid == pid)
+    .flat_map(thread => Kernel.tables[thread.table].map((fd, instance) => (fd, instance)))
+  Set.of(descriptors).keys().map(((_, instance)) => instance)
 }
 
 fn inodes_to(size: Inodes) -> List<Int> { List.filled_by(size, at => at + 1) }
@@ -79,7 +131,7 @@ fn inodes_to(size: Inodes) -> List<Int> { List.filled_by(size, at => at + 1) }
 fn holders_among(given: [Pid]) -> Map<Size, List<Pid>> {
   var holders = Map<Size, List<Pid>>()
   for pid in given.sorted() {
-    for _, instance in Kernel.tables[pid] {
+    for instance in held_by(pid) {
       if Kernel.sizes[instance] > 0 { holders.get_or_insert(instance, []).push_unique(pid) }
     }
   }
@@ -124,7 +176,7 @@ test "with no comparisons, identical instances are counted once" (steps: List<St
   sizes = holders_among(running).keys().map(instance => Kernel.sizes[instance])
   expect found.watches.size == Set.of(sizes).keys().sum()
 
-  descriptors = running.flat_map(pid => Kernel.tables[pid].values())
+  descriptors = running.flat_map(pid => held_by(pid))
   has_a_pair = descriptors.count(instance => Kernel.sizes[instance] > 0) > 1
   expect found.warnings.size == Int(has_a_pair)
 }
