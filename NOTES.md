@@ -24,9 +24,11 @@
   watches isn't shown.
 - The kernel's limit is for all of a user's processes, but only the given ones are counted.
 - Processes are read one after another and keep running, so a count is as of when each was read.
+- A process's watches are those of all its threads, even if its main thread has ended.
 - A process that's gone or can't be read is left out, with a warning. If all are, there's no report.
 - If the kernel won't compare descriptors, as in some containers, instances with identical watches
-  count as one and the rest as separate, with a warning.
+  count as one and the rest as separate, with a warning. There, descriptors that have one number in
+  two threads of a process are taken to be the same, with no warning.
 - The walk enters mounts, and follows no link below a project folder. A project folder that lies in
   another is treated as just a part of that one.
 - Unresolved watches count against the target, and are never promised as a saving.

@@ -8,11 +8,19 @@
 #include <sys/syscall.h>
 #include <unistd.h>
 
-static Comparison kernel_compare(int32_t pid, int32_t fd, int32_t other_pid, int32_t other_fd) {
-  long order =
-    syscall(SYS_kcmp, (long)pid, (long)other_pid, (long)KCMP_FILE, (long)fd, (long)other_fd);
+static Comparison ask_kcmp(long kind, long thread, long fd, long other_thread, long other_fd) {
+  long order = syscall(SYS_kcmp, thread, other_thread, kind, fd, other_fd);
   if (order < 0) return Comparison_unknown;
   return order == 0 ? Comparison_same : Comparison_different;
+}
+
+static Comparison kernel_compare(int32_t thread, int32_t fd, int32_t other_thread,
+                                 int32_t other_fd) {
+  return ask_kcmp(KCMP_FILE, thread, fd, other_thread, other_fd);
+}
+
+static Comparison kernel_compare_tables(int32_t thread, int32_t other_thread) {
+  return ask_kcmp(KCMP_FILES, thread, 0, other_thread, 0);
 }
 
 static FileHandleOrNone kernel_file_handle(Bytes path) {

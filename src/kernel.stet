@@ -1,6 +1,7 @@
 // The questions for the kernel that std has no call for. kernel.c asks them, and nothing else.
 
-// It's `unknown` if the kernel wouldn't say, as when it lacks kcmp or a descriptor has closed.
+// It's `unknown` if the kernel wouldn't say, as when it lacks kcmp, a descriptor has closed or a
+// thread has ended.
 pub type Comparison = same | different | unknown
 
 // What name_to_handle_at returns. `mount` is an ID in /proc/self/mountinfo.
@@ -8,7 +9,10 @@ pub data FileHandle { mount: i32, kind: u32, bytes: List<u8> }
 
 pub port Kernel {
   // Says whether two descriptors lead to one open file, as they do after a dup or a fork.
-  compare(pid: i32, fd: i32, other_pid: i32, other_fd: i32) readonly -> Comparison
+  compare(thread: i32, fd: i32, other_thread: i32, other_fd: i32) readonly -> Comparison
+
+  // Says whether two threads have one table of descriptors.
+  compare_tables(thread: i32, other_thread: i32) readonly -> Comparison
 
   // Returns none if the file system has no handles, or the file can't be reached.
   file_handle(path: [u8]) readonly -> FileHandle?

@@ -21,6 +21,10 @@ FakeKernel is Kernel {
     if is_same { :same } else { :different }
   }
 
+  fn compare_tables(self, _thread: i32, _other_thread: i32) -> Comparison {
+    panic("each process here has one thread")
+  }
+
   fn file_handle(self, path: [u8]) -> FileHandle? {
     FileHandle {
       mount: 40,
@@ -76,9 +80,9 @@ fn watching(paths: [Path]) -> Text {
 // Adds a process whose descriptors, from 3 up, have this fdinfo.
 fn add_process(pid: Int, name: Str, descriptors: [Text]) {
   write_file("/proc/{pid}/comm", "{name}\n")
-  write_file("/proc/{pid}/fdinfo/0", "pos:\t0\nflags:\t02\n")
+  write_file("/proc/{pid}/task/{pid}/fdinfo/0", "pos:\t0\nflags:\t02\n")
   for index, lines in descriptors {
-    write_file("/proc/{pid}/fdinfo/{index + 3}", "pos:\t0\nflags:\t00\n{lines}")
+    write_file("/proc/{pid}/task/{pid}/fdinfo/{index + 3}", "pos:\t0\nflags:\t00\n{lines}")
   }
 }
 
@@ -473,11 +477,11 @@ test "a process that can't be read is left out, with a warning" with scenarios {
     add_process(1, "code", [watching_elsewhere([1])])
     add_process(2, "agent", [watching_elsewhere([2])])
     add_process(3, "odd", [watching_elsewhere([3]), "inotify wd:1\n"])
-    main_host().edit_disk(disk => disk.denied = ["/proc/2/fdinfo/3"])
+    main_host().edit_disk(disk => disk.denied = ["/proc/2/task/2/fdinfo/3"])
     result = run_command("app -p 1,2,3,4")
     expect result.exit_code == 3 and result.stdout.starts_with("1 watch in 1 process")
     expect result.stderr.lines() == [
-      `watch-budget: left out process 2: "/proc/2/fdinfo/3": access is denied`,
+      `watch-budget: left out process 2: "/proc/2/task/2/fdinfo/3": access is denied`,
       "watch-budget: left out process 3: line 3 of its fdinfo isn't understood",
       "watch-budget: left out process 4: it isn't running",
     ]
@@ -487,9 +491,9 @@ test "a process that can't be read is left out, with a warning" with scenarios {
 test "a descriptor that isn't a number isn't silently skipped" with scenarios {
   with_machine(() => {
     add_process(1, "code", [])
-    write_file("/proc/1/fdinfo/x", watching_elsewhere([1]))
+    write_file("/proc/1/task/1/fdinfo/x", watching_elsewhere([1]))
     result = run_command("app -p 1")
-    expect result.exit_code == 2 and result.stderr.contains("/proc/1/fdinfo/x")
+    expect result.exit_code == 2 and result.stderr.contains("/proc/1/task/1/fdinfo/x")
   })
 }
 

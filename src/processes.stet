@@ -20,17 +20,17 @@ pub data Survey {
   warnings: List<Text> = [],
 }
 
-// An open inotify instance, as one process sees it.
-data Descriptor { pid: Pid, fd: i32, entries: List<fdinfo.Entry> }
+// An open inotify instance, as one of a process's threads sees it.
+data Descriptor { pid: Pid, thread: i32, fd: i32, entries: List<fdinfo.Entry> }
 
 // Has the first descriptor that was seen for each inotify instance.
 type Instances { distinct: List<Descriptor> = [], has_guessed: Bool = false }
 
 spec fn was_compared(one: Descriptor, other: Descriptor, answer: Comparison) -> Bool {
-  any Kernel.compare(pid, fd, other_pid, other_fd) returned given {
-    pid == one.pid
+  any Kernel.compare(thread, fd, other_thread, other_fd) returned given {
+    thread == one.thread
       and fd == one.fd
-      and other_pid == other.pid
+      and other_thread == other.thread
       and other_fd == other.fd
       and given == answer
   }
@@ -56,7 +56,7 @@ fn Instances.add(edit self, take descriptor: Descriptor) -> Pid? {
 
   var lookalike: Pid? = none, is_unsure = false
   for known in @distinct {
-    match Kernel.compare(i32(known.pid), known.fd, i32(descriptor.pid), descriptor.fd) {
+    match Kernel.compare(known.thread, known.fd, descriptor.thread, descriptor.fd) {
       :same => return known.pid
       :different => {}
       :unknown => {
@@ -114,18 +114,27 @@ pub fn survey(pids: [Pid]) -> Survey {
 }
 
 // Returns the process's name, and those of its descriptors that have watches.
+//
+// Threads nearly always share one table of descriptors. But the main thread's is empty once it has
+// ended, and any thread may have its own.
 fn read_process(pid: Pid) -> (Text, List<Descriptor>) {
-  var descriptors = List<Descriptor>()
-  for name in io.list_names("/proc/{pid}/fdinfo") {
-    fd = parse_fd(name) else fail io.error("/proc/{pid}/fdinfo/{name}", :invalid)
+  var descriptors = List<Descriptor>(), threads_read = List<i32>(), fds_read = Set<i32>()
+  for thread in numbers_in("/proc/{pid}/task").sorted_by(thread => thread != pid) {
+    answers = threads_read.map(other => Kernel.compare_tables(other, thread))
+    if answers.has(:same) { continue }
+    may_be_shared = answers.has(:unknown)
+    if not may_be_shared { threads_read.push(thread) }
 
-    // A descriptor that has been closed since the listing holds no watches.
-    contents = io.read("/proc/{pid}/fdinfo/{fd}") catch io.Error { reason: :missing, .. } {
-      continue
+    // A thread that has ended since the listing holds no watches, nor does a closed descriptor.
+    folder: Path = "/proc/{pid}/task/{thread}/fdinfo"
+    fds = numbers_in(folder) catch io.Error { reason: :missing, .. } { continue }
+    for fd in fds {
+      if may_be_shared and fds_read.has(fd) { continue }
+      contents = io.read("{folder}/{fd}") catch io.Error { reason: :missing, .. } { continue }
+      fds_read.add(fd)
+      entries = fdinfo.parse(contents)
+      if not entries.is_empty() { descriptors.push(Descriptor { pid, thread, fd, entries }) }
     }
-
-    entries = fdinfo.parse(contents)
-    if not entries.is_empty() { descriptors.push(Descriptor { pid, fd, entries }) }
   }
 
   // This comes last, so that a process that ended partway through is noticed.
@@ -133,4 +142,10 @@ fn read_process(pid: Pid) -> (Text, List<Descriptor>) {
   (name.trim_suffix("\n"), descriptors)
 }
 
-fn parse_fd(name: Str) -> i32? { i32.of(try name.parse_digits(10)) }
+// Lists a folder of threads or of descriptors.
+fn numbers_in(folder: Path) -> List<i32> {
+  io.list_names(folder)
+    .map(name => parse_number(name) else fail io.error("{folder}/{name}", :invalid))
+}
+
+fn parse_number(name: Str) -> i32? { i32.of(try name.parse_digits(10)) }

@@ -38,6 +38,12 @@ Machine is Kernel {
     if is_same { :same } else { :different }
   }
 
+  fn compare_tables(self, id: i32, other_id: i32) -> Comparison {
+    (one, other) = (@threads.get(Pid(id)), @threads.get(Pid(other_id)))
+    if @secretive.has(one?.pid else Pid(id)) { return :unknown }
+    if one?.table == other?.table { :same } else { :different }
+  }
+
   fn file_handle(self, _path: [u8]) -> FileHandle? { none }
 }
 
@@ -99,20 +105,16 @@ fn write_proc(running: [Pid]) {
   // A main thread that has ended is still listed, with no descriptors.
   for pid in running {
     Fs.write_file("/proc/{pid}/comm", "tool\n")
-    io.make_folders("/proc/{pid}/fdinfo")
     io.make_folders("/proc/{pid}/task/{pid}/fdinfo")
   }
 
   for id, thread in Kernel.threads {
-    var folders: List<Text> = ["/proc/{thread.pid}/task/{id}/fdinfo"]
-    if id == thread.pid { folders.push("/proc/{id}/fdinfo") }
-    for folder in folders {
-      Fs.write_file("{folder}/99", "pos:\t0\n")
-      for fd, instance in Kernel.tables[thread.table] {
-        lines = inodes_to(Kernel.sizes[instance])
-          .map(inode => "inotify wd:{inode} ino:{inode} sdev:1 mask:2\n")
-        Fs.write_file("{folder}/{fd}", lines.join(""))
-      }
+    folder = "/proc/{thread.pid}/task/{id}/fdinfo"
+    Fs.write_file("{folder}/99", "pos:\t0\n")
+    for fd, instance in Kernel.tables[thread.table] {
+      lines = inodes_to(Kernel.sizes[instance])
+        .map(inode => "inotify wd:{inode} ino:{inode} sdev:1 mask:2\n")
+      Fs.write_file("{folder}/{fd}", lines.join(""))
     }
   }
 }
@@ -167,6 +169,14 @@ test "each instance is counted once, under the lowest process given" (
         == Set.of(owners.filter(owner => owner != process.pid)).keys().sorted()
     }
   }
+}
+
+test "two threads' own tables may have different instances at one number" {
+  running = play([:start_thread(0, true), :open(0, 1), :open(1, 2)])
+  Kernel.tables[1] = Map.of_pairs([(1, 1)])
+  io.remove_tree("/proc/50")
+  write_proc(running)
+  expect survey(running).counted() == [(50, 1), (50, 1), (50, 2)]
 }
 
 test "with no comparisons, identical instances are counted once" (steps: List<Step>) {
