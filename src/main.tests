@@ -1,7 +1,9 @@
 // These tests run the real main on a simulated machine, whose /proc is made of ordinary files.
 import codec
 import file_details
+import io
 import random
+import sim
 import server/scenarios { CommandResult, main_host, run_command, start_command, write_file }
 import ./kernel { Comparison, FileHandle, Kernel }
 import ./layouts { Layout, is_within, path_of }
@@ -439,6 +441,68 @@ test "whichever call to the disk fails, the answer is the same or there's a warn
 
     expect calls_before > 50
   })
+}
+
+// Runs the program once for each of its file operations, and makes `change` just before that one.
+// Each run is on a machine that `set_up` has put back as it was.
+fn whenever_it_changes(
+  arguments: Str,
+  set_up: fn(),
+  change: concurrent fn(),
+  check: fn(CommandResult),
+) {
+  var operation = 1
+  loop {
+    set_up()
+    (result, changed) =
+      sim.pause_at_file_operation(operation, 1m, () => run_command(arguments), _ => change())
+    check(result)
+    if changed is none { break }
+    operation += 1
+  }
+
+  expect operation > 20
+}
+
+fn start_afresh(folders: [Path]) {
+  io.remove_tree("app")
+  for folder in folders { io.make_folders(folder) }
+}
+
+// This disk never reuses an inode number. To the program, a rename that ends the file's watches
+// looks just the same.
+test "a watch isn't put under a new folder that got its folder's inode" with scenarios {
+  with_machine(
+    () => whenever_it_changes(
+      "app -p 7 --list",
+      () => {
+        start_afresh(["app/dist/old", "app/src"])
+        add_process(7, "code", [watching(["app/dist/old"])])
+      },
+      () => {
+        io.rename("app/dist/old", "app/src/new")
+        add_process(7, "code", [""])
+      },
+      result => { expect not result.stdout.contains("/src/new") },
+    )
+  )
+}
+
+test "a descriptor that's reused doesn't have its instance counted twice" with scenarios {
+  with_machine(
+    () => whenever_it_changes(
+      "app -p 1,2 --list",
+      () => {
+        Kernel.shared_files = [(1, 3), (2, 3)]
+        for pid in 1..=2 { add_process(pid, "tool", [watching(["app"])]) }
+      },
+      () => {
+        Kernel.shared_files = []
+        add_process(1, "tool", [""])
+      },
+      result => { expect result.stdout.lines().size == 1 },
+    )
+  )
 }
 
 test "a project folder has to exist" with scenarios {
