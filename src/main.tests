@@ -68,12 +68,12 @@ fn watching_elsewhere(inodes: [Int]) -> Text {
 }
 
 // Returns the fdinfo of an instance that watches these paths.
-fn watching(paths: [Path]) -> Text {
+fn watching(paths: [Path], first_number: Int = 1) -> Text {
   var lines = ""
   for index, path in paths {
     metadata = file_details.metadata(path, follow: true) else panic("the test made this file")
     (major, minor) = (metadata.device / 256, metadata.device % 256)
-    lines.add(watch_line(index + 1, (major << 20) + minor, metadata.inode))
+    lines.add(watch_line(first_number + index, (major << 20) + minor, metadata.inode))
   }
 
   lines
@@ -503,6 +503,75 @@ test "a descriptor that's reused doesn't have its instance counted twice" with s
       result => { expect result.stdout.lines().size == 1 },
     )
   )
+}
+
+// A watch's number in its instance, and the folder that it's on.
+type Held = (Int, Text)
+
+// Gives processes 7 and 8 an instance each, or if `is_shared`, the same one. Returns the path of
+// each watch that the kernel charges for.
+fn hold(instances: [List<Held>], is_shared: Bool) -> List<Text> {
+  Kernel.shared_files = if is_shared { [(7, 3), (8, 3)] } else { [] }
+  for at, held in instances {
+    add_process(7 + at, "tool", [
+      held.map(((number, path)) => watching([path_of(path)], number)).join(""),
+    ])
+  }
+
+  instances.last_items(if is_shared { 1 } else { 2 })
+    .flat_map(held => held.map(((_, path)) => "/here/{path}"))
+}
+
+test "whatever changes during a run, the watches that are listed were really held" (seed: u32)
+    with scenarios {
+  var rng = random.new(Int(seed))
+  folders = List.filled_by(4, at => "app/{rng.below(10)}-{at}")
+  is_shared = rng.below(2) == 0
+  var before = List
+    .filled_by(2, _ => rng.sample(folders, rng.below(5)))
+    .map(paths => List.filled_by(paths.size, at => (at + 1, copy paths[at])))
+  if is_shared { before[0] = before[1] }
+
+  // Some folders are removed, and new ones get their inodes and may be watched in their turn.
+  replaced = Map.of(
+    rng.sample(folders, rng.below(3)),
+    old_path => (old_path, "app/{rng.below(10)}-new-{old_path.last_bytes(1)}"),
+  )
+  watches_new = rng.below(2) == 0
+  var after = before.map(held => held.filter_map(((number, path)) => match replaced.get(path) {
+    none => some((number, copy path))
+    some(new_path) => if watches_new { some((number + 10, copy new_path)) } else { none }
+  }))
+
+  // The first process may also close its instance, and use the number for another file.
+  closes = rng.below(2) == 0
+  if closes { after[0] = [] }
+
+  operation = rng.between(1, 80)
+  with_machine(() => {
+    start_afresh(folders.map(folder => path_of(folder)))
+    at_first = hold(before, is_shared)
+    (result, changed) = sim.pause_at_file_operation(
+      operation,
+      1m,
+      () => run_command("app -p 7,8 --list"),
+      _ => {
+        for old_path, new_path in replaced { io.rename(path_of(old_path), path_of(new_path)) }
+        hold(after, is_shared and not closes)
+      },
+    )
+
+    at_last = changed else at_first
+    listed = result.stdout.lines().map(line => line.cut('\t').1 else panic("each line has a tab"))
+    for path in listed + (at_first + at_last).map(path => path[..]) {
+      (first, last) = (at_first.count(each => each == path), at_last.count(each => each == path))
+      expect min(first, last) <= listed.count(each => each == path) <= max(first, last)
+    }
+
+    // If the total was never the true one, the user is told.
+    expect listed.size == at_first.size or listed.size == at_last.size or result.exit_code == 3
+    if at_first == at_last { expect result.exit_code == 0 }
+  })
 }
 
 test "a project folder has to exist" with scenarios {
