@@ -23,7 +23,8 @@
 - Only inotify watches count. Marks made with fanotify have a limit of their own. An instance with no
   watches isn't shown.
 - The kernel's limit is for all of a user's processes, but only the given ones are counted.
-- Processes are read one after another and keep running, so a count is as of when each was read.
+- Processes keep running, so they're read before the walk and again after it, and only the watches
+  that were there both times count. If any ended meanwhile, there's a warning.
 - A process's watches are those of all its threads, even if its main thread has ended.
 - A process that's gone or can't be read is left out, with a warning. If all are, there's no report.
 - If the kernel won't compare descriptors, as in some containers, instances with identical watches

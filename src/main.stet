@@ -63,17 +63,22 @@ fn run(options: Options) -> Outcome {
   // If anything couldn't be read, the exit code says so.
   claim if succeeds and result is :done | :out_of_reach {
     (every processes.survey(_) returned read { read.warnings.is_empty() })
-      and every projects.walk(_, _, _) returned walked { walked.warnings.is_empty() }
+      and (every projects.walk(_, _, _) returned walked { walked.warnings.is_empty() })
+      and every processes.confirm(_) returned read { read.warnings.is_empty() }
   }
 
-  survey = processes.survey(options.pids.flat_map(list => list.pids))
-  for warning in survey.warnings { complain(warning) }
-  if survey.processes.is_empty() { return :failed }
+  first = processes.survey(options.pids.flat_map(list => list.pids))
+  for warning in first.warnings { complain(warning) }
+  if first.processes.is_empty() { return :failed }
 
-  watched = Set.of(survey.watches.map(watch => watch.file))
+  watched = Set.of(first.watches.map(watch => watch.file))
   marks = options.essential.map(folder => Mark.of(folder.setting()))
   found = projects.walk(options.folders.map(folder => folder.path()), watched, marks)
   for warning in found.warnings { complain(warning) }
+
+  survey = processes.confirm(first)
+  for warning in survey.warnings { complain(warning) }
+  if survey.processes.is_empty() { return :failed }
 
   placed = census.place(survey.watches, found.tree.nodes)
   outcome = if options.list {
@@ -83,7 +88,9 @@ fn run(options: Options) -> Outcome {
     print_report(options, survey.processes, found.tree, placed)
   }
 
-  if survey.warnings.is_empty() and found.warnings.is_empty() { outcome } else { :incomplete }
+  is_complete =
+    first.warnings.is_empty() and found.warnings.is_empty() and survey.warnings.is_empty()
+  if is_complete { outcome } else { :incomplete }
 }
 
 fn print_report(options: Options, holders: [Process], tree: Tree, placed: [Placed]) -> Outcome {

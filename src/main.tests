@@ -574,6 +574,26 @@ test "whatever changes during a run, the watches that are listed were really hel
   })
 }
 
+test "a process that ends during a run is left out, with a warning" with scenarios {
+  var exit_codes = Set<Int>()
+  with_machine(
+    () => whenever_it_changes(
+      "app -p 7,8 --list",
+      () => for pid in 7..=8 { add_process(pid, "tool", [watching(["app"])]) },
+      () => io.remove_tree("/proc/7"),
+      result => {
+        exit_codes.add(result.exit_code)
+        if result != CommandResult { stdout: "7\t/here/app\n8\t/here/app\n" } {
+          expect result.exit_code == 3 and result.stdout == "8\t/here/app\n"
+          expect result.stderr.starts_with("watch-budget: left out process 7: it isn't running\n")
+        }
+      },
+    )
+  )
+
+  expect exit_codes == Set.of([0, 3])
+}
+
 test "a project folder has to exist" with scenarios {
   with_machine(() => {
     add_process(7, "code", [])

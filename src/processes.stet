@@ -10,8 +10,8 @@ pub type Pid = Int where 1 <= it <= 0x7fff_ffff
 // have that ID in `shares_with`, and leave the instance out of their count.
 pub data Process { pid: Pid, name: Text, instance_count: Int = 0, shares_with: List<Pid> = [] }
 
-// One of the watches that the kernel charges for.
-pub data Watch { pid: Pid, file: FileId }
+// One of the watches that the kernel charges for. `number` is its watch descriptor.
+pub data Watch { pid: Pid, number: u32, file: FileId }
 
 // `warnings` says why anything may be missing or miscounted.
 pub data Survey {
@@ -99,7 +99,7 @@ pub fn survey(pids: [Pid]) -> Survey {
 
   for instance in instances.distinct {
     for entry in instance.entries {
-      found.watches.push(Watch { pid: instance.pid, file: entry.file })
+      found.watches.push(Watch { pid: instance.pid, number: entry.number, file: entry.file })
     }
   }
 
@@ -111,6 +111,69 @@ pub fn survey(pids: [Pid]) -> Survey {
   }
 
   found
+}
+
+// Reads the processes again, and keeps the watches that were there both times. The warnings are
+// just those that `earlier` didn't have.
+//
+// While a watch lasts, no other file can get its inode number, so a file that was seen with that
+// number between the two readings is the one that's watched. This also drops the second count of an
+// instance whose descriptor was reused before the kernel could compare it.
+pub fn confirm(earlier: Survey) -> Survey {
+  var later = survey(earlier.processes.map(process => process.pid))
+  later.warnings.retain(warning => not earlier.warnings.has(warning))
+  later.watches = lasting(earlier.watches, later.watches)
+  ended = earlier.watches.size - later.watches.size
+  if ended > 0 {
+    later.warnings.push(
+      "left out {ended.with_noun("watch", "watches")} that didn't last until the folders had been walked"
+    )
+  }
+
+  later
+}
+
+// What a watch is known by from one reading to the next. Its process isn't part of that, since a
+// shared instance passes to another when one closes it.
+fn Watch.key(self) -> (u32, FileId) { (@number, @file) }
+
+spec fn count_of(watches: [Watch], key: (u32, FileId)) -> Int {
+  watches.count(watch => watch.key() == key)
+}
+
+fn lasting(earlier: [Watch], later: [Watch]) -> List<Watch> {
+  // A watch is kept just as many times as both readings have it.
+  claim every key: (u32, FileId) {
+    count_of(result, key) == min(count_of(earlier, key), count_of(later, key))
+  }
+
+  claim every watch in result { later.has(watch) }
+
+  var unmatched = Map<(u32, FileId), Int>()
+  for at, watch in earlier {
+    invariant every key: (u32, FileId) {
+      (unmatched.get(key) else 0) == count_of(earlier[..at], key)
+    }
+
+    unmatched.increment(watch.key())
+  }
+
+  var kept = List<Watch>()
+  for at, watch in later {
+    invariant every key: (u32, FileId) {
+      count_of(kept, key) == min(count_of(earlier, key), count_of(later[..at], key))
+        and (unmatched.get(key) else 0) == count_of(earlier, key) - count_of(kept, key)
+    }
+
+    invariant every each in kept { later.has(each) }
+
+    if edit unmatched.get(watch.key()) is some(count) and count > 0 {
+      count -= 1
+      kept.push(watch)
+    }
+  }
+
+  kept
 }
 
 // Returns the process's name, and those of its descriptors that have watches.

@@ -34,7 +34,7 @@ fn file_numbered(inode: Size) -> FileId {
 // Builds the tree and its watches, one of which is unresolved.
 pub fn Sample.of(sketches: [Sketch]) -> Sample {
   var sample = Sample {}, folders = List<Size>()
-  var watches: List<Watch> = [Watch { pid: 1, file: file_numbered(sketches.size) }]
+  var watches: List<Watch> = [Watch { pid: 1, number: 1, file: file_numbered(sketches.size) }]
   for at, sketch in sketches {
     parent: Size? = folders.get(Int(sketch.parent) % (folders.size + 1))
     is_folder = parent is none or not sketch.is_file
@@ -50,8 +50,8 @@ pub fn Sample.of(sketches: [Sketch]) -> Sample {
     sample.paths.push(if parent is some(folder) { "{sample.paths[folder]}/{name}" } else { name })
     if is_essential { sample.marked.push(at) }
     if is_folder { folders.push(at) }
-    watches.grow_by(sketch.by_editor, Watch { pid: 1, file })
-    watches.grow_by(sketch.by_builder, Watch { pid: 2, file })
+    watches.grow_by(sketch.by_editor, Watch { pid: 1, number: 1, file })
+    watches.grow_by(sketch.by_builder, Watch { pid: 2, number: 1, file })
   }
 
   sample.placed = census.place(watches, sample.tree.nodes)
