@@ -594,6 +594,23 @@ test "a process that ends during a run is left out, with a warning" with scenari
   expect exit_codes == Set.of([0, 3])
 }
 
+test "an essential folder that's made again during a run isn't covered" with scenarios {
+  with_machine(
+    () => whenever_it_changes(
+      "app -p 7 -t 0 -e app/pkg/dist",
+      () => {
+        start_afresh(["app/pkg/dist", "app/tmp"])
+        add_process(7, "code", [watching(["app/pkg"])])
+      },
+      () => {
+        io.rename("app/pkg/dist", "app/tmp/other")
+        io.make_folders("app/pkg/dist")
+      },
+      result => { expect paragraph(result, 4).is_empty() },
+    )
+  )
+}
+
 test "a project folder has to exist" with scenarios {
   with_machine(() => {
     add_process(7, "code", [])
