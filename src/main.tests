@@ -611,6 +611,45 @@ test "an essential folder that's made again during a run isn't covered" with sce
   )
 }
 
+test "whichever part of an essential path is replaced during a run, none is covered"
+    with scenarios {
+  // The marked path is app/first/dist, and goes through each of these.
+  parts: List<Text> = ["app/first", "app/links", "app/links/mid", "app/pkg", "app/pkg/dist"]
+  replaced = each(parts)
+
+  // The walk may come to the old one before its new one, or after.
+  elsewhere = each("app/aside", "app/tmp")
+  with_machine(
+    () => whenever_it_changes(
+      "app -p 7 -t 0 -e app/first/dist",
+      () => {
+        start_afresh(["app/aside", "app/build", "app/tmp"])
+        make_essential_path()
+        add_process(7, "code", [watching(["app/build", "app/links", "app/pkg"])])
+      },
+      () => {
+        io.rename(path_of(replaced), path_of("{elsewhere}/old"))
+        make_essential_path()
+      },
+      result => {
+        expect result.exit_code == 2 or paragraph(result, 4).has("    1  /here/app/build")
+        expect not paragraph(result, 4).any(row => parts.any(part => row.ends_with(part)))
+      },
+    )
+  )
+}
+
+// Makes whichever of its parts are missing.
+fn make_essential_path() {
+  io.make_folders("app/links")
+  io.make_folders("app/pkg/dist")
+  for (target, link) in [("links/mid", "app/first"), ("../pkg", "app/links/mid")] {
+    if file_details.metadata(path_of(link), follow: false) is none {
+      file_details.make_symlink(path_of(target), path_of(link))
+    }
+  }
+}
+
 test "a project folder has to exist" with scenarios {
   with_machine(() => {
     add_process(7, "code", [])
