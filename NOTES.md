@@ -41,6 +41,7 @@
 - Each symbolic link that an essential folder's path goes through is essential too, whether it was
   typed or is in another link's target. A folder that the path only enters and leaves by `..` isn't.
 - An essential folder is refused unless it's found in a project folder, holds one, or is reached by
-  a link in one. It's also refused if one of its links is in a part of a project that can't be read.
+  a link in one. It's also refused if one of its links is in a part of a project that can't be read,
+  or if it or one of its links is replaced during the walk.
 - Paths are printed in full, with links resolved. One that has a control character or isn't UTF-8 is
   quoted as `$'…'`.

@@ -7,8 +7,8 @@ import ./identity { FileId }
 
 // `links` are all the symbolic links that the path goes through, including those in other links'
 // targets. In node_modules/ours, where ours is a link to a workspace, excluding node_modules would
-// hide the very path that was marked.
-pub data Mark { path: Path, folder: FileId, links: List<Link> }
+// hide the very path that was marked. `route` is the path's bytes.
+pub data Mark { path: Path, route: List<u8>, folder: FileId, links: List<Link> }
 
 // `folder` is where the link itself is.
 pub data Link { file: FileId, folder: Path }
@@ -16,13 +16,23 @@ pub data Link { file: FileId, folder: Path }
 // Linux follows no more than this for one path, so only links that change as they're read reach it.
 const max_links = 40
 
-pub fn Mark.of(given: Setting) -> Mark {
-  path: Path = "{given}"
+pub fn Mark.of(given: Setting) -> Mark { Mark.follow("{given}", given.exact_bytes()) }
+
+// Whether the path still leads to the same folder through the same links. If it doesn't, their
+// inode numbers may have gone to other files.
+pub fn Mark.is_unchanged(self) -> Bool {
+  now = Mark.follow(@path, @route)
+  now.files() == @files()
+}
+
+pub fn Mark.files(self) -> List<FileId> { @links.map(link => link.file) + [@folder] }
+
+fn Mark.follow(path: Path, route: [u8]) -> Mark {
   metadata = file_details.metadata(path, follow: true) else fail io.error(path, :missing)
   if metadata.kind is not :folder { fail io.error(path, :not_folder) }
 
-  var mark = Mark { path, folder: FileId.of(metadata), links: [] }
-  mark.add_links(".", given.exact_bytes())
+  var mark = Mark { path, route, folder: FileId.of(metadata), links: [] }
+  mark.add_links(".", route)
   mark
 }
 

@@ -28,6 +28,15 @@ NotFound is Shown {
   }
 }
 
+// An essential folder, or a link on the way to it, was replaced during the walk.
+pub data Changed { path: Text }
+
+Changed is Shown {
+  fn text(self) -> LogLine {
+    "the essential folder {@path} changed meanwhile, so try again"
+  }
+}
+
 // Finds every folder, and each other file that's watched or marked. It follows no link below a
 // project folder. One that's given twice, or lies inside another, is only walked once.
 pub fn walk(folders: [Path], watched: Set<FileId>, marks: [Mark] = []) -> Projects {
@@ -41,6 +50,7 @@ pub fn walk(folders: [Path], watched: Set<FileId>, marks: [Mark] = []) -> Projec
   }
 
   for mark in marks {
+    if not mark.is_unchanged() { fail Changed { path: mark.path.display() } }
     if not is_accounted_for(mark, folders, found.marks_seen) {
       fail NotFound { path: mark.path.display() }
     }
@@ -78,7 +88,7 @@ fn is_in_a_project(path: Path, folders: [Path]) -> Bool {
 }
 
 fn Projects.add(edit self, path: Path, folder: io.Folder, watched: Set<FileId>, marks: [Mark]) {
-  marked = Set.of(marks.flat_map(mark => mark.links.map(link => link.file) + [mark.folder]))
+  marked = Set.of(marks.flat_map(mark => mark.files()))
   top = system.raw_name_bytes(io.real_path(path))
   top_metadata = file_details.metadata_of(folder)
   top_node = Node {
