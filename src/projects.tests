@@ -88,3 +88,23 @@ test "just the marked folders, their contents and their links are essential" (se
     expect node.is_folder == (layout.entries[paths[at]] is :folder)
   }
 }
+
+test "the calls to the disk grow no faster than the folders and marks that are named" {
+  // A project may stand alone, repeat or lie in another. A mark may be in a project, hold one, or
+  // only be linked from one.
+  projects = each(["p"], ["p", "p/."], ["p/src", "p"])
+  marked = each("p/src", ".", "p/link")
+  count = 60
+  var folders = List<Path>(), marks = List<Mark>()
+  for at in 0..count {
+    io.make_folders("all/{at}/p/src")
+    file_details.make_symlink("/here/apple", "all/{at}/p/link")
+    for project in projects { folders.push(path_of("all/{at}/{project}")) }
+    marks.push(Mark.of(system.any_setting("all/{at}/{marked}")))
+  }
+
+  // The first call past the budget would fail.
+  Fs.failing_calls = [100 * count]
+  found = walk(folders, Set(), marks)
+  expect found.warnings.is_empty() and not Fs.failing_calls.is_empty()
+}
