@@ -43,15 +43,25 @@ pub fn walk(folders: [Path], watched: Set<FileId>, marks: [Mark] = []) -> Projec
   // The proofs about printed paths rely on this.
   tested claim if succeeds { result.tree.has_real_names() }
 
-  var found = Projects {}
-  for at, path in folders {
-    folder = io.Folder.open_to_read(path)
-    if not is_covered_by_another(folders, at) { found.add(path, folder, watched, marks) }
+  tops = folders.map(path => real_path(path))
+  projects = Set.of(tops)
+  marked = Set.of(marks.flat_map(mark => mark.files()))
+  marked_paths = Set.of(marks.filter_map(mark => find_real_path(mark.path)))
+
+  var found = Projects {}, walked = Set<RealPath>()
+  for at, top in tops {
+    folder = io.Folder.open_to_read(folders[at])
+    outward = lineage(top)
+    if walked.has(top) or outward[1..].any(above => projects.has(above)) { continue }
+    walked.add(top)
+    is_in_a_mark = outward.any(path => marked_paths.has(path))
+    found.add(folders[at], folder, is_in_a_mark, watched, marked)
   }
 
+  holding_a_project = Set.of(tops.flat_map(top => lineage(top)))
   for mark in marks {
     if not mark.is_unchanged() { fail Changed { path: mark.path.display() } }
-    if not is_accounted_for(mark, folders, found.marks_seen) {
+    if not is_accounted_for(mark, projects, holding_a_project, found.marks_seen) {
       fail NotFound { path: mark.path.display() }
     }
   }
@@ -59,45 +69,67 @@ pub fn walk(folders: [Path], watched: Set<FileId>, marks: [Mark] = []) -> Projec
   found
 }
 
-fn is_covered_by_another(folders: [Path], at: Size) -> Bool {
-  for other_at, other in folders {
-    if other_at != at and io.is_within(folders[at], other) {
-      is_later_repeat = at < other_at and io.is_within(other, folders[at])
-      if not is_later_repeat { return true }
-    }
-  }
-
-  false
-}
-
-fn is_accounted_for(mark: Mark, folders: [Path], seen: Set<FileId>) -> Bool {
+fn is_accounted_for(
+  mark: Mark,
+  projects: Set<RealPath>,
+  holding_a_project: Set<RealPath>,
+  seen: Set<FileId>,
+) -> Bool {
   for link in mark.links {
-    if not seen.has(link.file) and is_in_a_project(link.folder, folders) { return false }
+    if not seen.has(link.file) and is_in_a_project(link.folder, projects) { return false }
   }
 
   if seen.has(mark.folder) { return true }
-  if is_in_a_project(mark.path, folders) { return false }
+  if is_in_a_project(mark.path, projects) { return false }
 
   // It isn't in a project, but it may hold one, or be reached by a link in one.
-  folders.any(folder => io.is_within(folder, mark.path))
+  (find_real_path(mark.path) is some(path) and holding_a_project.has(path))
     or mark.links.any(link => seen.has(link.file))
 }
 
-fn is_in_a_project(path: Path, folders: [Path]) -> Bool {
-  folders.any(folder => io.is_within(path, folder))
+fn is_in_a_project(path: Path, projects: Set<RealPath>) -> Bool {
+  find_real_path(path) is some(real) and lineage(real).any(folder => projects.has(folder))
 }
 
-fn Projects.add(edit self, path: Path, folder: io.Folder, watched: Set<FileId>, marks: [Mark]) {
-  marked = Set.of(marks.flat_map(mark => mark.files()))
-  top = system.raw_name_bytes(io.real_path(path))
+// An absolute path with no links in it.
+type RealPath = List<u8>
+
+fn real_path(path: Path) -> RealPath { system.raw_name_bytes(io.real_path(path)) }
+
+// A folder that's reached through a container's /proc/PID/root may have no real path out here.
+fn find_real_path(path: Path) -> RealPath? {
+  real_path(path) catch io.Error { reason: :missing, .. } { return none }
+}
+
+// Returns the path, and then each folder above it in turn.
+fn lineage(path: [u8]) -> List<RealPath> {
+  var paths: List<RealPath> = [path]
+  for at, byte in reverse path {
+    if byte == '/' and path != "/" { paths.push(path[..max(at, 1)]) }
+  }
+
+  paths
+}
+
+expect lineage("/a/bc") == ["/a/bc".bytes, "/a".bytes, "/".bytes]
+expect lineage("/") == ["/".bytes]
+
+fn Projects.add(
+  edit self,
+  path: Path,
+  folder: io.Folder,
+  is_in_a_mark: Bool,
+  watched: Set<FileId>,
+  marked: Set<FileId>,
+) {
+  top = real_path(path)
   top_metadata = file_details.metadata_of(folder)
   top_node = Node {
     name: top,
     parent: none,
     file: @identify(top_metadata, top, []),
     is_folder: true,
-    is_essential: @notice_mark(top_metadata, marked)
-      or marks.any(mark => io.is_within(path, mark.path)),
+    is_essential: @notice_mark(top_metadata, marked) or is_in_a_mark,
   }
 
   // The folders that lead to the current entry, with one for each depth.
