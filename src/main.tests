@@ -394,6 +394,14 @@ test "on btrfs, a watch is matched by its mount's device and its subvolume" with
   })
 }
 
+test "on btrfs, there's a warning if the kernel refuses to give file handles" with scenarios {
+  with_machine(() => {
+    add_process(7, "code", [watching_in_subvolume(256, "app/src")])
+    result = run_command("app -p 7 -t 0")
+    expect result.exit_code == 3 and result.stderr.contains("/here/app")
+  })
+}
+
 test "a watch on a file with two names is counted once" with scenarios {
   with_machine(() => {
     file_details.make_hard_link("app/src/main.js", "app/build/main.js")
