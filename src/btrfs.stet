@@ -15,7 +15,7 @@ pub fn subvolume_in(kind: u64, handle: [u8]) -> u64? {
 
 // Returns none if the file isn't on btrfs.
 pub fn volume_of(path: [u8]) -> Volume? {
-  handle = try Kernel.file_handle(path)
+  :found(handle) = Kernel.file_handle(path) else return none
   subvolume = try subvolume_in(u64(handle.kind), handle.bytes)
   mounts: Path = "/proc/self/mountinfo"
   device = device_of_mount(io.read(mounts), handle.mount) else fail io.error(mounts, :missing)

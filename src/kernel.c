@@ -1,6 +1,7 @@
 // The C side of kernel.stet.
 // cc:
 #include "stet.h"
+#include <errno.h>
 #include <fcntl.h>
 #include <limits.h>
 #include <linux/kcmp.h>
@@ -23,10 +24,9 @@ static Comparison kernel_compare_tables(int32_t thread, int32_t other_thread) {
   return ask_kcmp(KCMP_FILES, thread, 0, other_thread, 0);
 }
 
-static FileHandleOrNone kernel_file_handle(Bytes path) {
-  FileHandleOrNone none = {.is_some = false};
+static HandleLookup kernel_file_handle(Bytes path) {
   char name[PATH_MAX];
-  if (path.size >= sizeof name) return none;
+  if (path.size >= sizeof name) return (HandleLookup){.kind = HandleLookup_unknown};
   memcpy(name, path.data, path.size);
   name[path.size] = 0;
 
@@ -36,12 +36,15 @@ static FileHandleOrNone kernel_file_handle(Bytes path) {
   } found;
   found.handle.handle_bytes = MAX_HANDLE_SZ;
   int mount;
-  if (name_to_handle_at(AT_FDCWD, name, &found.handle, &mount, 0) != 0) return none;
+  if (name_to_handle_at(AT_FDCWD, name, &found.handle, &mount, 0) != 0) {
+    HandleLookupKind kind = errno == EOPNOTSUPP ? HandleLookup_unsupported : HandleLookup_unknown;
+    return (HandleLookup){.kind = kind};
+  }
 
   FileHandle handle = {
     .mount = mount,
     .kind_ = (uint32_t)found.handle.handle_type,
     .bytes = stet_bytes(found.handle.f_handle, found.handle.handle_bytes),
   };
-  return (FileHandleOrNone){.is_some = true, .value = handle};
+  return (HandleLookup){.kind = HandleLookup_found, .found = handle};
 }

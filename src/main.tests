@@ -5,15 +5,17 @@ import io
 import random
 import sim
 import server/scenarios { CommandResult, main_host, run_command, start_command, write_file }
-import ./kernel { Comparison, FileHandle, Kernel }
+import ./kernel { Comparison, FileHandle, HandleLookup, Kernel }
 import ./layouts { Layout, is_within, path_of }
 
 // `shared_files` lists the (pid, fd) pairs that all lead to one open file. `subvolumes` has the
-// paths at which btrfs subvolumes of mount 40 begin.
+// paths at which btrfs subvolumes of mount 40 begin. The kernel gives no handle for the paths in
+// `refused`.
 shared type FakeKernel {
   shared_files: List<(i32, i32)> = [],
   has_kcmp: Bool = true,
   subvolumes: Map<Text, u64> = Map(),
+  refused: List<Text> = [],
 }
 
 FakeKernel is Kernel {
@@ -27,12 +29,10 @@ FakeKernel is Kernel {
     panic("each process here has one thread")
   }
 
-  fn file_handle(self, path: [u8]) -> FileHandle? {
-    FileHandle {
-      mount: 40,
-      kind: 0x4d,
-      bytes: btrfs_handle(0, try @subvolumes.get(path.utf8_lossy())),
-    }
+  fn file_handle(self, path: [u8]) -> HandleLookup {
+    if @refused.has(path.utf8_lossy()) { return :unknown }
+    subvolume = @subvolumes.get(path.utf8_lossy()) else return :unsupported
+    :found(FileHandle { mount: 40, kind: 0x4d, bytes: btrfs_handle(0, subvolume) })
   }
 }
 
@@ -395,10 +395,32 @@ test "on btrfs, a watch is matched by its mount's device and its subvolume" with
 }
 
 test "on btrfs, there's a warning if the kernel refuses to give file handles" with scenarios {
+  Kernel.refused = ["/here/app"]
   with_machine(() => {
     add_process(7, "code", [watching_in_subvolume(256, "app/src")])
     result = run_command("app -p 7 -t 0")
     expect result.exit_code == 3 and result.stderr.contains("/here/app")
+  })
+}
+
+test "whichever file handle is refused, the answer is the same or there's a warning"
+    with scenarios {
+  Kernel.subvolumes = Map.of_pairs([("/here/app", 256), ("/here/app/build", 300)])
+  refused = each("/here/app", "/here/app/build", "/here/docs")
+  watches_btrfs = each(true, false)
+  with_machine(() => {
+    main_host().edit_disk(disk => for path in ["app/build", "docs"] { disk.mount(path) })
+    write_file("/proc/self/mountinfo", "40 1 0:35 /home /here rw - btrfs /dev/sda rw\n")
+    on_btrfs = watching_in_subvolume(256, "app/src") + watching_in_subvolume(300, "app/build")
+    add_process(7, "code", [watching(["docs"]), if watches_btrfs { on_btrfs } else { "" }])
+    expected = run_command("app docs -p 7 --list")
+    expect expected.exit_code == 0 and not expected.stdout.contains("unresolved")
+
+    // Handles only matter to watches on btrfs.
+    Kernel.refused = [refused]
+    result = run_command("app docs -p 7 --list")
+    expect result == expected
+      or (watches_btrfs and result.exit_code == 3 and result.stderr.contains(refused))
   })
 }
 

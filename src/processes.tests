@@ -1,7 +1,7 @@
 // Draws a history of opens, dups, forks, closes and threads, and compares the survey with what the
 // kernel would charge for it.
 import system { FakeDisk }
-import ./kernel { FileHandle }
+import ./kernel { HandleLookup }
 
 // With so few inodes to watch, separate instances are often identical.
 type Inodes = Int where 0 <= it <= 2
@@ -44,7 +44,7 @@ Machine is Kernel {
     if one?.table == other?.table { :same } else { :different }
   }
 
-  fn file_handle(self, _path: [u8]) -> FileHandle? { none }
+  fn file_handle(self, _path: [u8]) -> HandleLookup { :unsupported }
 }
 
 with Fs, Disk, FileInfo, FileControl = FakeDisk.new(), Kernel = Machine {}

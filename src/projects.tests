@@ -1,5 +1,5 @@
 import system { FakeDisk }
-import ./kernel { Comparison, FileHandle, Kernel }
+import ./kernel { Comparison, HandleLookup, Kernel }
 import ./layouts { Layout, path_of }
 
 data KernelWithoutHandles {}
@@ -7,7 +7,7 @@ data KernelWithoutHandles {}
 KernelWithoutHandles is Kernel {
   fn compare(self, _pid: i32, _fd: i32, _other_pid: i32, _other_fd: i32) -> Comparison { :unknown }
   fn compare_tables(self, _thread: i32, _other_thread: i32) -> Comparison { :unknown }
-  fn file_handle(self, _path: [u8]) -> FileHandle? { none }
+  fn file_handle(self, _path: [u8]) -> HandleLookup { :unsupported }
 }
 
 fn project_disk() -> FakeDisk {
