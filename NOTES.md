@@ -30,6 +30,7 @@
 - If the kernel won't compare descriptors, as in some containers, instances with identical watches
   count as one and the rest as separate, with a warning. There, descriptors that have one number in
   two threads of a process are taken to be the same, with no warning.
+- If a watch is on btrfs, and the kernel won't say whether a part of a project is, there's a warning.
 - The walk enters mounts, and follows no link below a project folder. A project folder that lies in
   another is treated as just a part of that one.
 - Unresolved watches count against the target, and are never promised as a saving.

@@ -7,6 +7,9 @@ import ./kernel { Kernel }
 
 pub data Volume { device: Device, subvolume: u64 }
 
+// The kernel wouldn't give a file's handle, so it may be on btrfs or not.
+pub data NoHandle {}
+
 // Returns the subvolume in a file handle, or none if it isn't a btrfs handle.
 pub fn subvolume_in(kind: u64, handle: [u8]) -> u64? {
   // These are the kernel's FILEID_BTRFS_ types. Each begins with the inode and then the subvolume.
@@ -15,7 +18,12 @@ pub fn subvolume_in(kind: u64, handle: [u8]) -> u64? {
 
 // Returns none if the file isn't on btrfs.
 pub fn volume_of(path: [u8]) -> Volume? {
-  :found(handle) = Kernel.file_handle(path) else return none
+  handle = match Kernel.file_handle(path) {
+    :found(found) => found
+    :unsupported => return none
+    :unknown => fail NoHandle {}
+  }
+
   subvolume = try subvolume_in(u64(handle.kind), handle.bytes)
   mounts: Path = "/proc/self/mountinfo"
   device = device_of_mount(io.read(mounts), handle.mount) else fail io.error(mounts, :missing)

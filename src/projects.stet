@@ -15,6 +15,7 @@ pub type Projects {
   pub readonly tree: Tree = Tree(),
   pub readonly warnings: List<Text> = [],
   marks_seen: Set<FileId> = Set(),
+  has_btrfs_watches: Bool,
   volumes: Map<Int, Volume?> = Map(),  // by the device that stat gives
 }
 
@@ -48,7 +49,8 @@ pub fn walk(folders: [Path], watched: Set<FileId>, marks: [Mark] = []) -> Projec
   marked = Set.of(marks.flat_map(mark => mark.files()))
   marked_paths = Set.of(marks.filter_map(mark => find_real_path(mark.path)))
 
-  var found = Projects {}, walked = Set<RealPath>()
+  var found = Projects { has_btrfs_watches: watched.any(file => file.subvolume is not none) }
+  var walked = Set<RealPath>()
   for at, top in tops {
     folder = io.Folder.open_to_read(folders[at])
     outward = lineage(top)
@@ -159,8 +161,17 @@ fn Projects.add(
 fn Projects.identify(edit self, metadata: Metadata, top: [u8], below: [u8]) -> FileId {
   if not @volumes.has(metadata.device) {
     path = joined(top, below)
-    @volumes[metadata.device] = btrfs.volume_of(path) catch _ {
-      @warnings.push("couldn't find the btrfs mount of {shown(path)} in /proc/self/mountinfo")
+    @volumes[metadata.device] = btrfs.volume_of(path) catch e {
+      match e {
+        io.Error(_) =>
+          @warnings.push("couldn't find the btrfs mount of {shown(path)} in /proc/self/mountinfo")
+        btrfs.NoHandle(_) => if @has_btrfs_watches {
+          @warnings.push(
+            "the kernel wouldn't say whether {shown(path)} is on btrfs, so watches there may be unresolved"
+          )
+        }
+      }
+
       none
     }
   }
