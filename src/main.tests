@@ -708,6 +708,7 @@ test "without kcmp, identical instances are counted once, with a warning" with s
     result = run_command("app -p 1,2")
     expect result.exit_code == 3 and result.stdout.starts_with("3 watches in 2 processes")
     expect result.stderr.contains("those with identical watches were counted once")
+    expect result.stderr.lines().size == 1
   })
 }
 
