@@ -8,7 +8,19 @@
 - **Whose is a watch that several processes hold,** as after a fork? The kernel charges for it once,
   so we count it once, under the lowest of the given process IDs.
 - **Where is a watch on a file that has several names?** Under just one of them: an essential one if
-  there is one, or else the first that the walk finds.
+  there is one, or else the first that the walk finds. The kernel doesn't record which name was used.
+  So if a tool watches only b/x, and a/x is a hard link to it, we propose a, which frees nothing.
+  The alternative is never to promise such a watch unless one exclusion covers all its names.
+- **Is a folder essential if a link inside an essential folder leads to it?** We say no. With
+  `-e app/src`, where app/src/shared links to app/lib, we may propose app/lib. Marking
+  app/src/shared as well spares it.
+- **May a project folder that lies in another be excluded?** We say yes, so `app app/src` may propose
+  app/src. The alternative is to spare every folder that's named.
+- **What about a watch that ends while we run?** Its inode number may have gone to another file, so we
+  leave it out and warn. A tool that exits during the walk therefore isn't reported at all. The
+  alternative is to count such watches as unresolved.
+- **Is the default target right for several users' processes?** The kernel's limit is for each user,
+  but we add up all the processes that are given, and compare that with one limit.
 
 ## Rules that must always hold
 1. Every watch is counted once, under a path or as unresolved.
@@ -24,7 +36,7 @@
   watches isn't shown.
 - The kernel's limit is for all of a user's processes, but only the given ones are counted.
 - Processes keep running, so they're read before the walk and again after it, and only the watches
-  that were there both times count. If any ended meanwhile, there's a warning.
+  that were there both times count. There's a warning if any ended meanwhile, but not if any began.
 - A process's watches are those of all its threads, even if its main thread has ended.
 - A process that's gone or can't be read is left out, with a warning. If all are, there's no report.
 - If the kernel won't compare descriptors, as in some containers, instances with identical watches
@@ -37,8 +49,8 @@
 - Only folders are excluded. Of the shortest lists, the one that saves the most is proposed, and a
   tie goes to the folder that the walk found first. If the target is out of reach, all that would
   help is listed.
-- Excluding one name of a hard-linked or bind-mounted file frees its watch only if the tool doesn't
-  also watch it by another name.
+- Excluding one name of a hard-linked or bind-mounted file frees its watch only if the tool watches
+  it by that name alone.
 - Each symbolic link that an essential folder's path goes through is essential too, whether it was
   typed or is in another link's target. A folder that the path only enters and leaves by `..` isn't.
 - An essential folder is refused unless it's found in a project folder, holds one, or is reached by

@@ -48,7 +48,8 @@ essential and run again.
 | `--list` | In place of the report, print a line for each watch: its process, a tab and its path. |
 
 It exits with 0 if the target is met or can be, 1 if it can't, and 2 if there's no report. If it
-warned that something couldn't be read or told apart, it exits with 3, whatever the target.
+warned that something couldn't be read or told apart, or that watches ended while it ran, it exits
+with 3, whatever the target.
 
 ## How far you can trust it
 
@@ -58,10 +59,12 @@ warned that something couldn't be read or told apart, it exits with 3, whatever 
   decoded exactly.
 - A file with several names in the tree is counted under the first essential one, or else the first.
   If it has an essential one, its watches are never promised as a saving.
-- No exclusion is inside another, is a whole project folder, or covers anything that the tree has
-  marked essential. A node is marked just when it was added as essential or is in a folder that was.
+- No exclusion is inside another, is an outermost project folder, or covers anything that the tree
+  has marked essential. A node is marked just when it was added as essential or is in a folder that
+  was. A project folder that lies in another can be proposed, unless you mark it essential.
 - Each saving is the number of watches beneath that folder. No watch is promised twice, and the
-  number that's left is the number beneath no exclusion.
+  number that's left is the number beneath no exclusion. The kernel doesn't record which name of a
+  hard-linked file a tool used, so an exclusion may really free fewer.
 - No shorter list of folders that may be excluded reaches the target, and none that's as short saves
   more. If the target is missed, no such list leaves fewer watches. The largest come first, and each
   saves something.
@@ -73,6 +76,9 @@ warned that something couldn't be read or told apart, it exits with 3, whatever 
 - A descriptor is taken for a known instance, or for a new one, only on the kernel's word, unless
   it's recorded as a guess. Turning the instances into watches, and a guess into a warning, is only
   tested.
+- The processes are read before the walk and after it. Of the two lists of watches, each watch is
+  kept just as many times as both have it. That this keeps the counts and paths right while things
+  change is only tested.
 - If reading /proc or the walk gave a warning, the run doesn't count as complete. A report with
   `--target` counts as a success just when its plan meets the target. That each failure gives a
   warning, and the exit codes themselves, are only tested.
@@ -82,17 +88,22 @@ network.
 
 **Only tested:**
 - Reading /proc, and counting each instance once. Drawn mixes of dups, forks and identical instances
-  are tried on a simulated kernel and on the real one. Nothing checks a process that reuses a
-  descriptor's number while it's being read, which can make a count wrong with no warning.
+  are tried on a simulated kernel and on the real one. Drawn threads are tried on the simulated one,
+  and a main thread that has ended on the real one.
+- Changes during a run. On a simulated machine, folders and links are replaced, descriptors are
+  reused and a process ends, at each step of a run. What's checked before and after the walk can
+  still miss a change that's undone in between, or the same descriptor reused in both readings.
 - Walking the folders, and finding the essential ones and the links that lead to them. Drawn disks
   with chains of links, `..`, hard links, overlapping project folders and several marks are run
   through the whole program. The scripts in test/ try fixed cases and a large project with real
-  watches. By hand, 206,000 watches on 137,000 paths took 1.6 s.
-- That a failed read is reported, by failing each of one run's calls to a simulated disk in turn.
+  watches. By hand, 206,000 watches on 137,000 paths took 1.5 s. An instance is read through each
+  process that holds it, so 41 processes that shared 60,000 watches took 11 s.
+- That a failed read is reported, by failing each of one run's calls to a simulated disk in turn,
+  and by refusing each of its file handles.
 - Which folder wins a tie, the default target, the totals for subtrees, and the printing of every
   path and number. A quoted path is checked to read back as the same bytes.
 - Matching on btrfs, which has only been tried on a simulated disk, and bind mounts, which have only
-  been tried as trees that have a folder twice.
+  been tried as trees that have a folder twice. Overlay file systems haven't been tried.
 
 Two system calls, `kcmp` and `name_to_handle_at`, are made by src/kernel.c. That runs inside the
 program, and the proofs and the check above assume that it behaves.
