@@ -37,6 +37,7 @@
 - The kernel's limit is for all of a user's processes, but only the given ones are counted.
 - Processes keep running, so they're read before the walk and again after it, and only the watches
   that were there both times count. There's a warning if any ended meanwhile, but not if any began.
+  There may also be one if a process closed an instance that another still holds.
 - A process's watches are those of all its threads, even if its main thread has ended.
 - A process that's gone or can't be read is left out, with a warning. If all are, there's no report.
 - If the kernel won't compare descriptors, as in some containers, instances with identical watches

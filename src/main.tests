@@ -600,7 +600,11 @@ test "whatever changes during a run, the watches that are listed were really hel
 
     // If the total was never the true one, the user is told.
     expect listed.size == at_first.size or listed.size == at_last.size or result.exit_code == 3
-    if at_first == at_last { expect result.exit_code == 0 }
+
+    // If no watch changed, there's no warning, unless a shared instance was closed between being
+    // read and being compared. The first reading has that twice.
+    may_be_doubled = is_shared and closes and changed is not none
+    if at_first == at_last and not may_be_doubled { expect result.exit_code == 0 }
   })
 }
 
