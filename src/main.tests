@@ -433,6 +433,83 @@ test "a watch on a file with two names is counted once" with scenarios {
   })
 }
 
+// The files in blog/deps are hard links to those in shop/deps. Process 7 watches all of blog, 8 all
+// of shop, and 9 just one file.
+fn add_linked_checkouts() {
+  io.make_folders("blog/deps")
+  for name in ["f1", "f2", "f3"] {
+    write_file("shop/deps/{name}", "")
+    file_details.make_hard_link("shop/deps/{name}", "blog/deps/{name}")
+  }
+
+  files: List<Path> = ["blog/deps/f1", "blog/deps/f2", "blog/deps/f3"]
+  add_process(7, "blog", [watching(["blog", "blog/deps"]) + watching(files, 3)])
+  add_process(8, "shop", [watching(["shop", "shop/deps"]) + watching(files, 3)])
+  add_process(9, "tail", [watching(["blog/deps/f1"])])
+}
+
+test "a hard-linked file is counted in the checkout that its process watches" with scenarios {
+  with_machine(() => {
+    add_linked_checkouts()
+    (exit_code, lines) = proposal("-p 7 -t 1 shop blog")
+    expect exit_code == 0
+      and lines[1..] == [
+        "Excluding 1 folder saves 4 watches and leaves 1.",
+        "SAVES  EXCLUDE",
+        "    4  /here/blog/deps",
+      ]
+    expect run_command("-p 7 --list shop blog").stdout.lines() == [
+      "7\t/here/blog",
+      "7\t/here/blog/deps",
+      "7\t/here/blog/deps/f1",
+      "7\t/here/blog/deps/f2",
+      "7\t/here/blog/deps/f3",
+    ]
+  })
+}
+
+test "an essential name comes before one in a watched folder" with scenarios {
+  with_machine(() => {
+    add_linked_checkouts()
+    (exit_code, lines) = proposal("-p 7 -t 1 -e shop/deps shop blog")
+    expect exit_code == 1 and lines[1] == "Excluding 1 folder saves 1 watch and leaves 4."
+    expect lines.last() == "    1  /here/blog/deps"
+    expect run_command("-p 7 --list -e shop/deps shop blog").stdout.lines()[2..]
+      == ["7\t/here/shop/deps/f1", "7\t/here/shop/deps/f2", "7\t/here/shop/deps/f3"]
+  })
+}
+
+test "two processes' watches on one file may go under different names" with scenarios {
+  with_machine(() => {
+    add_linked_checkouts()
+    result = run_command("-p 7,8 -t 2 shop blog")
+    expect result.exit_code == 0
+      and paragraph(result, 2) == [
+        "WATCHES  PATHS  TIMES  SUBTREE     WATCHED BY",
+        "      5      5    1.0  /here/shop  shop[8] 5",
+        "      4      4    1.0    deps      shop[8] 4",
+        "      5      5    1.0  /here/blog  blog[7] 5",
+        "      4      4    1.0    deps      blog[7] 4",
+      ]
+    expect paragraph(result, 3)[1] == "Excluding 2 folders saves 8 watches and leaves 2."
+    expect paragraph(result, 4)[1..] == ["    4  /here/shop/deps", "    4  /here/blog/deps"]
+    for pids in ["9", "7,9", "7,8,9"] {
+      expect run_command("-p {pids} --list shop blog").stdout.ends_with("9\t/here/shop/deps/f1\n")
+    }
+  })
+}
+
+test "a process watches a folder even if that watch is counted under another" with scenarios {
+  Kernel.shared_files = [(1, 3), (2, 3)]
+  with_machine(() => {
+    add_linked_checkouts()
+    add_process(1, "parent", [watching(["blog/deps"])])
+    add_process(2, "child", [watching(["blog/deps"]), watching(["blog/deps/f1"])])
+    expect run_command("-p 1,2 --list shop blog")
+      == CommandResult { stdout: "1\t/here/blog/deps\n2\t/here/blog/deps/f1\n" }
+  })
+}
+
 test "the watches in a folder that can't be read are unresolved, with a warning" with scenarios {
   with_machine(() => {
     add_process(7, "code", [watching(["app/src", "app/src/main.js"])])
