@@ -320,6 +320,27 @@ test "on a drawn disk, the printed paths and savings keep the rules" (seed: u32)
   })
 }
 
+test "on a drawn disk, an exclusion frees all that it promises of a tool that watches one subtree" (
+  seed: u32,
+) with scenarios {
+  var layout = Layout.draw(seed), rng = random.new(Int(seed) + 1)
+  watchable = layout.entries.keys().filter(path => layout.entries[path] is not :link(_))
+
+  // Each tool watches all of its subtree, but for the files that have two names there.
+  tools = rng.sample(layout.folders(), 3).map(top => watchable.filter(path => {
+    is_within(path, top) and layout.names_of(path).count(name => is_within(name, top)) == 1
+  }))
+
+  scenarios.run(main, autostart: false, () => {
+    layout.make()
+    for at, paths in tools { add_process(7 + at, "tool", [watching(paths.map(path_of))]) }
+    for row in paragraph(run_command(". -p 7,8,9 -t 0"), 4).filter(row => row.has('/')) {
+      [saving, folder] = row.words().list() else panic("no drawn name has a space")
+      expect saving.to_int() == tools.sum(paths => paths.count(path => is_within(path, folder)))
+    }
+  })
+}
+
 test "an essential folder that can't be found is refused" with scenarios {
   with_machine(() => {
     add_editor_and_builder()
