@@ -7,10 +7,6 @@
   that may remain.
 - **Whose is a watch that several processes hold,** as after a fork? The kernel charges for it once,
   so we count it once, under the lowest of the given process IDs.
-- **Where is a watch on a file that has several names?** Under just one of them: an essential one if
-  there is one, or else the first that the walk finds. The kernel doesn't record which name was used.
-  So if a tool watches only b/x, and a/x is a hard link to it, we propose a, which frees nothing.
-  The alternative is never to promise such a watch unless one exclusion covers all its names.
 - **Is a folder essential if a link inside an essential folder leads to it?** We say no. With
   `-e app/src`, where app/src/shared links to app/lib, we may propose app/lib. Marking
   app/src/shared as well spares it.
@@ -50,8 +46,8 @@
 - Only folders are excluded. Of the shortest lists, the one that saves the most is proposed, and a
   tie goes to the folder that the walk found first. If the target is out of reach, all that would
   help is listed.
-- Excluding one name of a hard-linked or bind-mounted file frees its watch only if the tool watches
-  it by that name alone.
+- When one of a file's names is chosen, a process watches a folder if any instance that it holds
+  does, even one that's counted under another process.
 - Each symbolic link that an essential folder's path goes through is essential too, whether it was
   typed or is in another link's target. A folder that the path only enters and leaves by `..` isn't.
 - An essential folder is refused unless it's found in a project folder, holds one, or is reached by

@@ -34,10 +34,17 @@ Excluding 2 folders saves 11,300 watches and leaves 2,832.
    900  /home/ann/app/dist
 ```
 
-PATHS is how many different files and folders are watched, and TIMES is how many watches each has on
+PATHS is how many different paths the watches are under, and TIMES is how many watches each has on
 average. A watch is *unresolved* if its file wasn't found in the project folders. Put the exclusions
 in the settings of each tool that watches them. If you need a folder that's proposed, mark it
 essential and run again.
+
+A file may have several names in the project folders, by hard links or bind mounts, and the kernel
+doesn't say which one a tool used. Its watch goes under the first essential name that's found, or
+else the first that's directly in a folder which the same process watches, or else the first. So two
+processes' watches on one file may go under different names, and PATHS then counts each. This is a
+guess. If a tool watches the file but none of its folders, or several of them, an exclusion may free
+fewer watches than it promises. A bind-mounted folder counts as watched under all its names.
 
 | Option | Meaning |
 |-|-|
@@ -57,8 +64,8 @@ with 3, whatever the target.
 - Matching keeps each watch exactly once. It's put under a file with its device and inode, and is
   unresolved only if the tree has no such file. Both of the kernel's forms of a device number are
   decoded exactly.
-- A file with several names in the tree is counted under the first essential one, or else the first.
-  If it has an essential one, its watches are never promised as a saving.
+- A watch on a file with several names in the tree goes under the one that the rule above chooses.
+  If the file has an essential one, its watches are never promised as a saving.
 - No exclusion is inside another, is an outermost project folder, or covers anything that the tree
   has marked essential. A node is marked just when it was added as essential or is in a folder that
   was. A project folder that lies in another can be proposed, unless you mark it essential.

@@ -6,11 +6,30 @@ import ./tree { Node }
 // `node` is where the watched file is in the tree. It's none if the watch is unresolved.
 pub data Placed { pid: Pid, file: FileId, node: Size? }
 
-// Whether `at` is the name to count its file under: the first essential one, or else the first.
-spec fn is_home(nodes: [Node], at: Int) -> Bool {
+spec fn is_watched_by(watches: [Watch], pid: Pid, file: FileId) -> Bool {
+  any watch in watches {
+    watch.file == file and (watch.pid == pid or watch.sharers.has(pid))
+  }
+}
+
+spec fn is_in_a_watched_folder(watches: [Watch], nodes: [Node], pid: Pid, node: Node) -> Bool {
+  node.parent is some(at)
+    and nodes.get(at) is some(folder)
+    and is_watched_by(watches, pid, folder.file)
+}
+
+// Whether `at` is the name for that process's watch on its file: the first essential one, or else
+// the first that's directly in a folder which the process watches, or else the first.
+spec fn is_home(watches: [Watch], nodes: [Node], pid: Pid, at: Int) -> Bool {
   nodes.get(at) is some(home) and every other_at, other in nodes {
     if other.file == home.file {
-      if other.is_essential == home.is_essential { at <= other_at } else { home.is_essential }
+      if other.is_essential or home.is_essential {
+        home.is_essential and (at <= other_at or not other.is_essential)
+      } else if is_in_a_watched_folder(watches, nodes, pid, home) {
+        at <= other_at or not is_in_a_watched_folder(watches, nodes, pid, other)
+      } else {
+        at <= other_at and not is_in_a_watched_folder(watches, nodes, pid, other)
+      }
     }
   }
 }
@@ -30,37 +49,89 @@ pub fn place(watches: [Watch], nodes: [Node]) -> List<Placed> {
     }
   }
 
-  // If the file has several names, all its watches are under the same one.
   claim every placed in result {
-    if placed.node is some(at) { is_home(nodes, at) }
+    if placed.node is some(at) { is_home(watches, nodes, placed.pid, at) }
   }
 
-  homes = homes_of(nodes)
-  watches.map(watch => Placed { pid: watch.pid, file: watch.file, node: homes.get(watch.file) })
+  names = names_by_file(nodes)
+
+  // Most projects have no file with several names, and needn't pay for this.
+  has_a_choice = names.any((_, choices) => choices.size > 1)
+  watched = if has_a_choice { files_by_process(watches) } else { Set<(Pid, FileId)>() }
+
+  var all = List<Placed>()
+  for done, watch in watches {
+    invariant all.size == done
+    invariant every at, placed in all {
+      placed.pid == watches[at].pid and placed.file == watches[at].file
+    }
+
+    invariant every placed in all {
+      match placed.node {
+        some(at) => at < nodes.size and nodes[at].file == placed.file
+        none => every node in nodes { node.file != placed.file }
+      }
+    }
+
+    invariant every placed in all {
+      if placed.node is some(at) { is_home(watches, nodes, placed.pid, at) }
+    }
+
+    node = names.get(watch.file).map(choices => choose(choices, nodes, watch.pid, watched))
+    all.push(Placed { pid: watch.pid, file: watch.file, node })
+  }
+
+  all
 }
 
-// Chooses one node for each file, which may have several by hard links or bind mounts. An
-// essential name comes first, since the file stays watched there whatever is excluded.
-fn homes_of(nodes: [Node]) -> Map<FileId, Size> {
-  claim every file, at in result { at < nodes.size and nodes[at].file == file }
-  claim every node in nodes { result.has(node.file) }
-  claim every _, at in result { is_home(nodes, at) }
+// Chooses among the names that a file has by hard links or bind mounts, since the kernel doesn't
+// say which was used. An essential one comes first, since the file stays watched there whatever is
+// excluded. Otherwise, a tool most likely came to the file through a folder that it watches.
+fn choose(names: [Size], nodes: [Node], pid: Pid, watched: Set<(Pid, FileId)>) -> Size {
+  names.first_where(at => nodes[at].is_essential)
+    else names.first_where(
+      at => nodes[at].parent is some(folder) and watched.has((pid, nodes[folder].file))
+    )
+    else names[0]
+}
 
-  var homes = Map<FileId, Size>()
+// Each file's names are in the order that they were found.
+fn names_by_file(nodes: [Node]) -> Map<FileId, List<Size>> {
+  claim are_the_names(result, nodes)
+
+  var names = Map<FileId, List<Size>>()
   for at, node in nodes {
-    invariant every file, home in homes {
-      home < at and nodes[home].file == file and is_home(nodes[..at], home)
-    }
+    invariant are_the_names(names, nodes[..at])
 
-    invariant every earlier in nodes[..at] { homes.has(earlier.file) }
-
-    is_better = match homes.get(node.file) {
-      none => true
-      some(home) => node.is_essential and not nodes[home].is_essential
-    }
-
-    if is_better { homes[node.file] = at }
+    names.get_or_insert(node.file, []).push(at)
   }
 
-  homes
+  names
+}
+
+spec fn are_the_names(names: Map<FileId, List<Size>>, nodes: [Node]) -> Bool {
+  (every at, node in nodes { names.get(node.file) is some(found) and found.has(at) })
+    and every file, found in names {
+      found.size > 0
+        and (every at in found { at < nodes.size and nodes[at].file == file })
+        and every i, earlier in found {
+          every j, later in found {
+            if i < j { earlier < later }
+          }
+        }
+    }
+}
+
+fn files_by_process(watches: [Watch]) -> Set<(Pid, FileId)> {
+  claim every pid: Pid {
+    every file: FileId { result.has((pid, file)) == is_watched_by(watches, pid, file) }
+  }
+
+  var watched = Set<(Pid, FileId)>()
+  for watch in watches {
+    watched.add((watch.pid, watch.file))
+    for pid in watch.sharers { watched.add((pid, watch.file)) }
+  }
+
+  watched
 }

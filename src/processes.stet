@@ -10,8 +10,9 @@ pub type Pid = Int where 1 <= it <= 0x7fff_ffff
 // have that ID in `shares_with`, and leave the instance out of their count.
 pub data Process { pid: Pid, name: Text, instance_count: Int = 0, shares_with: List<Pid> = [] }
 
-// One of the watches that the kernel charges for. `number` is its watch descriptor.
-pub data Watch { pid: Pid, number: u32, file: FileId }
+// One of the watches that the kernel charges for. `number` is its watch descriptor, and `sharers`
+// are the other processes that hold its instance.
+pub data Watch { pid: Pid, number: u32, file: FileId, sharers: List<Pid> = [] }
 
 // `warnings` says why anything may be missing or miscounted.
 pub data Survey {
@@ -36,11 +37,11 @@ spec fn was_compared(one: Descriptor, other: Descriptor, answer: Comparison) -> 
   }
 }
 
-// Adds the descriptor's instance, or if that's already here, returns the process that it's under.
+// Adds the descriptor's instance, or if that's already here, returns its position.
 //
 // Equal watches don't settle it. Two runs of one tool have them, and are charged twice, while one
 // instance may change between two reads. So they only count if the kernel won't say.
-fn Instances.add(edit self, take descriptor: Descriptor) -> Pid? {
+fn Instances.add(edit self, take descriptor: Descriptor) -> Size? {
   claim @distinct == if result is none { old @distinct + [old descriptor] } else { old @distinct }
   claim if old @has_guessed { @has_guessed }
 
@@ -48,20 +49,19 @@ fn Instances.add(edit self, take descriptor: Descriptor) -> Pid? {
   claim if not @has_guessed {
     match result {
       none => every known in old @distinct { was_compared(known, old descriptor, :different) }
-      some(holder) => any known in old @distinct {
-        known.pid == holder and was_compared(known, old descriptor, :same)
-      }
+      some(at) =>
+        (old @distinct).get(at) is some(known) and was_compared(known, old descriptor, :same)
     }
   }
 
-  var lookalike: Pid? = none, is_unsure = false
-  for known in @distinct {
+  var lookalike: Size? = none, is_unsure = false
+  for at, known in @distinct {
     match Kernel.compare(known.thread, known.fd, descriptor.thread, descriptor.fd) {
-      :same => return known.pid
+      :same => return at
       :different => {}
       :unknown => {
         is_unsure = true
-        if known.entries == descriptor.entries { lookalike = known.pid }
+        if known.entries == descriptor.entries { lookalike = at }
       }
     }
   }
@@ -74,7 +74,7 @@ fn Instances.add(edit self, take descriptor: Descriptor) -> Pid? {
 // Reads each of the processes once, in the order of their IDs. One that can't be read in full is
 // left out, with a warning.
 pub fn survey(pids: [Pid]) -> Survey {
-  var found = Survey {}, instances = Instances {}
+  var found = Survey {}, instances = Instances {}, sharers = Map<Size, List<Pid>>()
   for pid in Set.of(pids).keys().sorted() {
     (name, descriptors) = read_process(pid) catch e {
       reason = match e {
@@ -90,16 +90,24 @@ pub fn survey(pids: [Pid]) -> Survey {
     for descriptor in take descriptors {
       match instances.add(descriptor) {
         none => process.instance_count += 1
-        some(holder) => if holder != pid { process.shares_with.push_unique(holder) }
+        some(at) => if instances.distinct[at].pid != pid {
+          process.shares_with.push_unique(instances.distinct[at].pid)
+          sharers.get_or_insert(at, []).push_unique(pid)
+        }
       }
     }
 
     found.processes.push(process)
   }
 
-  for instance in instances.distinct {
+  for at, instance in instances.distinct {
     for entry in instance.entries {
-      found.watches.push(Watch { pid: instance.pid, number: entry.number, file: entry.file })
+      found.watches.push(Watch {
+        pid: instance.pid,
+        number: entry.number,
+        file: entry.file,
+        sharers: sharers.get(at) else [],
+      })
     }
   }
 

@@ -161,6 +161,8 @@ test "each instance is counted once, under the lowest process given" (
     found = survey(given)
     expect found.counted() == charged_for(given) and found.warnings.is_empty()
     expect found.processes.map(process => process.pid) == Set.of(given).keys().sorted()
+    expect Set.of(found.watches.map(watch => [watch.pid] + watch.sharers))
+      == Set.of(holders_among(given).values())
     for process in found.processes {
       held = holders_among(given).values().filter(holders => holders.has(process.pid))
       owners = held.map(holders => holders[0])

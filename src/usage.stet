@@ -3,8 +3,8 @@ import ./census { Placed }
 import ./processes { Pid }
 import ./tree { Tree }
 
-// The watches on a node and on all that's below it. `paths` is how many different files and folders
-// they're on.
+// The watches on a node and on all that's below it. `paths` is how many different names they're
+// under.
 pub data Usage { watches: Int = 0, paths: Int = 0, by_process: Map<Pid, Int> = Map() }
 
 // Returns a Usage for each node.

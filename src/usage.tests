@@ -6,7 +6,7 @@ test "each subtree has the watches whose paths begin with its own" (sketches: Li
     beneath = sample.watches_beneath(at)
     var by_process = Map<Pid, Int>()
     for watch in beneath { by_process.increment(watch.pid) }
-    paths = Set.of(beneath.map(watch => watch.file)).size
+    paths = Set.of(beneath.map(watch => watch.node)).size
     expect usage == Usage { watches: beneath.size, paths, by_process }
   }
 }
