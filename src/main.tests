@@ -597,6 +597,77 @@ fn start_afresh(folders: [Path]) {
   for folder in folders { io.make_folders(folder) }
 }
 
+// Runs the program, and makes `change` after it has read the processes and before its walk ends.
+fn changing_in_the_walk(arguments: Str, change: concurrent fn()) -> CommandResult {
+  for at in 0..60 { io.make_folders("app/padding/{at}") }
+  (result, changed) =
+    sim.pause_at_file_operation(100, 1m, () => run_command(arguments), _ => change())
+  expect changed is not none
+  result
+}
+
+fn ended_warning(watches: Str) -> Text {
+  "watch-budget: left out {watches} that didn't last until the folders had been walked\n"
+}
+
+fn began_warning(watches: Str) -> Text {
+  "watch-budget: {watches} began during the run, and had to be left unresolved: "
+    + "run again once the tools are idle\n"
+}
+
+test "a watch that begins during the walk is counted, as unresolved" with scenarios {
+  with_machine(() => {
+    start_afresh(["app/a", "app/b", "app/c", "app/d", "app/e"])
+    add_process(7, "code", [watching(["app/a", "app/b", "app/c"])])
+    result = changing_in_the_walk("-p 7 -t 2 app", () => add_process(7, "code", [
+      watching(["app/b", "app/c", "app/d", "app/e"], 2),
+    ]))
+    expect paragraph(result, 0)
+      == ["4 watches in 1 process: 2 in the project folders, 2 unresolved."]
+    expect paragraph(result, 3)[1] == "Excluding 2 folders saves 2 watches and leaves 2."
+    expect paragraph(result, 4)[1..] == ["    1  /here/app/b", "    1  /here/app/c"]
+    expect result.stderr == ended_warning("1 watch") + began_warning("2 watches")
+    expect result.exit_code == 3
+  })
+}
+
+test "the target isn't called met because a tool started or restarted its watcher" with scenarios {
+  with_machine(() => {
+    paths: List<Path> = ["app", "app/build", "app/src"]
+    add_process(7, "code", [watching(paths[..each(0, 1, 3)])])
+    result =
+      changing_in_the_walk("-p 7 -t 1 app", () => add_process(7, "code", [watching(paths, 4)]))
+    expect result.stdout.starts_with("3 watches") and not result.stdout.contains("already met")
+    expect result.exit_code == 3 and result.stderr.contains("began during the run")
+  })
+}
+
+test "a new instance isn't mistaken for an old one that has the same watches" with scenarios {
+  with_machine(() => {
+    lines = watching(["app"])
+
+    // Processes 5 and 6 share an instance as well, or they don't.
+    is_shared = each(false, true)
+    Kernel.shared_files = if is_shared { [(5, 3), (6, 3)] } else { [] }
+    first = if is_shared { watching(["app/src"]) } else { "" }
+    add_process(5, "tool", [first])
+    add_process(6, "tool", [first, lines])
+    add_process(7, "tool", [lines])
+    add_process(8, "tool", [])
+    result = changing_in_the_walk("-p 5,6,7,8 app", () => {
+      add_process(5, "tool", [first, lines])
+      add_process(6, "tool", [first, lines, lines])
+      add_process(7, "tool", [""])
+      add_process(8, "tool", [lines])
+    })
+
+    // These are the last columns: instances, watches and unresolved.
+    expect paragraph(result, 1)[1..].map(row => row.words().list()[2..5].join(" "))
+      == [if is_shared { "2 2 1" } else { "1 1 1" }, "2 2 1", "0 0 0", "1 1 1"]
+    expect result.stderr == ended_warning("1 watch") + began_warning("3 watches")
+  })
+}
+
 // This disk never reuses an inode number. To the program, a rename that ends the file's watches
 // looks just the same.
 test "a watch isn't put under a new folder that got its folder's inode" with scenarios {

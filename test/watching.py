@@ -11,10 +11,14 @@ def watch(paths):
     """Returns the descriptor of a new inotify instance that watches these paths."""
     instance = libc.inotify_init1(os.O_CLOEXEC)
     assert instance >= 0, os.strerror(ctypes.get_errno())
+    add_watches(instance, paths)
+    return instance
+
+
+def add_watches(instance, paths):
     for path in paths:
         added = libc.inotify_add_watch(instance, os.fsencode(path), IN_MODIFY)
         assert added >= 0, (path, os.strerror(ctypes.get_errno()))
-    return instance
 
 
 def run(*arguments, pids=(), exit_code=0):

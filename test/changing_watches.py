@@ -1,0 +1,68 @@
+#!/usr/bin/env python3
+"""Stops the built program in the middle of its walk, and changes real watches meanwhile."""
+import os
+import signal
+import subprocess
+import time
+
+from watching import add_watches, expect, libc, watch
+
+app, padding = os.path.realpath("app"), os.path.realpath("padding")
+many = [f"{padding}/{number}" for number in range(3000)]
+for folder in many + [f"{app}/{name}" for name in "abcde"]:
+    os.makedirs(folder)
+
+
+def is_in_the_padding(pid):
+    descriptors = (f"/proc/{pid}/fd/{fd}" for fd in os.listdir(f"/proc/{pid}/fd"))
+    return any(os.readlink(each).startswith(f"{padding}/") for each in descriptors)
+
+
+def stopped_in_the_walk(*arguments):
+    """Returns the program, stopped after it has walked app and before it has read /proc again."""
+    command = [os.environ["PROGRAM"], "--pid", str(os.getpid()), *arguments, app, padding]
+    for _ in range(100):
+        program = subprocess.Popen(
+            command, stdout=subprocess.PIPE, stderr=subprocess.PIPE, text=True
+        )
+        while True:
+            os.kill(program.pid, signal.SIGSTOP)
+            state = os.waitid(os.P_PID, program.pid, os.WSTOPPED | os.WEXITED | os.WNOWAIT)
+            if state.si_code != os.CLD_STOPPED:
+                break
+            if is_in_the_padding(program.pid):
+                return program
+            os.kill(program.pid, signal.SIGCONT)
+            time.sleep(0.001)
+        program.communicate()
+    raise AssertionError("the program was never caught in its walk")
+
+
+def resume(program, ended, began):
+    """Checks the warnings and the exit code, and returns the lines that are printed."""
+    os.kill(program.pid, signal.SIGCONT)
+    output, warnings = program.communicate()
+    expect(program.returncode, 3)
+    expect(len(warnings.splitlines()), 2)
+    assert f"left out {ended} that" in warnings and f" {began} began" in warnings, warnings
+    return output.splitlines()
+
+
+instance = watch(["app/a", "app/b", "app/c"])
+program = stopped_in_the_walk("--target", "2")
+libc.inotify_rm_watch(instance, 1)
+add_watches(instance, ["app/d", "app/e"])
+report = resume(program, "1 watch", "2 watches")
+expect(report[0], "4 watches in 1 process: 2 in the project folders, 2 unresolved.")
+expect(report[-2:], [f"    1  {app}/b", f"    1  {app}/c"])
+os.close(instance)
+
+# A watcher that's started again comes to its folders in another order.
+instance = watch(many[:500])
+program = stopped_in_the_walk("--target", "100")
+os.close(instance)
+instance = watch(reversed(many[:500]))
+report = resume(program, "500 watches", "500 watches")
+expect(report[0], "500 watches in 1 process: 0 in the project folders, 500 unresolved.")
+expect(report[-1], "It can't be reached: no watch is in a folder that may be excluded.")
+os.close(instance)
