@@ -4,15 +4,18 @@ import file_details
 import io
 import random
 import sim
+import tasks
 import server/scenarios { CommandResult, main_host, run_command, start_command, write_file }
+import ./holdings { Holdings }
 import ./kernel { Comparison, FileHandle, HandleLookup, Kernel }
 import ./layouts { Layout, is_within, path_of }
 
-// `shared_files` lists the (pid, fd) pairs that all lead to one open file. `subvolumes` has the
-// paths at which btrfs subvolumes of mount 40 begin. The kernel gives no handle for the paths in
-// `refused`.
+// `shared_files` lists the (pid, fd) pairs that all lead to one open file, unless `open_files` says
+// where every pair leads. `subvolumes` has the paths at which btrfs subvolumes of mount 40 begin.
+// The kernel gives no handle for the paths in `refused`.
 shared type FakeKernel {
   shared_files: List<(i32, i32)> = [],
+  open_files: Map<(i32, i32), Size>? = none,
   has_kcmp: Bool = true,
   subvolumes: Map<Text, u64> = Map(),
   refused: List<Text> = [],
@@ -21,6 +24,12 @@ shared type FakeKernel {
 FakeKernel is Kernel {
   fn compare(self, pid: i32, fd: i32, other_pid: i32, other_fd: i32) -> Comparison {
     if not @has_kcmp { return :unknown }
+    if @open_files is some(files) {
+      one = files.get((pid, fd)) else return :unknown
+      other = files.get((other_pid, other_fd)) else return :unknown
+      return if one == other { :same } else { :different }
+    }
+
     is_same = @shared_files.has((pid, fd)) and @shared_files.has((other_pid, other_fd))
     if is_same { :same } else { :different }
   }
@@ -774,6 +783,103 @@ test "whatever changes during a run, the watches that are listed were really hel
     // read and being compared. The first reading has that twice.
     may_be_doubled = is_shared and closes and changed is not none
     if at_first == at_last and not may_be_doubled { expect result.exit_code == 0 }
+  })
+}
+
+// Gives the machine's processes these descriptors, in place of any that they had.
+fn Holdings.install(self) {
+  Kernel.open_files = @descriptors
+  for folder in holdings.folders { io.make_folders(path_of(folder)) }
+  for pid in holdings.pids {
+    add_process(pid, "tool", [])
+    for fd in holdings.fds {
+      path = "/proc/{pid}/task/{pid}/fdinfo/{fd}"
+      if @descriptors.get((pid, fd)) is some(at) {
+        lines = @instances[at].map(held => watching([path_of(held.folder)], held.number))
+        write_file(path, lines.join(""))
+      } else {
+        io.remove(path_of(path))
+      }
+    }
+  }
+}
+
+// Returns the process and the path on each line of a list, in sorted order.
+fn listed_watches(result: CommandResult) -> List<(Text, Text)> {
+  result.stdout.lines()
+    .map(line => {
+      (pid, some(path)) = line.cut('\t') else panic("each line has a tab")
+      (Text(pid), Text(path.cut(':').0))
+    })
+    .sorted()
+}
+
+test "whatever changes during the walk, just the watches that are held after it are counted" (
+  seed: u32,
+) with scenarios {
+  var rng = random.new(Int(seed))
+  before = Holdings.draw(edit rng)
+  var after = copy before
+  for _ in 0..rng.between(1, 4) { after.change_anything(edit rng) }
+
+  expected = after.charges().map(
+    charge => (
+      "{charge.pid}",
+      if before.has(charge) { "/here/{charge.held.folder}" } else { "unresolved" },
+    )
+  )
+  ended = before.charges().count(charge => not after.has(charge))
+  began = after.charges().count(charge => not before.has(charge))
+  var warnings = ""
+  if ended > 0 {
+    warnings += ended_warning(ended.with_noun("watch", "watches"))
+  }
+
+  if began > 0 {
+    warnings += began_warning(began.with_noun("watch", "watches"))
+  }
+
+  with_machine(() => {
+    before.install()
+    result = changing_in_the_walk("app -p 7,8,9 --list", () => after.install())
+    expect listed_watches(result) == expected.sorted() and result.stderr == warnings
+    expect result.exit_code == if warnings == "" { 0 } else { 3 }
+  })
+}
+
+// This is main with a sleep for its walk, so that a test can step in once on each side of that.
+fn count_watches() -> u8 {
+  first = processes.survey([7, 8, 9])
+  _ = tasks.sleep(1m)
+  Console.print("{processes.confirm(first).watches.size}")
+  0
+}
+
+test "if a descriptor is closed or reused in each reading, the count is one that was true" (
+  seed: u32,
+) with scenarios {
+  var rng = random.new(Int(seed))
+  at_first = Holdings.draw(edit rng)
+  var in_between = copy at_first
+  in_between.change_a_descriptor(edit rng)
+  var at_last = copy in_between
+  at_last.change_a_descriptor(edit rng)
+
+  // A reading takes up to 18 file operations.
+  (early, late) = (rng.between(1, 20), rng.between(1, 20))
+  scenarios.run(count_watches, autostart: false, () => {
+    at_first.install()
+    process = start_command("")
+    _ = sim.pause_at_file_operation(early, 1s, () => tasks.sleep(1s), _ => in_between.install())
+    in_between.install()
+    _ = sim.pause_at_file_operation(
+      late,
+      1m,
+      () => process.wait_for_exit(1h),
+      _ => at_last.install(),
+    )
+    count = process.stdout().trim().to_int()
+    expect count == in_between.charges().size or count == at_last.charges().size
   })
 }
 
