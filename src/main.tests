@@ -883,6 +883,32 @@ test "if a descriptor is closed or reused in each reading, the count is one that
   })
 }
 
+test "an instance is counted once even if its descriptors never stop changing" with scenarios {
+  Kernel.shared_files = [(7, 3), (7, 4)]
+  with_machine(() => {
+    add_process(7, "tool", [watching(["app"]), watching(["app"])])
+
+    // In every other reading, a descriptor is reused just before it's compared.
+    is_spoiled_first = each(false, true)
+    for reading in 0..6 {
+      Kernel.compare.answer_next(
+        if (reading % 2 == 0) == is_spoiled_first { :different } else { :same }
+      )
+    }
+
+    result = run_command("app -p 7")
+    expect paragraph(result, 1)[1] == "  7  tool             1        1           0"
+    expect result.exit_code == 3 and result.stderr.contains("descriptors kept changing")
+  })
+}
+
+test "idle processes are read just twice" with scenarios {
+  with_machine(() => {
+    add_process(7, "tool", [watching(["app"]), watching(["app"])])
+    expect run_command("app -p 7").exit_code == 0 and Kernel.compare.calls.size == 2
+  })
+}
+
 test "a process that ends during a run is left out, with a warning" with scenarios {
   var exit_codes = Set<Int>()
   with_machine(

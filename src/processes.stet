@@ -10,16 +10,21 @@ pub type Pid = Int where 1 <= it <= 0x7fff_ffff
 // have that ID in `shares_with`, and leave the instance out of their count.
 pub data Process { pid: Pid, name: Text, instance_count: Int = 0, shares_with: List<Pid> = [] }
 
-// One of the watches that the kernel charges for. `number` is its watch descriptor, and `sharers`
-// are the other processes that hold its instance.
-pub data Watch { pid: Pid, number: u32, file: FileId, sharers: List<Pid> = [] }
+// One of the watches that the kernel charges for. `number` is its watch descriptor. `instance` is a
+// position in its survey's `holders`, and `sharers` are the other processes that hold that.
+pub data Watch { pid: Pid, number: u32, file: FileId, instance: Size = 0, sharers: List<Pid> = [] }
 
-// `warnings` says why anything may be missing or miscounted.
+// `holders` has the descriptors that lead to each instance. `warnings` says why anything may be
+// missing or miscounted.
 pub data Survey {
   processes: List<Process> = [],
   watches: List<Watch> = [],
+  holders: List<List<Holder>> = [],
+  has_guessed: Bool = false,
   warnings: List<Text> = [],
 }
+
+pub data Holder { pid: Pid, thread: i32, fd: i32 }
 
 // An open inotify instance, as one of a process's threads sees it.
 data Descriptor { pid: Pid, thread: i32, fd: i32, entries: List<fdinfo.Entry> }
@@ -74,7 +79,7 @@ fn Instances.add(edit self, take descriptor: Descriptor) -> Size? {
 // Reads each of the processes once, in the order of their IDs. One that can't be read in full is
 // left out, with a warning.
 pub fn survey(pids: [Pid]) -> Survey {
-  var found = Survey {}, instances = Instances {}, sharers = Map<Size, List<Pid>>()
+  var found = Survey {}, instances = Instances {}
   for pid in Set.of(pids).keys().sorted() {
     (name, descriptors) = read_process(pid) catch e {
       reason = match e {
@@ -88,11 +93,16 @@ pub fn survey(pids: [Pid]) -> Survey {
 
     var process = Process { pid, name }
     for descriptor in take descriptors {
+      holder = Holder { pid, thread: descriptor.thread, fd: descriptor.fd }
       match instances.add(descriptor) {
-        none => process.instance_count += 1
-        some(at) => if instances.distinct[at].pid != pid {
-          process.shares_with.push_unique(instances.distinct[at].pid)
-          sharers.get_or_insert(at, []).push_unique(pid)
+        none => {
+          process.instance_count += 1
+          found.holders.push([holder])
+        }
+        some(at) => {
+          owner = instances.distinct[at].pid
+          if owner != pid { process.shares_with.push_unique(owner) }
+          found.holders[at].push(holder)
         }
       }
     }
@@ -101,17 +111,22 @@ pub fn survey(pids: [Pid]) -> Survey {
   }
 
   for at, instance in instances.distinct {
+    pid = instance.pid
+    sharers =
+      Set.of(found.holders[at].map(holder => holder.pid)).keys().filter(other => other != pid)
     for entry in instance.entries {
       found.watches.push(Watch {
-        pid: instance.pid,
+        pid,
         number: entry.number,
         file: entry.file,
-        sharers: sharers.get(at) else [],
+        instance: at,
+        sharers,
       })
     }
   }
 
-  if instances.has_guessed {
+  found.has_guessed = instances.has_guessed
+  if found.has_guessed {
     found.warnings.push(
       "the kernel wouldn't say which descriptors share an inotify instance, "
         + "so those with identical watches were counted once"
@@ -125,10 +140,9 @@ pub fn survey(pids: [Pid]) -> Survey {
 // just those that `earlier` didn't have.
 //
 // While a watch lasts, no other file can get its inode number, so a file that was seen with that
-// number between the two readings is the one that's watched. This also drops the second count of an
-// instance whose descriptor was reused before the kernel could compare it.
+// number between the two readings is the one that's watched.
 pub fn confirm(earlier: Survey) -> Survey {
-  var later = survey(earlier.processes.map(process => process.pid))
+  var later = survey_again(earlier)
   later.warnings.retain(warning => not earlier.warnings.has(warning))
   later.watches = lasting(earlier.watches, later.watches)
   ended = earlier.watches.size - later.watches.size
@@ -139,6 +153,47 @@ pub fn confirm(earlier: Survey) -> Survey {
   }
 
   later
+}
+
+// One change can spoil a reading, and it then takes two more to agree. This allows for two changes.
+const max_readings = 5
+
+// A descriptor that's closed or reused between being read and being compared can make an instance
+// count twice, or not at all. But then the descriptors differ from one reading to the next, so this
+// reads until two in a row agree on them. If nothing has changed, `earlier` is the first of the
+// two.
+fn survey_again(earlier: Survey) -> Survey {
+  pids = earlier.processes.map(process => process.pid)
+  var holders = copy earlier.holders, has_guessed = earlier.has_guessed, readings = 0
+  loop {
+    var later = survey(pids)
+    readings += 1
+    if later.holders == holders and later.has_guessed == has_guessed { return later }
+    if readings == max_readings {
+      later.drop_doubtful_repeats(holders)
+      later.warnings.push(
+        "descriptors kept changing as they were read, so some watches may be missing"
+      )
+      return later
+    }
+
+    holders = later.holders
+    has_guessed = later.has_guessed
+  }
+}
+
+// An instance that the reading before didn't have may be another one over again, so it only keeps
+// the watches that no other has.
+fn Survey.drop_doubtful_repeats(edit self, holders_before: [List<Holder>]) {
+  known = Set.of(holders_before.map(holders => holders[0]))
+  is_known = @holders.map(holders => known.has(holders[0]))
+  var counted = Set.of(@watches.filter(watch => is_known[watch.instance]).map(watch => watch.key()))
+  @watches.retain(watch => is_known[watch.instance] or counted.add(watch.key()))
+
+  instances = Set.of(@watches.map(watch => (watch.pid, watch.instance)))
+  for edit process in @processes {
+    process.instance_count = instances.count(((pid, _)) => pid == process.pid)
+  }
 }
 
 // What a watch is known by from one reading to the next. Its process isn't part of that, since a
