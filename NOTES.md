@@ -12,14 +12,11 @@
   app/src/shared as well spares it.
 - **May a project folder that lies in another be excluded?** We say yes, so `app app/src` may propose
   app/src. The alternative is to spare every folder that's named.
-- **What about a watch that ends while we run?** Its inode number may have gone to another file, so we
-  leave it out and warn. A tool that exits during the walk therefore isn't reported at all. The
-  alternative is to count such watches as unresolved.
 - **Is the default target right for several users' processes?** The kernel's limit is for each user,
   but we add up all the processes that are given, and compare that with one limit.
 
 ## Rules that must always hold
-1. Every watch is counted once, under a path or as unresolved.
+1. Every watch that's held after the walk is counted once, under a path or as unresolved.
 2. A watch is never put under a path that isn't the file it's on.
 3. No exclusion that I'm offered lies inside another.
 4. No exclusion covers a folder that I marked essential, however I spelled it.
@@ -31,9 +28,12 @@
 - Only inotify watches count. Marks made with fanotify have a limit of their own. An instance with no
   watches isn't shown.
 - The kernel's limit is for all of a user's processes, but only the given ones are counted.
-- Processes keep running, so they're read before the walk and again after it, and only the watches
-  that were there both times count. There's a warning if any ended meanwhile, but not if any began.
-  There may also be one if a process closed an instance that another still holds.
+- A watch is in both readings if it has the same number and file in the same process, or in
+  processes that share an instance. So a watcher that's restarted just as it was counts as unchanged.
+  There may be a warning of ended or new watches if a descriptor changed during the first reading.
+- After the walk, the processes are read until two readings in a row agree on which descriptors lead
+  to which instances. If five don't, the last is used with a warning. An instance that has only just
+  appeared then loses the watches that look the same as another's.
 - A process's watches are those of all its threads, even if its main thread has ended.
 - A process that's gone or can't be read is left out, with a warning. If all are, there's no report.
 - If the kernel won't compare descriptors, as in some containers, instances with identical watches
@@ -47,7 +47,7 @@
   tie goes to the folder that the walk found first. If the target is out of reach, all that would
   help is listed.
 - When one of a file's names is chosen, a process watches a folder if any instance that it holds
-  does, even one that's counted under another process.
+  does, even one that's counted under another process. A watch that began during the run doesn't count.
 - Each symbolic link that an essential folder's path goes through is essential too, whether it was
   typed or is in another link's target. A folder that the path only enters and leaves by `..` isn't.
 - An essential folder is refused unless it's found in a project folder, holds one, or is reached by

@@ -35,7 +35,7 @@ Excluding 2 folders saves 11,300 watches and leaves 2,832.
 ```
 
 PATHS is how many different paths the watches are under, and TIMES is how many watches each has on
-average. A watch is *unresolved* if its file wasn't found in the project folders. Put the exclusions
+average. A watch is *unresolved* if its file wasn't found in the project folders, or it began during the run. Put the exclusions
 in the settings of each tool that watches them. If you need a folder that's proposed, mark it
 essential and run again.
 
@@ -46,6 +46,10 @@ processes' watches on one file may go under different names, and PATHS then coun
 guess. If a tool watches the file but none of its folders, or several of them, an exclusion may free
 fewer watches than it promises. A bind-mounted folder counts as watched under all its names.
 
+The processes are read before the walk and after it, and the report shows them as they are
+afterwards. A watch that began in between is unresolved, since its path can't be trusted, so run
+again once the tools are idle. One that ended is left out, and so is a tool that exited.
+
 | Option | Meaning |
 |-|-|
 | `-p`, `--pid PIDS` | The processes, with commas between them. It can be repeated. |
@@ -55,14 +59,14 @@ fewer watches than it promises. A bind-mounted folder counts as watched under al
 | `--list` | In place of the report, print a line for each watch: its process, a tab and its path. |
 
 It exits with 0 if the target is met or can be, 1 if it can't, and 2 if there's no report. If it
-warned that something couldn't be read or told apart, or that watches ended while it ran, it exits
+warned that something couldn't be read or told apart, or that watches began or ended while it ran, it exits
 with 3, whatever the target.
 
 ## How far you can trust it
 
 **Proved,** for any list of watches and any tree of folders:
 - Matching keeps each watch exactly once. It's put under a file with its device and inode, and is
-  unresolved only if the tree has no such file. Both of the kernel's forms of a device number are
+  unresolved just if the tree has no such file or the watch is marked as new. Both of the kernel's forms of a device number are
   decoded exactly.
 - A watch on a file with several names in the tree goes under the one that the rule above chooses.
   If the file has an essential one, its watches are never promised as a saving.
@@ -83,9 +87,9 @@ with 3, whatever the target.
 - A descriptor is taken for a known instance, or for a new one, only on the kernel's word, unless
   it's recorded as a guess. Turning the instances into watches, and a guess into a warning, is only
   tested.
-- The processes are read before the walk and after it. Of the two lists of watches, each watch is
-  kept just as many times as both have it. That this keeps the counts and paths right while things
-  change is only tested.
+- When two readings are compared, each watch of the later one is kept once. It's taken to have
+  lasted just as many times as both have it, and is otherwise marked as new. That this keeps the
+  counts and paths right while things change is only tested.
 - If reading /proc or the walk gave a warning, the run doesn't count as complete. A report with
   `--target` counts as a success just when its plan meets the target. That each failure gives a
   warning, and the exit codes themselves, are only tested.
@@ -98,8 +102,10 @@ network.
   are tried on a simulated kernel and on the real one. Drawn threads are tried on the simulated one,
   and a main thread that has ended on the real one.
 - Changes during a run. On a simulated machine, folders and links are replaced, descriptors are
-  reused and a process ends, at each step of a run. What's checked before and after the walk can
-  still miss a change that's undone in between, or the same descriptor reused in both readings.
+  reused and a process ends, at each step of a run, and drawn changes to watches and descriptors are
+  checked against a model. A script changes real watches during the walk. What's checked before and
+  after the walk can still miss a change that's undone in between, or a descriptor that's reused in
+  the same way in two readings in a row.
 - Walking the folders, and finding the essential ones and the links that lead to them. Drawn disks
   with chains of links, `..`, hard links, overlapping project folders and several marks are run
   through the whole program. The scripts in test/ try fixed cases and a large project with real

@@ -8,7 +8,7 @@ pub data Placed { pid: Pid, file: FileId, node: Size? }
 
 spec fn is_watched_by(watches: [Watch], pid: Pid, file: FileId) -> Bool {
   any watch in watches {
-    watch.file == file and (watch.pid == pid or watch.sharers.has(pid))
+    not watch.is_new and watch.file == file and (watch.pid == pid or watch.sharers.has(pid))
   }
 }
 
@@ -41,11 +41,12 @@ pub fn place(watches: [Watch], nodes: [Node]) -> List<Placed> {
     placed.pid == watches[at].pid and placed.file == watches[at].file
   }
 
-  // It's under a name of the very file that it's on, and unresolved only if the tree has none.
-  claim every placed in result {
+  // It's under a name of the very file that it's on. It's unresolved just if the tree has none, or
+  // the watch is new, since the file that the walk saw with its inode number may have been another.
+  claim every i, placed in result {
     match placed.node {
-      some(at) => at < nodes.size and nodes[at].file == placed.file
-      none => every node in nodes { node.file != placed.file }
+      some(at) => at < nodes.size and nodes[at].file == placed.file and not watches[i].is_new
+      none => watches[i].is_new or every node in nodes { node.file != placed.file }
     }
   }
 
@@ -66,10 +67,10 @@ pub fn place(watches: [Watch], nodes: [Node]) -> List<Placed> {
       placed.pid == watches[at].pid and placed.file == watches[at].file
     }
 
-    invariant every placed in all {
+    invariant every i, placed in all {
       match placed.node {
-        some(at) => at < nodes.size and nodes[at].file == placed.file
-        none => every node in nodes { node.file != placed.file }
+        some(at) => at < nodes.size and nodes[at].file == placed.file and not watches[i].is_new
+        none => watches[i].is_new or every node in nodes { node.file != placed.file }
       }
     }
 
@@ -77,7 +78,12 @@ pub fn place(watches: [Watch], nodes: [Node]) -> List<Placed> {
       if placed.node is some(at) { is_home(watches, nodes, placed.pid, at) }
     }
 
-    node = names.get(watch.file).map(choices => choose(choices, nodes, watch.pid, watched))
+    node: Size? = if not watch.is_new and names.get(watch.file) is some(choices) {
+      choose(choices, nodes, watch.pid, watched)
+    } else {
+      none
+    }
+
     all.push(Placed { pid: watch.pid, file: watch.file, node })
   }
 
@@ -129,6 +135,7 @@ fn files_by_process(watches: [Watch]) -> Set<(Pid, FileId)> {
 
   var watched = Set<(Pid, FileId)>()
   for watch in watches {
+    if watch.is_new { continue }
     watched.add((watch.pid, watch.file))
     for pid in watch.sharers { watched.add((pid, watch.file)) }
   }

@@ -651,6 +651,16 @@ test "the target isn't called met because a tool started or restarted its watche
   })
 }
 
+test "a new watch on a folder doesn't choose the name of a hard-linked file" with scenarios {
+  with_machine(() => {
+    add_linked_checkouts()
+    result = changing_in_the_walk("-p 9 --list app shop blog", () => add_process(9, "tail", [
+      watching(["blog/deps/f1", "blog/deps"]),
+    ]))
+    expect listed_watches(result) == [("9", "/here/shop/deps/f1"), ("9", "unresolved")]
+  })
+}
+
 test "a new instance isn't mistaken for an old one that has the same watches" with scenarios {
   with_machine(() => {
     lines = watching(["app"])
@@ -771,7 +781,9 @@ test "whatever changes during a run, the watches that are listed were really hel
 
     at_last = changed else at_first
     listed = result.stdout.lines().map(line => line.cut('\t').1 else panic("each line has a tab"))
-    for path in listed + (at_first + at_last).map(path => path[..]) {
+    placed = listed.filter(path => not path.starts_with("unresolved"))
+    expect listed.size - placed.size <= at_last.count(path => not at_first.has(path))
+    for path in placed + (at_first + at_last).map(path => path[..]) {
       (first, last) = (at_first.count(each => each == path), at_last.count(each => each == path))
       expect min(first, last) <= listed.count(each => each == path) <= max(first, last)
     }

@@ -10,9 +10,15 @@ pub type Pid = Int where 1 <= it <= 0x7fff_ffff
 // have that ID in `shares_with`, and leave the instance out of their count.
 pub data Process { pid: Pid, name: Text, instance_count: Int = 0, shares_with: List<Pid> = [] }
 
-// One of the watches that the kernel charges for. `number` is its watch descriptor. `instance` is a
-// position in its survey's `holders`, and `sharers` are the other processes that hold that.
-pub data Watch { pid: Pid, number: u32, file: FileId, instance: Size = 0, sharers: List<Pid> = [] }
+// One of the watches that the kernel charges for.
+pub data Watch {
+  pid: Pid,
+  number: u32,  // its watch descriptor
+  file: FileId,
+  instance: Size = 0,       // a position in its survey's `holders`
+  sharers: List<Pid> = [],  // the other processes that hold that instance
+  is_new: Bool = false,     // whether it began after the first reading
+}
 
 // `holders` has the descriptors that lead to each instance. `warnings` says why anything may be
 // missing or miscounted.
@@ -136,23 +142,51 @@ pub fn survey(pids: [Pid]) -> Survey {
   found
 }
 
-// Reads the processes again, and keeps the watches that were there both times. The warnings are
-// just those that `earlier` didn't have.
+// Reads the processes again, and returns the watches that they hold now. The warnings are just
+// those that `earlier` didn't have.
 //
 // While a watch lasts, no other file can get its inode number, so a file that was seen with that
-// number between the two readings is the one that's watched.
+// number between the two readings is the one that's watched. That isn't known of a new watch.
 pub fn confirm(earlier: Survey) -> Survey {
+  claim if earlier.warnings.is_empty() and result.warnings.is_empty() {
+    every survey(_) returned read { read.warnings.is_empty() }
+  }
+
   var later = survey_again(earlier)
   later.warnings.retain(warning => not earlier.warnings.has(warning))
-  later.watches = lasting(earlier.watches, later.watches)
-  ended = earlier.watches.size - later.watches.size
+
+  // Where processes may have passed watches on, those that kept their own are matched first.
+  sharing = earlier.sharing_pids().union(later.sharing_pids())
+  if not sharing.is_empty() {
+    later.watches = mark_new(earlier.watches, later.watches, Set()).sorted_by(watch => watch.is_new)
+  }
+
+  later.watches = mark_new(earlier.watches, later.watches, sharing)
+  began = later.watches.count(watch => watch.is_new)
+  ended = earlier.watches.size - (later.watches.size - began)
   if ended > 0 {
     later.warnings.push(
       "left out {ended.with_noun("watch", "watches")} that didn't last until the folders had been walked"
     )
   }
 
+  if began > 0 {
+    later.warnings.push(
+      "{began.with_noun("watch", "watches")} began during the run, and had to be left unresolved: "
+        + "run again once the tools are idle"
+    )
+  }
+
   later
+}
+
+// Returns the processes that share an instance with any other.
+fn Survey.sharing_pids(self) -> Set<Pid> {
+  Set.of(
+    @processes
+      .filter(process => not process.shares_with.is_empty())
+      .flat_map(process => process.shares_with + [process.pid])
+  )
 }
 
 // One change can spoil a reading, and it then takes two more to agree. This allows for two changes.
@@ -163,32 +197,47 @@ const max_readings = 5
 // reads until two in a row agree on them. If nothing has changed, `earlier` is the first of the
 // two.
 fn survey_again(earlier: Survey) -> Survey {
-  pids = earlier.processes.map(process => process.pid)
-  var holders = copy earlier.holders, has_guessed = earlier.has_guessed, readings = 0
-  loop {
-    var later = survey(pids)
-    readings += 1
-    if later.holders == holders and later.has_guessed == has_guessed { return later }
-    if readings == max_readings {
-      later.drop_doubtful_repeats(holders)
+  claim if result.warnings.is_empty() {
+    every survey(_) returned read { read.warnings.is_empty() }
+  }
+
+  var later = survey(earlier.pids())
+  if later.agrees_with(earlier) { return later }
+  for reading in 2..=max_readings {
+    invariant if later.warnings.is_empty() {
+      every survey(_) returned read { read.warnings.is_empty() }
+    }
+
+    before = later
+    later = survey(before.pids())
+    later.warnings =
+      before.warnings + later.warnings.filter(warning => not before.warnings.has(warning))
+    if later.agrees_with(before) { return later }
+    if reading == max_readings {
+      later.drop_doubtful_repeats(before)
       later.warnings.push(
         "descriptors kept changing as they were read, so some watches may be missing"
       )
-      return later
     }
-
-    holders = later.holders
-    has_guessed = later.has_guessed
   }
+
+  later
+}
+
+fn Survey.pids(self) -> List<Pid> { @processes.map(process => process.pid) }
+
+fn Survey.agrees_with(self, other: Survey) -> Bool {
+  @holders == other.holders and @has_guessed == other.has_guessed
 }
 
 // An instance that the reading before didn't have may be another one over again, so it only keeps
 // the watches that no other has.
-fn Survey.drop_doubtful_repeats(edit self, holders_before: [List<Holder>]) {
-  known = Set.of(holders_before.map(holders => holders[0]))
+fn Survey.drop_doubtful_repeats(edit self, before: Survey) {
+  known = Set.of(before.holders.map(holders => holders[0]))
   is_known = @holders.map(holders => known.has(holders[0]))
-  var counted = Set.of(@watches.filter(watch => is_known[watch.instance]).map(watch => watch.key()))
-  @watches.retain(watch => is_known[watch.instance] or counted.add(watch.key()))
+  var counted =
+    Set.of(@watches.filter(watch => is_known[watch.instance]).map(watch => watch.likeness()))
+  @watches.retain(watch => is_known[watch.instance] or counted.add(watch.likeness()))
 
   instances = Set.of(@watches.map(watch => (watch.pid, watch.instance)))
   for edit process in @processes {
@@ -196,47 +245,65 @@ fn Survey.drop_doubtful_repeats(edit self, holders_before: [List<Holder>]) {
   }
 }
 
-// What a watch is known by from one reading to the next. Its process isn't part of that, since a
-// shared instance passes to another when one closes it.
-fn Watch.key(self) -> (u32, FileId) { (@number, @file) }
+// What's the same about a watch, whenever and through whichever descriptor it's read.
+type Likeness = (u32, FileId)
 
-spec fn count_of(watches: [Watch], key: (u32, FileId)) -> Int {
-  watches.count(watch => watch.key() == key)
+fn Watch.likeness(self) -> Likeness { (@number, @file) }
+
+// What a watch is known by from one reading to the next. The processes in `sharing` aren't told
+// apart, since a shared instance passes to another when one closes it.
+type WatchKey = (Pid?, Likeness)
+
+fn Watch.key(self, sharing: Set<Pid>) -> WatchKey {
+  (if sharing.has(@pid) { none } else { some(@pid) }, @likeness())
 }
 
-fn lasting(earlier: [Watch], later: [Watch]) -> List<Watch> {
-  // A watch is kept just as many times as both readings have it.
-  claim every key: (u32, FileId) {
-    count_of(result, key) == min(count_of(earlier, key), count_of(later, key))
+// Returns `later`, with `is_new` set on just those that `earlier` has no match left for.
+fn mark_new(earlier: [Watch], later: [Watch], sharing: Set<Pid>) -> List<Watch> {
+  claim result.size == later.size
+  claim every at, watch in result { watch == Watch { ..later[at], is_new: watch.is_new } }
+
+  // A watch is taken to have lasted just as many times as both readings have it.
+  claim every key: WatchKey {
+    count_lasting(result, sharing, key)
+      == min(count_of(earlier, sharing, key), count_of(later, sharing, key))
   }
 
-  claim every watch in result { later.has(watch) }
-
-  var unmatched = Map<(u32, FileId), Int>()
+  var unmatched = Map<WatchKey, Int>()
   for at, watch in earlier {
-    invariant every key: (u32, FileId) {
-      (unmatched.get(key) else 0) == count_of(earlier[..at], key)
+    invariant every key: WatchKey {
+      (unmatched.get(key) else 0) == count_of(earlier[..at], sharing, key)
     }
 
-    unmatched.increment(watch.key())
+    unmatched.increment(watch.key(sharing))
   }
 
-  var kept = List<Watch>()
+  var marked = List<Watch>()
   for at, watch in later {
-    invariant every key: (u32, FileId) {
-      count_of(kept, key) == min(count_of(earlier, key), count_of(later[..at], key))
-        and (unmatched.get(key) else 0) == count_of(earlier, key) - count_of(kept, key)
+    invariant every key: WatchKey {
+      count_lasting(marked, sharing, key)
+          == min(count_of(earlier, sharing, key), count_of(later[..at], sharing, key))
+        and (unmatched.get(key) else 0)
+          == count_of(earlier, sharing, key) - count_lasting(marked, sharing, key)
     }
 
-    invariant every each in kept { later.has(each) }
-
-    if edit unmatched.get(watch.key()) is some(count) and count > 0 {
+    if edit unmatched.get(watch.key(sharing)) is some(count) and count > 0 {
       count -= 1
-      kept.push(watch)
+      marked.push(Watch { ..watch, is_new: false })
+    } else {
+      marked.push(Watch { ..watch, is_new: true })
     }
   }
 
-  kept
+  marked
+}
+
+spec fn count_of(watches: [Watch], sharing: Set<Pid>, key: WatchKey) -> Int {
+  watches.count(watch => watch.key(sharing) == key)
+}
+
+spec fn count_lasting(watches: [Watch], sharing: Set<Pid>, key: WatchKey) -> Int {
+  watches.count(watch => watch.key(sharing) == key and not watch.is_new)
 }
 
 // Returns the process's name, and those of its descriptors that have watches.
