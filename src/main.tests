@@ -706,6 +706,26 @@ test "a watch isn't put under a new folder that got its folder's inode" with sce
   )
 }
 
+// Returns the fdinfo line of a watch, with the file handle that ext4 gives. A file that gets a used
+// inode number has another `generation`.
+fn watching_generation(path: Path, number: Int, generation: Int) -> Text {
+  watching([path], number).trim_end()
+    + " fhandle-bytes:8 fhandle-type:1 f_handle:00000000{generation.hex(8)}\n"
+}
+
+test "nor is a restarted watcher's watch put under the folder that had its inode" with scenarios {
+  with_machine(() => {
+    start_afresh(["app/dist/old", "app/src"])
+    add_process(7, "code", [watching_generation("app/dist/old", 1, 1)])
+    result = changing_in_the_walk("app -p 7 --list", () => {
+      io.rename("app/dist/old", "app/src/new")
+      add_process(7, "code", [watching_generation("app/src/new", 1, 2)])
+    })
+
+    expect listed_watches(result) == [("7", "unresolved")] and result.exit_code == 3
+  })
+}
+
 test "a descriptor that's reused doesn't have its instance counted twice" with scenarios {
   with_machine(
     () => whenever_it_changes(

@@ -66,3 +66,18 @@ report = resume(program, "500 watches", "500 watches")
 expect(report[0], "500 watches in 1 process: 0 in the project folders, 500 unresolved.")
 expect(report[-1], "It can't be reached: no watch is in a folder that may be excluded.")
 os.close(instance)
+
+# A new file gets the old one's inode number, where the file system reuses them, and its watch has
+# the old one's number.
+open("app/old", "w").close()
+instance, inode = watch(["app/old"]), os.stat("app/old").st_ino
+program = stopped_in_the_walk("--list")
+os.close(instance)
+os.remove("app/old")
+for other in (f"app/new{number}" for number in range(1000)):
+    open(other, "w").close()
+    if os.stat(other).st_ino == inode:
+        break
+instance = watch([other])
+[line] = resume(program, "1 watch", "1 watch")
+assert line.startswith(f"{os.getpid()}\tunresolved"), line
