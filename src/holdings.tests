@@ -5,8 +5,9 @@ pub const pids: List<i32> = [7, 8, 9]
 pub const fds: List<i32> = [3, 4, 5]
 pub const folders: List<Text> = ["app/a", "app/b", "app/c"]
 
-// `number` is the watch's number in its instance.
-pub data Held { number: Int, folder: Text }
+// `number` is the watch's number in its instance. Folders that have had one inode number differ in
+// their `generation`.
+pub data Held { number: Int, folder: Text, generation: Int = 0 }
 
 // `descriptors` has each open (pid, fd), with a position in `instances`, which stays the same
 // through every change. An instance with no watches stands for any other kind of file.
@@ -46,10 +47,11 @@ pub fn Holdings.change_a_descriptor(edit self, edit rng: Rng) {
   }
 }
 
-// A watch that begins has a number that no other has had, so it can always be told from them.
+// A watch that begins has a number or a generation that no other has had, so it can always be told
+// from them.
 pub fn Holdings.change_anything(edit self, edit rng: Rng) {
   at = rng.below(@instances.size)
-  match rng.below(5) {
+  match rng.below(6) {
     0 => @change_a_descriptor(edit rng)
     1 => _ = @instances[at].pop()
     2 => @add_a_watch(at, edit rng)
@@ -57,6 +59,7 @@ pub fn Holdings.change_anything(edit self, edit rng: Rng) {
       @open(any_descriptor(edit rng))
       @add_a_watch(@instances.size - 1, edit rng)
     }
+    4 => @make_again(folders[rng.below(3)])
     else => if rng.choice(@descriptors.keys()) is some((pid, fd)) {
       // The instance moves to another of the process's descriptors.
       instance = @descriptors.swap_remove((pid, fd)) else panic("it was open")
@@ -74,6 +77,18 @@ fn Holdings.add_a_watch(edit self, at: Int, edit rng: Rng) {
   folder = folders[rng.below(3)]
   if @instances[at].any(held => held.folder == folder) { return }
   @instances[at].push(Held { number: @next_number, folder })
+  @next_number += 1
+}
+
+// The folder is removed and made again, and the watchers restart and number their watches as
+// before.
+fn Holdings.make_again(edit self, folder: Str) {
+  for edit watches in @instances {
+    for edit held in watches {
+      if held.folder == folder { held.generation = @next_number }
+    }
+  }
+
   @next_number += 1
 }
 

@@ -827,7 +827,9 @@ fn Holdings.install(self) {
     for fd in holdings.fds {
       path = "/proc/{pid}/task/{pid}/fdinfo/{fd}"
       if @descriptors.get((pid, fd)) is some(at) {
-        lines = @instances[at].map(held => watching([path_of(held.folder)], held.number))
+        lines = @instances[at].map(
+          held => watching_generation(path_of(held.folder), held.number, held.generation)
+        )
         write_file(path, lines.join(""))
       } else {
         io.remove(path_of(path))
