@@ -28,7 +28,7 @@
 - Only inotify watches count. Marks made with fanotify have a limit of their own. An instance with no
   watches isn't shown.
 - The kernel's limit is for all of a user's processes, but only the given ones are counted.
-- A watch is in both readings if it has the same number and file in the same process, or in
+- A watch is in both readings if it has the same number, file and file handle in the same process, or in
   processes that share an instance. So a watcher that's restarted just as it was counts as unchanged.
   There may be a warning of ended or new watches if a descriptor changed during the first reading.
 - After the walk, the processes are read until two readings in a row agree on which descriptors lead

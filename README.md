@@ -104,8 +104,9 @@ network.
 - Changes during a run. On a simulated machine, folders and links are replaced, descriptors are
   reused and a process ends, at each step of a run, and drawn changes to watches and descriptors are
   checked against a model. A script changes real watches during the walk. What's checked before and
-  after the walk can still miss a change that's undone in between, or a descriptor that's reused in
-  the same way in two readings in a row.
+  after the walk can still miss a change that's undone in between, a descriptor that's reused in
+  the same way in two readings in a row, or, on a file system without handles, a restarted watcher
+  whose new file has the old one's inode and watch numbers.
 - Walking the folders, and finding the essential ones and the links that lead to them. Drawn disks
   with chains of links, `..`, hard links, overlapping project folders and several marks are run
   through the whole program. The scripts in test/ try fixed cases and a large project with real

@@ -5,8 +5,9 @@ import codec
 import ./btrfs
 import ./identity { Device, FileId }
 
-// `number` is the watch descriptor, and `mask` is the events that were asked for.
-pub data Entry { number: u32, mask: u32, file: FileId }
+// `number` is the watch descriptor, and `mask` is the events that were asked for. `handle` tells
+// apart the files that have had one inode number, and is empty if the file system has no handles.
+pub data Entry { number: u32, mask: u32, file: FileId, handle: List<u8> = [] }
 
 pub data Malformed { line_number: Int }
 
@@ -26,16 +27,19 @@ pub fn parse(contents: [u8]) -> List<Entry> {
 
 fn parse_entry(line: [u8]) -> Entry? {
   device = Device.from_kernel(try u32.of(try hex_field(line, " sdev:")))
+  handle = codec.from_hex(field(line, " f_handle:") else "") else []
+  subvolume = if hex_field(line, " fhandle-type:") is some(kind) {
+    btrfs.subvolume_in(kind, handle)
+  } else {
+    none
+  }
+
   Entry {
     number: try u32.of(try hex_field(line, " wd:")),
     mask: try u32.of(try hex_field(line, " mask:")),
-    file: FileId { device, subvolume: subvolume(line), inode: try hex_field(line, " ino:") },
+    file: FileId { device, subvolume, inode: try hex_field(line, " ino:") },
+    handle,
   }
-}
-
-fn subvolume(line: [u8]) -> u64? {
-  kind = try hex_field(line, " fhandle-type:")
-  btrfs.subvolume_in(kind, try codec.from_hex(try field(line, " f_handle:")))
 }
 
 fn field(line: [u8], label: Str) -> [u8]? {

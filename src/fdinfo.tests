@@ -8,8 +8,18 @@ test "reads what a real kernel printed" {
     + "f_handle:624098000c6bf22c\n"
   (memory, disk) = (Device { major: 0, minor: 31 }, Device { major: 254, minor: 0 })
   expect parse(contents) == [
-    Entry { number: 26, mask: 0xfff, file: FileId { device: memory, inode: 1 } },
-    Entry { number: 3, mask: 2, file: FileId { device: disk, inode: 0x98_4062 } },
+    Entry {
+      number: 26,
+      mask: 0xfff,
+      file: FileId { device: memory, inode: 1 },
+      handle: [0xbd, 0x04, 0x2b, 0x7d, 1, 0, 0, 0, 0, 0, 0, 0],
+    },
+    Entry {
+      number: 3,
+      mask: 2,
+      file: FileId { device: disk, inode: 0x98_4062 },
+      handle: [0x62, 0x40, 0x98, 0, 0x0c, 0x6b, 0xf2, 0x2c],
+    },
   ]
 }
 

@@ -15,6 +15,7 @@ pub data Watch {
   pid: Pid,
   number: u32,  // its watch descriptor
   file: FileId,
+  handle: List<u8> = [],    // the file's handle, if it has one
   instance: Size = 0,       // a position in its survey's `holders`
   sharers: List<Pid> = [],  // the other processes that hold that instance
   is_new: Bool = false,     // whether it began after the first reading
@@ -125,6 +126,7 @@ pub fn survey(pids: [Pid]) -> Survey {
         pid,
         number: entry.number,
         file: entry.file,
+        handle: entry.handle,
         instance: at,
         sharers,
       })
@@ -245,10 +247,11 @@ fn Survey.drop_doubtful_repeats(edit self, before: Survey) {
   }
 }
 
-// What's the same about a watch, whenever and through whichever descriptor it's read.
-type Likeness = (u32, FileId)
+// What's the same about a watch, whenever and through whichever descriptor it's read. A new
+// instance numbers its watches afresh, so only the handle shows that an inode number was reused.
+type Likeness = (u32, FileId, List<u8>)
 
-fn Watch.likeness(self) -> Likeness { (@number, @file) }
+fn Watch.likeness(self) -> Likeness { (@number, @file, @handle) }
 
 // What a watch is known by from one reading to the next. The processes in `sharing` aren't told
 // apart, since a shared instance passes to another when one closes it.
