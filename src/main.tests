@@ -289,6 +289,80 @@ test "a file with an essential name isn't promised as a saving under another" wi
   })
 }
 
+fn add_package_watcher() {
+  start_afresh(["app/pkg/deps", "app/pkg/src/gen"])
+  add_process(7, "code", [
+    watching(["app", "app/pkg", "app/pkg/deps", "app/pkg/src", "app/pkg/src/gen"]),
+  ])
+}
+
+test "a project folder in another isn't covered, however it's spelled" with scenarios {
+  with_machine(() => {
+    add_package_watcher()
+    file_details.make_symlink("app/pkg/src", "alias")
+    for folders in [
+      "app app/pkg/src",
+      "app/pkg/src/ app",
+      "app alias",
+      "app app/pkg/deps/../src/.",
+    ] {
+      expect proposal("-p 7 -t 0 {folders}")
+        == (
+          1,
+          [
+            "The target is at most 0 watches.",
+            "Excluding 2 folders saves 2 watches and leaves 3.",
+            "That's still 3 too many, and nothing else may be excluded.",
+            "SAVES  EXCLUDE",
+            "    1  /here/app/pkg/deps",
+            "    1  /here/app/pkg/src/gen",
+          ],
+        )
+      expect paragraph(run_command("-p 7 {folders}"), 2) == paragraph(run_command("-p 7 app"), 2)
+    }
+
+    (exit_code, lines) = proposal("-p 7 -t 1 app")
+    expect exit_code == 0 and lines.last() == "    4  /here/app/pkg"
+  })
+}
+
+test "nor is one that the walk can't reach" with scenarios {
+  with_machine(() => {
+    add_package_watcher()
+    file_details.chmod("app/pkg", 0o100)
+    result = run_command("-p 7 -t 0 app app/pkg/src")
+    expect result.exit_code == 3
+      and result.stdout.contains("no watch is in a folder that may be excluded")
+  })
+}
+
+test "nor is one that's made again during a run" with scenarios {
+  with_machine(
+    () => whenever_it_changes(
+      "-p 7 -t 0 app app/pkg/src",
+      () => add_package_watcher(),
+      () => {
+        io.rename("app/pkg/src", "app/old")
+        io.make_folders("app/pkg/src")
+      },
+      result => { expect paragraph(result, 4).has("    1  /here/app/pkg/deps") },
+    )
+  )
+}
+
+test "nor is a link that a project folder was named through" with scenarios {
+  with_machine(() => {
+    add_editor_and_builder()
+    file_details.make_symlink("../../docs", "app/node_modules/manual")
+    expect exclusions("app app/node_modules/manual") == [
+      "5  /here/app/node_modules/right",
+      "2  /here/app/node_modules/left",
+      "2  /here/app/src",
+      "1  /here/app/build",
+    ]
+  })
+}
+
 // Returns the rows that should be proposed for a target of 0, given each watch's listed path.
 fn Layout.all_exclusions(self, listed: [Str]) -> List<Text> {
   allowed = @folders().filter(folder => {
@@ -1090,6 +1164,21 @@ test "a wrong command line is refused" with scenarios {
     for arguments in ["", "-p 0", "-p 1,", "-p one", "-p 2147483648", "-p ''"] {
       result = run_command("app {arguments}")
       expect result.exit_code == 2 and result.stdout == "" and result.stderr.contains("--pid")
+    }
+  })
+}
+
+test "refusals name their cause, whatever the project folders" with scenarios {
+  with_machine(() => {
+    for path in ["app/pkg/src/a.js", "shop/deps/f1", "blog/deps/f1"] { write_file(path, "a") }
+    for (arguments, cause) in [
+      ("-p 2147483647 -t 0 app app/pkg/src", "running"),
+      ("-p 2147483646,2147483647 --list shop blog", "2147483646"),
+      ("-p 2147483647 -e app/pkg/src", "FOLDER"),
+      ("-p 2147483647 -t -1 app app/pkg/src", "target"),
+    ] {
+      result = run_command(arguments)
+      expect result.exit_code == 2 and result.stdout == "" and result.stderr.contains(cause)
     }
   })
 }
