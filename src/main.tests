@@ -366,7 +366,10 @@ test "nor is a link that a project folder was named through" with scenarios {
 // Returns the rows that should be proposed for a target of 0, given each watch's listed path.
 fn Layout.all_exclusions(self, listed: [Str]) -> List<Text> {
   allowed = @folders().filter(folder => {
-    @projects.any(project => folder != project.end and is_within(folder, project.end))
+    @is_in_a_project(folder)
+      and not @projects.any(
+        project => (project.links + [project.end]).any(path => is_within(path, folder))
+      )
       and not @entries.any((path, _) => is_within(path, folder) and @is_essential(path))
   })
 
