@@ -10,8 +10,9 @@
 - **Is a folder essential if a link inside an essential folder leads to it?** We say no. With
   `-e app/src`, where app/src/shared links to app/lib, we may propose app/lib. Marking
   app/src/shared as well spares it.
-- **May a project folder that lies in another be excluded?** We say yes, so `app app/src` may propose
-  app/src. The alternative is to spare every folder that's named.
+- **Does an exclusion cover a project folder if it covers a link that the folder was named through?**
+  We say yes, as for an essential folder. So `app app/node_modules/ours`, where ours is a link, never
+  proposes app/node_modules, though it may propose the folders in that.
 - **Is the default target right for several users' processes?** The kernel's limit is for each user,
   but we add up all the processes that are given, and compare that with one limit.
 
@@ -19,7 +20,7 @@
 1. Every watch that's held after the walk is counted once, under a path or as unresolved.
 2. A watch is never put under a path that isn't the file it's on.
 3. No exclusion that I'm offered lies inside another.
-4. No exclusion covers a folder that I marked essential, however I spelled it.
+4. No exclusion covers a folder that I named, as a project or as essential, however I spelled it.
 5. The saving that I'm promised is the number of watches that were seen beneath the exclusions.
 6. If exclusions can reach my target, I'm offered as few as will do it. If they can't, I'm told.
 7. If something couldn't be read, I'm told. Nothing on my machine is changed.
@@ -41,7 +42,7 @@
   two threads of a process are taken to be the same, with no warning.
 - If a watch is on btrfs, and the kernel won't say whether a part of a project is, there's a warning.
 - The walk enters mounts, and follows no link below a project folder. A project folder that lies in
-  another is treated as just a part of that one.
+  another is shown as just a part of that one.
 - Unresolved watches count against the target, and are never promised as a saving.
 - Only folders are excluded. Of the shortest lists, the one that saves the most is proposed, and a
   tie goes to the folder that the walk found first. If the target is out of reach, all that would

@@ -37,7 +37,7 @@ Excluding 2 folders saves 11,300 watches and leaves 2,832.
 PATHS is how many different paths the watches are under, and TIMES is how many watches each has on
 average. A watch is *unresolved* if its file wasn't found in the project folders, or it began during the run. Put the exclusions
 in the settings of each tool that watches them. If you need a folder that's proposed, mark it
-essential and run again.
+essential and run again. No exclusion is or covers a project folder, even one that lies in another, but the folders in it may be proposed.
 
 A file may have several names in the project folders, by hard links or bind mounts, and the kernel
 doesn't say which one a tool used. Its watch goes under the first essential name that's found, or
@@ -71,8 +71,8 @@ with 3, whatever the target.
 - A watch on a file with several names in the tree goes under the one that the rule above chooses.
   If the file has an essential one, its watches are never promised as a saving.
 - No exclusion is inside another, is an outermost project folder, or covers anything that the tree
-  has marked essential. A node is marked just when it was added as essential or is in a folder that
-  was. A project folder that lies in another can be proposed, unless you mark it essential.
+  has marked as essential or as leading to a project folder. A node is marked essential just when it
+  was added as essential or is in a folder that was.
 - Each saving is the number of watches beneath that folder. No watch is promised twice, and the
   number that's left is the number beneath no exclusion. The kernel doesn't record which name of a
   hard-linked file a tool used, so an exclusion may really free fewer.
@@ -107,7 +107,7 @@ network.
   after the walk can still miss a change that's undone in between, a descriptor that's reused in
   the same way in two readings in a row, or, on a file system without handles, a restarted watcher
   whose new file has the old one's inode and watch numbers.
-- Walking the folders, and finding the essential ones and the links that lead to them. Drawn disks
+- Walking the folders, and finding the essential ones, the project folders that lie in others, and the links that lead to either. Drawn disks
   with chains of links, `..`, hard links, overlapping project folders and several marks are run
   through the whole program. The scripts in test/ try fixed cases and a large project with real
   watches. By hand, 206,000 watches on 137,000 paths took 1.5 s. An instance is read through each

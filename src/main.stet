@@ -3,7 +3,7 @@ import cli
 import io
 import system
 import ./census { Placed }
-import ./essential { Mark }
+import ./named { Mark }
 import ./plan
 import ./processes { Pid, Process }
 import ./projects
@@ -73,7 +73,8 @@ fn run(options: Options) -> Outcome {
 
   watched = Set.of(first.watches.map(watch => watch.file))
   marks = options.essential.map(folder => Mark.of(folder.setting()))
-  found = projects.walk(options.folders.map(folder => folder.path()), watched, marks)
+  folders = options.folders.map(folder => Mark.of_project(folder.setting()))
+  found = projects.walk(folders, watched, marks)
   for warning in found.warnings { complain(warning) }
 
   survey = processes.confirm(first)

@@ -21,16 +21,18 @@ spec fn is_excluded(tree: Tree, watch: Placed, exclusions: [Exclusion]) -> Bool 
   any exclusion in exclusions { is_beneath(tree, watch, exclusion.folder) }
 }
 
-spec fn covers_essential(tree: Tree, folder: Int) -> Bool {
-  any at, node in tree.nodes { node.is_essential and tree.covers(folder, at) }
+spec fn covers_named(tree: Tree, folder: Int) -> Bool {
+  any at, node in tree.nodes {
+    (node.is_essential or node.leads_to_project) and tree.covers(folder, at)
+  }
 }
 
-// A whole project folder may not be excluded, and nor may one that covers anything essential.
+// A folder may not be excluded if it covers a project folder or anything essential.
 spec fn may_exclude(tree: Tree, folder: Int) -> Bool {
   tree.nodes.get(folder) is some(node)
     and node.is_folder
     and node.parent is not none
-    and not covers_essential(tree, folder)
+    and not covers_named(tree, folder)
 }
 
 // How many watches would be left if these folders were excluded. They may nest or repeat.
@@ -147,6 +149,14 @@ pub proof fn paths_keep_the_rules(tree: Tree, placed: [Placed], target: Int, pla
       if node.is_essential {
         not lies_in(tree.path_of(at), tree.path_of(exclusion.folder))
           and not lies_in(tree.path_of(exclusion.folder), tree.path_of(at))
+      }
+    }
+  }
+
+  claim every exclusion in plan.exclusions {
+    every at, node in tree.nodes {
+      if node.leads_to_project {
+        not lies_in(tree.path_of(at), tree.path_of(exclusion.folder))
       }
     }
   }
@@ -306,19 +316,19 @@ fn outermost_excludable(tree: Tree) -> List<Size?> {
   outermost
 }
 
-// Returns, for each node, whether it or anything below it is essential.
+// Returns, for each node, whether it or anything below it is essential or leads to a project.
 fn find_kept(tree: Tree) -> List<Bool> {
   claim result.size == tree.nodes.size
-  claim every at, is_kept in result { is_kept == covers_essential(tree, at) }
+  claim every at, is_kept in result { is_kept == covers_named(tree, at) }
 
-  var is_kept = tree.nodes.map(node => node.is_essential)
+  var is_kept = tree.nodes.map(node => node.is_essential or node.leads_to_project)
   for at, node in reverse tree.nodes {
     invariant every i, each in tree.nodes {
-      if each.is_essential { is_kept[i] }
+      if each.is_essential or each.leads_to_project { is_kept[i] }
     }
 
     invariant every i, kept in is_kept {
-      if kept { covers_essential(tree, i) }
+      if kept { covers_named(tree, i) }
     }
 
     // Going backward, a node's flag is final by the time that it's passed to its parent.

@@ -4,7 +4,7 @@ import ./samples { Sample, Sketch }
 fn Sample.may_exclude(self, folder: Size) -> Bool {
   node = @tree.nodes[folder]
   node.is_folder
-    and node.parent is not none
+    and not @projects.any(project => @covers(folder, project))
     and not @marked.any(marked => @covers(folder, marked) or @covers(marked, folder))
 }
 
@@ -92,6 +92,7 @@ test "nor is any in a tree that's too large to list the choices" (seed: u32) {
       by_editor: rng.below(4),
       by_builder: rng.below(2),
       mark: if at > 10 and rng.below(12) == 0 { 2 } else { 0 },
+      role: if rng.below(20) == 0 { 2 } else { 0 },
     })
   }
 

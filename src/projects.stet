@@ -5,8 +5,8 @@ import io
 import system
 import unix { Metadata }
 import ./btrfs { Volume }
-import ./essential { Mark }
 import ./identity { FileId }
+import ./named { Mark }
 import ./quoting { shown }
 import ./tree { Node, Tree }
 
@@ -40,24 +40,25 @@ Changed is Shown {
 
 // Finds every folder, and each other file that's watched or marked. It follows no link below a
 // project folder. One that's given twice, or lies inside another, is only walked once.
-pub fn walk(folders: [Path], watched: Set<FileId>, marks: [Mark] = []) -> Projects {
+pub fn walk(folders: [Mark], watched: Set<FileId>, marks: [Mark] = []) -> Projects {
   // The proofs about printed paths rely on this.
   tested claim if succeeds { result.tree.has_real_names() }
 
-  tops = folders.map(path => real_path(path))
+  tops = folders.map(folder => real_path(folder.path))
   projects = Set.of(tops)
   marked = Set.of(marks.flat_map(mark => mark.files()))
   marked_paths = Set.of(marks.filter_map(mark => find_real_path(mark.path)))
+  ways = ProjectWays.of(folders, tops)
 
   var found = Projects { has_btrfs_watches: watched.any(file => file.subvolume is not none) }
   var walked = Set<RealPath>()
   for at, top in tops {
-    folder = io.Folder.open_to_read(folders[at])
+    folder = io.Folder.open_to_read(folders[at].path)
     outward = lineage(top)
     if walked.has(top) or outward[1..].any(above => projects.has(above)) { continue }
     walked.add(top)
     is_in_a_mark = outward.any(path => marked_paths.has(path))
-    found.add(folders[at], folder, is_in_a_mark, watched, marked)
+    found.add(folders[at].path, folder, is_in_a_mark, watched, marked, ways)
   }
 
   holding_a_project = Set.of(tops.flat_map(top => lineage(top)))
@@ -69,6 +70,20 @@ pub fn walk(folders: [Path], watched: Set<FileId>, marks: [Mark] = []) -> Projec
   }
 
   found
+}
+
+// How to tell the project folders, and the folders that hold one or a link that one was named
+// through. `paths` works even if the walk can't reach a project folder or it's made again, and
+// `files` if it has another real path, as by a bind mount.
+data ProjectWays { paths: Set<RealPath>, files: Set<FileId> }
+
+fn ProjectWays.of(folders: [Mark], tops: [RealPath]) -> ProjectWays {
+  with_links =
+    folders.flat_map(folder => folder.links).filter_map(link => find_real_path(link.folder))
+  ProjectWays {
+    paths: Set.of((tops + with_links).flat_map(path => lineage(path))),
+    files: Set.of(folders.map(folder => folder.folder)),
+  }
 }
 
 fn is_accounted_for(
@@ -123,6 +138,7 @@ fn Projects.add(
   is_in_a_mark: Bool,
   watched: Set<FileId>,
   marked: Set<FileId>,
+  ways: ProjectWays,
 ) {
   top = real_path(path)
   top_metadata = file_details.metadata_of(folder)
@@ -132,6 +148,7 @@ fn Projects.add(
     file: @identify(top_metadata, top, []),
     is_folder: true,
     is_essential: @notice_mark(top_metadata, marked) or is_in_a_mark,
+    leads_to_project: true,
   }
 
   // The folders that lead to the current entry, with one for each depth.
@@ -150,7 +167,11 @@ fn Projects.add(
     if is_folder or is_essential or watched.has(file) {
       trail.truncate(entry.depth)
       parent = trail[entry.depth - 1]
-      trail.push(@tree.add(Node { name: entry.name, parent, file, is_folder, is_essential }))
+      leads_to_project = is_folder
+        and (ways.files.has(FileId.of(metadata))
+          or ways.paths.has(joined(top, entry.relative_path)))
+      node = Node { name: entry.name, parent, file, is_folder, is_essential, leads_to_project }
+      trail.push(@tree.add(node))
     }
 
     :enter

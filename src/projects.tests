@@ -25,6 +25,12 @@ fn id_of(path: Path) -> FileId {
   FileId.of(file_details.metadata(path, follow: false) else panic("the test made this file"))
 }
 
+fn marks_of(paths: [Str]) -> List<Mark> {
+  paths.map(path => Mark.of_project(system.any_setting(path)))
+}
+
+fn walk_paths(paths: [Str], watched: Set<FileId>) -> Projects { walk(marks_of(paths), watched) }
+
 fn Projects.paths(self) -> List<Text> {
   List.filled_by(@tree.nodes.size, at => @tree.path(at).utf8_lossy())
 }
@@ -32,7 +38,7 @@ fn Projects.paths(self) -> List<Text> {
 const app_folders: List<Text> = ["/here/app", "/here/app/a", "/here/app/a/b", "/here/app/c"]
 
 test "finds every folder, and only the files that are watched" {
-  found = walk(["app"], Set.of([id_of("app/a/quiet.js")]))
+  found = walk_paths(["app"], Set.of([id_of("app/a/quiet.js")]))
   expect found.paths()
     == ["/here/app", "/here/app/a", "/here/app/a/b", "/here/app/a/quiet.js", "/here/app/c"]
   expect found.tree.nodes[3].file == id_of("app/a/quiet.js") and not found.tree.nodes[3].is_folder
@@ -41,35 +47,43 @@ test "finds every folder, and only the files that are watched" {
 
 test "folders that overlap are walked once, however they're spelled" {
   file_details.make_symlink("app", "alias")
-  expect walk(["app/a", "alias", "app/", "app/c/.."], Set()).paths() == app_folders
-  expect walk(["app", "apple"], Set()).paths() == app_folders + ["/here/apple"]
+  expect walk_paths(["app/a", "alias", "app/", "app/c/.."], Set()).paths() == app_folders
+  expect walk_paths(["app", "apple"], Set()).paths() == app_folders + ["/here/apple"]
+}
+
+test "a project folder is recognized under another real path" {
+  // This disk has no bind mounts, but apple stands for one of app/a/b.
+  [app, apple] = marks_of(["app", "apple"]) else panic("there are two")
+  found = walk([app, Mark { ..apple, folder: id_of("app/a/b") }], Set())
+  expect found.paths()[2] == "/here/app/a/b" and found.tree.nodes[2].leads_to_project
 }
 
 test "a link inside a project isn't followed" {
   file_details.make_symlink("../apple", "app/out")
   file_details.make_symlink("..", "app/a/loop")
-  expect walk(["app"], Set()).paths() == app_folders
+  expect walk_paths(["app"], Set()).paths() == app_folders
 }
 
 test "a folder that can't be read is named, and the walk goes on" {
   file_details.chmod("app/a", 0)
-  found = walk(["app"], Set())
+  found = walk_paths(["app"], Set())
   expect found.paths() == ["/here/app", "/here/app/a", "/here/app/c"]
   expect found.warnings == [`couldn't look at "/here/app/a": access is denied`]
 }
 
 test "a project folder has to be a folder" {
-  expect walk(["app", "app/gone"], Set()) fails io.Error { reason: :missing, .. }
-  expect walk(["app/c/main.js"], Set()) fails io.Error { reason: :not_folder, .. }
+  expect walk_paths(["app", "app/gone"], Set()) fails io.Error { reason: :missing, .. }
+  expect walk_paths(["app/c/main.js"], Set()) fails io.Error { reason: :not_folder, .. }
+  expect walk_paths(["app/c/main.js/x"], Set()) fails io.Error { reason: :not_folder, .. }
 }
 
-test "the root's path has one slash" { expect walk(["/"], Set()).paths().has("/here/app") }
+test "the root's path has one slash" { expect walk_paths(["/"], Set()).paths().has("/here/app") }
 
 test "just the marked folders, their contents and their links are essential" (seed: u32)
     with Fs, Disk, FileInfo, FileControl = FakeDisk.new() {
   layout = Layout.draw(seed)
   layout.make()
-  folders = layout.projects.map(project => path_of(project.text))
+  folders = marks_of(layout.projects.map(project => project.text[..]))
   marks = layout.marks.map(mark => Mark.of(system.any_setting(mark.text)))
   everything = Set.of(layout.entries.keys().map(path => id_of(path_of(path))))
   if layout.marks.any(mark => layout.is_stray(mark)) {
@@ -95,11 +109,11 @@ test "the calls to the disk grow no faster than the folders and marks that are n
   projects = each(["p"], ["p", "p/."], ["p/src", "p"])
   marked = each("p/src", ".", "p/link")
   count = 60
-  var folders = List<Path>(), marks = List<Mark>()
+  var folders = List<Mark>(), marks = List<Mark>()
   for at in 0..count {
     io.make_folders("all/{at}/p/src")
     file_details.make_symlink("/here/apple", "all/{at}/p/link")
-    for project in projects { folders.push(path_of("all/{at}/{project}")) }
+    for project in projects { folders += marks_of(["all/{at}/{project}"]) }
     marks.push(Mark.of(system.any_setting("all/{at}/{marked}")))
   }
 

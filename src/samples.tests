@@ -8,14 +8,16 @@ type Few = Int where 0 <= it <= 3
 
 // `parent` picks one of the folders so far, or else begins another project. `by_editor` and
 // `by_builder` say how many watches each of two processes has here. Just one value of `mark` makes
-// it essential, or hardly anything could be excluded. `same_as` picks an earlier node, and if both
-// are files or both are folders, this is another name for it, as by a hard link or a bind mount.
+// it essential, and one of `role` a project folder, or hardly anything could be excluded. `same_as`
+// picks an earlier node, and if both are files or both are folders, this is another name for it, as
+// by a hard link or a bind mount.
 pub data Sketch {
   parent: u8,
   is_file: Bool,
   by_editor: Few,
   by_builder: Few,
   mark: Few = 0,
+  role: Few = 0,
   same_as: u8? = none,
 }
 
@@ -24,6 +26,7 @@ pub data Sample {
   tree: Tree = Tree(),
   paths: List<Text> = [],
   marked: List<Size> = [],
+  projects: List<Size> = [],
   placed: List<Placed> = [],
 }
 
@@ -46,9 +49,19 @@ pub fn Sample.of(sketches: [Sketch]) -> Sample {
 
     name = if parent is none { "/{at}" } else { "{at}" }
     is_essential = sketch.mark == 2
-    _ = sample.tree.add(Node { name: name.bytes, parent, file, is_folder, is_essential })
+    leads_to_project = parent is none or (is_folder and sketch.role == 2)
+    _ = sample.tree.add(Node {
+      name: name.bytes,
+      parent,
+      file,
+      is_folder,
+      is_essential,
+      leads_to_project,
+    })
+
     sample.paths.push(if parent is some(folder) { "{sample.paths[folder]}/{name}" } else { name })
     if is_essential { sample.marked.push(at) }
+    if leads_to_project { sample.projects.push(at) }
     if is_folder { folders.push(at) }
     watches.grow_by(sketch.by_editor, Watch { pid: 1, number: 1, file })
     watches.grow_by(sketch.by_builder, Watch { pid: 2, number: 1, file })

@@ -4,8 +4,15 @@ part proofs/tree
 
 import ./identity { FileId }
 
-// A project folder has no parent, and its name is its whole path.
-pub data Node { name: List<u8>, parent: Size?, file: FileId, is_folder: Bool, is_essential: Bool }
+// An outermost project folder has no parent, and its name is its whole path.
+pub data Node {
+  name: List<u8>,
+  parent: Size?,
+  file: FileId,
+  is_folder: Bool,
+  is_essential: Bool,
+  leads_to_project: Bool,  // whether it's a project folder, or is on the way to one
+}
 
 pub type Tree { pub readonly nodes: List<Node> = [] }
   // A folder comes before all that's in it.

@@ -76,3 +76,9 @@ for spelling in ["app/first", "app/./first/../first/.", f"/proc/{me}/cwd/alias/f
     report = run("app", "--target", "0", f"--essential={spelling}", exit_code=1)
     excluded = [line.split()[1] for line in report[report.index("SAVES  EXCLUDE") + 1 :]]
     expect(excluded, [f"{app}/modules", f"$'{app}/odd\\x0a\\xff'"])
+
+# A project folder in another isn't covered, however it's spelled.
+for spelling in ["app/modules/big", "alias/modules/big/", f"/proc/{me}/cwd/app/modules/big"]:
+    report = run("app", spelling, "--target", "0", exit_code=1)
+    excluded = [line.split()[1] for line in report[report.index("SAVES  EXCLUDE") + 1 :]]
+    expect(sorted(excluded), [f"$'{app}/odd\\x0a\\xff'", f"{app}/links", f"{app}/src"])

@@ -1,5 +1,5 @@
-// The folders that the user marked essential. They're known by device and inode, and not by how
-// they were spelled.
+// The folders that the user named, as projects or as essential. They're known by device and inode,
+// and not by how they were spelled.
 import file_details
 import io
 import system { Setting }
@@ -17,6 +17,12 @@ pub data Link { file: FileId, folder: Path }
 const max_links = 40
 
 pub fn Mark.of(given: Setting) -> Mark { Mark.follow("{given}", given.exact_bytes()) }
+
+pub fn Mark.of_project(given: Setting) -> Mark {
+  // If the path goes through a file, this says so, where `of` only says that it's missing.
+  _ = io.real_path("{given}")
+  Mark.of(given)
+}
 
 // Whether the path still leads to the same folder through the same links. If it doesn't, their
 // inode numbers may have gone to other files.
