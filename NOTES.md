@@ -1,20 +1,9 @@
 # Notes
 
 ## Open questions about the spec
-- **May an exclusion lie inside an essential folder?** The spec only says that none may cover one.
-  We take the safer reading: all that's in an essential folder is essential too.
-- **Is a count that equals the target "under" it?** We say yes, so the target is the most watches
-  that may remain.
-- **Whose is a watch that several processes hold,** as after a fork? The kernel charges for it once,
-  so we count it once, under the lowest of the given process IDs.
-- **Is a folder essential if a link inside an essential folder leads to it?** We say no. With
-  `-e app/src`, where app/src/shared links to app/lib, we may propose app/lib. Marking
-  app/src/shared as well spares it.
 - **Does an exclusion cover a project folder if it covers a link that the folder was named through?**
   We say yes, as for an essential folder. So `app app/node_modules/ours`, where ours is a link, never
   proposes app/node_modules, though it may propose the folders in that.
-- **Is the default target right for several users' processes?** The kernel's limit is for each user,
-  but we add up all the processes that are given, and compare that with one limit.
 
 ## Rules that must always hold
 1. Every watch that's held after the walk is counted once, under a path or as unresolved.
@@ -28,10 +17,15 @@
 ## Other rules that a user would notice
 - Only inotify watches count. Marks made with fanotify have a limit of their own. An instance with no
   watches isn't shown.
-- The kernel's limit is for all of a user's processes, but only the given ones are counted.
-- A watch is in both readings if it has the same number, file and file handle in the same process, or in
-  processes that share an instance. So a watcher that's restarted just as it was counts as unchanged.
-  There may be a warning of ended or new watches if a descriptor changed during the first reading.
+- The kernel's limit is for all of a user's processes, but only the given ones are counted. They're
+  all added up against one target, whoever owns them.
+- A count that equals the target meets it.
+- A watch that several processes hold, as after a fork, is counted once, under the lowest of the
+  given process IDs.
+- A watch is in both readings if it has the same number, file and file handle in the same process,
+  or in processes that share an instance. So a watcher that's restarted just as it was counts as
+  unchanged. There may be a warning of ended or new watches if a descriptor changed during the first
+  reading.
 - After the walk, the processes are read until two readings in a row agree on which descriptors lead
   to which instances. If five don't, the last is used with a warning. An instance that has only just
   appeared then loses the watches that look the same as another's.
@@ -48,7 +42,10 @@
   tie goes to the folder that the walk found first. If the target is out of reach, all that would
   help is listed.
 - When one of a file's names is chosen, a process watches a folder if any instance that it holds
-  does, even one that's counted under another process. A watch that began during the run doesn't count.
+  does, even one that's counted under another process. A watch that began during the run doesn't
+  count.
+- No exclusion lies inside an essential folder.
+- A link inside an essential folder doesn't make its target essential.
 - Each symbolic link that an essential folder's path goes through is essential too, whether it was
   typed or is in another link's target. A folder that the path only enters and leaves by `..` isn't.
 - An essential folder is refused unless it's found in a project folder, holds one, or is reached by

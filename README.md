@@ -35,16 +35,18 @@ Excluding 2 folders saves 11,300 watches and leaves 2,832.
 ```
 
 PATHS is how many different paths the watches are under, and TIMES is how many watches each has on
-average. A watch is *unresolved* if its file wasn't found in the project folders, or it began during the run. Put the exclusions
-in the settings of each tool that watches them. If you need a folder that's proposed, mark it
-essential and run again. No exclusion is or covers a project folder, even one that lies in another, but the folders in it may be proposed.
+average. A watch is *unresolved* if its file wasn't found in the project folders, or it began during
+the run. Put the exclusions in the settings of each tool that watches them. If you need a folder
+that's proposed, mark it essential and run again. No exclusion is or covers a project folder, even
+one that lies in another, but the folders in it may be proposed.
 
 A file may have several names in the project folders, by hard links or bind mounts, and the kernel
 doesn't say which one a tool used. Its watch goes under the first essential name that's found, or
 else the first that's directly in a folder which the same process watches, or else the first. So two
 processes' watches on one file may go under different names, and PATHS then counts each. This is a
-guess. If a tool watches the file but none of its folders, or several of them, an exclusion may free
-fewer watches than it promises. A bind-mounted folder counts as watched under all its names.
+guess. If a tool watches the file but none of its folders, or several of them, or only the folder of
+a name that it didn't use, an exclusion may free fewer watches than it promises. A bind-mounted
+folder counts as watched under all its names.
 
 The processes are read before the walk and after it, and the report shows them as they are
 afterwards. A watch that began in between is unresolved, since its path can't be trusted, so run
@@ -59,15 +61,15 @@ again once the tools are idle. One that ended is left out, and so is a tool that
 | `--list` | In place of the report, print a line for each watch: its process, a tab and its path. |
 
 It exits with 0 if the target is met or can be, 1 if it can't, and 2 if there's no report. If it
-warned that something couldn't be read or told apart, or that watches began or ended while it ran, it exits
-with 3, whatever the target.
+warned that something couldn't be read or told apart, or that watches began or ended while it ran,
+it exits with 3, whatever the target.
 
 ## How far you can trust it
 
 **Proved,** for any list of watches and any tree of folders:
 - Matching keeps each watch exactly once. It's put under a file with its device and inode, and is
-  unresolved just if the tree has no such file or the watch is marked as new. Both of the kernel's forms of a device number are
-  decoded exactly.
+  unresolved just if the tree has no such file or the watch is marked as new. Both of the kernel's
+  forms of a device number are decoded exactly.
 - A watch on a file with several names in the tree goes under the one that the rule above chooses.
   If the file has an essential one, its watches are never promised as a saving.
 - No exclusion is inside another, is an outermost project folder, or covers anything that the tree
@@ -81,7 +83,8 @@ with 3, whatever the target.
   saves something.
 - A node's path is its parent's, a slash and its name. What's said above about nesting, covering and
   savings is true of those paths too, if no name in the tree is empty, has a slash or comes twice in
-  a folder, and no project folder lies in another. That the walk gives such a tree is only tested.
+  a folder, and none of its outermost project folders lies in another. That the walk gives such a
+  tree is only tested.
 
 **Proved of single steps:**
 - A descriptor is taken for a known instance, or for a new one, only on the kernel's word, unless
@@ -104,14 +107,17 @@ network.
 - Changes during a run. On a simulated machine, folders and links are replaced, descriptors are
   reused and a process ends, at each step of a run, and drawn changes to watches and descriptors are
   checked against a model. A script changes real watches during the walk. What's checked before and
-  after the walk can still miss a change that's undone in between, a descriptor that's reused in
-  the same way in two readings in a row, or, on a file system without handles, a restarted watcher
-  whose new file has the old one's inode and watch numbers.
-- Walking the folders, and finding the essential ones, the project folders that lie in others, and the links that lead to either. Drawn disks
-  with chains of links, `..`, hard links, overlapping project folders and several marks are run
-  through the whole program. The scripts in test/ try fixed cases and a large project with real
-  watches. By hand, 206,000 watches on 137,000 paths took 1.5 s. An instance is read through each
-  process that holds it, so 41 processes that shared 60,000 watches took 11 s.
+  after the walk can still miss a change that's undone in between, a descriptor that's reused in the
+  same way in two readings in a row, or, on a file system without handles, a restarted watcher whose
+  new file has the old one's inode and watch numbers. A descriptor that's closed before it has been
+  read is skipped, so an instance that moves to a new one every few milliseconds can be missed with
+  no warning.
+- Walking the folders, and finding the essential ones, the project folders that lie in others, and
+  the links that lead to either. Drawn disks with chains of links, `..`, hard links, overlapping
+  project folders and several marks are run through the whole program. The scripts in test/ try
+  fixed cases and a large project with real watches. By hand, 206,000 watches on 137,000 paths took
+  1.5 s. An instance is read through each process that holds it, so 41 processes that shared 60,000
+  watches took 11 s.
 - That a failed read is reported, by failing each of one run's calls to a simulated disk in turn,
   and by refusing each of its file handles.
 - Which folder wins a tie, the default target, the totals for subtrees, and the printing of every

@@ -196,8 +196,7 @@ const max_readings = 5
 
 // A descriptor that's closed or reused between being read and being compared can make an instance
 // count twice, or not at all. But then the descriptors differ from one reading to the next, so this
-// reads until two in a row agree on them. If nothing has changed, `earlier` is the first of the
-// two.
+// reads until two in a row agree on them. If nothing has changed, `earlier` is one of those.
 fn survey_again(earlier: Survey) -> Survey {
   claim if result.warnings.is_empty() {
     every survey(_) returned read { read.warnings.is_empty() }
