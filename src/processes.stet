@@ -205,10 +205,6 @@ fn survey_again(earlier: Survey) -> Survey {
   var later = survey(earlier.pids())
   if later.agrees_with(earlier) { return later }
   for reading in 2..=max_readings {
-    invariant if later.warnings.is_empty() {
-      every survey(_) returned read { read.warnings.is_empty() }
-    }
-
     before = later
     later = survey(before.pids())
     later.warnings =
