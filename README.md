@@ -116,8 +116,8 @@ network.
   the links that lead to either. Drawn disks with chains of links, `..`, hard links, overlapping
   project folders and several marks are run through the whole program. The scripts in test/ try
   fixed cases and a large project with real watches. By hand, 206,000 watches on 137,000 paths took
-  1.5 s. An instance is read through each process that holds it, so 41 processes that shared 60,000
-  watches took 11 s.
+  1.5 to 3 s, depending on the machine. An instance is read through each process that holds it, so
+  41 processes that shared 60,000 watches took 11 s.
 - That a failed read is reported, by failing each of one run's calls to a simulated disk in turn,
   and by refusing each of its file handles.
 - Which folder wins a tie, the default target, the totals for subtrees, and the printing of every
