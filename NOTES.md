@@ -24,8 +24,8 @@
   given process IDs.
 - A watch is in both readings if it has the same number, file and file handle in the same process,
   or in processes that share an instance. So a watcher that's restarted just as it was counts as
-  unchanged. There may be a warning of ended or new watches if a descriptor changed during the first
-  reading.
+  unchanged, and an instance that's handed to another process and closed may count as ended and new.
+  There may be a warning of ended or new watches if a descriptor changed during the first reading.
 - After the walk, the processes are read until two readings in a row agree on which descriptors lead
   to which instances. If five don't, the last is used with a warning. An instance that has only just
   appeared then loses the watches that look the same as another's.

@@ -98,8 +98,7 @@ pub data Charge { pid: i32, instance: Int, held: Held }
 pub fn Holdings.charges(self) -> List<Charge> {
   var charges = List<Charge>()
   for instance, watches in @instances {
-    holders = @descriptors.keys().filter(descriptor => @descriptors[descriptor] == instance)
-    (pid, _) = holders.min() else continue
+    pid = @holders_of(instance).keys().min() else continue
     for held in watches { charges.push(Charge { pid, instance, held }) }
   }
 
@@ -108,4 +107,20 @@ pub fn Holdings.charges(self) -> List<Charge> {
 
 pub fn Holdings.has(self, charge: Charge) -> Bool {
   @charges().any(other => other.instance == charge.instance and other.held == charge.held)
+}
+
+// Whether some instance is held in `later` only by processes that didn't hold it before.
+pub fn Holdings.hands_over_an_instance(self, later: Holdings) -> Bool {
+  @descriptors.values().any(instance => {
+    heirs = later.holders_of(instance)
+    not heirs.is_empty() and not heirs.has_any(@holders_of(instance))
+  })
+}
+
+fn Holdings.holders_of(self, instance: Int) -> Set<i32> {
+  Set.of(
+    @descriptors.keys()
+      .filter(descriptor => @descriptors[descriptor] == instance)
+      .map(((pid, _)) => pid)
+  )
 }

@@ -931,7 +931,13 @@ test "whatever changes during the walk, just the watches that are held after it 
   var rng = random.new(Int(seed))
   before = Holdings.draw(edit rng)
   var after = copy before
-  for _ in 0..rng.between(1, 4) { after.change_anything(edit rng) }
+  for _ in 0..rng.between(1, 4) {
+    var next = copy after
+    next.change_anything(edit rng)
+
+    // In /proc, this looks just like one process's watches ending and another's beginning.
+    if not before.hands_over_an_instance(next) { after = next }
+  }
 
   expected = after.charges().map(
     charge => (
