@@ -1019,6 +1019,22 @@ test "an instance is counted once even if its descriptors never stop changing" w
   })
 }
 
+test "a descriptor that changed in the walk and is then reused isn't counted twice" with scenarios {
+  Kernel.shared_files = [(7, 3), (7, 4)]
+  with_machine(() => {
+    add_process(7, "tool", [watching(["app"]), watching(["app/src"])])
+
+    // Descriptor 4 has its own instance at first. It becomes a dup of 3, and is another file just
+    // when the second reading compares them, so the two readings agree on the descriptors.
+    for _ in 0..2 { Kernel.compare.answer_next(:different) }
+    result = changing_in_the_walk("app -p 7 --list", () => add_process(7, "tool", [
+      watching(["app"]),
+      watching(["app"]),
+    ]))
+    expect result.stdout == "7\t/here/app\n" and result.stderr == ended_warning("1 watch")
+  })
+}
+
 test "idle processes are read just twice" with scenarios {
   with_machine(() => {
     add_process(7, "tool", [watching(["app"]), watching(["app"])])
