@@ -26,9 +26,9 @@
   or in processes that share an instance. So a watcher that's restarted just as it was counts as
   unchanged, and an instance that's handed to another process and closed may count as ended and new.
   There may be a warning of ended or new watches if a descriptor changed during the first reading.
-- After the walk, the processes are read until two readings in a row agree on which descriptors lead
-  to which instances. If five don't, the last is used with a warning. An instance that has only just
-  appeared then loses the watches that look the same as another's.
+- If anything changed, the processes are read after the walk until two readings in a row agree on
+  which descriptors lead to which instances. If five don't, the last is used with a warning. An
+  instance that has only just appeared then loses the watches that look the same as another's.
 - A process's watches are those of all its threads, even if its main thread has ended.
 - A process that's gone or can't be read is left out, with a warning. If all are, there's no report.
 - If the kernel won't compare descriptors, as in some containers, instances with identical watches

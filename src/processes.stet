@@ -196,14 +196,15 @@ const max_readings = 5
 
 // A descriptor that's closed or reused between being read and being compared can make an instance
 // count twice, or not at all. But then the descriptors differ from one reading to the next, so this
-// reads until two in a row agree on them. If nothing has changed, `earlier` is one of those.
+// reads until two in a row agree on them. Much can happen during the walk, so `earlier` is only
+// one of those two if its watches are the same as well.
 fn survey_again(earlier: Survey) -> Survey {
   claim if result.warnings.is_empty() {
     every survey(_) returned read { read.warnings.is_empty() }
   }
 
   var later = survey(earlier.pids())
-  if later.agrees_with(earlier) { return later }
+  if later.agrees_with(earlier) and later.watches == earlier.watches { return later }
   for reading in 2..=max_readings {
     before = later
     later = survey(before.pids())
