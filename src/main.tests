@@ -1035,6 +1035,32 @@ test "a descriptor that changed in the walk and is then reused isn't counted twi
   })
 }
 
+test "nor is one that's reused in the same way in both readings" with scenarios {
+  Kernel.shared_files = [(7, 3), (7, 4)]
+  scenarios.run(count_watches, autostart: false, () => {
+    write_file("app/file", "")
+    for pid in 8..=9 { add_process(pid, "tool", []) }
+    add_process(7, "tool", [watching(["app"]), watching(["app"])])
+
+    // Descriptor 4 is a dup of 3, but is another file at the first reading's comparison, and again
+    // from some moment in the next.
+    Kernel.compare.answer_next(:different)
+    process = start_command("")
+    _ = tasks.sleep(1s)
+    _ = sim.pause_at_file_operation(
+      each(1..=12),
+      1m,
+      () => process.wait_for_exit(1h),
+      _ => {
+        Kernel.shared_files = []
+        add_process(7, "tool", [watching(["app"]), ""])
+      },
+    )
+
+    expect process.stdout() == "1\n"
+  })
+}
+
 test "idle processes are read just twice" with scenarios {
   with_machine(() => {
     add_process(7, "tool", [watching(["app"]), watching(["app"])])
