@@ -107,11 +107,11 @@ network.
 - Changes during a run. On a simulated machine, folders and links are replaced, descriptors are
   reused and a process ends, at each step of a run, and drawn changes to watches and descriptors are
   checked against a model. A script changes real watches during the walk. What's checked before and
-  after the walk can still miss a change that's undone in between, a descriptor that's reused in the
-  same way in two readings in a row, or, on a file system without handles, a restarted watcher whose
-  new file has the old one's inode and watch numbers. A descriptor that's closed before it has been
-  read is skipped, so an instance that moves to a new one every few milliseconds can be missed with
-  no warning.
+  after the walk can still miss a change that's undone in between, a descriptor that's reused again
+  and again in step with the readings, or, on a file system without handles, a restarted watcher
+  whose new file has the old one's inode and watch numbers. A descriptor that's closed before it has
+  been read is skipped, so an instance that moves to a new one every few milliseconds can be missed
+  with no warning.
 - Walking the folders, and finding the essential ones, the project folders that lie in others, and
   the links that lead to either. Drawn disks with chains of links, `..`, hard links, overlapping
   project folders and several marks are run through the whole program. The scripts in test/ try

@@ -1007,6 +1007,7 @@ test "an instance is counted once even if its descriptors never stop changing" w
 
     // In every other reading, a descriptor is reused just before it's compared.
     is_spoiled_first = each(false, true)
+    if is_spoiled_first { Kernel.compare.answer_next(:different) }  // It's compared once more then.
     for reading in 0..6 {
       Kernel.compare.answer_next(
         if (reading % 2 == 0) == is_spoiled_first { :different } else { :same }
@@ -1025,8 +1026,8 @@ test "a descriptor that changed in the walk and is then reused isn't counted twi
     add_process(7, "tool", [watching(["app"]), watching(["app/src"])])
 
     // Descriptor 4 has its own instance at first. It becomes a dup of 3, and is another file just
-    // when the second reading compares them, so the two readings agree on the descriptors.
-    for _ in 0..2 { Kernel.compare.answer_next(:different) }
+    // whenever they're compared, up to the end of the second reading.
+    for _ in 0..3 { Kernel.compare.answer_next(:different) }
     result = changing_in_the_walk("app -p 7 --list", () => add_process(7, "tool", [
       watching(["app"]),
       watching(["app"]),
@@ -1064,7 +1065,9 @@ test "nor is one that's reused in the same way in both readings" with scenarios 
 test "idle processes are read just twice" with scenarios {
   with_machine(() => {
     add_process(7, "tool", [watching(["app"]), watching(["app"])])
-    expect run_command("app -p 7").exit_code == 0 and Kernel.compare.calls.size == 2
+
+    // The two instances are compared in each reading, and once in between.
+    expect run_command("app -p 7").exit_code == 0 and Kernel.compare.calls.size == 3
   })
 }
 

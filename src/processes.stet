@@ -197,14 +197,18 @@ const max_readings = 5
 // A descriptor that's closed or reused between being read and being compared can make an instance
 // count twice, or not at all. But then the descriptors differ from one reading to the next, so this
 // reads until two in a row agree on them. Much can happen during the walk, so `earlier` is only
-// one of those two if its watches are the same as well.
+// one of those two if its watches are the same as well, and its instances are still apart.
 fn survey_again(earlier: Survey) -> Survey {
   claim if result.warnings.is_empty() {
     every survey(_) returned read { read.warnings.is_empty() }
   }
 
+  are_still_apart = not earlier.has_merged_instances()
   var later = survey(earlier.pids())
-  if later.agrees_with(earlier) and later.watches == earlier.watches { return later }
+  if are_still_apart and later.agrees_with(earlier) and later.watches == earlier.watches {
+    return later
+  }
+
   for reading in 2..=max_readings {
     before = later
     later = survey(before.pids())
@@ -226,6 +230,18 @@ fn Survey.pids(self) -> List<Pid> { @processes.map(process => process.pid) }
 
 fn Survey.agrees_with(self, other: Survey) -> Bool {
   @holders == other.holders and @has_guessed == other.has_guessed
+}
+
+// Whether the kernel now takes two of its instances for one. Asking is much quicker than a reading.
+fn Survey.has_merged_instances(self) -> Bool {
+  firsts = @holders.map(holders => holders[0])
+  for at, one in firsts {
+    for other in firsts[..at] {
+      if Kernel.compare(other.thread, other.fd, one.thread, one.fd) is :same { return true }
+    }
+  }
+
+  false
 }
 
 // An instance that the reading before didn't have may be another one over again, so it only keeps
