@@ -1,17 +1,21 @@
 # Notes
 
 ## Open questions about the spec
-- **Does an exclusion cover a project folder if it covers a link that the folder was named through?**
-  We say yes, as for an essential folder. So `app app/node_modules/ours`, where ours is a link, never
-  proposes app/node_modules, though it may propose the folders in that.
+- **What if a project folder's own path has a character such as `*` or `[`?** A pattern begins with
+  that path as it is, like any other line, since tools escape these in different ways.
+- **Does a line lie wholly inside the others if they match all its watches, but not its folder?** We
+  say no. So an unwatched folder stays listed even if later patterns match all that's watched in it.
 
 ## Rules that must always hold
 1. Every watch that's held after the walk is counted once, under a path or as unresolved.
 2. A watch is never put under a path that isn't the file it's on.
-3. No exclusion that I'm offered lies inside another.
+3. No exclusion that I'm offered lies wholly inside the others. Only a pattern may overlap another.
 4. No exclusion covers a folder that I named, as a project or as essential, however I spelled it.
-5. The saving that I'm promised is the number of watches that were seen beneath the exclusions.
-6. If exclusions can reach my target, I'm offered as few as will do it. If they can't, I'm told.
+   No pattern matches anything that covers one, or that lies in an essential folder.
+5. The savings that I'm promised add up to the watches that were seen beneath the exclusions, each
+   counted once.
+6. If excluding folders can reach my target, I'm offered as few as will do it. If it can't, I'm told.
+   `--patterns` never gives me a longer list, or misses a target that's reached without it.
 7. If something couldn't be read, I'm told. Nothing on my machine is changed.
 
 ## Other rules that a user would notice
@@ -38,18 +42,33 @@
 - The walk enters mounts, and follows no link below a project folder. A project folder that lies in
   another is shown as just a part of that one.
 - Unresolved watches count against the target, and are never promised as a saving.
-- Only folders are excluded. Of the shortest lists, the one that saves the most is proposed, and a
-  tie goes to the folder that the walk found first. If the target is out of reach, all that would
-  help is listed.
+- Only folders are excluded. Without `--patterns`, of the shortest lists, the one that saves the most
+  is proposed, and a tie goes to the folder that the walk found first. If the target is out of reach,
+  all that would help is listed.
+- With `--patterns`, a tie goes to the line with the candidate that the walk found first. If the list
+  without patterns is just as long, the one with them is given.
+- A pattern doesn't match the outermost project folder itself, a file, or a link that nothing was
+  named through, so none of those rules it out.
+- A folder that can't be read rules out all of its project's patterns if it is or lies in an
+  essential folder. Elsewhere it can only hide the way to a project folder, and a name on such a way
+  has no pattern, whether or not the walk finds it.
+- "No pattern for" is said whenever the walk found a folder or link that rules out the pattern for a
+  plain name, even if something else couldn't be read, or the list is the one without patterns.
 - When one of a file's names is chosen, a process watches a folder if any instance that it holds
   does, even one that's counted under another process. A watch that began during the run doesn't
   count.
 - No exclusion lies inside an essential folder.
+- A link that a project folder was named through is spared. So `app app/node_modules/ours`, where
+  ours is a link, never proposes app/node_modules, though it may propose the folders in that.
 - A link inside an essential folder doesn't make its target essential.
 - Each symbolic link that an essential folder's path goes through is essential too, whether it was
   typed or is in another link's target. A folder that the path only enters and leaves by `..` isn't.
 - An essential folder is refused unless it's found in a project folder, holds one, or is reached by
   a link in one. It's also refused if one of its links is in a part of a project that can't be read,
   or if it or one of its links is replaced during the walk.
+- In an essential pattern, `*` never stands for `.` or `..`, and a link that loops counts as broken.
+  A path exists as written even if it's a file or a broken link.
+- An essential pattern's matches have changed if one is added, removed or replaced, or so is a link
+  on the way to one, at any time from before the processes are read until the walk has ended.
 - Paths are printed in full, with links resolved. One that has a control character or isn't UTF-8 is
   quoted as `$'…'`.
