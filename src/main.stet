@@ -11,13 +11,14 @@ import ./report
 import ./target { Target }
 import ./tree { Tree }
 import ./usage
+import ./wildcards { Wildcard }
 
 // Shows which paths the file watches of some processes are on, and which folders to exclude.
 data Options {
   pids: PidLists,             // the processes to look at, with commas between them
   folders: Folders,           // the project folders
   target: Count?,             // the most watches that may remain, or else 80% of the kernel's limit
-  essential: List<cli.File>,  // a folder that has to stay watched
+  essential: List<cli.File>,  // a folder that has to stay watched, with * for any part of a name
   depth: Count = 2,           // how many levels of subfolders to show
   top: Count = 10,            // how many subfolders to show for each folder
   list: Bool,                 // print each watch's process and path in place of the report
@@ -67,12 +68,22 @@ fn run(options: Options) -> Outcome {
       and every processes.confirm(_) returned read { read.warnings.is_empty() }
   }
 
+  // A pattern is refused before any process is read, and a plain path only afterwards.
+  var wildcards = List<Wildcard>(), plain_paths = List<cli.File>()
+  for given in options.essential {
+    match Wildcard.of(given.setting()) {
+      some(wildcard) => wildcards.push(wildcard)
+      none => plain_paths.push(given)
+    }
+  }
+
   first = processes.survey(options.pids.flat_map(list => list.pids))
   for warning in first.warnings { complain(warning) }
   if first.processes.is_empty() { return :failed }
 
   watched = Set.of(first.watches.map(watch => watch.file))
-  marks = options.essential.map(folder => Mark.of(folder.setting()))
+  marks = plain_paths.map(folder => Mark.of(folder.setting()))
+    + wildcards.flat_map(wildcard => wildcard.marks)
   folders = options.folders.map(folder => Mark.of_project(folder.setting()))
   found = projects.walk(folders, watched, marks)
   for warning in found.warnings { complain(warning) }

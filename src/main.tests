@@ -443,6 +443,71 @@ test "an essential folder that can't be found is refused" with scenarios {
   })
 }
 
+// Makes a repository with 17 folders, and any others. Process 7 watches each once.
+fn add_repository(others: [Text] = []) {
+  var folders: List<Text> = ["m", "m/node_modules", "m/node_modules/x", "m/node_modules/x/dist"]
+  folders.push("m/pkg")
+  for name in ["a", "b", "c"] {
+    folders += ["", "/dist", "/node_modules", "/src"].map(below => "m/pkg/{name}{below}")
+  }
+
+  add_watched_folders(folders + others)
+}
+
+fn add_watched_folders(folders: [Text]) {
+  for folder in folders { io.make_folders(path_of(folder)) }
+  add_process(7, "code", [watching(folders.map(path_of))])
+}
+
+test "an essential pattern marks each folder that it matches" with scenarios {
+  with_machine(() => {
+    add_repository()
+    result = run_command("-p 7 -t 0 -e 'm/pkg/*/src' m")
+    expect result == run_command("-p 7 -t 0 -e m/pkg/a/src -e m/pkg/b/src -e m/pkg/c/src m")
+    expect result.exit_code == 1
+      and paragraph(result, 3)[1] == "Excluding 7 folders saves 9 watches and leaves 8."
+    expect paragraph(result, 4)[1..] == [
+      "    3  /here/m/node_modules",
+      "    1  /here/m/pkg/a/dist",
+      "    1  /here/m/pkg/a/node_modules",
+      "    1  /here/m/pkg/b/dist",
+      "    1  /here/m/pkg/b/node_modules",
+      "    1  /here/m/pkg/c/dist",
+      "    1  /here/m/pkg/c/node_modules",
+    ]
+  })
+}
+
+test "a match keeps its links, and has to be found, as if it had its own -e" with scenarios {
+  with_machine(() => {
+    add_editor_and_builder()
+    file_details.make_symlink("../src", "app/node_modules/ours")
+    expect run_command("app -p 7,8 -t 0 -e 'app/*/o*s' -e app/build")
+      == run_command("app -p 7,8 -t 0 -e app/node_modules/ours -e app/build")
+    result = run_command("app -p 7 -e 'do*'")
+    expect result.exit_code == 2 and result == run_command("app -p 7 -e docs")
+  })
+}
+
+test "an essential pattern is refused before any process is read" with scenarios {
+  (pattern, files, cause): (Str, List<Text>, Str) = each(
+    ("app/*/src", ["app/a/src/f", "app/b/src/f"], "running"),
+    ("app/*/src", ["app/a/lib/f", "app/a/b/src/f"], "app/*/src"),
+    ("app/**/src", ["app/a/src/f"], "app/**/src"),
+    ("app/*/src", ["app/a/src", "app/f"], "app/*/src"),
+    ("app/*/src*", ["app/.a/src/f", "app/f"], "running"),
+    ("app/?/s*", ["app/a/src/f"], "app/?/s*"),
+    ("app/**/src", ["app/**/src/f"], "running"),
+    ("app/gone", ["app/f"], "running"),
+  )
+  scenarios.run(main, autostart: false, () => {
+    for path in files { write_file(path, "") }
+    result = run_command("-p 2147483647 -e '{pattern}' app")
+    expect result.exit_code == 2 and result.stdout == "" and result.stderr.contains(cause)
+    expect result.stderr.lines().size == 1
+  })
+}
+
 test "without the kernel's limit, a target has to be given" with scenarios {
   with_machine(() => {
     add_editor_and_builder()

@@ -18,6 +18,8 @@ const max_links = 40
 
 pub fn Mark.of(given: Setting) -> Mark { Mark.follow("{given}", given.exact_bytes()) }
 
+pub fn Mark.of_route(route: [u8]) -> Mark { Mark.follow(path_of(route), route) }
+
 pub fn Mark.of_project(given: Setting) -> Mark {
   // If the path goes through a file, this says so, where `of` only says that it's missing.
   _ = io.real_path("{given}")
@@ -64,5 +66,6 @@ fn Mark.add_links(edit self, start: [u8], route: [u8]) {
   }
 }
 
-// A link's target may name any path. It's only looked at, as the kernel does to follow the link.
-fn path_of(bytes: [u8]) -> Path { system.any_path(system.decode_file_name(bytes)) }
+// A link's target or a pattern's match may be any path. It's only looked at, as the kernel or a
+// shell would do.
+pub fn path_of(bytes: [u8]) -> Path { system.any_path(system.decode_file_name(bytes)) }
