@@ -64,7 +64,7 @@ fn run(options: Options) -> Outcome {
   // If anything couldn't be read, the exit code says so.
   claim if succeeds and result is :done | :out_of_reach {
     (every processes.survey(_) returned read { read.warnings.is_empty() })
-      and (every projects.walk(_, _, _) returned walked { walked.warnings.is_empty() })
+      and (every projects.walk(_, _, _, _) returned walked { walked.warnings.is_empty() })
       and every processes.confirm(_) returned read { read.warnings.is_empty() }
   }
 
@@ -83,9 +83,8 @@ fn run(options: Options) -> Outcome {
 
   watched = Set.of(first.watches.map(watch => watch.file))
   marks = plain_paths.map(folder => Mark.of(folder.setting()))
-    + wildcards.flat_map(wildcard => wildcard.marks)
   folders = options.folders.map(folder => Mark.of_project(folder.setting()))
-  found = projects.walk(folders, watched, marks)
+  found = projects.walk(folders, watched, marks, wildcards)
   for warning in found.warnings { complain(warning) }
 
   survey = processes.confirm(first)

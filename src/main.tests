@@ -1201,6 +1201,87 @@ test "whichever part of an essential path is replaced during a run, none is cove
   )
 }
 
+// Each of these changes what app/*/src matches.
+type MatchChange = added | removed | last_removed | renamed | replaced | relinked
+
+fn MatchChange.make(self) {
+  match self {
+    :added => io.make_folders("app/c/src")
+    :removed => io.remove("app/b/src")
+    :last_removed => for package in ["a", "b"] { io.remove("app/{package}/src") }
+    :renamed => io.rename("app/b", "app/bb")
+    :replaced => {
+      io.rename("app/b/src", "app/b/old")
+      io.make_folders("app/b/src")
+    }
+    :relinked => {
+      io.rename("app/link", "app/c/link")
+      file_details.make_symlink("a", "app/link")
+    }
+  }
+}
+
+fn add_packages_and_a_link() {
+  start_afresh(["app/a/src", "app/b/src", "app/c"])
+  file_details.make_symlink("a", "app/link")
+  add_process(7, "code", [watching(["app/a", "app/b", "app/c"])])
+}
+
+test "a pattern whose matches change during the walk is refused" with scenarios {
+  change = each(MatchChange.all)
+  with_machine(() => {
+    add_packages_and_a_link()
+
+    // The pattern has been followed by then, and the walk is in the padding.
+    for at in 0..60 { io.make_folders("app/padding/{at}") }
+    (result, _) = sim.pause_at_file_operation(
+      150,
+      1m,
+      () => run_command("app -p 7 -t 0 -e 'app/*/src'"),
+      _ => change.make(),
+    )
+
+    expect result == CommandResult {
+      exit_code: 2,
+      stderr: "watch-budget: the matches of the essential pattern \"app/*/src\" changed meanwhile, "
+        + "so try again\n",
+    }
+  })
+}
+
+test "whenever its matches change, it's refused or gives the answer for before or after"
+    with scenarios {
+  change = each(MatchChange.all)
+  arguments = "app -p 7 -t 0 -e 'app/*/src'"
+  with_machine(() => {
+    add_packages_and_a_link()
+    before = run_command(arguments)
+    change.make()
+    after = run_command(arguments)
+    whenever_it_changes(
+      arguments,
+      () => add_packages_and_a_link(),
+      () => change.make(),
+      result => {
+        expect result == before
+          or result == after
+          or (result.exit_code == 2 and result.stdout == "" and result.stderr.contains("app/*/src"))
+      },
+    )
+  })
+}
+
+test "a change that leaves its matches alone doesn't refuse a pattern" with scenarios {
+  with_machine(
+    () => whenever_it_changes(
+      "app -p 7 -t 0 -e 'app/*/src'",
+      () => add_packages_and_a_link(),
+      () => for folder in ["app/a/src/new", "app/d/lib"] { io.make_folders(path_of(folder)) },
+      result => { expect paragraph(result, 4)[1..] == ["    1  /here/app/c"] },
+    )
+  )
+}
+
 // Makes whichever of its parts are missing.
 fn make_essential_path() {
   io.make_folders("app/links")

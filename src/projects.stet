@@ -9,6 +9,7 @@ import ./identity { FileId }
 import ./named { Mark }
 import ./quoting { shown }
 import ./tree { Node, Tree }
+import ./wildcards { Wildcard }
 
 // `warnings` names what couldn't be read. Any watches there will be unresolved.
 pub type Projects {
@@ -40,10 +41,16 @@ Changed is Shown {
 
 // Finds every folder, and each other file that's watched or marked. It follows no link below a
 // project folder. One that's given twice, or lies inside another, is only walked once.
-pub fn walk(folders: [Mark], watched: Set<FileId>, marks: [Mark] = []) -> Projects {
+pub fn walk(
+  folders: [Mark],
+  watched: Set<FileId>,
+  plain_marks: [Mark] = [],
+  wildcards: [Wildcard] = [],
+) -> Projects {
   // The proofs about printed paths rely on this.
   tested claim if succeeds { result.tree.has_real_names() }
 
+  marks = plain_marks + wildcards.flat_map(wildcard => wildcard.marks)
   tops = folders.map(folder => real_path(folder.path))
   projects = Set.of(tops)
   marked = Set.of(marks.flat_map(mark => mark.files()))
@@ -61,9 +68,13 @@ pub fn walk(folders: [Mark], watched: Set<FileId>, marks: [Mark] = []) -> Projec
     found.add(folders[at].path, folder, is_in_a_mark, watched, marked, ways)
   }
 
+  for wildcard in wildcards { wildcard.confirm() }
+  for mark in plain_marks {
+    if not mark.is_unchanged() { fail Changed { path: mark.path.display() } }
+  }
+
   holding_a_project = Set.of(tops.flat_map(top => lineage(top)))
   for mark in marks {
-    if not mark.is_unchanged() { fail Changed { path: mark.path.display() } }
     if not is_accounted_for(mark, projects, holding_a_project, found.marks_seen) {
       fail NotFound { path: mark.path.display() }
     }

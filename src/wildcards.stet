@@ -4,12 +4,13 @@ import glob
 import io
 import system { Setting }
 import unix { Metadata }
+import ./identity { FileId }
 import ./named { Mark }
 
 // `marks` has one for each folder that it matches.
 pub data Wildcard { pattern: Text, marks: List<Mark> }
 
-pub type Reason = double_star | no_match | unreadable(io.Error)
+pub type Reason = double_star | no_match | unreadable(io.Error) | changed
 pub data Refused { pattern: Text, reason: Reason }
 
 Refused is Shown {
@@ -18,6 +19,7 @@ Refused is Shown {
       :double_star => "the essential pattern {@pattern} has **, but a * stays within one name"
       :no_match => "the essential pattern {@pattern} matches no folder"
       :unreadable(error) => "the essential pattern {@pattern} couldn't be followed: {error}"
+      :changed => "the matches of the essential pattern {@pattern} changed meanwhile, so try again"
     }
   }
 }
@@ -36,6 +38,21 @@ pub fn Wildcard.of(given: Setting) -> Wildcard? {
 
   if marks.is_empty() { fail Refused { pattern, reason: :no_match } }
   Wildcard { pattern, marks }
+}
+
+// Fails unless it still matches the same folders, by the same names and through the same links.
+pub fn Wildcard.confirm(self) {
+  now = find_marks(@pattern) catch error {
+    fail Refused { pattern: @pattern, reason: :unreadable(error) }
+  }
+
+  if fingerprint(now) != fingerprint(@marks) {
+    fail Refused { pattern: @pattern, reason: :changed }
+  }
+}
+
+fn fingerprint(marks: [Mark]) -> List<(List<u8>, List<FileId>)> {
+  marks.map(mark => (copy mark.route, mark.files()))
 }
 
 fn exists_as_written(pattern: Str) -> Bool {
