@@ -8,7 +8,8 @@ import ./tree {
   paths_show_nesting,
 }
 
-pub data Exclusion { folder: Size, saving: Int }
+// If it's a pattern, it stands for every folder in the project that has the same name as `folder`.
+pub data Exclusion { folder: Size, saving: Int, is_pattern: Bool = false }
 
 // `remaining` is how many watches the exclusions leave, unresolved ones included.
 pub data Plan { exclusions: List<Exclusion>, remaining: Int }
@@ -240,7 +241,7 @@ spec fn covers_all_that_help(tree: Tree, placed: [Placed], exclusions: [Exclusio
 }
 
 // Returns the outermost folders that may be excluded and have watches beneath them.
-fn candidates(tree: Tree, placed: [Placed]) -> List<Exclusion> {
+pub fn candidates(tree: Tree, placed: [Placed]) -> List<Exclusion> {
   claim every exclusion in result { may_exclude(tree, exclusion.folder) }
   claim every i, outer in result {
     every j, inner in result { i == j or not tree.covers(outer.folder, inner.folder) }
@@ -317,7 +318,7 @@ fn outermost_excludable(tree: Tree) -> List<Size?> {
 }
 
 // Returns, for each node, whether it or anything below it is essential or leads to a project.
-fn find_kept(tree: Tree) -> List<Bool> {
+pub fn find_kept(tree: Tree) -> List<Bool> {
   claim result.size == tree.nodes.size
   claim every at, is_kept in result { is_kept == covers_named(tree, at) }
 

@@ -11,7 +11,8 @@ pub data Node {
   file: FileId,
   is_folder: Bool,
   is_essential: Bool,
-  leads_to_project: Bool,  // whether it's a project folder, or is on the way to one
+  leads_to_project: Bool,       // whether it's a project folder, or is on the way to one
+  is_named_link: Bool = false,  // whether an essential or project folder was named through it
 }
 
 pub type Tree { pub readonly nodes: List<Node> = [] }
@@ -50,6 +51,15 @@ pub spec fn Tree.covers(self, outer: Int, inner: Int) -> Bool {
 
   node = @nodes.get(inner) else return false
   inner == outer or (node.parent is some(parent) and parent < inner and @covers(outer, parent))
+}
+
+// Returns the outermost project folder that the node is or lies in.
+pub fn Tree.project_of(self, at: Size) -> Size {
+  require at < @nodes.size
+
+  var top = at
+  while @nodes[top].parent is some(parent) { top = parent }
+  top
 }
 
 pub proof fn covering_is_transitive(tree: Tree, outer: Int, middle: Int, inner: Int) {

@@ -1,0 +1,75 @@
+// What --patterns should propose, worked out slowly from paths alone.
+import ./layouts { is_within }
+
+// `entries` has the folders in the projects, and the links there that something was named through,
+// in the order of the walk. `watches` has the path of each, or "unresolved".
+pub data Model {
+  outermost: List<Text>,
+  entries: List<Text>,
+  excludable: List<Text>,
+  watches: List<Text>,
+}
+
+// `folders` are all that it matches.
+data Line { text: Text, folders: List<Text> }
+
+fn name_of(path: Str) -> Str {
+  path.cut_last('/').1 else panic("each path begins with a slash")
+}
+
+fn Model.project_of(self, path: Str) -> Text {
+  @outermost.first_where(project => is_within(path, project)) else panic("it's in a project")
+}
+
+// Returns what has the folder's name in its project.
+fn Model.namesakes(self, folder: Str) -> List<Text> {
+  project = @project_of(folder)
+  @entries.filter(path => path.starts_with("{project}/") and name_of(path) == name_of(folder))
+}
+
+fn has_a_plain_name(folder: Str) -> Bool {
+  allowed = "abcdefghijklmnopqrstuvwxyzABCDEFGHIJKLMNOPQRSTUVWXYZ0123456789._-"
+  name_of(folder).bytes.all(byte => allowed.bytes.has(byte))
+}
+
+fn Model.candidates(self) -> List<Text> {
+  @entries.filter(folder => {
+    @watches.any(path => is_within(path, folder))
+      and @excludable.filter(other => is_within(folder, other)) == [folder]
+  })
+}
+
+// Returns the saving and the text of each line that's proposed.
+pub fn Model.rows(self, target: Int) -> List<(Int, Text)> {
+  candidates = @candidates()
+  folders = candidates.map(folder => Line { text: folder, folders: [folder] })
+  mixed = folders.map(line => {
+    namesakes = @namesakes(line.text)
+    if namesakes.count(path => candidates.has(path)) >= 2
+        and has_a_plain_name(line.text)
+        and namesakes.all(path => @excludable.has(path)) {
+      Line { text: "{@project_of(line.text)}/**/{name_of(line.text)}/**", folders: namesakes }
+    } else {
+      copy line
+    }
+  })
+
+  (plain, with_patterns) = (@choose(folders, target), @choose(mixed, target))
+  if plain.size < with_patterns.size { plain } else { with_patterns }
+}
+
+fn Model.choose(self, lines: [Line], target: Int) -> List<(Int, Text)> {
+  var left = copy @watches, rows = List<(Int, Text)>()
+  while left.size > target {
+    savings = lines.map(line => left.count(path => line.saves(path)))
+    most = savings.max() else break
+    if most == 0 { break }
+    best = lines[savings.find(most) else panic("it's one of them")]
+    rows.push((most, best.text))
+    left.retain(path => not best.saves(path))
+  }
+
+  rows
+}
+
+fn Line.saves(self, path: Str) -> Bool { @folders.any(folder => is_within(path, folder)) }
