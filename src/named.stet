@@ -11,7 +11,7 @@ import ./identity { FileId }
 pub data Mark { path: Path, route: List<u8>, folder: FileId, links: List<Link> }
 
 // `folder` is where the link itself is.
-pub data Link { file: FileId, folder: Path }
+pub data Link { file: FileId, folder: Path, name: List<u8> }
 
 // Linux follows no more than this for one path, so only links that change as they're read reach it.
 const max_links = 40
@@ -54,7 +54,7 @@ fn Mark.add_links(edit self, start: [u8], route: [u8]) {
     found = file_details.metadata(path_of(next), follow: false)
     if found is some(metadata) and metadata.kind is :link {
       if @links.size == max_links { fail io.error(@path, :changed) }
-      @links.push(Link { file: FileId.of(metadata), folder: path_of(folder) })
+      @links.push(Link { file: FileId.of(metadata), folder: path_of(folder), name })
 
       // One such as /proc/PID/cwd jumps straight to its folder, and may not be read.
       if not io.is_within(path_of(folder), "/proc") {

@@ -7,6 +7,7 @@ import unix { Metadata }
 import ./btrfs { Volume }
 import ./identity { FileId }
 import ./named { Mark }
+import ./patterns { Doubts, Pattern }
 import ./quoting { shown }
 import ./tree { Node, Tree }
 import ./wildcards { Wildcard }
@@ -15,6 +16,7 @@ import ./wildcards { Wildcard }
 pub type Projects {
   pub readonly tree: Tree = Tree(),
   pub readonly warnings: List<Text> = [],
+  pub readonly doubts: Doubts = Doubts {},
   marks_seen: Set<FileId> = Set(),
   has_btrfs_watches: Bool,
   volumes: Map<Int, Volume?> = Map(),  // by the device that stat gives
@@ -58,16 +60,17 @@ pub fn walk(
   ways = ProjectWays.of(folders, tops)
 
   var found = Projects { has_btrfs_watches: watched.any(file => file.subvolume is not none) }
-  var walked = Set<RealPath>()
+  var walked = Map<RealPath, Size>()
   for at, top in tops {
     folder = io.Folder.open_to_read(folders[at].path)
     outward = lineage(top)
     if walked.has(top) or outward[1..].any(above => projects.has(above)) { continue }
-    walked.add(top)
+    walked[top] = found.tree.nodes.size
     is_in_a_mark = outward.any(path => marked_paths.has(path))
     found.add(folders[at].path, folder, is_in_a_mark, watched, marked, ways)
   }
 
+  found.doubts.patterns = ways.patterns(walked)
   for wildcard in wildcards { wildcard.confirm() }
   for mark in plain_marks {
     if not mark.is_unchanged() { fail Changed { path: mark.path.display() } }
@@ -85,16 +88,29 @@ pub fn walk(
 
 // How to tell the project folders, and the folders that hold one or a link that one was named
 // through. `paths` works even if the walk can't reach a project folder or it's made again, and
-// `files` if it has another real path, as by a bind mount.
-data ProjectWays { paths: Set<RealPath>, files: Set<FileId> }
+// `files` if it has another real path, as by a bind mount. `links` has those links themselves.
+data ProjectWays { paths: Set<RealPath>, files: Set<FileId>, links: Set<RealPath> }
 
 fn ProjectWays.of(folders: [Mark], tops: [RealPath]) -> ProjectWays {
-  with_links =
-    folders.flat_map(folder => folder.links).filter_map(link => find_real_path(link.folder))
+  links = folders
+    .flat_map(folder => folder.links)
+    .filter_map(link => joined(try find_real_path(link.folder), link.name))
   ProjectWays {
-    paths: Set.of((tops + with_links).flat_map(path => lineage(path))),
+    paths: Set.of(
+      tops.flat_map(top => lineage(top)) + links.flat_map(link => copy lineage(link)[1..])
+    ),
     files: Set.of(folders.map(folder => folder.folder)),
+    links: Set.of(links),
   }
+}
+
+// Returns the patterns that would match one of these folders or links, even one that the walk
+// couldn't reach, or that was gone just then. `walked` has each outermost project folder's node.
+fn ProjectWays.patterns(self, walked: Map<RealPath, Size>) -> Set<Pattern> {
+  Set.of(@paths.union(@links).filter_map(path => {
+    project = try lineage(path)[1..].filter_map(above => walked.get(above)).first()
+    Pattern { project, name: try path.cut_last('/').1 }
+  }))
 }
 
 fn is_accounted_for(
@@ -165,7 +181,11 @@ fn Projects.add(
   // The folders that lead to the current entry, with one for each depth.
   var trail: List<Size> = [@tree.add(top_node)]
   file_trees.walk_in(folder, entry => {
-    if entry.event is :failed(reason) { @warn(joined(top, entry.relative_path), reason) }
+    if entry.event is :failed(reason) {
+      @warn(joined(top, entry.relative_path), reason)
+      @notice_unread(trail, entry.depth, joined(top, entry.relative_path))
+    }
+
     if entry.event is not :found(kind) { return :skip }
 
     metadata = (file_trees.metadata_of(entry) else return :skip) catch e {
@@ -175,13 +195,24 @@ fn Projects.add(
 
     file = @identify(metadata, top, entry.relative_path)
     (is_folder, is_essential) = (kind is :folder, @notice_mark(metadata, marked))
-    if is_folder or is_essential or watched.has(file) {
+    is_named_link =
+      kind is :link and (is_essential or ways.links.has(joined(top, entry.relative_path)))
+    if is_folder or is_essential or is_named_link or watched.has(file) {
       trail.truncate(entry.depth)
       parent = trail[entry.depth - 1]
       leads_to_project = is_folder
         and (ways.files.has(FileId.of(metadata))
           or ways.paths.has(joined(top, entry.relative_path)))
-      node = Node { name: entry.name, parent, file, is_folder, is_essential, leads_to_project }
+      node = Node {
+        name: entry.name,
+        parent,
+        file,
+        is_folder,
+        is_essential,
+        leads_to_project,
+        is_named_link,
+      }
+
       trail.push(@tree.add(node))
     }
 
@@ -218,6 +249,19 @@ fn Projects.notice_mark(edit self, metadata: Metadata, marked: Set<FileId>) -> B
   file = FileId.of(metadata)
   if marked.has(file) { @marks_seen.add(file) }
   marked.has(file)
+}
+
+// A folder of any name may be hidden in what can't be read. That only matters if it's essential,
+// since a marked folder has to be found, and the ways to the project folders are known.
+fn Projects.notice_unread(edit self, trail: [Size], depth: Int, path: [u8]) {
+  // It has no node of its own if it couldn't even be looked up.
+  nearest = if trail.get(depth) is some(at) and @tree.path(at) == path {
+    at
+  } else {
+    trail[depth - 1]
+  }
+
+  if @tree.nodes[nearest].is_essential { @doubts.projects.add(trail[0]) }
 }
 
 fn Projects.warn(edit self, path: [u8], reason: system.FsError) {

@@ -71,6 +71,39 @@ test "a folder that can't be read is named, and the walk goes on" {
   expect found.warnings == [`couldn't look at "/here/app/a": access is denied`]
 }
 
+test "a link that a project folder was named through is found, though it isn't watched" {
+  file_details.make_symlink("../../apple", "app/c/out")
+  file_details.make_symlink("../../apple", "app/c/unused")
+  found = walk_paths(["app", "app/c/out"], Set())
+  expect found.paths() == app_folders + ["/here/app/c/out", "/here/apple"]
+  expect found.tree.nodes[4].is_named_link
+}
+
+test "what can't be read puts a project's patterns in doubt just if it may hide essential folders" {
+  (unreadable, mode, marked, is_in_doubt): (Str, Int, Str, Bool) = each(
+    ("app/a", 0, "app/a", true),
+    ("app/a/b", 0, "app/a", true),
+    ("app/a", 0o400, "app/a", true),   // The folder in it can't be looked up.
+    ("app/c", 0o400, "app/c", false),  // It's known to have only a file.
+    ("app/c", 0, "app/a", false),
+    ("app/c", 0, "app/a/b", false),
+    ("app/a", 0o400, "app/c", false),
+  )
+  marks = marks_of([marked])
+  file_details.chmod(path_of(unreadable), mode)
+  found = walk(marks_of(["apple", "app"]), Set(), marks)
+  expect not found.warnings.is_empty() and found.paths()[1] == "/here/app"
+  expect found.doubts == Doubts { projects: if is_in_doubt { Set.of([1]) } else { Set() } }
+}
+
+test "the names on the way to a project folder are in doubt even if the walk can't reach them" {
+  file_details.make_symlink("../../../apple", "app/a/b/out")
+  file_details.chmod("app/a", 0o100)
+  expect walk_paths(["app", "app/a/b/out", "app/c"], Set()).doubts == Doubts {
+    patterns: Set.of(["a", "b", "out", "c"].map(name => Pattern { project: 0, name: name.bytes })),
+  }
+}
+
 test "a project folder has to be a folder" {
   expect walk_paths(["app", "app/gone"], Set()) fails io.Error { reason: :missing, .. }
   expect walk_paths(["app/c/main.js"], Set()) fails io.Error { reason: :not_folder, .. }
@@ -100,6 +133,8 @@ test "just the marked folders, their contents and their links are essential" (se
     expect (paths[at], node.is_essential) == (paths[at], layout.is_essential(paths[at]))
     expect node.file == id_of(path_of(paths[at]))
     expect node.is_folder == (layout.entries[paths[at]] is :folder)
+    expect node.is_named_link
+      == (layout.marks + layout.projects).any(route => route.links.has(paths[at]))
   }
 }
 
