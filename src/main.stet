@@ -4,12 +4,12 @@ import io
 import system
 import ./census { Placed }
 import ./named { Mark }
+import ./patterns
 import ./plan
 import ./processes { Pid, Process }
-import ./projects
+import ./projects { Projects }
 import ./report
 import ./target { Target }
-import ./tree { Tree }
 import ./usage
 import ./wildcards { Wildcard }
 
@@ -19,6 +19,7 @@ data Options {
   folders: Folders,           // the project folders
   target: Count?,             // the most watches that may remain, or else 80% of the kernel's limit
   essential: List<cli.File>,  // a folder that has to stay watched, with * for any part of a name
+  patterns: Bool,             // propose patterns too, such as app/**/dist/**
   depth: Count = 2,           // how many levels of subfolders to show
   top: Count = 10,            // how many subfolders to show for each folder
   list: Bool,                 // print each watch's process and path in place of the report
@@ -96,7 +97,7 @@ fn run(options: Options) -> Outcome {
     io.with_stdout(add => for watch in placed { add(report.listed(watch, found.tree)) })
     Outcome.done
   } else {
-    print_report(options, survey.processes, found.tree, placed)
+    print_report(options, survey.processes, found, placed)
   }
 
   is_complete =
@@ -104,11 +105,17 @@ fn run(options: Options) -> Outcome {
   if is_complete { outcome } else { :incomplete }
 }
 
-fn print_report(options: Options, holders: [Process], tree: Tree, placed: [Placed]) -> Outcome {
-  // The exit code says whether the plan meets the target that the user gave.
+fn print_report(
+  options: Options,
+  holders: [Process],
+  found: Projects,
+  placed: [Placed],
+) -> Outcome {
+  // The exit code says whether excluding folders can meet the target that the user gave, with
+  // --patterns or without.
   claim if succeeds and options.target is some(most) {
     result
-      == if plan.propose(tree, placed, most).remaining <= most {
+      == if plan.propose(found.tree, placed, most).remaining <= most {
         Outcome.done
       } else {
         Outcome.out_of_reach
@@ -121,7 +128,13 @@ fn print_report(options: Options, holders: [Process], tree: Tree, placed: [Place
     Target.from_allowance()
   }
 
-  proposed = plan.propose(tree, placed, target.watches)
+  tree = found.tree
+  proposed = if options.patterns {
+    patterns.propose(tree, found.doubts, placed, target.watches)
+  } else {
+    plan.propose(tree, placed, target.watches)
+  }
+
   sections = [
     report.overview(holders, placed),
     report.subtrees(tree, usage.by_subtree(tree, placed), holders, options.depth, options.top),

@@ -502,10 +502,148 @@ test "an essential pattern is refused before any process is read" with scenarios
   )
   scenarios.run(main, autostart: false, () => {
     for path in files { write_file(path, "") }
-    result = run_command("-p 2147483647 -e '{pattern}' app")
+    result = run_command("-p 2147483647 {each("", "--patterns")} -e '{pattern}' app")
     expect result.exit_code == 2 and result.stdout == "" and result.stderr.contains(cause)
     expect result.stderr.lines().size == 1
   })
+}
+
+// Returns the exit code, and the lines that come after the target, for the repository in m.
+fn with_patterns(arguments: Str) -> (Int, List<Text>) {
+  (exit_code, lines) = proposal("-p 7 --patterns -e 'm/pkg/*/src' m {arguments}")
+  (exit_code, copy lines[1..])
+}
+
+test "--patterns proposes a pattern in place of the folders that have one name" with scenarios {
+  with_machine(() => {
+    add_repository()
+    sentence = "Excluding 2 patterns saves 9 watches and leaves 8."
+    table_rows: List<Text> = [
+      "SAVES  EXCLUDE",
+      "    6  /here/m/**/node_modules/**",
+      "    3  /here/m/**/dist/**",
+    ]
+    expect with_patterns("-t 8") == (0, [sentence] + table_rows)
+    expect with_patterns("-t 11")
+      == (0, ["Excluding 1 pattern saves 6 watches and leaves 11."] + table_rows[..2])
+    expect with_patterns("-t 0")
+      == (1, [sentence, "That's still 8 too many, and nothing else may be excluded."] + table_rows)
+    expect with_patterns("-t 17") == (0, ["It's already met, so nothing needs excluding."])
+  })
+}
+
+test "a line saves what it adds to those above it" with scenarios {
+  with_machine(() => {
+    add_repository(List.filled_by(4, at => "m/pkg/a/dist/{at}"))
+    (exit_code, lines) = with_patterns("-t 8")
+    expect exit_code == 0
+      and lines == [
+        "Excluding 2 patterns saves 13 watches and leaves 8.",
+        "SAVES  EXCLUDE",
+        "    8  /here/m/**/dist/**",
+        "    5  /here/m/**/node_modules/**",
+      ]
+  })
+}
+
+test "if the list without patterns is shorter, that's the one that's given" with scenarios {
+  with_machine(() => {
+    var folders: List<Text> = ["n", "n/gen", "n/k", "n/k/gen", "n/k/src"]
+    for name in ["a", "b"] {
+      folders += ["", "/gen", "/gen/x", "/y", "/z"].map(below => "n/{name}{below}")
+    }
+
+    add_watched_folders(folders)
+    (exit_code, lines) = proposal("-p 7 --patterns -t 6 -e n/k/src n")
+    expect exit_code == 0
+      and lines[1..] == [
+        "Excluding 1 pattern and 1 folder saves 9 watches and leaves 6.",
+        "SAVES  EXCLUDE",
+        "    6  /here/n/**/gen/**",
+        "    3  /here/n/a",
+      ]
+    result = run_command("-p 7 --patterns -t 5 -e n/k/src n")
+    expect result.exit_code == 0 and result == run_command("-p 7 -t 5 -e n/k/src n")
+    expect paragraph(result, 4)[1..] == ["    5  /here/n/a", "    5  /here/n/b"]
+  })
+}
+
+test "--patterns leaves the other tables and --list alone" with scenarios {
+  with_machine(() => {
+    add_repository()
+    arguments = "-p 7 -t 0 -e 'm/pkg/*/src' m"
+    for index in 0..3 {
+      expect paragraph(run_command("--patterns {arguments}"), index)
+        == paragraph(run_command(arguments), index)
+    }
+
+    expect run_command("--patterns --list {arguments}") == run_command("--list {arguments}")
+  })
+}
+
+test "a pattern for the root has one slash, and one in an odd folder is quoted" with scenarios {
+  with_machine(() => {
+    add_watched_folders(["o\td/dist", "o\td/pkg/dist"])
+    io.make_folders("o\td/pkg/src")
+    expect proposal("-p 7 --patterns -t 0 -e 'o*d/pkg/src' /").1.last() == "    2  /**/dist/**"
+    expect proposal("-p 7 --patterns -t 0 -e 'o*d/pkg/src' 'o\td'").1.last()
+      == `    2  $'/here/o\x09d/**/dist/**'`
+  })
+}
+
+test "a folder that can't be read stops patterns just if it's essential" with scenarios {
+  (unreadable, sentence) = each(
+    ("m/pkg/b/src/private", "Excluding 7 folders saves 9 watches and leaves 8."),
+    ("m/pkg/b/private", "Excluding 2 patterns saves 9 watches and leaves 8."),
+  )
+  with_machine(() => {
+    add_repository()
+    io.make_folders(path_of("{unreadable}/dist"))
+    file_details.chmod(path_of(unreadable), 0)
+    result = run_command("-p 7 --patterns -t 8 -e 'm/pkg/*/src' m")
+    expect result.exit_code == 3 and paragraph(result, 3)[1] == sentence
+    expect paragraph(result, 5).is_empty()
+  })
+}
+
+test "whichever call to the disk fails, no pattern matches what has to stay" with scenarios {
+  with_machine(() => {
+    // Each of these names is ruled out in another way.
+    names: List<Text> = ["inner", "project", "ours", "theirs"]
+    add_watched_folders(names.flat_map(name => ["m/{name}", "m/p/{name}"]))
+    for folder in ["m/p/src/x/inner", "m/q/project"] { io.make_folders(path_of(folder)) }
+    file_details.make_symlink("../p/src", "m/q/ours")
+    file_details.make_symlink("../../docs", "m/q/theirs")
+    arguments = "-p 7 --patterns -t 0 -e 'm/q*/ours' m m/q/project m/q/theirs"
+    expected = run_command(arguments)
+    expect expected.exit_code == 0 and paragraph(expected, 4).size == 9
+
+    var calls_before = 0, is_past_the_end = false
+    while not is_past_the_end {
+      main_host().edit_disk(disk => disk.failing_calls = [calls_before])
+      result = run_command(arguments)
+      expect result == expected or (result.exit_code is 2 | 3 and result.stderr != "")
+      expect not result.stdout.contains("**")
+      main_host().edit_disk(disk => is_past_the_end = not disk.failing_calls.is_empty())
+      calls_before += 1
+    }
+
+    expect calls_before > 50
+  })
+}
+
+test "no pattern covers a project folder that's gone as the walk passes" with scenarios {
+  with_machine(
+    () => whenever_it_changes(
+      "-p 7 --patterns -t 0 app/pkg/dist app app/lib",
+      () => {
+        start_afresh(["app/pkg/dist"])
+        add_watched_folders(["app/dist", "app/lib/dist"])
+      },
+      () => io.remove("app/pkg/dist"),
+      result => { expect not result.stdout.contains("**") },
+    )
+  )
 }
 
 test "without the kernel's limit, a target has to be given" with scenarios {

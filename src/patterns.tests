@@ -2,6 +2,7 @@ import random
 import ./identity { Device, FileId }
 import ./layouts { is_within }
 import ./pattern_model { Model }
+import ./report
 import ./tree { Node }
 
 type Role = plain | essential | project | file | named_link
@@ -53,16 +54,7 @@ fn Scene.of(entries: [Entry]) -> Scene {
 fn Scene.rows(self, target: Int, doubts: Doubts = Doubts {}) -> List<(Int, Text)> {
   proposed = propose(@tree, doubts, @placed, target)
   expect proposed.remaining == @placed.size - proposed.exclusions.sum(line => line.saving)
-  proposed.exclusions.map(line => {
-    Pattern { project, name } = Pattern.of(@tree, line.folder)
-    text = if line.is_pattern {
-      concat([@tree.path(project), "/**/", name, "/**"])
-    } else {
-      @tree.path(line.folder)
-    }
-
-    (line.saving, text.utf8_lossy())
-  })
+  proposed.exclusions.map(line => (line.saving, report.spelled(line, @tree).utf8_lossy()))
 }
 
 // Returns a project in which two folders with this name are the only candidates.

@@ -2,7 +2,7 @@
 import unicode
 import ./census { Placed }
 import ./identity { FileId }
-import ./plan { Plan }
+import ./plan { Exclusion, Plan }
 import ./processes { Pid, Process }
 import ./quoting { shown }
 import ./target { Target, default_percent }
@@ -108,9 +108,7 @@ pub fn proposal(plan: Plan, target: Target, tree: Tree) -> Text {
   }
 
   saving = plan.exclusions.sum(exclusion => exclusion.saving)
-  text.add(
-    ".\nExcluding {counted(plan.exclusions.size, "folder", "folders")} saves {watches(saving)}"
-  )
+  text.add(".\nExcluding {kinds_of(plan.exclusions)} saves {watches(saving)}")
   text.add(" and leaves {plan.remaining.with_commas()}.\n")
   if excess > 0 {
     text.add("That's still {excess.with_commas()} too many, and nothing else may be excluded.\n")
@@ -118,10 +116,25 @@ pub fn proposal(plan: Plan, target: Target, tree: Tree) -> Text {
 
   var rows: List<List<Text>> = [["SAVES", "EXCLUDE"]]
   for exclusion in plan.exclusions {
-    rows.push([exclusion.saving.with_commas(), shown(tree.path(exclusion.folder))])
+    rows.push([exclusion.saving.with_commas(), shown(spelled(exclusion, tree))])
   }
 
   text + "\n" + unicode.format_table(rows, [:right])
+}
+
+fn kinds_of(exclusions: [Exclusion]) -> Text {
+  patterns = exclusions.count(exclusion => exclusion.is_pattern)
+  folders = exclusions.size - patterns
+  var kinds = List<Text>()
+  if patterns > 0 { kinds.push(counted(patterns, "pattern", "patterns")) }
+  if folders > 0 { kinds.push(counted(folders, "folder", "folders")) }
+  kinds.join(" and ")
+}
+
+pub fn spelled(exclusion: Exclusion, tree: Tree) -> List<u8> {
+  if not exclusion.is_pattern { return tree.path(exclusion.folder) }
+  project = tree.path(tree.project_of(exclusion.folder))
+  concat([project.strip_suffix("/") else project, "/**/", tree.nodes[exclusion.folder].name, "/**"])
 }
 
 // Returns the watch's line for --list.
