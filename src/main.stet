@@ -135,11 +135,16 @@ fn print_report(
     plan.propose(tree, placed, target.watches)
   }
 
-  sections = [
+  var sections: List<Text> = [
     report.overview(holders, placed),
     report.subtrees(tree, usage.by_subtree(tree, placed), holders, options.depth, options.top),
     report.proposal(proposed, target, tree),
   ]
+
+  if options.patterns {
+    obstacles = patterns.obstacles_for(proposed, tree)
+    if not obstacles.is_empty() { sections.push(report.missing_patterns(obstacles, tree)) }
+  }
 
   io.with_stdout(add => add(sections.join("\n")))
   if proposed.remaining <= target.watches { :done } else { :out_of_reach }

@@ -9,6 +9,7 @@ import server/scenarios { CommandResult, main_host, run_command, start_command, 
 import ./holdings { Holdings }
 import ./kernel { Comparison, FileHandle, HandleLookup, Kernel }
 import ./layouts { Layout, is_within, path_of }
+import ./pattern_model { Model }
 
 // `shared_files` lists the (pid, fd) pairs that all lead to one open file, unless `open_files` says
 // where every pair leads. `subvolumes` has the paths at which btrfs subvolumes of mount 40 begin.
@@ -363,16 +364,19 @@ test "nor is a link that a project folder was named through" with scenarios {
   })
 }
 
-// Returns the rows that should be proposed for a target of 0, given each watch's listed path.
-fn Layout.all_exclusions(self, listed: [Str]) -> List<Text> {
-  allowed = @folders().filter(folder => {
+fn Layout.excludable(self) -> List<Text> {
+  @folders().filter(folder => {
     @is_in_a_project(folder)
       and not @projects.any(
         project => (project.links + [project.end]).any(path => is_within(path, folder))
       )
       and not @entries.any((path, _) => is_within(path, folder) and @is_essential(path))
   })
+}
 
+// Returns the rows that should be proposed for a target of 0, given each watch's listed path.
+fn Layout.all_exclusions(self, listed: [Str]) -> List<Text> {
+  allowed = @excludable()
   allowed
     .filter(folder => allowed.count(other => is_within(folder, other)) == 1)
     .map(folder => "{listed.count(path => is_within(path, folder))}  {folder}")
@@ -403,6 +407,46 @@ test "on a drawn disk, the printed paths and savings keep the rules" (seed: u32)
     }
 
     expect exclusions(words.join(" ")).sorted() == layout.all_exclusions(listed).sorted()
+  })
+}
+
+fn Layout.pattern_model(self, listed: [Text]) -> Model {
+  ends = Set.of(@projects.map(project => project.end)).keys()
+  outermost = ends.filter(end => ends.count(other => is_within(end, other)) == 1)
+  in_walk_order = (@folders() + (@projects + @marks).flat_map(route => route.links)).sorted_by(
+    path => path.replace("/", " ")
+  )
+  entries = outermost.flat_map(top => in_walk_order.filter(path => is_within(path, top)))
+  Model { outermost, entries, excludable: @excludable(), watches: listed }
+}
+
+test "on a drawn disk, --patterns prints what a plain model does" (seed: u32) with scenarios {
+  var layout = Layout.draw(seed), rng = random.new(Int(seed) + 1)
+  layout.marks = layout.marks.filter(mark => not layout.is_stray(mark))
+
+  // More namesakes make for more patterns.
+  for folder in layout.folders() {
+    for name in rng.sample(["a", "b"], rng.below(3)) {
+      _ = layout.entries.get_or_insert("{folder}/{name}", :folder)
+    }
+  }
+
+  words = layout.projects.map(project => project.text) + layout.marks.map(mark => "-e {mark.text}")
+  watchable = layout.entries.keys().filter(path => layout.entries[path] is not :link(_))
+  watched = rng.sample(watchable, watchable.size * 3 / 4)
+  scenarios.run(main, autostart: false, () => {
+    layout.make()
+    add_process(7, "code", [watching(watched.map(path_of))])
+    listed =
+      listed_watches(run_command("{words.join(" ")} -p 7 --list")).map(((_, path)) => copy path)
+    model = layout.pattern_model(listed)
+    for target in [0, rng.below(watched.size + 1)] {
+      result = run_command("{words.join(" ")} -p 7 --patterns -t {target}")
+      expect paragraph(result, 4).filter(row => row.has('/')).map(row => Text(row.trim()))
+        == model.rows(target).map(((saving, text)) => "{saving}  {text}")
+      expect paragraph(result, 5) == model.reasons(target)
+      expect result.exit_code == run_command("{words.join(" ")} -p 7 -t {target}").exit_code
+    }
   })
 }
 
@@ -510,8 +554,9 @@ test "an essential pattern is refused before any process is read" with scenarios
 
 // Returns the exit code, and the lines that come after the target, for the repository in m.
 fn with_patterns(arguments: Str) -> (Int, List<Text>) {
-  (exit_code, lines) = proposal("-p 7 --patterns -e 'm/pkg/*/src' m {arguments}")
-  (exit_code, copy lines[1..])
+  result = run_command("-p 7 --patterns -e 'm/pkg/*/src' m {arguments}")
+  expect result.stderr == ""
+  (result.exit_code, paragraph(result, 3)[1..] + paragraph(result, 4) + paragraph(result, 5))
 }
 
 test "--patterns proposes a pattern in place of the folders that have one name" with scenarios {
@@ -543,6 +588,48 @@ test "a line saves what it adds to those above it" with scenarios {
         "    8  /here/m/**/dist/**",
         "    5  /here/m/**/node_modules/**",
       ]
+  })
+}
+
+const rows_without_dist: List<Text> = [
+  "SAVES  EXCLUDE",
+  "    6  /here/m/**/node_modules/**",
+  "    1  /here/m/pkg/a/dist",
+  "    1  /here/m/pkg/b/dist",
+]
+
+test "it says which essential folder rules out a pattern for two listed folders" with scenarios {
+  with_machine(() => {
+    add_repository()
+    io.make_folders("m/pkg/b/src/dist")
+    (exit_code, lines) = with_patterns("-t 9")
+    expect exit_code == 0
+      and lines[0] == "Excluding 1 pattern and 2 folders saves 8 watches and leaves 9."
+    expect lines[1..]
+      == rows_without_dist + ["No pattern for dist: it would match /here/m/pkg/b/src/dist."]
+    expect with_patterns("-t 10").1[1..] == rows_without_dist[..3]
+    expect not run_command("-p 7 -t 0 -e 'm/pkg/*/src' m").stdout.contains("No pattern")
+  })
+}
+
+test "or which project folder does" with scenarios {
+  with_machine(() => {
+    add_repository()
+    (exit_code, lines) = with_patterns("-t 0 m/pkg/c/dist")
+    expect exit_code == 1 and lines[0].ends_with("leaves 9.")
+    expect lines[2..]
+      == rows_without_dist + ["No pattern for dist: it would match /here/m/pkg/c/dist."]
+  })
+}
+
+test "or which link does, if something was named through it" with scenarios {
+  with_machine(() => {
+    add_repository()
+    file_details.make_symlink("../../docs", "m/pkg/dist")
+    file_details.make_symlink("../../../../docs", "m/pkg/a/src/dist")
+    expect with_patterns("-t 0").1.last() == "    3  /here/m/**/dist/**"
+    expect with_patterns("-t 0 {each("m/pkg/dist", "-e m/pkg/dist", "-e 'm/*/d*'")}").1.last()
+      == "No pattern for dist: it would match /here/m/pkg/dist."
   })
 }
 

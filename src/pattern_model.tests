@@ -58,6 +58,22 @@ pub fn Model.rows(self, target: Int) -> List<(Int, Text)> {
   if plain.size < with_patterns.size { plain } else { with_patterns }
 }
 
+// Returns the lines that follow the list.
+pub fn Model.reasons(self, target: Int) -> List<Text> {
+  listed = @rows(target).map(((_, text)) => copy text)
+  listed.filter_map(folder => {
+    if folder.ends_with("/**") or not has_a_plain_name(folder) { return none }
+    namesakes = @namesakes(folder)
+    [first, _, ..] = listed.filter(other => namesakes.has(other)) else return none
+    obstacle = try namesakes.first_where(path => not @excludable.has(path))
+    if folder == first {
+      "No pattern for {name_of(folder)}: it would match {obstacle}."
+    } else {
+      none
+    }
+  })
+}
+
 fn Model.choose(self, lines: [Line], target: Int) -> List<(Int, Text)> {
   var left = copy @watches, rows = List<(Int, Text)>()
   while left.size > target {

@@ -29,12 +29,25 @@ pub fn propose(tree: Tree, doubts: Doubts, placed: [Placed], target: Int) -> Pla
   }
 }
 
+// For each name that two of the plan's folders in one project share, returns the first folder or
+// link that rules out its pattern. They're in the plan's order. A name that isn't plain has none.
+pub fn obstacles_for(proposed: Plan, tree: Tree) -> List<Size> {
+  obstacles = first_obstacles(tree)
+  count_namesakes(tree, proposed.exclusions).filter_map((pattern, count) => {
+    if count >= 2 and is_plain(pattern.name) { obstacles.get(pattern) } else { none }
+  })
+}
+
+fn count_namesakes(tree: Tree, exclusions: [Exclusion]) -> Map<Pattern, Int> {
+  var counts = Map<Pattern, Int>()
+  for exclusion in exclusions { counts.increment(Pattern.of(tree, exclusion.folder)) }
+  counts
+}
+
 // Returns the candidates in their order, with a pattern in place of the first of those that it
 // stands for, and without the rest of those.
 fn possible_lines(tree: Tree, doubts: Doubts, candidates: [Exclusion]) -> List<Exclusion> {
-  var namesakes = Map<Pattern, Int>()
-  for candidate in candidates { namesakes.increment(Pattern.of(tree, candidate.folder)) }
-
+  namesakes = count_namesakes(tree, candidates)
   obstacles = first_obstacles(tree)
   var lines = List<Exclusion>(), listed = Set<Pattern>()
   for candidate in candidates {

@@ -57,6 +57,11 @@ fn Scene.rows(self, target: Int, doubts: Doubts = Doubts {}) -> List<(Int, Text)
   proposed.exclusions.map(line => (line.saving, report.spelled(line, @tree).utf8_lossy()))
 }
 
+fn Scene.reasons(self, target: Int, doubts: Doubts = Doubts {}) -> List<Text> {
+  obstacles = obstacles_for(propose(@tree, doubts, @placed, target), @tree)
+  report.missing_patterns(obstacles, @tree).lines().map(line => Text(line))
+}
+
 // Returns a project in which two folders with this name are the only candidates.
 fn twins(project: Str, name: Str) -> List<Entry> {
   [
@@ -119,6 +124,27 @@ test "a candidate whose watches a pattern has saved isn't listed" {
   expect Scene.of(twins("/a", "dist") + others).rows(0) == [(3, "/a/**/dist/**")]
 }
 
+// The same, but an unwatched folder with that name is essential.
+fn blocked_twins(project: Str, name: Str) -> List<Entry> {
+  twins(project, name) + [Entry { path: "{project}/pkg/src/{name}", watches: 0 }]
+}
+
+test "there's one reason for each project and name, in the list's order" {
+  others: List<Entry> = [Entry { path: "/b/dist/x" }, Entry { path: "/b/pkg/src/dist/dist" }]
+  expect Scene.of(blocked_twins("/a", "dist") + blocked_twins("/b", "dist") + others).reasons(0)
+    == [
+      "No pattern for dist: it would match /b/pkg/src/dist.",
+      "No pattern for dist: it would match /a/pkg/src/dist.",
+    ]
+}
+
+test "an odd name has no reason, and a doubt neither gives one nor hides one" {
+  doubts = Doubts { projects: Set.of([0]) }
+  expect Scene.of(blocked_twins("/a", "my dist")).reasons(0).is_empty()
+  expect Scene.of(twins("/a", "dist")).reasons(0, doubts).is_empty()
+  expect Scene.of(blocked_twins("/a", "dist")).reasons(0, doubts).size == 1
+}
+
 // Few names, and marks among the first folders, make for many namesakes that overlap.
 fn Scene.draw(seed: u32) -> Scene {
   var rng = random.new(Int(seed)), entries: List<Entry> = [Entry { path: "/a" }]
@@ -146,7 +172,10 @@ fn Scene.draw(seed: u32) -> Scene {
   Scene.of(entries)
 }
 
-test "for every target, the lines are those of a plain model" (seed: u32) {
+test "for every target, the lines and the reasons are those of a plain model" (seed: u32) {
   scene = Scene.draw(seed)
-  for target in 0..=scene.placed.size { expect scene.rows(target) == scene.model.rows(target) }
+  for target in 0..=scene.placed.size {
+    expect scene.rows(target) == scene.model.rows(target)
+    expect scene.reasons(target) == scene.model.reasons(target)
+  }
 }

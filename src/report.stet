@@ -137,6 +137,15 @@ pub fn spelled(exclusion: Exclusion, tree: Tree) -> List<u8> {
   concat([project.strip_suffix("/") else project, "/**/", tree.nodes[exclusion.folder].name, "/**"])
 }
 
+// Says why some names have no pattern, given the folder or link that rules out each.
+pub fn missing_patterns(obstacles: [Size], tree: Tree) -> Text {
+  obstacles
+    .map(
+      at => "No pattern for {shown(tree.nodes[at].name)}: it would match {shown(tree.path(at))}.\n"
+    )
+    .join("")
+}
+
 // Returns the watch's line for --list.
 pub fn listed(watch: Placed, tree: Tree) -> Text {
   if watch.node is some(at) { return "{watch.pid}\t{shown(tree.path(at))}\n" }
