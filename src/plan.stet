@@ -14,22 +14,22 @@ pub data Exclusion { folder: Size, saving: Int, is_pattern: Bool = false }
 // `remaining` is how many watches the exclusions leave, unresolved ones included.
 pub data Plan { exclusions: List<Exclusion>, remaining: Int }
 
-spec fn is_beneath(tree: Tree, watch: Placed, folder: Int) -> Bool {
+pub spec fn is_beneath(tree: Tree, watch: Placed, folder: Int) -> Bool {
   watch.node is some(at) and tree.covers(folder, at)
 }
 
-spec fn is_excluded(tree: Tree, watch: Placed, exclusions: [Exclusion]) -> Bool {
+pub spec fn is_excluded(tree: Tree, watch: Placed, exclusions: [Exclusion]) -> Bool {
   any exclusion in exclusions { is_beneath(tree, watch, exclusion.folder) }
 }
 
-spec fn covers_named(tree: Tree, folder: Int) -> Bool {
+pub spec fn covers_named(tree: Tree, folder: Int) -> Bool {
   any at, node in tree.nodes {
     (node.is_essential or node.leads_to_project) and tree.covers(folder, at)
   }
 }
 
 // A folder may not be excluded if it covers a project folder or anything essential.
-spec fn may_exclude(tree: Tree, folder: Int) -> Bool {
+pub spec fn may_exclude(tree: Tree, folder: Int) -> Bool {
   tree.nodes.get(folder) is some(node)
     and node.is_folder
     and node.parent is not none
@@ -64,6 +64,7 @@ spec fn is_no_worse(plan: Plan, size: Int, left: Int, target: Int) -> Bool {
 // don't overlap, so taking the largest first can't be beaten.
 pub fn propose(tree: Tree, placed: [Placed], target: Int) -> Plan {
   claim every exclusion in result.exclusions { may_exclude(tree, exclusion.folder) }
+  claim every exclusion in result.exclusions { not exclusion.is_pattern }
 
   // No exclusion is inside another, or is given twice.
   claim every i, outer in result.exclusions {
@@ -228,7 +229,7 @@ proof fn excluding_one_more(tree: Tree, placed: [Placed], others: [Exclusion], n
 }
 
 // Whether each folder that may be excluded, and has a watch beneath it, is in one of these.
-spec fn covers_all_that_help(tree: Tree, placed: [Placed], exclusions: [Exclusion]) -> Bool {
+pub spec fn covers_all_that_help(tree: Tree, placed: [Placed], exclusions: [Exclusion]) -> Bool {
   every watch in placed {
     every folder in 0..tree.nodes.size {
       if may_exclude(tree, folder) and is_beneath(tree, watch, folder) {
@@ -240,9 +241,19 @@ spec fn covers_all_that_help(tree: Tree, placed: [Placed], exclusions: [Exclusio
   }
 }
 
+pub spec fn is_outermost(tree: Tree, folder: Int) -> Bool {
+  every other in 0..tree.nodes.size {
+    if may_exclude(tree, other) and tree.covers(other, folder) { other == folder }
+  }
+}
+
 // Returns the outermost folders that may be excluded and have watches beneath them.
 pub fn candidates(tree: Tree, placed: [Placed]) -> List<Exclusion> {
   claim every exclusion in result { may_exclude(tree, exclusion.folder) }
+  claim every exclusion in result {
+    is_outermost(tree, exclusion.folder) and not exclusion.is_pattern
+  }
+
   claim every i, outer in result {
     every j, inner in result { i == j or not tree.covers(outer.folder, inner.folder) }
   }
@@ -274,6 +285,8 @@ pub fn candidates(tree: Tree, placed: [Placed]) -> List<Exclusion> {
     invariant every each in found {
       each.folder < folder and each.saving == savings[each.folder] and each.saving > 0
     }
+
+    invariant every each in found { not each.is_pattern }
 
     invariant every earlier in 0..folder {
       if savings[earlier] > 0 {

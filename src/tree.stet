@@ -53,12 +53,25 @@ pub spec fn Tree.covers(self, outer: Int, inner: Int) -> Bool {
   inner == outer or (node.parent is some(parent) and parent < inner and @covers(outer, parent))
 }
 
-// Returns the outermost project folder that the node is or lies in.
+// The outermost project folder that the node is or lies in.
+pub spec fn Tree.top_of(self, at: Size) -> Size {
+  decreases at
+  claim if at < @nodes.size { @covers(result, at) and @nodes[result].parent is none }
+
+  if @nodes.get(at)?.parent is some(parent) and parent < at { @top_of(parent) } else { at }
+}
+
 pub fn Tree.project_of(self, at: Size) -> Size {
   require at < @nodes.size
+  claim result == @top_of(at)
 
   var top = at
-  while @nodes[top].parent is some(parent) { top = parent }
+  while @nodes[top].parent is some(parent) {
+    invariant top < @nodes.size and @top_of(top) == @top_of(at)
+
+    top = parent
+  }
+
   top
 }
 

@@ -10,7 +10,7 @@ spec fn reaches_into(tree: Tree, rival: [Size], exclusion: Exclusion) -> Bool {
   any folder in rival { tree.covers(exclusion.folder, folder) }
 }
 
-spec fn are_apart(tree: Tree, exclusions: [Exclusion]) -> Bool {
+pub spec fn are_apart(tree: Tree, exclusions: [Exclusion]) -> Bool {
   every i, outer in exclusions {
     every j, inner in exclusions { i == j or not tree.covers(outer.folder, inner.folder) }
   }
