@@ -7,7 +7,7 @@ import ./plan {
   Exclusion, Plan, are_apart, covers_all_that_help, is_beneath, is_excluded, is_outermost,
   may_exclude,
 }
-import ./tree { Tree, overlap_means_nesting }
+import ./tree { Tree, essential_all_the_way_down, overlap_means_nesting }
 
 // It stands for every folder with this name, at any depth in this outermost project folder.
 pub data Pattern { project: Size, name: List<u8> }
@@ -122,6 +122,39 @@ pub fn propose(tree: Tree, doubts: Doubts, placed: [Placed], target: Int) -> Pla
   }
 
   if plain.exclusions.size < mixed.exclusions.size { plain } else { mixed }
+}
+
+// The harm that a pattern mustn't do, as a user would check it: no folder with its name, anywhere
+// below its project folder, lies in an essential folder or covers one that was named.
+pub proof fn patterns_spare_what_was_named(
+  tree: Tree,
+  doubts: Doubts,
+  placed: [Placed],
+  target: Int,
+  line: Exclusion,
+  project: Size,
+  folder: Size,
+) {
+  require propose(tree, doubts, placed, target).exclusions.has(line), line.is_pattern
+  require tree.covers(project, line.folder), tree.nodes[project].parent is none
+  require tree.covers(project, folder), folder != project, tree.nodes[folder].is_folder
+  require tree.nodes[folder].name == tree.nodes[line.folder].name
+  claim every at, node in tree.nodes {
+    (if node.is_essential { not tree.covers(at, folder) })
+      and if node.is_essential or node.leads_to_project { not tree.covers(folder, at) }
+  }
+
+  overlap_means_nesting(tree, project, tree.top_of(folder), folder)
+  overlap_means_nesting(tree, project, tree.top_of(line.folder), line.folder)
+  prove matches(tree, line, folder)
+  prove is_safe(tree, doubts, line)
+  prove may_exclude(tree, folder)
+  prove not tree.nodes[folder].is_essential by { prove tree.covers(folder, folder) }
+  prove every at, node in tree.nodes {
+    if node.is_essential { not tree.covers(at, folder) }
+  } by {
+    essential_all_the_way_down(tree, at, folder)
+  }
 }
 
 fn choose(tree: Tree, doubts: Doubts, placed: [Placed], target: Int) -> Plan {
