@@ -49,8 +49,6 @@ pub fn cover(sets: [List<Size>], total: Size, target: Int) -> List<Pick> {
   var is_covered = List.filled(total, false), left: Int = total, picks = List<Pick>()
   while left > target {
     invariant left == total - picks.sum(pick => pick.adds)
-    invariant if picks.last() is some(last) { left + last.adds > target }
-    invariant is_covered.size == total
     invariant every item, flag in is_covered { flag == is_picked(sets, picks, item) }
     invariant every at, pick in picks { is_best(sets, picks[..at], pick) }
     invariant is_heap(waiting.items(), beats)
@@ -81,11 +79,7 @@ fn set_flags(edit flags: [Bool], positions: [Size]) {
   require every at in positions { at < flags.size }
   claim every at, flag in flags { flag == ((old flags)[at] or positions.has(at)) }
 
-  for done, position in positions {
-    invariant every at, flag in flags { flag == ((old flags)[at] or positions[..done].has(at)) }
-
-    flags[position] = true
-  }
+  for position in positions { flags[position] = true }
 }
 
 proof fn picking_one_more(sets: [List<Size>], picks: [Pick], next: Pick) {

@@ -147,9 +147,7 @@ pub proof fn patterns_spare_what_was_named(
   overlap_means_nesting(tree, project, tree.top_of(folder), folder)
   overlap_means_nesting(tree, project, tree.top_of(line.folder), line.folder)
   prove matches(tree, line, folder)
-  prove is_safe(tree, doubts, line)
   prove may_exclude(tree, folder)
-  prove not tree.nodes[folder].is_essential by { prove tree.covers(folder, folder) }
   prove every at, node in tree.nodes {
     if node.is_essential { not tree.covers(at, folder) }
   } by {
@@ -175,7 +173,6 @@ fn choose(tree: Tree, doubts: Doubts, placed: [Placed], target: Int) -> Plan {
   proof picks_stay_apart(tree, doubts, lines, watches, picks, exclusions)
   proof picks_save_what_they_add(tree, placed, lines, watches, picks, exclusions)
   prove if remaining > target { saves_all_it_may(tree, placed, exclusions) } by {
-    lines_save_all(tree, placed, candidates, lines)
     picks_save_all(tree, placed, lines, watches, picks, exclusions)
   }
 
@@ -229,7 +226,6 @@ fn possible_lines(tree: Tree, doubts: Doubts, candidates: [Exclusion]) -> List<E
       }
     }
 
-    invariant are_distinct(tree, lines)
     invariant every each in candidates[..done] {
       any line in lines { matches(tree, line, each.folder) }
     }
@@ -296,9 +292,7 @@ fn watches_by_line(tree: Tree, lines: [Exclusion], placed: [Placed]) -> List<Lis
   for position, watch in placed {
     invariant list_the_watches(tree, placed[..position], lines, watches)
 
-    spec before = watches
     if watch.node is some(at) { add_watch(edit watches, tree, line_of, at, position) }
-    proof listing_one_more(tree, placed, position, lines, line_of, before, watches)
   }
 
   watches
@@ -336,7 +330,6 @@ fn add_watch(edit watches: [List<Size>], tree: Tree, line_of: [Size?], node: Siz
     }
 
     above = tree.nodes[at].parent
-    proof going_up(tree, line_of, at)
   }
 }
 

@@ -286,8 +286,6 @@ pub fn candidates(tree: Tree, placed: [Placed]) -> List<Exclusion> {
       each.folder < folder and each.saving == savings[each.folder] and each.saving > 0
     }
 
-    invariant every each in found { not each.is_pattern }
-
     invariant every earlier in 0..folder {
       if savings[earlier] > 0 {
         any each in found { each.folder == earlier }

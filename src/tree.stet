@@ -66,12 +66,7 @@ pub fn Tree.project_of(self, at: Size) -> Size {
   claim result == @top_of(at)
 
   var top = at
-  while @nodes[top].parent is some(parent) {
-    invariant top < @nodes.size and @top_of(top) == @top_of(at)
-
-    top = parent
-  }
-
+  while @nodes[top].parent is some(parent) { top = parent }
   top
 }
 

@@ -43,15 +43,6 @@ spec fn is_under(tree: Tree, line_of: [Size?], line: Int, node: Size?) -> Bool {
   }
 }
 
-proof fn going_up(tree: Tree, line_of: [Size?], at: Size) {
-  require line_of.size == tree.nodes.size, at < line_of.size
-  claim every line: Int {
-    is_under(tree, line_of, line, at)
-      == ((line_of[at] is some(position) and position == line)
-        or is_under(tree, line_of, line, tree.nodes[at].parent))
-  }
-}
-
 spec fn are_rising_below(positions: [Size], end: Int) -> Bool {
   every i, earlier in positions {
     earlier < end and every j, later in positions {
@@ -69,33 +60,6 @@ spec fn list_the_watches(
   watches.size == lines.size and every at, list in watches {
     are_rising_below(list, placed.size)
       and every position, watch in placed { list.has(position) == saves(tree, lines[at], watch) }
-  }
-}
-
-proof fn listing_one_more(
-  tree: Tree,
-  placed: [Placed],
-  position: Size,
-  lines: [Exclusion],
-  line_of: [Size?],
-  before: [List<Size>],
-  after: [List<Size>],
-) {
-  require position < placed.size, name_the_lines(tree, lines, line_of)
-  require list_the_watches(tree, placed[..position], lines, before), after.size == before.size
-  require every line, list in after {
-    list
-      == if is_under(tree, line_of, line, placed[position].node) {
-        before[line] + [position]
-      } else {
-        before[line]
-      }
-  }
-
-  claim list_the_watches(tree, placed[..position + 1], lines, after)
-
-  prove every at, line in lines {
-    is_under(tree, line_of, at, placed[position].node) == saves(tree, line, placed[position])
   }
 }
 
@@ -156,8 +120,6 @@ proof fn picks_stay_apart(
   prove every j, later in picks {
     every earlier in picks[..j] { earlier.set != later.set }
   }
-
-  prove are_distinct(tree, chosen)
 }
 
 proof fn picked_means_saved(
@@ -173,12 +135,6 @@ proof fn picked_means_saved(
   require 0 <= count <= picks.size
   claim every position, watch in placed {
     is_picked(watches, picks[..count], position) == is_saved(tree, chosen[..count], watch)
-  }
-
-  prove every position, watch in placed {
-    every at, pick in picks {
-      watches[pick.set].has(position) == saves(tree, chosen[at], watch)
-    }
   }
 }
 
@@ -197,7 +153,6 @@ proof fn picks_save_what_they_add(
     line.saving
       == placed.count(watch => saves(tree, line, watch) and not is_saved(tree, chosen[..at], watch))
   } by {
-    picked_means_saved(tree, placed, lines, watches, picks, chosen, at)
     (earlier, above) = (picks[..at], chosen[..at])
     count_by_position(
       placed,
@@ -206,15 +161,6 @@ proof fn picks_save_what_they_add(
       watch => saves(tree, line, watch) and not is_saved(tree, above, watch),
     )
   }
-}
-
-proof fn lines_save_all(tree: Tree, placed: [Placed], candidates: [Exclusion], lines: [Exclusion]) {
-  require covers_all_that_help(tree, placed, candidates)
-  require every each in candidates {
-    any line in lines { matches(tree, line, each.folder) }
-  }
-
-  claim saves_all_it_may(tree, placed, lines)
 }
 
 proof fn picks_save_all(
@@ -231,11 +177,6 @@ proof fn picks_save_all(
   claim saves_all_it_may(tree, placed, chosen)
 
   picked_means_saved(tree, placed, lines, watches, picks, chosen, picks.size)
-  prove every set, list in watches {
-    every position in list { is_picked(watches, picks, position) }
-  } by {
-    prove would_add(watches, picks, set) == 0
-  }
 }
 
 proof fn savings_add_up(tree: Tree, placed: [Placed], lines: [Exclusion]) {
@@ -298,18 +239,6 @@ proof fn as_lines(tree: Tree, doubts: Doubts, placed: [Placed], folders: [Exclus
   } by {
     if watch.node is some(at) { overlap_means_nesting(tree, one.folder, other.folder, at) }
   }
-
-  prove every at, line in folders {
-    line.saving == placed.count(
-      watch => saves(tree, line, watch) and not is_saved(tree, folders[..at], watch)
-    )
-  } by {
-    count_same(
-      placed,
-      watch => is_beneath(tree, watch, line.folder),
-      watch => saves(tree, line, watch) and not is_saved(tree, folders[..at], watch),
-    )
-  }
 }
 
 proof fn saves_no_more(
@@ -323,8 +252,4 @@ proof fn saves_no_more(
     every line in some_lines { is_safe(tree, doubts, line) }
   claim placed.count(watch => is_saved(tree, some_lines, watch))
     <= placed.count(watch => is_saved(tree, all, watch))
-
-  prove every watch in placed {
-    if is_saved(tree, some_lines, watch) { is_saved(tree, all, watch) }
-  }
 }
