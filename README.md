@@ -56,13 +56,48 @@ again once the tools are idle. One that ended is left out, and so is a tool that
 |-|-|
 | `-p`, `--pid PIDS` | The processes, with commas between them. It can be repeated. |
 | `-t`, `--target N` | The most watches that those processes may keep. By default it's 80% of the kernel's limit for a user. |
-| `-e`, `--essential FOLDER` | Exclude nothing that covers this folder or lies in it. It can be repeated. |
+| `-e`, `--essential FOLDER` | Exclude nothing that covers this folder or lies in it. It can be repeated, and may be a pattern. |
+| `--patterns` | Propose patterns too, such as `/home/ann/app/**/dist/**`. |
 | `--depth N`, `--top N` | Show this many levels (2), and this many subfolders of each folder (10). |
 | `--list` | In place of the report, print a line for each watch: its process, a tab and its path. |
 
 It exits with 0 if the target is met or can be, 1 if it can't, and 2 if there's no report. If it
 warned that something couldn't be read or told apart, or that watches began or ended while it ran,
 it exits with 3, whatever the target.
+
+## Patterns
+
+`-e 'packages/*/src'` marks each folder that it matches, as if that had its own `-e`. A path that
+exists as written is just that path. Otherwise each `*` stands for any run of characters within one
+name, even none or a leading dot, and nothing else is special. Links to folders match, and files and
+broken links are passed over. A pattern is refused if it has `**`, matches no folder, needs a folder
+that can't be read, or if its matches change during the walk.
+
+With `--patterns`, a line may stand for every folder of one name, at any depth in an outermost
+project folder:
+
+```text
+Excluding 1 pattern and 2 folders saves 8 watches and leaves 9.
+
+SAVES  EXCLUDE
+    6  /home/ann/m/**/node_modules/**
+    1  /home/ann/m/pkg/a/dist
+    1  /home/ann/m/pkg/b/dist
+
+No pattern for dist: it would match /home/ann/m/pkg/b/src/dist.
+```
+
+A *candidate* is a folder that holds a watch, may be excluded, and lies in no other that may be. A
+pattern takes the place of two or more candidates of one name, if that has only ASCII letters,
+digits, `.`, `_` and `-`. Every folder of that name in the project has to be one that may be
+excluded, watched or not, and no link there that an essential or project folder was named through
+may have the name. If something unreadable leaves that in doubt, there's no pattern. The project
+folder's own path is printed as it is, so escape any character in it that your tool takes as
+special.
+
+Each line is the one that saves the most watches not yet saved. Lines may overlap in part, so SAVES
+is what a line adds to those above it. This needn't be the shortest possible list with patterns. But
+if the list without `--patterns` is shorter, you get that one.
 
 ## How far you can trust it
 
@@ -72,19 +107,27 @@ it exits with 3, whatever the target.
   forms of a device number are decoded exactly.
 - A watch on a file with several names in the tree goes under the one that the rule above chooses.
   If the file has an essential one, its watches are never promised as a saving.
-- No exclusion is inside another, is an outermost project folder, or covers anything that the tree
-  has marked as essential or as leading to a project folder. A node is marked essential just when it
-  was added as essential or is in a folder that was.
-- Each saving is the number of watches beneath that folder. No watch is promised twice, and the
-  number that's left is the number beneath no exclusion. The kernel doesn't record which name of a
-  hard-linked file a tool used, so an exclusion may really free fewer.
-- No shorter list of folders that may be excluded reaches the target, and none that's as short saves
-  more. If the target is missed, no such list leaves fewer watches. The largest come first, and each
-  saves something.
+- Without `--patterns`, no exclusion is inside another, is an outermost project folder, or covers
+  anything that the tree has marked as essential or as leading to a project folder. A node is marked
+  essential just when it was added as essential or is in a folder that was.
+- Without `--patterns`, each saving is the number of watches beneath that folder. No watch is
+  promised twice, and the number that's left is the number beneath no exclusion. The kernel doesn't
+  record which name of a hard-linked file a tool used, so an exclusion may really free fewer.
+- Without `--patterns`, no shorter list of folders that may be excluded reaches the target, and none
+  that's as short saves more. If the target is missed, no such list leaves fewer watches. The
+  largest come first, and each saves something.
 - A node's path is its parent's, a slash and its name. What's said above about nesting, covering and
   savings is true of those paths too, if no name in the tree is empty, has a slash or comes twice in
   a folder, and none of its outermost project folders lies in another. That the walk gives such a
   tree is only tested.
+- With `--patterns`, no line matches a folder that the tree has as essential, or that covers
+  anything essential or leading to a project folder. No pattern has the name of a link in its
+  project that the tree marks as named through, or is one that the walk put in doubt. Finding those
+  links and doubts, and how a pattern is printed, are only tested.
+- With `--patterns`, each saving is what that line adds to those above it, and they add up to the
+  watches beneath what the lines match, each counted once. Each line saves something, and matches a
+  folder that lies in nothing that another matches. The list is never longer than the one without
+  `--patterns`, and meets the target just when that does.
 
 **Proved of single steps:**
 - A descriptor is taken for a known instance, or for a new one, only on the kernel's word, unless
@@ -93,6 +136,9 @@ it exits with 3, whatever the target.
 - When two readings are compared, each watch of the later one is kept once. It's taken to have
   lasted just as many times as both have it, and is otherwise marked as new. That this keeps the
   counts and paths right while things change is only tested.
+- Given each possible line's watches, the one that's taken next adds the most, and a tie goes to the
+  earlier one. That the possible lines include every pattern that the rules allow, and no other, in
+  the walk's order, is only tested.
 - If reading /proc or the walk gave a warning, the run doesn't count as complete. A report with
   `--target` counts as a success just when its plan meets the target. That each failure gives a
   warning, and the exit codes themselves, are only tested.
@@ -118,6 +164,12 @@ network.
   fixed cases and a large project with real watches. By hand, 206,000 watches on 137,000 paths took
   1.5 to 3 s, depending on the machine. An instance is read through each process that holds it, so
   41 processes that shared 60,000 watches took 11 s.
+- What an essential pattern matches, against a plain search of drawn disks, and its refusals, with
+  its matches changed at each step of a run.
+- The whole list with `--patterns`, and the "No pattern for" lines, against a plain model on drawn
+  trees and disks. Unreadable folders have only been tried on a simulated disk. A script tries both
+  kinds of pattern on 2,000 packages with real watches. By hand, with 200,000 watches, that took
+  2.5 s, about as long as a plain run.
 - That a failed read is reported, by failing each of one run's calls to a simulated disk in turn,
   and by refusing each of its file handles.
 - Which folder wins a tie, the default target, the totals for subtrees, and the printing of every
