@@ -442,9 +442,10 @@ test "on a drawn disk, --patterns prints what a plain model does" (seed: u32) wi
     model = layout.pattern_model(listed)
     for target in [0, rng.below(watched.size + 1)] {
       result = run_command("{words.join(" ")} -p 7 --patterns -t {target}")
+      rows = model.rows(target)
       expect paragraph(result, 4).filter(row => row.has('/')).map(row => Text(row.trim()))
-        == model.rows(target).map(((saving, text)) => "{saving}  {text}")
-      expect paragraph(result, 5) == model.reasons(target)
+        == rows.map(((saving, text)) => "{saving}  {text}")
+      expect paragraph(result, 5) == model.reasons(rows)
       expect result.exit_code == run_command("{words.join(" ")} -p 7 -t {target}").exit_code
     }
   })

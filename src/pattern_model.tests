@@ -59,8 +59,8 @@ pub fn Model.rows(self, target: Int) -> List<(Int, Text)> {
 }
 
 // Returns the lines that follow the list.
-pub fn Model.reasons(self, target: Int) -> List<Text> {
-  listed = @rows(target).map(((_, text)) => copy text)
+pub fn Model.reasons(self, rows: [(Int, Text)]) -> List<Text> {
+  listed = rows.map(((_, text)) => copy text)
   listed.filter_map(folder => {
     if folder.ends_with("/**") or not has_a_plain_name(folder) { return none }
     namesakes = @namesakes(folder)

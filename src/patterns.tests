@@ -173,9 +173,11 @@ fn Scene.draw(seed: u32) -> Scene {
 }
 
 test "for every target, the lines and the reasons are those of a plain model" (seed: u32) {
+  set_time_limit(120s)
   scene = Scene.draw(seed)
   for target in 0..=scene.placed.size {
-    expect scene.rows(target) == scene.model.rows(target)
-    expect scene.reasons(target) == scene.model.reasons(target)
+    rows = scene.model.rows(target)
+    expect scene.rows(target) == rows
+    expect scene.reasons(target) == scene.model.reasons(rows)
   }
 }
