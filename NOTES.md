@@ -1,10 +1,14 @@
 # Notes
 
 ## Open questions about the spec
-- **What if a project folder's own path has a character such as `*` or `[`?** A pattern begins with
-  that path as it is, like any other line, since tools escape these in different ways.
-- **Does a line lie wholly inside the others if they match all its watches, but not its folder?** We
-  say no. So an unwatched folder stays listed even if later patterns match all that's watched in it.
+- **What if an essential folder, or a link on the way to it, lies in a skipped folder?** It's refused,
+  like any other that the walk doesn't find. The message names the skipped folder.
+- **May there be patterns if a skipped folder is essential, or lies in one that is?** Not in that
+  project, since any pattern might match a folder in there, against rule 4. The report doesn't say
+  why it has none.
+- **Does `--skip` keep an `-e` pattern out of a folder?** No, only the walk, or a match in there could
+  be covered, against rule 4. So `-e 'app/*/*' --skip app/data` still lists app/data, and
+  `-e 'app/*/src'` is still refused if app/data can't be searched.
 
 ## Rules that must always hold
 1. Every watch that's held after the walk is counted once, under a path or as unresolved.
@@ -16,7 +20,9 @@
    counted once.
 6. If excluding folders can reach my target, I'm offered as few as will do it. If it can't, I'm told.
    `--patterns` never gives me a longer list, or misses a target that's reached without it.
-7. If something couldn't be read, I'm told. Nothing on my machine is changed.
+7. If something couldn't be read, I'm told, unless I skipped it. Nothing on my machine is changed.
+8. The walk lists nothing in a folder that I skip, so its size doesn't slow the run.
+9. Without `--skip`, every report is as it was before there was such an option.
 
 ## Other rules that a user would notice
 - Only inotify watches count. Marks made with fanotify have a limit of their own. An instance with no
@@ -47,6 +53,8 @@
   all that would help is listed.
 - With `--patterns`, a tie goes to the line with the candidate that the walk found first. If the list
   without patterns is just as long, the one with them is given.
+- Whether a line lies wholly inside the others goes by folders. So an unwatched folder stays listed
+  even if later patterns match all that's watched in it.
 - A pattern doesn't match the outermost project folder itself, a file, or a link that nothing was
   named through, so none of those rules it out.
 - A folder that can't be read rules out all of its project's patterns if it is or lies in an
@@ -70,5 +78,13 @@
   A path exists as written even if it's a file or a broken link.
 - An essential pattern's matches have changed if one is added, removed or replaced, or so is a link
   on the way to one, at any time from before the processes are read until the walk has ended.
+- A folder to skip is known by its real path and by its inode, as they were before the processes were
+  read. So it's still skipped if it's renamed or made again, and under each name that a bind mount
+  gives it, with a line for each.
+- A folder to skip is refused if it can't be looked up, even if it lies in another skipped one.
+- A project folder may be skipped, or lie in a skipped folder, if it's below another project folder.
+  It isn't walked then, and it's still never covered.
+- A name in a skipped folder doesn't count among a file's names, even if it's essential. So a watch on
+  a file that has a hard link outside goes under that one.
 - Paths are printed in full, with links resolved. One that has a control character or isn't UTF-8 is
   quoted as `$'…'`.
