@@ -9,6 +9,7 @@ import ./identity { FileId }
 import ./named { Mark }
 import ./patterns { Doubts, Pattern }
 import ./quoting { shown }
+import ./real_paths { RealPath, find_real_path, joined, lineage, real_path }
 import ./tree { Node, Tree }
 import ./wildcards { Wildcard }
 
@@ -135,29 +136,6 @@ fn is_in_a_project(path: Path, projects: Set<RealPath>) -> Bool {
   find_real_path(path) is some(real) and lineage(real).any(folder => projects.has(folder))
 }
 
-// An absolute path with no links in it.
-type RealPath = List<u8>
-
-fn real_path(path: Path) -> RealPath { system.raw_name_bytes(io.real_path(path)) }
-
-// A folder that's reached through a container's /proc/PID/root may have no real path out here.
-fn find_real_path(path: Path) -> RealPath? {
-  real_path(path) catch io.Error { reason: :missing, .. } { return none }
-}
-
-// Returns the path, and then each folder above it in turn.
-fn lineage(path: [u8]) -> List<RealPath> {
-  var paths: List<RealPath> = [path]
-  for at, byte in reverse path {
-    if byte == '/' and path != "/" { paths.push(path[..max(at, 1)]) }
-  }
-
-  paths
-}
-
-expect lineage("/a/bc") == ["/a/bc".bytes, "/a".bytes, "/".bytes]
-expect lineage("/") == ["/".bytes]
-
 fn Projects.add(
   edit self,
   path: Path,
@@ -266,8 +244,4 @@ fn Projects.notice_unread(edit self, trail: [Size], depth: Int, path: [u8]) {
 
 fn Projects.warn(edit self, path: [u8], reason: system.FsError) {
   @warnings.push("couldn't look at {io.Error { path: system.decode_file_name(path), reason }}")
-}
-
-fn joined(top: [u8], below: [u8]) -> List<u8> {
-  concat([top, if below.is_empty() or top == "/" { "" } else { "/" }, below])
 }

@@ -1,0 +1,30 @@
+// Paths with their links resolved, which can be compared as bytes.
+import io
+import system
+
+// An absolute path with no links in it.
+pub type RealPath = List<u8>
+
+pub fn real_path(path: Path) -> RealPath { system.raw_name_bytes(io.real_path(path)) }
+
+// A folder that's reached through a container's /proc/PID/root may have no real path out here.
+pub fn find_real_path(path: Path) -> RealPath? {
+  real_path(path) catch io.Error { reason: :missing, .. } { return none }
+}
+
+// Returns the path, and then each folder above it in turn.
+pub fn lineage(path: [u8]) -> List<RealPath> {
+  var paths: List<RealPath> = [path]
+  for at, byte in reverse path {
+    if byte == '/' and path != "/" { paths.push(path[..max(at, 1)]) }
+  }
+
+  paths
+}
+
+expect lineage("/a/bc") == ["/a/bc".bytes, "/a".bytes, "/".bytes]
+expect lineage("/") == ["/".bytes]
+
+pub fn joined(top: [u8], below: [u8]) -> List<u8> {
+  concat([top, if below.is_empty() or top == "/" { "" } else { "/" }, below])
+}
