@@ -10,13 +10,16 @@ import ./named { Mark }
 import ./patterns { Doubts, Pattern }
 import ./quoting { shown }
 import ./real_paths { RealPath, find_real_path, joined, lineage, real_path }
+import ./skips { Skips }
 import ./tree { Node, Tree }
 import ./wildcards { Wildcard }
 
-// `warnings` names what couldn't be read. Any watches there will be unresolved.
+// `warnings` names what couldn't be read, and `skipped` has the folders that were found but not
+// entered. Any watches in either will be unresolved.
 pub type Projects {
   pub readonly tree: Tree = Tree(),
   pub readonly warnings: List<Text> = [],
+  pub readonly skipped: List<Size> = [],
   pub readonly doubts: Doubts = Doubts {},
   marks_seen: Set<FileId> = Set(),
   has_btrfs_watches: Bool,
@@ -43,15 +46,22 @@ Changed is Shown {
 }
 
 // Finds every folder, and each other file that's watched or marked. It follows no link below a
-// project folder. One that's given twice, or lies inside another, is only walked once.
+// project folder. One that's given twice, or lies inside another, is only walked once. It finds
+// nothing inside a skipped folder.
 pub fn walk(
   folders: [Mark],
   watched: Set<FileId>,
   plain_marks: [Mark] = [],
   wildcards: [Wildcard] = [],
+  skips: Skips = Skips {},
 ) -> Projects {
   // The proofs about printed paths rely on this.
   tested claim if succeeds { result.tree.has_real_names() }
+  tested claim if succeeds {
+    every node in result.tree.nodes {
+      if node.parent is some(folder) { not result.skipped.has(folder) }
+    }
+  }
 
   marks = plain_marks + wildcards.flat_map(wildcard => wildcard.marks)
   tops = folders.map(folder => real_path(folder.path))
@@ -63,12 +73,15 @@ pub fn walk(
   var found = Projects { has_btrfs_watches: watched.any(file => file.subvolume is not none) }
   var walked = Map<RealPath, Size>()
   for at, top in tops {
+    // This one isn't opened, so it needn't be readable.
+    if skips.around(top) is not none { continue }
+
     folder = io.Folder.open_to_read(folders[at].path)
     outward = lineage(top)
     if walked.has(top) or outward[1..].any(above => projects.has(above)) { continue }
     walked[top] = found.tree.nodes.size
     is_in_a_mark = outward.any(path => marked_paths.has(path))
-    found.add(folders[at].path, folder, is_in_a_mark, watched, marked, ways)
+    found.add(folders[at].path, folder, is_in_a_mark, watched, marked, ways, skips)
   }
 
   found.doubts.patterns = ways.patterns(walked)
@@ -144,6 +157,7 @@ fn Projects.add(
   watched: Set<FileId>,
   marked: Set<FileId>,
   ways: ProjectWays,
+  skips: Skips,
 ) {
   top = real_path(path)
   top_metadata = file_details.metadata_of(folder)
@@ -158,6 +172,8 @@ fn Projects.add(
 
   // The folders that lead to the current entry, with one for each depth.
   var trail: List<Size> = [@tree.add(top_node)]
+  if skips.has(top, FileId.of(top_metadata)) { return @skip(trail[0]) }
+
   file_trees.walk_in(folder, entry => {
     if entry.event is :failed(reason) {
       @warn(joined(top, entry.relative_path), reason)
@@ -192,6 +208,11 @@ fn Projects.add(
       }
 
       trail.push(@tree.add(node))
+    }
+
+    if is_folder and skips.has(joined(top, entry.relative_path), FileId.of(metadata)) {
+      @skip(trail[entry.depth])
+      return :skip
     }
 
     :enter
@@ -240,6 +261,17 @@ fn Projects.notice_unread(edit self, trail: [Size], depth: Int, path: [u8]) {
   }
 
   if @tree.nodes[nearest].is_essential { @doubts.projects.add(trail[0]) }
+}
+
+// What's in a skipped folder is as hidden as what can't be read.
+fn Projects.skip(edit self, at: Size) {
+  require at < @tree.nodes.size
+
+  // No pattern is vouched for that might match a folder in there which is essential.
+  claim if @tree.nodes[at].is_essential { @doubts.projects.has(@tree.top_of(at)) }
+
+  @skipped.push(at)
+  if @tree.nodes[at].is_essential { @doubts.projects.add(@tree.project_of(at)) }
 }
 
 fn Projects.warn(edit self, path: [u8], reason: system.FsError) {

@@ -104,6 +104,70 @@ test "the names on the way to a project folder are in doubt even if the walk can
   }
 }
 
+fn skips_of(paths: [Str]) -> Skips {
+  Skips.of(paths.map(path => system.any_setting(path)), [system.any_setting("app")])
+}
+
+fn walk_skipping(skips: Skips, projects: [Str] = ["app"], marked: [Str] = []) -> Projects {
+  walk(marks_of(projects), Set(), marks_of(marked), skips: skips)
+}
+
+const folders_without_b: List<Text> = ["/here/app", "/here/app/a", "/here/app/c"]
+
+test "a skipped folder is found but not entered, however it's spelled and whatever its mode" {
+  file_details.make_symlink("app/a", "alias")
+  file_details.chmod("app/a", each(0o700, 0))
+  found = walk_skipping(skips_of([each("app/a", "/here/app//a/", "app/c/../a", "alias")]))
+  expect found.paths() == folders_without_b and found.skipped == [1]
+  expect found.warnings.is_empty() and found.doubts == Doubts {}
+}
+
+test "each skipped folder that the walk comes to is noted once, in its order" {
+  expect walk_skipping(skips_of(["app/c", "app/a/b", "app/a", "app/c/"])).skipped == [1, 2]
+}
+
+test "a folder is still skipped if it's renamed, or made again" {
+  skips = skips_of(["app/a"])
+  io.rename("app/a", "app/old")
+  io.make_folders("app/a/new")
+  found = walk_skipping(skips)
+  expect found.paths() == folders_without_b + ["/here/app/old"] and found.skipped == [1, 3]
+}
+
+test "or if it's a project folder under another real path" {
+  // This disk has no bind mounts, but app stands for one of a skipped folder.
+  found = walk_skipping(Skips { files: Set.of([id_of("app")]) })
+  expect found.paths() == ["/here/app"] and found.skipped == [0]
+}
+
+test "a project folder that's skipped or lies in a skipped one isn't opened, and is spared" {
+  inner = each("app/a", "app/a/b")
+  file_details.chmod(path_of(inner), each(0o700, 0))
+  found = walk_skipping(skips_of(["app/a"]), [inner, "app"])
+  expect found.paths() == folders_without_b and found.warnings.is_empty()
+  expect found.tree.nodes[1].leads_to_project
+}
+
+test "a skipped folder puts its project's patterns in doubt just if it's essential" {
+  (skipped, marked, is_in_doubt): (Str, Str, Bool) =
+    each(("app/a", "app/a", true), ("app/a/b", "app/a", true), ("app/c", "app/a", false))
+  expect walk_skipping(skips_of([skipped]), ["apple", "app"], [marked]).doubts
+    == Doubts { projects: if is_in_doubt { Set.of([1]) } else { Set() } }
+}
+
+test "the calls to the disk don't depend on what's in a skipped folder" {
+  budget = 1000
+  Fs.failing_calls = [budget]
+  _ = walk_skipping(skips_of(["app/a"]))
+  left = copy Fs.failing_calls
+
+  Fs.failing_calls = []
+  for at in 0..50 { io.make_folders("app/a/{at}/more") }
+  Fs.failing_calls = [budget]
+  _ = walk_skipping(skips_of(["app/a"]))
+  expect Fs.failing_calls == left and left[0] < budget
+}
+
 test "a project folder has to be a folder" {
   expect walk_paths(["app", "app/gone"], Set()) fails io.Error { reason: :missing, .. }
   expect walk_paths(["app/c/main.js"], Set()) fails io.Error { reason: :not_folder, .. }
