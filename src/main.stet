@@ -9,6 +9,7 @@ import ./plan
 import ./processes { Pid, Process }
 import ./projects { Projects }
 import ./report
+import ./skips { Skips }
 import ./target { Target }
 import ./usage
 import ./wildcards { Wildcard }
@@ -19,6 +20,7 @@ data Options {
   folders: Folders,           // the project folders
   target: Count?,             // the most watches that may remain, or else 80% of the kernel's limit
   essential: List<cli.File>,  // a folder that has to stay watched, with * for any part of a name
+  skip: List<cli.File>,       // a folder that isn't walked, so watches in it are unresolved
   patterns: Bool,             // propose patterns too, such as app/**/dist/**
   depth: Count = 2,           // how many levels of subfolders to show
   top: Count = 10,            // how many subfolders to show for each folder
@@ -29,7 +31,8 @@ Options is cli.Cli {
   pids as "-p --pid PIDS",
   folders as "FOLDER",
   target as "-t --target N",
-  essential as "-e --essential FOLDER"
+  essential as "-e --essential FOLDER",
+  skip as "--skip FOLDER"
 }
 
 type Count = Int where 0 <= it
@@ -65,9 +68,17 @@ fn run(options: Options) -> Outcome {
   // If anything couldn't be read, the exit code says so.
   claim if succeeds and result is :done | :out_of_reach {
     (every processes.survey(_) returned read { read.warnings.is_empty() })
-      and (every projects.walk(_, _, _, _) returned walked { walked.warnings.is_empty() })
+      and (every projects.walk(_, _, _, _, _) returned walked { walked.warnings.is_empty() })
       and every processes.confirm(_) returned read { read.warnings.is_empty() }
   }
+
+  // No process is read unless the folders to skip were accepted.
+  claim before processes.survey(_) { Skips.of returned _ }
+
+  to_skip = Skips.of(
+    options.skip.map(folder => folder.setting()),
+    options.folders.map(folder => folder.setting()),
+  )
 
   // A pattern is refused before any process is read, and a plain path only afterwards.
   var wildcards = List<Wildcard>(), plain_paths = List<cli.File>()
@@ -85,7 +96,7 @@ fn run(options: Options) -> Outcome {
   watched = Set.of(first.watches.map(watch => watch.file))
   marks = plain_paths.map(folder => Mark.of(folder.setting()))
   folders = options.folders.map(folder => Mark.of_project(folder.setting()))
-  found = projects.walk(folders, watched, marks, wildcards)
+  found = projects.walk(folders, watched, marks, wildcards, to_skip)
   for warning in found.warnings { complain(warning) }
 
   survey = processes.confirm(first)
@@ -136,7 +147,7 @@ fn print_report(
   }
 
   var sections: List<Text> = [
-    report.overview(holders, placed),
+    report.overview(holders, placed, found.skipped.map(at => tree.path(at))),
     report.subtrees(tree, usage.by_subtree(tree, placed), holders, options.depth, options.top),
     report.proposal(proposed, target, tree),
   ]

@@ -734,6 +734,125 @@ test "no pattern covers a project folder that's gone as the walk passes" with sc
   )
 }
 
+// Makes a project with seven folders. Process 7 watches each once.
+fn add_project_with_data() {
+  start_afresh([])
+  add_watched_folders(
+    ["", "/data", "/data/a", "/data/b", "/dist", "/dist/x", "/src"].map(below => "app{below}")
+  )
+}
+
+fn skipped_line(path: Str) -> Text { "Skipped {path}, so any watches in it are unresolved." }
+
+test "a skipped folder keeps its own watch, and those in it are unresolved" with scenarios {
+  with_machine(() => {
+    add_project_with_data()
+    file_details.make_symlink("app/data", "big")
+    skipping = each("--skip app/data", "--skip app/data/a --skip big --skip app/data/")
+    expected = """
+      7 watches in 1 process: 5 in the project folders, 2 unresolved.
+      Skipped /here/app/data, so any watches in it are unresolved.
+
+      PID  PROCESS  INSTANCES  WATCHES  UNRESOLVED
+        7  code             1        7           2
+
+      WATCHES  PATHS  TIMES  SUBTREE    WATCHED BY
+            5      5    1.0  /here/app  code[7] 5
+            2      2    1.0    dist     code[7] 2
+            1      1    1.0      x      code[7] 1
+            1      1    1.0    data     code[7] 1
+            1      1    1.0    src      code[7] 1
+
+      The target is at most 5 watches.
+      Excluding 1 folder saves 2 watches and leaves 5.
+
+      SAVES  EXCLUDE
+          2  /here/app/dist
+
+      """
+    expect run_command("-p 7 -t 5 -e app/src {skipping} app") == CommandResult { stdout: expected }
+    expect paragraph(run_command("-p 7 -t 4 -e app/src {skipping} app"), 4).last()
+      == "    1  /here/app/data"
+
+    listed = run_command("-p 7 -t 5 -e app/src {skipping} --list app")
+    expect listed.exit_code == 0
+      and listed_watches(listed).map(((_, path)) => copy path)
+        == ["", "/data", "/dist", "/dist/x", "/src"].map(below => "/here/app{below}")
+          + ["unresolved", "unresolved"]
+  })
+}
+
+test "skipping a folder that can't be read isn't a warning" with scenarios {
+  with_machine(() => {
+    add_project_with_data()
+    add_watched_folders(["app", "app/dist", "app/dist/x", "app/src"])
+    file_details.chmod("app/data", 0)
+    result = run_command("-p 7 -t 2 --skip app/data app")
+    expect result.exit_code == 0 and result.stderr == ""
+    expect paragraph(result, 0) == [
+      "4 watches in 1 process: 4 in the project folders, 0 unresolved.",
+      skipped_line("/here/app/data"),
+    ]
+    expect paragraph(result, 3)[1] == "Excluding 1 folder saves 2 watches and leaves 2."
+    expect paragraph(result, 4)[1..] == ["    2  /here/app/dist"]
+
+    unskipped = run_command("-p 7 -t 2 app")
+    expect unskipped.exit_code == 3 and unskipped.stderr.contains("/here/app/data")
+  })
+}
+
+test "the skipped folders are printed like other paths, in the walk's order" with scenarios {
+  with_machine(() => {
+    add_watched_folders(["app/*", "app/o\td", "docs/old"])
+    result = run_command("-p 7 --skip 'app/o\td' --skip 'app/*' --skip docs/old docs app")
+    expect paragraph(result, 0)[1..]
+      == ["/here/docs/old", "/here/app/*", `$'/here/app/o\x09d'`].map(path => skipped_line(path))
+  })
+}
+
+test "a folder to skip is refused as it was typed, before any process is read" with scenarios {
+  (skipping, message) = each(
+    ("app/data --skip ./app/src/../data/", "left out process 2147483647: it isn't running"),
+    ("'app/d*'", `can't skip "app/d*": no such file or folder`),
+    ("app/data --skip app/data/rows.csv", `can't skip "app/data/rows.csv": it isn't a folder`),
+    ("app2/data", "can't skip app2/data: it isn't below a project folder"),
+    ("app/data/..", "can't skip app/data/..: it isn't below a project folder"),
+    ("./app/.//out/", "can't skip ./app/.//out/: it isn't below a project folder"),
+    ("./app/.//gone/", `can't skip "./app/.//gone/": no such file or folder`),
+    ("app/broken", `can't skip "app/broken": no such file or folder`),
+    ("/", "can't skip /: it isn't below a project folder"),
+  )
+  scenarios.run(main, autostart: false, () => {
+    for path in ["app/data/rows.csv", "app/src/main.js", "app2/data/rows.csv"] {
+      write_file(path, "")
+    }
+
+    file_details.make_symlink("../app2/data", "app/out")
+    file_details.make_symlink("gone", "app/broken")
+    expect run_command("-p 2147483647 --skip {skipping} app")
+      == CommandResult { exit_code: 2, stderr: "watch-budget: {message}\n" }
+  })
+}
+
+test "no pattern is offered that might match what's skipped in an essential folder" with scenarios {
+  with_machine(() => {
+    add_repository()
+    for folder in ["m/pkg/b/src/big/dist", "m/pkg/b/big/dist"] { io.make_folders(path_of(folder)) }
+    (exit_code, lines) = with_patterns("-t 8 --skip {each("m/pkg/b/src", "m/pkg/b/src/big")}")
+    expect exit_code == 0 and lines[0] == "Excluding 7 folders saves 9 watches and leaves 8."
+
+    io.remove_tree("m/pkg/b/src/big")
+    expect with_patterns("-t 8 --skip m/pkg/b/big").1[0]
+      == "Excluding 2 patterns saves 9 watches and leaves 8."
+  })
+}
+
+test "--help describes --skip" with scenarios {
+  with_machine(() => {
+    expect run_command("--help").stdout.contains("--skip FOLDER")
+  })
+}
+
 test "without the kernel's limit, a target has to be given" with scenarios {
   with_machine(() => {
     add_editor_and_builder()

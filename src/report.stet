@@ -9,7 +9,7 @@ import ./target { Target, default_percent }
 import ./tree { Tree }
 import ./usage { Usage }
 
-pub fn overview(processes: [Process], placed: [Placed]) -> Text {
+pub fn overview(processes: [Process], placed: [Placed], skipped: [List<u8>]) -> Text {
   var held = Map<Pid, Int>(), unresolved = Map<Pid, Int>()
   for watch in placed {
     held.increment(watch.pid)
@@ -31,7 +31,9 @@ pub fn overview(processes: [Process], placed: [Placed]) -> Text {
   resolved = placed.count(watch => watch.node is not none)
   "{watches(placed.size)} in {counted(processes.size, "process", "processes")}: "
     + "{resolved.with_commas()} in the project folders, "
-    + "{(placed.size - resolved).with_commas()} unresolved.\n\n"
+    + "{(placed.size - resolved).with_commas()} unresolved.\n"
+    + skipped.map(path => "Skipped {shown(path)}, so any watches in it are unresolved.\n").join("")
+    + "\n"
     + unicode.format_table(rows, [:right, :left, :right, :right, :right])
 }
 
