@@ -847,6 +847,44 @@ test "no pattern is offered that might match what's skipped in an essential fold
   })
 }
 
+test "an essential folder is refused if it or a link to it is in a skipped folder" with scenarios {
+  with_machine(() => {
+    add_project_with_data()
+    file_details.make_symlink("../src", "app/data/ours")
+    file_details.make_symlink("data/a", "app/into")
+    (marked, found_as) = each(
+      ("app/data/a", "app/data/a"),
+      ("app/data/ours", "app/data/ours"),
+      ("app/into", "app/into"),
+      ("'app/*/b'", "app/data/b"),
+    )
+    expect run_command("-p 7 -t 0 -e {marked} --skip app/data app") == CommandResult {
+      exit_code: 2,
+      stderr: "watch-budget: the essential folder {found_as} wasn't found, "
+        + "since the way to it is in the skipped folder /here/app/data\n",
+    }
+  })
+}
+
+test "a skipped folder isn't proposed if it's essential, or leads to a project" with scenarios {
+  with_machine(() => {
+    add_project_with_data()
+    add_process(8, "tsc", [])
+    file_details.make_symlink("../../docs", "app/data/manual")
+    named = each("-e app/data", "app/data", "app/data/a", "app/data/manual")
+    expect exclusions("--skip app/data app {named}") == ["2  /here/app/dist", "1  /here/app/src"]
+  })
+}
+
+test "a file that has a name outside the skipped folder is counted there" with scenarios {
+  with_machine(() => {
+    file_details.make_hard_link("app/build/out.js", "app/src/out.js")
+    add_process(7, "code", [watching(["app/build/out.js"])])
+    expect run_command("-p 7 --list --skip app/build app")
+      == CommandResult { stdout: "7\t/here/app/src/out.js\n" }
+  })
+}
+
 test "--help describes --skip" with scenarios {
   with_machine(() => {
     expect run_command("--help").stdout.contains("--skip FOLDER")

@@ -36,6 +36,16 @@ NotFound is Shown {
   }
 }
 
+// An essential folder, or a link on the way to it, lies in a skipped folder. An exclusion might
+// cover it there, even if the walk found it under another name.
+pub data Hidden { path: Text, skipped: Text }
+
+Hidden is Shown {
+  fn text(self) -> LogLine {
+    "the essential folder {@path} wasn't found, since the way to it is in the skipped folder {@skipped}"
+  }
+}
+
 // An essential folder, or a link on the way to it, was replaced during the walk.
 pub data Changed { path: Text }
 
@@ -92,6 +102,10 @@ pub fn walk(
 
   holding_a_project = Set.of(tops.flat_map(top => lineage(top)))
   for mark in marks {
+    if hiding_place(mark, skips) is some(folder) {
+      fail Hidden { path: mark.path.display(), skipped: system.decode_file_name(folder) }
+    }
+
     if not is_accounted_for(mark, projects, holding_a_project, found.marks_seen) {
       fail NotFound { path: mark.path.display() }
     }
@@ -125,6 +139,18 @@ fn ProjectWays.patterns(self, walked: Map<RealPath, Size>) -> Set<Pattern> {
     project = try lineage(path)[1..].filter_map(above => walked.get(above)).first()
     Pattern { project, name: try path.cut_last('/').1 }
   }))
+}
+
+// Returns a skipped folder that has the marked folder or one of its links inside it.
+fn hiding_place(mark: Mark, skips: Skips) -> RealPath? {
+  if skips.paths.is_empty() { return none }
+  for link in mark.links {
+    if find_real_path(link.folder) is some(path) and skips.around(path) is some(folder) {
+      return folder
+    }
+  }
+
+  skips.around(try lineage(try find_real_path(mark.path)).get(1))
 }
 
 fn is_accounted_for(
