@@ -68,7 +68,7 @@ fn one_of(choices: [Text], edit rng: Rng) -> Text {
 
 // Goes to any folder or link, and then takes some steps from there. Links are the likelier choice,
 // so that routes often go through several.
-fn Layout.wander(self, start: Str, steps: Int, edit rng: Rng) -> Route {
+pub fn Layout.wander(self, start: Str, steps: Int, edit rng: Rng) -> Route {
   to_the_top = if rng.below(4) == 0 { "/here/" } else { "../".repeat(start.count("/") - 1) }
   var route = Route { text: to_the_top, end: "/here" }
   for step in 0..=steps {

@@ -8,7 +8,7 @@ import tasks
 import server/scenarios { CommandResult, main_host, run_command, start_command, write_file }
 import ./holdings { Holdings }
 import ./kernel { Comparison, FileHandle, HandleLookup, Kernel }
-import ./layouts { Layout, is_within, path_of }
+import ./layouts { Layout, Route, is_within, path_of }
 import ./pattern_model { Model }
 
 // `shared_files` lists the (pid, fd) pairs that all lead to one open file, unless `open_files` says
@@ -420,17 +420,23 @@ fn Layout.pattern_model(self, listed: [Text]) -> Model {
   Model { outermost, entries, excludable: @excludable(), watches: listed }
 }
 
+// More namesakes make for more patterns.
+fn Layout.add_namesakes(edit self, edit rng: random.Rng) {
+  for folder in @folders() {
+    for name in rng.sample(["a", "b"], rng.below(3)) {
+      _ = @entries.get_or_insert("{folder}/{name}", :folder)
+    }
+  }
+}
+
+fn rows_of(result: CommandResult) -> List<Text> {
+  paragraph(result, 4).filter(row => row.has('/')).map(row => Text(row.trim()))
+}
+
 test "on a drawn disk, --patterns prints what a plain model does" (seed: u32) with scenarios {
   var layout = Layout.draw(seed), rng = random.new(Int(seed) + 1)
   layout.marks = layout.marks.filter(mark => not layout.is_stray(mark))
-
-  // More namesakes make for more patterns.
-  for folder in layout.folders() {
-    for name in rng.sample(["a", "b"], rng.below(3)) {
-      _ = layout.entries.get_or_insert("{folder}/{name}", :folder)
-    }
-  }
-
+  layout.add_namesakes(edit rng)
   words = layout.projects.map(project => project.text) + layout.marks.map(mark => "-e {mark.text}")
   watchable = layout.entries.keys().filter(path => layout.entries[path] is not :link(_))
   watched = rng.sample(watchable, watchable.size * 3 / 4)
@@ -443,8 +449,7 @@ test "on a drawn disk, --patterns prints what a plain model does" (seed: u32) wi
     for target in [0, rng.below(watched.size + 1)] {
       result = run_command("{words.join(" ")} -p 7 --patterns -t {target}")
       rows = model.rows(target)
-      expect paragraph(result, 4).filter(row => row.has('/')).map(row => Text(row.trim()))
-        == rows.map(((saving, text)) => "{saving}  {text}")
+      expect rows_of(result) == rows.map(((saving, text)) => "{saving}  {text}")
       expect paragraph(result, 5) == model.reasons(rows)
       expect result.exit_code == run_command("{words.join(" ")} -p 7 -t {target}").exit_code
     }
@@ -882,6 +887,112 @@ test "a file that has a name outside the skipped folder is counted there" with s
     add_process(7, "code", [watching(["app/build/out.js"])])
     expect run_command("-p 7 --list --skip app/build app")
       == CommandResult { stdout: "7\t/here/app/src/out.js\n" }
+  })
+}
+
+// Whether the path lies in one of the folders, and isn't that folder itself.
+fn is_below(path: Str, folders: [Route]) -> Bool {
+  folders.any(folder => path.starts_with("{folder.end}/"))
+}
+
+fn Route.goes_below(self, folders: [Route]) -> Bool {
+  (@links + [@end]).any(path => is_below(path, folders))
+}
+
+test "on a drawn disk, just the wrong folders to skip and the hidden marks are refused" (seed: u32)
+    with scenarios {
+  var layout = Layout.draw(seed), rng = random.new(Int(seed) + 1)
+  layout.marks = layout.marks.filter(mark => not layout.is_stray(mark))
+  skipped = List.filled_by(rng.between(1, 2), _ => layout.wander("/here", 0, edit rng))
+  words = layout.projects.map(project => project.text)
+    + layout.marks.map(mark => "-e {mark.text}")
+    + skipped.map(folder => "--skip {folder.text}")
+  scenarios.run(main, autostart: false, () => {
+    layout.make()
+    add_process(7, "code", [])
+    result = run_command("{words.join(" ")} -p 7 -t 0")
+    if skipped.first_where(folder => not is_below(folder.end, layout.projects)) is some(wrong) {
+      expect result == CommandResult {
+        exit_code: 2,
+        stderr: "watch-budget: can't skip {wrong.text}: it isn't below a project folder\n",
+      }
+    } else if layout.marks.any(mark => mark.goes_below(skipped)) {
+      expect result.exit_code == 2 and result.stdout == ""
+      expect result.stderr.contains("is in the skipped folder")
+    } else {
+      expect result.exit_code == 0 and result.stderr == ""
+    }
+  })
+}
+
+test "on a drawn disk, --skip prints what a plain model does" (seed: u32) with scenarios {
+  var layout = Layout.draw(seed), rng = random.new(Int(seed) + 1)
+  layout.add_namesakes(edit rng)
+  skipped = List
+    .filled_by(4, _ => layout.wander("/here", rng.below(2), edit rng))
+    .filter(folder => is_below(folder.end, layout.projects))
+  layout.marks =
+    layout.marks.filter(mark => not layout.is_stray(mark) and not mark.goes_below(skipped))
+  words = layout.projects.map(project => project.text)
+    + layout.marks.map(mark => "-e {mark.text}")
+    + skipped.map(folder => "--skip {folder.text}")
+  watchable = layout.entries.keys().filter(path => layout.entries[path] is not :link(_))
+  watched = rng.sample(watchable, watchable.size * 3 / 4)
+  scenarios.run(main, autostart: false, () => {
+    layout.make()
+    add_process(7, "code", [watching(watched.map(path_of))])
+    output = run_command("{words.join(" ")} -p 7 --list").stdout
+    listed = output.lines().map(line => Text(line.cut('\t').1 else panic("each line has a tab")))
+    expect listed.size == watched.size
+    for at, path in watched {
+      names = layout.names_of(path)
+        .filter(name => layout.is_in_a_project(name) and not is_below(name, skipped))
+      expect if names.is_empty() {
+        listed[at].starts_with("unresolved: ")
+      } else {
+        names.has(listed[at])
+      }
+    }
+
+    // The model sees the whole disk, so it spares what the walk can't see.
+    var model = layout.pattern_model(listed)
+    model.hidden = model.entries.filter(path => is_below(path, skipped))
+    reached = model.entries.filter(
+      path => skipped.any(folder => folder.end == path) and not model.hidden.has(path)
+    )
+    model.in_doubt = reached.filter(folder => layout.is_essential(folder))
+
+    plain = run_command("{words.join(" ")} -p 7 -t 0")
+    expect plain.stderr == ""
+      and paragraph(plain, 0)[1..] == reached.map(path => skipped_line(path))
+    expect rows_of(plain).sorted() == layout.all_exclusions(listed.map(path => path[..])).sorted()
+
+    result = run_command("{words.join(" ")} -p 7 -t 0 --patterns")
+    rows = model.rows(0)
+    expect rows_of(result) == rows.map(((saving, text)) => "{saving}  {text}")
+    expect paragraph(result, 5) == model.reasons(rows) and result.exit_code == plain.exit_code
+  })
+}
+
+test "whichever call to the disk fails, a skipped folder isn't entered" with scenarios {
+  with_machine(() => {
+    add_project_with_data()
+    file_details.make_symlink("app/data", "big")
+    arguments = "-p 7 --list -e app/src --skip big app"
+    expected = run_command(arguments)
+    expect expected.exit_code == 0
+
+    var calls_before = 0, is_past_the_end = false
+    while not is_past_the_end {
+      main_host().edit_disk(disk => disk.failing_calls = [calls_before])
+      result = run_command(arguments)
+      expect result == expected or (result.exit_code is 2 | 3 and result.stderr != "")
+      expect not result.stdout.contains("/data/")
+      main_host().edit_disk(disk => is_past_the_end = not disk.failing_calls.is_empty())
+      calls_before += 1
+    }
+
+    expect calls_before > 30
   })
 }
 

@@ -2,12 +2,15 @@
 import ./layouts { is_within }
 
 // `entries` has the folders in the projects, and the links there that something was named through,
-// in the order of the walk. `watches` has the path of each, or "unresolved".
+// in the order of the walk. `watches` has the path of each, or "unresolved". `hidden` has the
+// entries that lie in a skipped folder, and `in_doubt` the skipped folders that are essential.
 pub data Model {
   outermost: List<Text>,
   entries: List<Text>,
   excludable: List<Text>,
   watches: List<Text>,
+  hidden: List<Text> = [],
+  in_doubt: List<Text> = [],
 }
 
 // `folders` are all that it matches.
@@ -47,6 +50,7 @@ pub fn Model.rows(self, target: Int) -> List<(Int, Text)> {
     namesakes = @namesakes(line.text)
     if namesakes.count(path => candidates.has(path)) >= 2
         and has_a_plain_name(line.text)
+        and not @in_doubt.any(folder => is_within(folder, @project_of(line.text)))
         and namesakes.all(path => @excludable.has(path)) {
       Line { text: "{@project_of(line.text)}/**/{name_of(line.text)}/**", folders: namesakes }
     } else {
@@ -65,7 +69,8 @@ pub fn Model.reasons(self, rows: [(Int, Text)]) -> List<Text> {
     if folder.ends_with("/**") or not has_a_plain_name(folder) { return none }
     namesakes = @namesakes(folder)
     [first, _, ..] = listed.filter(other => namesakes.has(other)) else return none
-    obstacle = try namesakes.first_where(path => not @excludable.has(path))
+    obstacle =
+      try namesakes.first_where(path => not @excludable.has(path) and not @hidden.has(path))
     if folder == first {
       "No pattern for {name_of(folder)}: it would match {obstacle}."
     } else {
