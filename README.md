@@ -57,6 +57,7 @@ again once the tools are idle. One that ended is left out, and so is a tool that
 | `-p`, `--pid PIDS` | The processes, with commas between them. It can be repeated. |
 | `-t`, `--target N` | The most watches that those processes may keep. By default it's 80% of the kernel's limit for a user. |
 | `-e`, `--essential FOLDER` | Exclude nothing that covers this folder or lies in it. It can be repeated, and may be a pattern. |
+| `--skip FOLDER` | Don't walk into this folder. It can be repeated. |
 | `--patterns` | Propose patterns too, such as `/home/ann/app/**/dist/**`. |
 | `--depth N`, `--top N` | Show this many levels (2), and this many subfolders of each folder (10). |
 | `--list` | In place of the report, print a line for each watch: its process, a tab and its path. |
@@ -64,6 +65,28 @@ again once the tools are idle. One that ended is left out, and so is a tool that
 It exits with 0 if the target is met or can be, 1 if it can't, and 2 if there's no report. If it
 warned that something couldn't be read or told apart, or that watches began or ended while it ran,
 it exits with 3, whatever the target.
+
+## Skipping a folder
+
+`--skip app/data` keeps the walk out of a folder that's huge, or that you can't read. That isn't a
+warning, but the report has a line for each such folder that the walk came to:
+
+```text
+7 watches in 1 process: 5 in the project folders, 2 unresolved.
+Skipped /home/ann/app/data, so any watches in it are unresolved.
+```
+
+The folder itself is still found. A watch on it is counted there, and it may be proposed. A watch on
+something that's only inside it is unresolved, so it counts against the target and is never promised
+as a saving.
+
+The folder may be spelled in any way, even through a link, and `*` isn't special. It's refused if
+it's missing, isn't a folder, or isn't below a project folder once links are resolved.
+
+An essential folder is refused if it, or a link on the way to it, lies in a skipped folder. You may
+skip a folder that is or lies in an essential one, but `--patterns` then offers no pattern in that
+project, since any might match a folder in there. Only the walk skips: an `-e` pattern still looks
+wherever its `*` leads.
 
 ## Patterns
 
@@ -91,8 +114,8 @@ A *candidate* is a folder that holds a watch, may be excluded, and lies in no ot
 pattern takes the place of two or more candidates of one name, if that has only ASCII letters,
 digits, `.`, `_` and `-`. Every folder of that name in the project has to be one that may be
 excluded, watched or not, and no link there that an essential or project folder was named through
-may have the name. If something unreadable leaves that in doubt, there's no pattern. The project
-folder's own path is printed as it is, so escape any character in it that your tool takes as
+may have the name. If something unreadable or skipped leaves that in doubt, there's no pattern. The
+project folder's own path is printed as it is, so escape any character in it that your tool takes as
 special.
 
 Each line is the one that saves the most watches not yet saved. Lines may overlap in part, so SAVES
@@ -139,6 +162,9 @@ if the list without `--patterns` is shorter, you get that one.
 - Given each possible line's watches, the one that's taken next adds the most, and a tie goes to the
   earlier one. That the possible lines include every pattern that the rules allow, and no other, in
   the walk's order, is only tested.
+- No process is read until the folders to skip have been accepted. When the walk notes that it skipped
+  a folder that the tree has as essential, that project's patterns are put in doubt. Which folders
+  are accepted, and which are skipped, are only tested.
 - If reading /proc or the walk gave a warning, the run doesn't count as complete. A report with
   `--target` counts as a success just when its plan meets the target. That each failure gives a
   warning, and the exit codes themselves, are only tested.
@@ -170,6 +196,9 @@ network.
   trees and disks. Unreadable folders have only been tried on a simulated disk. A script tries both
   kinds of pattern on 2,000 packages with real watches. By hand, with 200,000 watches, that took
   2.5 s, about as long as a plain run.
+- `--skip`: its refusals, its lines, the paths and the exclusions, against a plain model on drawn
+  disks. A script has the real kernel confirm that a skipped folder is never opened. By hand, with
+  50,000 watches, skipping a million files took a run from 2.8 s to 0.7 s.
 - That a failed read is reported, by failing each of one run's calls to a simulated disk in turn,
   and by refusing each of its file handles.
 - Which folder wins a tie, the default target, the totals for subtrees, and the printing of every
