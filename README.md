@@ -124,50 +124,60 @@ if the list without `--patterns` is shorter, you get that one.
 
 ## How far you can trust it
 
-**Proved,** for any list of watches and any tree of folders:
-- Matching keeps each watch exactly once. It's put under a file with its device and inode, and is
-  unresolved just if the tree has no such file or the watch is marked as new. Both of the kernel's
-  forms of a device number are decoded exactly.
-- A watch on a file with several names in the tree goes under the one that the rule above chooses.
-  If the file has an essential one, its watches are never promised as a saving.
-- Without `--patterns`, no exclusion is inside another, is an outermost project folder, or covers
-  anything that the tree has marked as essential or as leading to a project folder. A node is marked
-  essential just when it was added as essential or is in a folder that was.
-- Without `--patterns`, each saving is the number of watches beneath that folder. No watch is
-  promised twice, and the number that's left is the number beneath no exclusion. The kernel doesn't
-  record which name of a hard-linked file a tool used, so an exclusion may really free fewer.
-- Without `--patterns`, no shorter list of folders that may be excluded reaches the target, and none
-  that's as short saves more. If the target is missed, no such list leaves fewer watches. The
-  largest come first, and each saves something.
-- A node's path is its parent's, a slash and its name. What's said above about nesting, covering and
-  savings is true of those paths too, if no name in the tree is empty, has a slash or comes twice in
-  a folder, and none of its outermost project folders lies in another. That the walk gives such a
-  tree is only tested.
-- With `--patterns`, no line matches a folder that the tree has as essential, or that covers
-  anything essential or leading to a project folder. No pattern has the name of a link in its
-  project that the tree marks as named through, or is one that the walk put in doubt. Finding those
-  links and doubts, and how a pattern is printed, are only tested.
-- With `--patterns`, each saving is what that line adds to those above it, and they add up to the
-  watches beneath what the lines match, each counted once. Each line saves something, and matches a
-  folder that lies in nothing that another matches. The list is never longer than the one without
-  `--patterns`, and meets the target just when that does.
+The proofs start from the watches that were read, and from the *tree* of folders and files that the
+walk found. Reading the watches, building and marking the tree, and printing the report are only
+tested. That limits every rule below:
+- The tree has nothing from inside a folder that's skipped or can't be read, and may lack one that's
+  renamed during the walk. Watches there are unresolved, and no exclusion is taken to save them. So a
+  target that's called out of reach may not be.
+- The tree has only real paths, and none that goes through a link. So if you name a folder through a
+  link that leads out of its project, a pattern may still match the path that you typed. That's a
+  known bug, which REVIEWS.md describes.
+- A file with several names is counted under one of those in the tree, and that's a guess. So an
+  exclusion may free fewer watches than it promises.
+
+**Proved,** for any watches and any tree:
+- Each watch is counted once, under a file with its device and inode. It's unresolved only if the tree
+  has no such file, or the watch was found to have begun during the run. Device numbers are decoded
+  exactly.
+- A watch on a file with several names goes under the one that the rule above chooses. If the tree
+  has an essential name for the file, its watches are never promised as a saving.
+- No exclusion or pattern covers what the tree has as essential, as a project folder or as on the way
+  to one. None reaches into an essential folder.
+- Without `--patterns`:
+  - No exclusion is inside another.
+  - Each saving is the number of watches beneath that folder. No watch is promised twice, and the
+    number that's left is the number beneath no exclusion.
+  - No shorter list of folders that may be excluded reaches the target, and none that's as short saves
+    more. If the target is missed, no such list leaves fewer watches.
+  - The largest come first, and each saves something.
+  - The rules on nesting, covering and savings also hold if you compare the folders' paths, provided
+    that the tree's names are ones that a disk could have. That they are is only tested.
+- With `--patterns`:
+  - Each saving is what that line adds to those above it. Together they're the watches beneath what
+    the lines match, each counted once.
+  - Each line saves something, and matches a folder that the other lines don't cover.
+  - The list is never longer than the one without `--patterns`, and meets the target just when that does.
+  - No pattern has the name of a link in its project that you named a folder through, or is one that
+    something unreadable or skipped leaves in doubt. Finding those links and doubts, and passing them
+    on, are only tested.
 
 **Proved of single steps:**
-- A descriptor is taken for a known instance, or for a new one, only on the kernel's word, unless
-  it's recorded as a guess. Turning the instances into watches, and a guess into a warning, is only
+- Two descriptors are taken for one inotify instance, or for two, only on the kernel's word, unless
+  that's recorded as a guess. Turning the instances into watches, and a guess into a warning, is only
   tested.
-- When two readings are compared, each watch of the later one is kept once. It's taken to have
-  lasted just as many times as both have it, and is otherwise marked as new. That this keeps the
-  counts and paths right while things change is only tested.
-- Given each possible line's watches, the one that's taken next adds the most, and a tie goes to the
-  earlier one. That the possible lines include every pattern that the rules allow, and no other, in
-  the walk's order, is only tested.
-- No process is read until the folders to skip have been accepted. When the walk notes that it skipped
-  a folder that the tree has as essential, that project's patterns are put in doubt. Which folders
-  are accepted, and which are skipped, are only tested.
-- If reading /proc or the walk gave a warning, the run doesn't count as complete. A report with
-  `--target` counts as a success just when its plan meets the target. That each failure gives a
-  warning, and the exit codes themselves, are only tested.
+- When the readings from before and after the walk are compared, each watch of the later one is kept
+  once. It's marked as new unless the earlier one has a match of its own for it. What counts as a
+  match, and that this keeps the counts and paths right while things change, are only tested.
+- With `--patterns`, the possible line that adds the most is taken next, and a tie goes to the earlier
+  one. That every pattern which the rules allow is among those lines, and no other, and that they're
+  in the walk's order, is only tested.
+- No process is read until the folders to skip have been checked. The step that records a skipped
+  folder also rules out its project's patterns if that folder is essential. Which folders are accepted
+  and skipped, and that the walk stays out of them, are only tested.
+- If reading /proc or the walk gave a warning, the run doesn't count as complete. The step that prints
+  a report with `--target` answers "met" just when the exclusions meet it. That each failure gives a
+  warning, and turning those answers into exit codes, are only tested.
 
 **Checked when it's built:** the Stet code may only read files, and may not run programs or use the
 network.
