@@ -73,3 +73,66 @@ README.md or NOTES.md names each of these, so I don't count them as bugs. I saw 
 - Empty and huge arguments, and a full disk for the output.
 
 Not tried, since they need a mount: btrfs, bind mounts and overlay file systems.
+
+## 2027-01-07, at 57bc714: one more bug, a small one
+
+A second review of the same code, again with real watches. The two bugs above are still open.
+
+### Bug 3: marking a link as essential also spares its hard-linked copy, so the target is missed
+
+`cp -al` makes a cheap second checkout, and it hard-links symbolic links as well as files.
+
+    mkdir -p app/node_modules/x app/packages/ours
+    ln -s ../packages/ours app/node_modules/ours
+    cp -al app copy
+    # One process watches copy, copy/node_modules and copy/node_modules/x.
+    watch-budget -p PID -t 1 -e app/node_modules/ours app copy
+
+**Right answer:** `copy/node_modules`, which saves 2 and leaves 1, with exit 0, by rule 6 in NOTES.md.
+Nothing in `copy` is essential. The marked path doesn't go through `copy/node_modules/ours`, and that
+link leads to another folder, `copy/packages/ours`. The program does give this answer if the copy is
+made by `cp -a`, or if the link is named as a project folder in place of its `-e`.
+
+**What it did:** it offered only `copy/node_modules/x`, and said "That's still 1 too many, and nothing
+else may be excluded", with exit 1 and no warning. A copy inside the project, made by
+`cp -al app/node_modules app/backup`, is spared in the same way.
+
+### For the owner to decide
+
+I saw each of these, and don't count them as bugs. README.md or NOTES.md names the first three.
+1. **An exclusion can stop the watching of what an essential folder links to.** app/src/gen is a link to
+   `../gen`, and a process watches app/src, app/src/gen and app/src/gen/x. `-t 1 -e app/src app` proposes
+   app/gen, with exit 0 and no hint of the link.
+2. **A watch outside the project can be promised as a saving.** A process watches `store` and store/f,
+   which has a hard link app/cache/f. `-t 1 app` proposes app/cache with exit 0, and that frees nothing.
+3. **A folder that's renamed after the walk has passed it is proposed by its old name,** with exit 0 and
+   no warning. That's the other half of bug 2. It's so even if a new, unwatched folder has taken the
+   name, as after `mv app/build app/old; mkdir app/build`, or if the project folder itself was renamed.
+4. **An `-e` pattern without quotes protects only its first match.** The shell turns `-e app/*/src app`
+   into `-e app/a/src app/b/src app`, so app/b/src is taken as a project folder. The program then
+   proposed app/b/src/x, with exit 0. README.md quotes its example, but doesn't say why.
+5. **The walk can disturb a tool that watches for reads,** though README.md says that it changes
+   nothing. Any program that lists the folders would do the same. With `IN_ALL_EVENTS` on 5,000 folders,
+   one run overflowed the queue of a watcher that wasn't reading it. With `IN_ONESHOT` too, the walk
+   used up the watches, and the report had 0 watches, with a warning.
+6. **A refused `--skip` isn't quite given as typed** if it has `"` or `\`. They're shown as `\x22` and `\x5c`.
+
+### Tried, and found right
+- 3,000 drawn monorepos with up to three processes, some sharing instances, against a new model: every
+  row of the subtree table with `--depth` and `--top`, the savings and the exit codes. They gave 2,803
+  patterns, each checked against the folders' paths.
+- Sixteen odd names, such as `[x]`, `a\`, `a,b`, `~` and one that isn't UTF-8, as a project folder, the
+  current folder, a skip, an essential folder and a match of `*`. Also a name that ends in a space.
+- Folders named through /proc/PID/cwd and /proc/PID/root, with a chain of links below.
+- Walking /dev, across its mounts, and a part of /sys. A project folder in /proc/sys is refused.
+- Modes 000, 111 and 444 on an essential folder with `--patterns`, and on a project folder, without
+  root's override of modes. 5,000 unreadable folders gave 5,000 warnings.
+- 12,790 runs while a folder, a file and a link kept swapping names, and other folders came and went.
+  Each had the right count and exclusion. Seven also warned of a swapped name, and exited with 3.
+- `kcmp` and `name_to_handle_at` forbidden by a seccomp filter, a limit of 32 open files, a zombie, a
+  kernel thread, and a thread's ID given beside its process's.
+- With 189,000 watches, an `-e` pattern with 90,000 matches through links took 11 s, and a million
+  more folders took 13 s. 60,000 hard links to a watched file took under 1 s, as did a process with
+  1,000 threads and 19,000 descriptors.
+
+Still not tried, since they need a mount or a namespace: btrfs, bind mounts, overlays and containers.
