@@ -639,6 +639,42 @@ test "or which link does, if something was named through it" with scenarios {
   })
 }
 
+// As `npm link` leaves it, app/node_modules/ours is a link to a package beside app.
+fn add_linked_package(output: Str) {
+  for folder in ["app/a/src", "app/b/src"] { io.make_folders(path_of(folder)) }
+  add_watched_folders(["app/a/dist", "app/b/dist", "ours/{output}"])
+  file_details.make_symlink("../../ours", "app/node_modules/ours")
+}
+
+test "no pattern matches a folder that was named through a link out of the project" with scenarios {
+  // There's a reason just if the walk found the folder.
+  (named, is_found) = each(
+    ("-e app/node_modules/ours/dist", false),
+    ("-e app/node_modules/ours/dist ours", true),
+    ("-e app/node_modules/ours", false),
+    ("app/node_modules/ours/dist", true),
+  )
+  with_machine(() => {
+    add_linked_package("dist")
+    result = run_command("-p 7 -t 1 --patterns -e 'app/*/src' app {named}")
+    expect result.exit_code == 0 and result.stderr == ""
+    expect paragraph(result, 3)[1] == "Excluding 2 folders saves 2 watches and leaves 1."
+    expect rows_of(result) == ["1  /here/app/a/dist", "1  /here/app/b/dist"]
+    reason = "No pattern for dist: it would match /here/app/node_modules/ours/dist."
+    expect paragraph(result, 5).join("") == if is_found { reason } else { "" }
+  })
+}
+
+test "a pattern is still offered if nothing behind the link has its name" with scenarios {
+  with_machine(() => {
+    add_linked_package("lib")
+    (exit_code, lines) =
+      proposal("-p 7 -t 1 --patterns -e 'app/*/src' -e app/node_modules/ours/lib app ours")
+    expect exit_code == 0 and lines[1] == "Excluding 1 pattern saves 2 watches and leaves 1."
+    expect lines.last() == "    2  /here/app/**/dist/**"
+  })
+}
+
 test "if the list without patterns is shorter, that's the one that's given" with scenarios {
   with_machine(() => {
     var folders: List<Text> = ["n", "n/gen", "n/k", "n/k/gen", "n/k/src"]
@@ -1872,6 +1908,25 @@ test "refusals name their cause, whatever the project folders" with scenarios {
       ("-p 2147483647 -t -1 app app/pkg/src", "target"),
     ] {
       result = run_command(arguments)
+      expect result.exit_code == 2 and result.stdout == "" and result.stderr.contains(cause)
+    }
+  })
+}
+
+test "refusals name their cause, with skips and patterns together" with scenarios {
+  scenarios.run(main, autostart: false, () => {
+    for path in ["src/big/f", "a/src/main.js", "a/dist/main.js", "db/base/1"] {
+      write_file("app/{path}", "")
+    }
+
+    write_file("ours/dist/index.js", "")
+    for (arguments, cause) in [
+      ("-t 3 --patterns -e app/src --skip app/src/big", "running"),
+      ("--skip app/db --skip app/db/none", "app/db/none"),
+      ("--patterns -e 'app/*/src' --skip ours/dist", "ours/dist"),
+      ("--skip app/db -e 'app/*/lib'", "app/*/lib"),
+    ] {
+      result = run_command("-p 2147483647 {arguments} app")
       expect result.exit_code == 2 and result.stdout == "" and result.stderr.contains(cause)
     }
   })
