@@ -96,6 +96,28 @@ pub fn Layout.wander(self, start: Str, steps: Int, edit rng: Rng) -> Route {
   route
 }
 
+// Makes it one or two projects that don't hold everything, and names folders through their links.
+pub fn Layout.name_through_links(edit self, edit rng: Rng) {
+  tops = @folders().filter(folder => folder.count("/") == 2)
+  @projects = rng.sample(tops, 2).map(top => Route { text: top, end: top })
+  @marks = []
+
+  // The folders beside each link can't be excluded as one, so they make for patterns.
+  for top in tops {
+    parent = "{top}/deps"
+    @entries[parent] = :folder
+    for name in ["a", "b", "deps"] { @entries["{parent}/{name}"] = :folder }
+    @entries["{parent}/out"] = :link(@wander(parent, 0, edit rng))
+  }
+
+  routes = List
+    .filled_by(30, _ => @wander("/here", rng.below(4), edit rng))
+    .filter(route => route.links.any(link => @is_in_a_project(link)))
+  for route in routes.first_items(rng.between(1, 3)) {
+    if rng.below(3) == 0 { @projects.push(route) } else { @marks.push(route) }
+  }
+}
+
 // Makes it on the test's disk.
 pub fn Layout.make(self) {
   for path, kind in @entries {

@@ -456,6 +456,49 @@ test "on a drawn disk, --patterns prints what a plain model does" (seed: u32) wi
   })
 }
 
+// Returns the path as it was typed, but from the root, and without the steps that only turn back.
+fn Route.as_typed(self) -> Text {
+  var typed = if @text.starts_with("/") { "" } else { "/here" }
+  for name in @text.split('/') {
+    if name is "" | "." { continue }
+    turns_back = name == ".."
+      and not typed.ends_with("/..")
+      and file_details.metadata(path_of(typed), follow: false)?.kind == :folder
+    typed = if turns_back { Text(typed.cut_last('/').0) } else { "{typed}/{name}" }
+  }
+
+  typed
+}
+
+test "on a drawn disk, no pattern matches what has to stay, by the path that was typed" (seed: u32)
+    with scenarios {
+  var layout = Layout.draw(seed), rng = random.new(Int(seed) + 1)
+  layout.add_namesakes(edit rng)
+  layout.name_through_links(edit rng)
+  words = layout.projects.map(project => project.text) + layout.marks.map(mark => "-e {mark.text}")
+  scenarios.run(main, autostart: false, () => {
+    layout.make()
+    add_process(7, "code", [watching(layout.folders().map(path_of))])
+    var kept = layout.projects.map(project => project.as_typed())
+    for mark in layout.marks {
+      for folder in layout.folders() {
+        if is_within(folder, mark.end) { kept.push(mark.as_typed() + folder[mark.end.size..]) }
+      }
+    }
+
+    result = run_command("{words.join(" ")} -p 7 --patterns -t 0")
+    expect result.exit_code is 0 | 1
+    for row in rows_of(result) {
+      (start, some(name)) = row.trim_suffix("/**").cut_text("/**/") else continue
+      [_, project] = start.words().list() else panic("no drawn name has a space")
+      matched = kept.filter(
+        path => path.strip_prefix("{project}/") is some(below) and below.split('/').has(name)
+      )
+      expect (row, matched) == (row, [])
+    }
+  })
+}
+
 test "on a drawn disk, an exclusion frees all that it promises of a tool that watches one subtree" (
   seed: u32,
 ) with scenarios {
