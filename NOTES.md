@@ -15,7 +15,8 @@
 2. A watch is never put under a path that isn't the file it's on.
 3. No exclusion that I'm offered lies wholly inside the others. Only a pattern may overlap another.
 4. No exclusion covers a folder that I named, as a project or as essential, however I spelled it.
-   No pattern matches anything that covers one, or that lies in an essential folder.
+   No pattern matches one, or anything that covers one or lies in an essential folder, by its real
+   path or by the path that I typed.
 5. The savings that I'm promised add up to the watches that were seen beneath the exclusions, each
    counted once.
 6. If excluding folders can reach my target, I'm offered as few as will do it. If it can't, I'm told.
@@ -60,8 +61,11 @@
 - A folder that can't be read rules out all of its project's patterns if it is or lies in an
   essential folder. Elsewhere it can only hide the way to a project folder, and a name on such a way
   has no pattern, whether or not the walk finds it.
-- "No pattern for" is said whenever the walk found a folder or link that rules out the pattern for a
-  plain name, even if something else couldn't be read, or the list is the one without patterns.
+- "No pattern for" is said just when the walk found a folder or link that rules out the pattern for a
+  plain name, even if something else couldn't be read, or the list is the one without patterns. One
+  that's behind a link is given by its path through the link, and only if the project has none itself.
+- If a named path goes on by `..` to a folder above a link's target, all of that folder is behind
+  the link.
 - When one of a file's names is chosen, a process watches a folder if any instance that it holds
   does, even one that's counted under another process. A watch that began during the run doesn't
   count.

@@ -5,8 +5,10 @@ import io
 import random { Rng }
 import system
 
-// `text` leads to the folder `end`, through the symbolic links at `links`.
-pub data Route { text: Text, end: Text, links: List<Text> = [] }
+// `text` leads to the folder `end`, through the symbolic links at `links`. `exits` has each of
+// those with the highest folder that the route is in from there until its next link.
+pub data Route { text: Text, end: Text, links: List<Text> = [], exits: List<Exit> = [] }
+pub data Exit { link: Text, behind: Text }
 
 // A file's `original` is the first name that it had.
 pub type Kind = folder | file(original: Text) | link(Route)
@@ -81,7 +83,9 @@ pub fn Layout.wander(self, start: Str, steps: Int, edit rng: Rng) -> Route {
         :folder => moves.push(Route { text: below, end: path })
         :file(_) => {}
         :link(target) => if route.links.size + target.links.size < max_links {
-          moves.grow_by(3, Route { text: below, end: target.end, links: target.links + [path] })
+          exits = target.exits + [Exit { link: path, behind: target.end }]
+          links = target.links + [path]
+          moves.grow_by(3, Route { text: below, end: target.end, links, exits })
         }
       }
     }
@@ -90,6 +94,10 @@ pub fn Layout.wander(self, start: Str, steps: Int, edit rng: Rng) -> Route {
     route.text += move.text + if rng.below(6) == 0 { "//" } else { "/" }
     route.end = move.end
     route.links += move.links
+    route.exits += move.exits
+    if edit route.exits.last() is some(exit) and is_within(exit.behind, move.end) {
+      exit.behind = move.end
+    }
   }
 
   if rng.below(3) > 0 { route.text = route.text.trim_suffix("/") }
@@ -152,4 +160,17 @@ pub fn Layout.is_stray(self, mark: Route) -> Bool {
   not @is_in_a_project(mark.end)
     and not @projects.any(project => is_within(project.end, mark.end))
     and not mark.links.any(link => @is_in_a_project(link))
+}
+
+// Returns the folders that lie at the project's named links too, and at the named links in those.
+pub fn Layout.behind_links(self, project: Str) -> List<Text> {
+  exits = (@projects + @marks).flat_map(route => route.exits)
+  var folders: List<Text> = [project]
+  for _ in exits {
+    for exit in exits {
+      if folders.any(folder => is_within(exit.link, folder)) { folders.push_unique(exit.behind) }
+    }
+  }
+
+  folders.split_off(1)
 }

@@ -153,8 +153,8 @@ fn print_report(
   ]
 
   if options.patterns {
-    obstacles = patterns.obstacles_for(proposed, tree)
-    if not obstacles.is_empty() { sections.push(report.missing_patterns(obstacles, tree)) }
+    obstacles = patterns.obstacles_for(proposed, tree, found.behind_links)
+    if not obstacles.is_empty() { sections.push(report.missing_patterns(obstacles)) }
   }
 
   io.with_stdout(add => add(sections.join("\n")))

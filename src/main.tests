@@ -410,14 +410,50 @@ test "on a drawn disk, the printed paths and savings keep the rules" (seed: u32)
   })
 }
 
-fn Layout.pattern_model(self, listed: [Text]) -> Model {
+// It sees the whole disk, so it spares what the walk can't see.
+fn Layout.pattern_model(self, listed: [Text], skipped: [Route] = []) -> Model {
   ends = Set.of(@projects.map(project => project.end)).keys()
   outermost = ends.filter(end => ends.count(other => is_within(end, other)) == 1)
   in_walk_order = (@folders() + (@projects + @marks).flat_map(route => route.links)).sorted_by(
     path => path.replace("/", " ")
   )
   entries = outermost.flat_map(top => in_walk_order.filter(path => is_within(path, top)))
-  Model { outermost, entries, excludable: @excludable(), watches: listed }
+  var model = Model { outermost, entries, excludable: @excludable(), watches: listed }
+  model.hidden = entries.filter(path => is_below(path, skipped))
+
+  named = (@projects + @marks).flat_map(route => route.links + [route.end])
+  kept = (entries + in_walk_order.filter(path => not @is_in_a_project(path))).filter(
+    path => @is_essential(path) or named.any(other => is_within(other, path))
+  )
+  unwalked = @folders().filter(folder => {
+    @is_essential(folder)
+      and (not @is_in_a_project(folder) or skipped.any(other => is_within(folder, other.end)))
+  })
+
+  for top in outermost {
+    targets = @behind_links(top)
+    model.behind[top] = kept.filter(path => {
+      not path.starts_with("{top}/") and targets.any(target => path.starts_with("{target}/"))
+    })
+
+    if unwalked.any(folder => (targets + [top]).any(above => is_within(folder, above))) {
+      model.in_doubt.push(top)
+    }
+  }
+
+  model
+}
+
+// Returns the lines that follow the list. A path that leads out of its project is given as the real
+// one, since there may be several such paths to one folder.
+fn reasons_of(result: CommandResult, model: Model) -> List<Text> {
+  paragraph(result, 5).map(line => {
+    (start, some(path)) = line.trim_suffix(".").cut_text("match ") else panic("each has a path")
+    (folder, some(name)) = path.cut_last('/') else panic("it begins with a slash")
+    real = "{io.real_path(path_of(folder))}/{name}"
+    project = model.outermost.first_where(top => is_within(path, top)) else panic("it's in one")
+    if real.starts_with("{project}/") { copy line } else { "{start}match {real}." }
+  })
 }
 
 // More namesakes make for more patterns.
@@ -437,6 +473,7 @@ test "on a drawn disk, --patterns prints what a plain model does" (seed: u32) wi
   var layout = Layout.draw(seed), rng = random.new(Int(seed) + 1)
   layout.marks = layout.marks.filter(mark => not layout.is_stray(mark))
   layout.add_namesakes(edit rng)
+  if each(false, true) { layout.name_through_links(edit rng) }
   words = layout.projects.map(project => project.text) + layout.marks.map(mark => "-e {mark.text}")
   watchable = layout.entries.keys().filter(path => layout.entries[path] is not :link(_))
   watched = rng.sample(watchable, watchable.size * 3 / 4)
@@ -450,7 +487,7 @@ test "on a drawn disk, --patterns prints what a plain model does" (seed: u32) wi
       result = run_command("{words.join(" ")} -p 7 --patterns -t {target}")
       rows = model.rows(target)
       expect rows_of(result) == rows.map(((saving, text)) => "{saving}  {text}")
-      expect paragraph(result, 5) == model.reasons(rows)
+      expect reasons_of(result, model) == model.reasons(rows)
       expect result.exit_code == run_command("{words.join(" ")} -p 7 -t {target}").exit_code
     }
   })
@@ -705,6 +742,38 @@ test "no pattern matches a folder that was named through a link out of the proje
     expect rows_of(result) == ["1  /here/app/a/dist", "1  /here/app/b/dist"]
     reason = "No pattern for dist: it would match /here/app/node_modules/ours/dist."
     expect paragraph(result, 5).join("") == if is_found { reason } else { "" }
+  })
+}
+
+test "what's behind a link rules out just the patterns that might match it" with scenarios {
+  (named, is_offered) = each(
+    ("-e app/node_modules/ours/lib -e ours/x/dist ours", false),  // It's named by its real path.
+    ("-e app/node_modules/ours/lib/dist ours", false),            // That's a link behind the link.
+    ("-e app/node_modules/ours/lib/dist/../x ours", false),
+    ("-e app/node_modules/ours/../dist dist", false),
+    ("-e app/node_modules/ours/lib -e dist ours dist", true),
+    ("-e app/node_modules/ours/lib --skip ours/lib ours", false),
+    ("-e app/node_modules/ours/lib --skip ours/x ours", true),
+    ("app/node_modules/ours/x/dist/y", false),
+    ("app/node_modules/ours/x", true),
+  )
+  with_machine(() => {
+    add_linked_package("lib")
+    io.make_folders("ours/x/dist/y")
+    io.make_folders("dist")
+    file_details.make_symlink("../x", "ours/lib/dist")
+    result = run_command("-p 7 -t 1 --patterns -e 'app/*/src' app {named}")
+    expect result.exit_code == 0 and result.stdout.contains("/app/**/dist/**") == is_offered
+  })
+}
+
+test "an essential folder that can't be read stops patterns at a link to it" with scenarios {
+  with_machine(() => {
+    add_linked_package("lib")
+    io.make_folders("ours/lib/private/dist")
+    file_details.chmod("ours/lib/private", 0)
+    result = run_command("-p 7 -t 1 --patterns -e 'app/*/src' -e app/node_modules/ours app ours")
+    expect result.exit_code == 3 and rows_of(result).size == 2
   })
 }
 
@@ -1007,6 +1076,7 @@ test "on a drawn disk, just the wrong folders to skip and the hidden marks are r
 test "on a drawn disk, --skip prints what a plain model does" (seed: u32) with scenarios {
   var layout = Layout.draw(seed), rng = random.new(Int(seed) + 1)
   layout.add_namesakes(edit rng)
+  if each(false, true) { layout.name_through_links(edit rng) }
   skipped = List
     .filled_by(4, _ => layout.wander("/here", rng.below(2), edit rng))
     .filter(folder => is_below(folder.end, layout.projects))
@@ -1033,13 +1103,10 @@ test "on a drawn disk, --skip prints what a plain model does" (seed: u32) with s
       }
     }
 
-    // The model sees the whole disk, so it spares what the walk can't see.
-    var model = layout.pattern_model(listed)
-    model.hidden = model.entries.filter(path => is_below(path, skipped))
+    model = layout.pattern_model(listed, skipped)
     reached = model.entries.filter(
       path => skipped.any(folder => folder.end == path) and not model.hidden.has(path)
     )
-    model.in_doubt = reached.filter(folder => layout.is_essential(folder))
 
     plain = run_command("{words.join(" ")} -p 7 -t 0")
     expect plain.stderr == ""
@@ -1049,7 +1116,7 @@ test "on a drawn disk, --skip prints what a plain model does" (seed: u32) with s
     result = run_command("{words.join(" ")} -p 7 -t 0 --patterns")
     rows = model.rows(0)
     expect rows_of(result) == rows.map(((saving, text)) => "{saving}  {text}")
-    expect paragraph(result, 5) == model.reasons(rows) and result.exit_code == plain.exit_code
+    expect reasons_of(result, model) == model.reasons(rows) and result.exit_code == plain.exit_code
   })
 }
 

@@ -10,8 +10,12 @@ import ./identity { FileId }
 // hide the very path that was marked. `route` is the path's bytes.
 pub data Mark { path: Path, route: List<u8>, folder: FileId, links: List<Link> }
 
-// `folder` is where the link itself is.
-pub data Link { file: FileId, folder: Path, name: List<u8> }
+// `folder` is where the link itself is. `climbs` is how far above the link's target the path then
+// goes, by `..`.
+pub data Link { file: FileId, folder: Path, name: List<u8>, climbs: Size = 0 }
+
+// The way from the link's folder to the folder that holds all that the path reaches by the link.
+pub fn Link.exit(self) -> List<u8> { concat([@name, "/..".repeat(@climbs)]) }
 
 // Linux follows no more than this for one path, so only links that change as they're read reach it.
 const max_links = 40
@@ -48,18 +52,27 @@ fn Mark.follow(path: Path, route: [u8]) -> Mark {
 // left for the kernel, since after a link it doesn't lead back to the name before.
 fn Mark.add_links(edit self, start: [u8], route: [u8]) {
   var folder: List<u8> = if route.starts_with("/") { "/".bytes } else { start }
+
+  // The latest of this route's own links, and how far below its exit `folder` is.
+  var latest: Size? = none, depth = 0
   for name in route.split('/') {
     if name.is_empty() { continue }
     next = concat([folder, if folder == "/" { "" } else { "/" }, name])
     found = file_details.metadata(path_of(next), follow: false)
     if found is some(metadata) and metadata.kind is :link {
       if @links.size == max_links { fail io.error(@path, :changed) }
+      latest = @links.size
+      depth = 0
       @links.push(Link { file: FileId.of(metadata), folder: path_of(folder), name })
 
       // One such as /proc/PID/cwd jumps straight to its folder, and may not be read.
       if not io.is_within(path_of(folder), "/proc") {
         @add_links(folder, file_details.link_target(path_of(next)))
       }
+    } else if name == ".." and depth == 0 {
+      if latest is some(at) { @links[at].climbs += 1 }
+    } else if name != "." {
+      depth += if name == ".." { -1 } else { 1 }
     }
 
     folder = next

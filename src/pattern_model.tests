@@ -3,7 +3,9 @@ import ./layouts { is_within }
 
 // `entries` has the folders in the projects, and the links there that something was named through,
 // in the order of the walk. `watches` has the path of each, or "unresolved". `hidden` has the
-// entries that lie in a skipped folder, and `in_doubt` the skipped folders that are essential.
+// entries that lie in a skipped folder, and `in_doubt` the projects that hide an essential folder.
+// `behind` has, for a project, the folders and named links outside it that are behind its links and
+// have to stay, with those that are among `entries` first and in that order.
 pub data Model {
   outermost: List<Text>,
   entries: List<Text>,
@@ -11,6 +13,7 @@ pub data Model {
   watches: List<Text>,
   hidden: List<Text> = [],
   in_doubt: List<Text> = [],
+  behind: Map<Text, List<Text>> = Map(),
 }
 
 // `folders` are all that it matches.
@@ -27,7 +30,9 @@ fn Model.project_of(self, path: Str) -> Text {
 // Returns what has the folder's name in its project.
 fn Model.namesakes(self, folder: Str) -> List<Text> {
   project = @project_of(folder)
-  @entries.filter(path => path.starts_with("{project}/") and name_of(path) == name_of(folder))
+  var paths = @entries.filter(path => path.starts_with("{project}/"))
+  if @behind.get(project) is some(others) { paths += others }
+  paths.filter(path => name_of(path) == name_of(folder))
 }
 
 fn has_a_plain_name(folder: Str) -> Bool {
@@ -50,7 +55,7 @@ pub fn Model.rows(self, target: Int) -> List<(Int, Text)> {
     namesakes = @namesakes(line.text)
     if namesakes.count(path => candidates.has(path)) >= 2
         and has_a_plain_name(line.text)
-        and not @in_doubt.any(folder => is_within(folder, @project_of(line.text)))
+        and not @in_doubt.has(@project_of(line.text))
         and namesakes.all(path => @excludable.has(path)) {
       Line { text: "{@project_of(line.text)}/**/{name_of(line.text)}/**", folders: namesakes }
     } else {
@@ -62,15 +67,16 @@ pub fn Model.rows(self, target: Int) -> List<(Int, Text)> {
   if plain.size < with_patterns.size { plain } else { with_patterns }
 }
 
-// Returns the lines that follow the list.
+// Returns the lines that follow the list, with a real path for what's behind a link.
 pub fn Model.reasons(self, rows: [(Int, Text)]) -> List<Text> {
   listed = rows.map(((_, text)) => copy text)
   listed.filter_map(folder => {
     if folder.ends_with("/**") or not has_a_plain_name(folder) { return none }
     namesakes = @namesakes(folder)
     [first, _, ..] = listed.filter(other => namesakes.has(other)) else return none
-    obstacle =
-      try namesakes.first_where(path => not @excludable.has(path) and not @hidden.has(path))
+    obstacle = try namesakes.first_where(
+      path => @entries.has(path) and not @excludable.has(path) and not @hidden.has(path)
+    )
     if folder == first {
       "No pattern for {name_of(folder)}: it would match {obstacle}."
     } else {

@@ -179,12 +179,19 @@ fn choose(tree: Tree, doubts: Doubts, placed: [Placed], target: Int) -> Plan {
   Plan { exclusions, remaining }
 }
 
-// For each name that two of the plan's folders in one project share, returns the first folder or
-// link that rules out its pattern. They're in the plan's order. A name that isn't plain has none.
-pub fn obstacles_for(proposed: Plan, tree: Tree) -> List<Size> {
+// For each name that two of the plan's folders in one project share, returns the path of the first
+// folder or link there that rules out its pattern, or else the one in `behind_links`. They're in
+// the plan's order. A name that isn't plain has none.
+pub fn obstacles_for(
+  proposed: Plan,
+  tree: Tree,
+  behind_links: Map<Pattern, List<u8>>,
+) -> List<List<u8>> {
   obstacles = first_obstacles(tree)
   count_namesakes(tree, proposed.exclusions).filter_map((pattern, count) => {
-    if count >= 2 and is_plain(pattern.name) { obstacles.get(pattern) } else { none }
+    if count < 2 or not is_plain(pattern.name) { return none }
+    if obstacles.get(pattern) is some(at) { return tree.path(at) }
+    copy try behind_links.get(pattern)
   })
 }
 

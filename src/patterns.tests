@@ -58,8 +58,8 @@ fn Scene.rows(self, target: Int, doubts: Doubts = Doubts {}) -> List<(Int, Text)
 }
 
 fn Scene.reasons(self, target: Int, doubts: Doubts = Doubts {}) -> List<Text> {
-  obstacles = obstacles_for(propose(@tree, doubts, @placed, target), @tree)
-  report.missing_patterns(obstacles, @tree).lines().map(line => Text(line))
+  obstacles = obstacles_for(propose(@tree, doubts, @placed, target), @tree, Map())
+  report.missing_patterns(obstacles).lines().map(line => Text(line))
 }
 
 // Returns a project in which two folders with this name are the only candidates.

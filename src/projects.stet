@@ -4,10 +4,12 @@ import file_trees
 import io
 import system
 import unix { Metadata }
+import ./aliases { Aliases }
 import ./btrfs { Volume }
 import ./identity { FileId }
 import ./named { Mark }
 import ./patterns { Doubts, Pattern }
+import ./plan
 import ./quoting { shown }
 import ./real_paths { RealPath, find_real_path, joined, lineage, real_path }
 import ./skips { Skips }
@@ -15,12 +17,15 @@ import ./tree { Node, Tree }
 import ./wildcards { Wildcard }
 
 // `warnings` names what couldn't be read, and `skipped` has the folders that were found but not
-// entered. Any watches in either will be unresolved.
+// entered. Any watches in either will be unresolved. `behind_links` has, for some of the patterns
+// in doubt, a path through a link to a folder or link that the walk found, and which rules it out.
 pub type Projects {
   pub readonly tree: Tree = Tree(),
   pub readonly warnings: List<Text> = [],
   pub readonly skipped: List<Size> = [],
   pub readonly doubts: Doubts = Doubts {},
+  pub readonly behind_links: Map<Pattern, List<u8>> = Map(),
+  unread_essentials: Set<RealPath> = Set(),
   marks_seen: Set<FileId> = Set(),
   has_btrfs_watches: Bool,
   volumes: Map<Int, Volume?> = Map(),  // by the device that stat gives
@@ -95,6 +100,8 @@ pub fn walk(
   }
 
   found.doubts.patterns = ways.patterns(walked)
+  aliases = Aliases.of((folders + marks).flat_map(mark => mark.links), walked)
+  found.look_behind_links(aliases, walked, ways.paths, marked_paths)
   for wildcard in wildcards { wildcard.confirm() }
   for mark in plain_marks {
     if not mark.is_unchanged() { fail Changed { path: mark.path.display() } }
@@ -139,6 +146,36 @@ fn ProjectWays.patterns(self, walked: Map<RealPath, Size>) -> Set<Pattern> {
     project = try lineage(path)[1..].filter_map(above => walked.get(above)).first()
     Pattern { project, name: try path.cut_last('/').1 }
   }))
+}
+
+// Rules out the patterns that would match, through a link, something that has to stay.
+fn Projects.look_behind_links(
+  edit self,
+  aliases: Aliases,
+  walked: Map<RealPath, Size>,
+  ways: Set<RealPath>,
+  marked_paths: Set<RealPath>,
+) {
+  @doubts.projects.add_all(aliases.lost)
+  if aliases.targets.is_empty() { return }
+
+  outside = marked_paths.filter(path => not lineage(path).any(above => walked.has(above)))
+  @doubts.projects.add_all(aliases.projects_reaching(outside.union(@unread_essentials), walked))
+
+  is_kept = plan.find_kept(@tree)
+  for at, node in @tree.nodes {
+    if not (node.is_named_link or (node.is_folder and is_kept[at])) { continue }
+    for alias in aliases.below_targets(@tree.path(at)) {
+      _ = @behind_links.get_or_insert(alias.pattern(), alias.path)
+    }
+  }
+
+  @doubts.patterns.extend(@behind_links.keys())
+
+  // The walk may not have come to these.
+  for path in ways.union(Set.of(aliases.links.keys().flat_map(link => lineage(link)))) {
+    for alias in aliases.below_targets(path) { @doubts.patterns.add(alias.pattern()) }
+  }
 }
 
 // Returns a skipped folder that has the marked folder or one of its links inside it.
@@ -286,7 +323,10 @@ fn Projects.notice_unread(edit self, trail: [Size], depth: Int, path: [u8]) {
     trail[depth - 1]
   }
 
-  if @tree.nodes[nearest].is_essential { @doubts.projects.add(trail[0]) }
+  if @tree.nodes[nearest].is_essential {
+    @doubts.projects.add(trail[0])
+    @unread_essentials.add(path)
+  }
 }
 
 // What's in a skipped folder is as hidden as what can't be read.
@@ -297,7 +337,10 @@ fn Projects.skip(edit self, at: Size) {
   claim if @tree.nodes[at].is_essential { @doubts.projects.has(@tree.top_of(at)) }
 
   @skipped.push(at)
-  if @tree.nodes[at].is_essential { @doubts.projects.add(@tree.project_of(at)) }
+  if @tree.nodes[at].is_essential {
+    @doubts.projects.add(@tree.project_of(at))
+    @unread_essentials.add(@tree.path(at))
+  }
 }
 
 fn Projects.warn(edit self, path: [u8], reason: system.FsError) {

@@ -28,3 +28,6 @@ expect lineage("/") == ["/".bytes]
 pub fn joined(top: [u8], below: [u8]) -> List<u8> {
   concat([top, if below.is_empty() or top == "/" { "" } else { "/" }, below])
 }
+
+// Returns what comes after the last slash.
+pub fn name_of(path: [u8]) -> [u8] { path.cut_last('/').1 else path }

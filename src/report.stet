@@ -5,6 +5,7 @@ import ./identity { FileId }
 import ./plan { Exclusion, Plan }
 import ./processes { Pid, Process }
 import ./quoting { shown }
+import ./real_paths { name_of }
 import ./target { Target, default_percent }
 import ./tree { Tree }
 import ./usage { Usage }
@@ -140,11 +141,9 @@ pub fn spelled(exclusion: Exclusion, tree: Tree) -> List<u8> {
 }
 
 // Says why some names have no pattern, given the folder or link that rules out each.
-pub fn missing_patterns(obstacles: [Size], tree: Tree) -> Text {
+pub fn missing_patterns(obstacles: [List<u8>]) -> Text {
   obstacles
-    .map(
-      at => "No pattern for {shown(tree.nodes[at].name)}: it would match {shown(tree.path(at))}.\n"
-    )
+    .map(path => "No pattern for {shown(name_of(path))}: it would match {shown(path)}.\n")
     .join("")
 }
 
