@@ -1038,6 +1038,36 @@ test "a file that has a name outside the skipped folder is counted there" with s
   })
 }
 
+fn missed_line(excess: Int) -> Text {
+  "The target is missed by {excess}, but unresolved watches may be in a skipped folder. "
+    + "Run again without --skip."
+}
+
+test "a target isn't called out of reach if unresolved watches may be skipped" with scenarios {
+  with_machine(() => {
+    packages = List.filled_by(5, at => "app/node_modules/{at}")
+    add_watched_folders(packages + ["app"])
+    expect proposal("-p 7 -t 2 --skip app/node_modules app")
+      == (1, ["The target is at most 2 watches.", missed_line(4)])
+
+    add_watched_folders(packages + ["app", "app/node_modules"])
+    sentence = "Excluding 1 folder saves 1 watch and leaves 6."
+    rows: List<Text> = ["SAVES  EXCLUDE", "    1  /here/app/node_modules"]
+    expect proposal("-p 7 -t 2 --skip app/node_modules app {each("", "--patterns")}")
+      == (1, ["The target is at most 2 watches.", sentence, missed_line(4)] + rows)
+    expect proposal("-p 7 -t 6 --skip app/node_modules app")
+      == (0, ["The target is at most 6 watches.", sentence] + rows)
+  })
+}
+
+test "it still is if every watch was found" with scenarios {
+  with_machine(() => {
+    add_watched_folders(["app", "app/build"])
+    expect proposal("-p 7 -t 0 --skip app/node_modules app").1[2]
+      == "That's still 1 too many, and nothing else may be excluded."
+  })
+}
+
 // Whether the path lies in one of the folders, and isn't that folder itself.
 fn is_below(path: Str, folders: [Route]) -> Bool {
   folders.any(folder => path.starts_with("{folder.end}/"))
