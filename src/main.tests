@@ -1103,15 +1103,33 @@ test "on a drawn disk, just the wrong folders to skip and the hidden marks are r
   })
 }
 
+// Returns some folders that may be skipped, and drops the marks that would then be refused.
+fn Layout.draw_skips(edit self, edit rng: random.Rng) -> List<Route> {
+  skipped = List
+    .filled_by(4, _ => @wander("/here", rng.below(2), edit rng))
+    .filter(folder => is_below(folder.end, @projects))
+  @marks = @marks.filter(mark => not @is_stray(mark) and not mark.goes_below(skipped))
+  skipped
+}
+
+// Gives some files a name in a skipped folder, and another anywhere. Returns the first names.
+fn Layout.link_into(edit self, skipped: [Route], edit rng: random.Rng) -> List<Text> {
+  var hidden = List<Text>()
+  for at, folder in skipped {
+    path = "{folder.end}/f{at}"
+    @entries[path] = :file(path)
+    @entries["{rng.choice(@folders()) else panic("there's /here")}/g{at}"] = :file(path)
+    hidden.push(path)
+  }
+
+  hidden
+}
+
 test "on a drawn disk, --skip prints what a plain model does" (seed: u32) with scenarios {
   var layout = Layout.draw(seed), rng = random.new(Int(seed) + 1)
   layout.add_namesakes(edit rng)
   if each(false, true) { layout.name_through_links(edit rng) }
-  skipped = List
-    .filled_by(4, _ => layout.wander("/here", rng.below(2), edit rng))
-    .filter(folder => is_below(folder.end, layout.projects))
-  layout.marks =
-    layout.marks.filter(mark => not layout.is_stray(mark) and not mark.goes_below(skipped))
+  skipped = layout.draw_skips(edit rng)
   words = layout.projects.map(project => project.text)
     + layout.marks.map(mark => "-e {mark.text}")
     + skipped.map(folder => "--skip {folder.text}")
@@ -1147,6 +1165,35 @@ test "on a drawn disk, --skip prints what a plain model does" (seed: u32) with s
     rows = model.rows(0)
     expect rows_of(result) == rows.map(((saving, text)) => "{saving}  {text}")
     expect reasons_of(result, model) == model.reasons(rows) and result.exit_code == plain.exit_code
+  })
+}
+
+test "on a drawn disk, a target that's met without --skip is met with it, or there's a caution" (
+  seed: u32,
+) with scenarios {
+  var layout = Layout.draw(seed), rng = random.new(Int(seed) + 1)
+  skipped = layout.draw_skips(edit rng)
+  linked = layout.link_into(skipped, edit rng)
+  words = layout.projects.map(project => project.text) + layout.marks.map(mark => "-e {mark.text}")
+  skipping = skipped.map(folder => "--skip {folder.text}").join(" ")
+
+  // With only a few watches, there's often none that's unresolved.
+  watched = Set.of(linked + rng.sample(layout.folders(), each(1, 8))).keys()
+  scenarios.run(main, autostart: false, () => {
+    layout.make()
+    add_process(7, "code", [watching(watched.map(path_of))])
+    for target in 0..watched.size {
+      arguments = "{words.join(" ")} -p 7 -t {target}"
+      result = run_command("{arguments} {skipping}")
+      if run_command(arguments).exit_code == 0 and result.exit_code != 0 {
+        expect result.exit_code == 1 and result.stdout.contains("Run again without --skip.")
+      }
+
+      expect result.stdout.contains("The target is missed by")
+        == (result.exit_code == 1
+          and result.stdout.contains("\nSkipped ")
+          and not result.stdout.contains(" 0 unresolved."))
+    }
   })
 }
 
