@@ -8,7 +8,7 @@ import ./patterns
 import ./plan
 import ./processes { Pid, Process }
 import ./projects { Projects }
-import ./report
+import ./report { Caution }
 import ./skips { Skips }
 import ./target { Target }
 import ./usage
@@ -149,7 +149,7 @@ fn print_report(
   var sections: List<Text> = [
     report.overview(holders, placed, found.skipped.map(at => tree.path(at))),
     report.subtrees(tree, usage.by_subtree(tree, placed), holders, options.depth, options.top),
-    report.proposal(proposed, target, tree),
+    report.proposal(proposed, target, tree, caution(found, placed)),
   ]
 
   if options.patterns {
@@ -159,6 +159,12 @@ fn print_report(
 
   io.with_stdout(add => add(sections.join("\n")))
   if proposed.remaining <= target.watches { :done } else { :out_of_reach }
+}
+
+fn caution(found: Projects, placed: [Placed]) -> Caution? {
+  if found.skipped.is_empty() { return none }
+  if placed.any(watch => watch.node is none) { return :unresolved_watches }
+  none
 }
 
 fn complain(message: Str) { Log.line("watch-budget: {system.unquoted_line(message)}") }

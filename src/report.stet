@@ -92,7 +92,10 @@ fn usage_row(label: Str, usage: Usage, names: Map<Pid, Text>) -> List<Text> {
   ]
 }
 
-pub fn proposal(plan: Plan, target: Target, tree: Tree) -> Text {
+// Why a target that's missed might be met without --skip.
+pub type Caution = unresolved_watches
+
+pub fn proposal(plan: Plan, target: Target, tree: Tree, caution: Caution?) -> Text {
   var text = "The target is at most {watches(target.watches)}"
   if target.allowance is some(allowance) {
     text.add(
@@ -104,7 +107,7 @@ pub fn proposal(plan: Plan, target: Target, tree: Tree) -> Text {
   if plan.exclusions.is_empty() {
     return text
       + if excess > 0 {
-        ".\nIt can't be reached: no watch is in a folder that may be excluded.\n"
+        ".\n{shortfall(plan, excess, caution)}\n"
       } else {
         ".\nIt's already met, so nothing needs excluding.\n"
       }
@@ -113,9 +116,7 @@ pub fn proposal(plan: Plan, target: Target, tree: Tree) -> Text {
   saving = plan.exclusions.sum(exclusion => exclusion.saving)
   text.add(".\nExcluding {kinds_of(plan.exclusions)} saves {watches(saving)}")
   text.add(" and leaves {plan.remaining.with_commas()}.\n")
-  if excess > 0 {
-    text.add("That's still {excess.with_commas()} too many, and nothing else may be excluded.\n")
-  }
+  if excess > 0 { text.add("{shortfall(plan, excess, caution)}\n") }
 
   var rows: List<List<Text>> = [["SAVES", "EXCLUDE"]]
   for exclusion in plan.exclusions {
@@ -123,6 +124,21 @@ pub fn proposal(plan: Plan, target: Target, tree: Tree) -> Text {
   }
 
   text + "\n" + unicode.format_table(rows, [:right])
+}
+
+fn shortfall(plan: Plan, excess: Int, caution: Caution?) -> Text {
+  verdict: Text = if plan.exclusions.is_empty() {
+    "It can't be reached: no watch is in a folder that may be excluded."
+  } else {
+    "That's still {excess.with_commas()} too many, and nothing else may be excluded."
+  }
+
+  advice = "Run again without --skip."
+  match caution {
+    none => verdict
+    some(:unresolved_watches) => "The target is missed by {excess.with_commas()}, "
+      + "but unresolved watches may be in a skipped folder. {advice}"
+  }
 }
 
 fn kinds_of(exclusions: [Exclusion]) -> Text {
