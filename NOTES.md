@@ -24,6 +24,8 @@
 7. If something couldn't be read, I'm told, unless I skipped it. Nothing on my machine is changed.
 8. The walk lists nothing in a folder that I skip, so its size doesn't slow the run.
 9. Without `--skip`, every report is as it was before there was such an option.
+10. I'm never told, without a caution, that a target which can be met is out of reach because a folder
+    was skipped.
 
 ## Other rules that a user would notice
 - Only inotify watches count. Marks made with fanotify have a limit of their own. An instance with no

@@ -149,7 +149,12 @@ fn print_report(
   var sections: List<Text> = [
     report.overview(holders, placed, found.skipped.map(at => tree.path(at))),
     report.subtrees(tree, usage.by_subtree(tree, placed), holders, options.depth, options.top),
-    report.proposal(proposed, target, tree, caution(found, placed)),
+    report.proposal(
+      proposed,
+      target,
+      tree,
+      caution(found, placed, proposed.remaining - target.watches),
+    ),
   ]
 
   if options.patterns {
@@ -161,10 +166,24 @@ fn print_report(
   if proposed.remaining <= target.watches { :done } else { :out_of_reach }
 }
 
-fn caution(found: Projects, placed: [Placed]) -> Caution? {
-  if found.skipped.is_empty() { return none }
+// `excess` is how many watches too many the exclusions leave.
+fn caution(found: Projects, placed: [Placed], excess: Int) -> Caution? {
+  if excess <= 0 or found.skipped.is_empty() { return none }
   if placed.any(watch => watch.node is none) { return :unresolved_watches }
-  none
+
+  // A watch that can't be saved under its file's name might be under a name that was skipped.
+  nodes = found.tree.nodes
+  if found.skipped.all(at => nodes[at].is_essential) { return none }
+  (is_kept, partly_found) = (plan.find_kept(found.tree), found.partly_found())
+  unsaved = placed.count(watch => {
+    partly_found.has(watch.file)
+      and watch.node is some(at)
+      and not nodes[at].is_essential
+      and nodes[at].parent is some(folder)
+      and is_kept[folder]
+  })
+
+  if unsaved >= excess { :unfound_names } else { none }
 }
 
 fn complain(message: Str) { Log.line("watch-budget: {system.unquoted_line(message)}") }

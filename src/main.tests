@@ -1068,6 +1068,26 @@ test "it still is if every watch was found" with scenarios {
   })
 }
 
+test "there's a caution too if a watch that can't be saved may have a skipped name" with scenarios {
+  with_machine(() => {
+    file_details.make_hard_link("app/build/out.js", "app/out.js")
+    add_process(7, "code", [watching(["app", "app/build", "app/build/out.js"])])
+    expect proposal("-p 7 -t 1 app").0 == 0
+    (exit_code, lines) = proposal("-p 7 -t 1 --skip app/build app")
+    expect exit_code == 1
+      and lines[2..4] == [
+        "That's still 1 too many, and nothing else may be excluded.",
+        "But a watched file may have another name in a skipped folder. Run again without --skip.",
+      ]
+
+    // That name wouldn't meet these targets.
+    for options in ["-t 0", "-t 2 -e app/build"] {
+      result = run_command("-p 7 {options} --skip app/build app")
+      expect result.exit_code == 1 and not result.stdout.contains("Run again")
+    }
+  })
+}
+
 // Whether the path lies in one of the folders, and isn't that folder itself.
 fn is_below(path: Str, folders: [Route]) -> Bool {
   folders.any(folder => path.starts_with("{folder.end}/"))

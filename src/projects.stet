@@ -26,6 +26,7 @@ pub type Projects {
   pub readonly doubts: Doubts = Doubts {},
   pub readonly behind_links: Map<Pattern, List<u8>> = Map(),
   unread_essentials: Set<RealPath> = Set(),
+  hard_links: Map<FileId, Int> = Map(),  // how many each file in the tree has, if several
   marks_seen: Set<FileId> = Set(),
   has_btrfs_watches: Bool,
   volumes: Map<Int, Volume?> = Map(),  // by the device that stat gives
@@ -119,6 +120,19 @@ pub fn walk(
   }
 
   found
+}
+
+// Returns the watched files that have more hard links than the walk found.
+pub fn Projects.partly_found(self) -> Set<FileId> {
+  var unfound = copy @hard_links, names = Set<(FileId, List<u8>)>()
+  for node in @tree.nodes {
+    edit count = unfound.get(node.file) else continue
+
+    // A bind mount may show one link twice.
+    if node.parent is some(at) and names.add((@tree.nodes[at].file, node.name)) { count -= 1 }
+  }
+
+  Set.of(unfound.keys().filter(file => unfound[file] > 0))
 }
 
 // How to tell the project folders, and the folders that hold one or a link that one was named
@@ -271,6 +285,7 @@ fn Projects.add(
       }
 
       trail.push(@tree.add(node))
+      if not is_folder and metadata.links > 1 { @hard_links[file] = metadata.links }
     }
 
     if is_folder and skips.has(joined(top, entry.relative_path), FileId.of(metadata)) {

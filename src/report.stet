@@ -93,7 +93,7 @@ fn usage_row(label: Str, usage: Usage, names: Map<Pid, Text>) -> List<Text> {
 }
 
 // Why a target that's missed might be met without --skip.
-pub type Caution = unresolved_watches
+pub type Caution = unresolved_watches | unfound_names
 
 pub fn proposal(plan: Plan, target: Target, tree: Tree, caution: Caution?) -> Text {
   var text = "The target is at most {watches(target.watches)}"
@@ -138,6 +138,8 @@ fn shortfall(plan: Plan, excess: Int, caution: Caution?) -> Text {
     none => verdict
     some(:unresolved_watches) => "The target is missed by {excess.with_commas()}, "
       + "but unresolved watches may be in a skipped folder. {advice}"
+    some(:unfound_names) =>
+      "{verdict}\nBut a watched file may have another name in a skipped folder. {advice}"
   }
 }
 
