@@ -1566,6 +1566,49 @@ test "a new instance isn't mistaken for an old one that has the same watches" wi
   })
 }
 
+fn moved_warning(path: Str) -> Text {
+  "watch-budget: {path} was renamed or moved during the walk, so the report may be wrong: run again\n"
+}
+
+// The walk comes to `output` before the padding or after it, by its name.
+fn add_output_watcher(output: Str) {
+  start_afresh([])
+  add_watched_folders(["app", "app/{output}", "app/{output}/x"])
+  io.make_folders("app/a/b")
+}
+
+test "there's a warning if a watched folder is renamed or moved during the walk" with scenarios {
+  (output, from, to, reported) = each(
+    ("tmp", "app/tmp", "app/tmp.old", "app/tmp.old"),
+    ("tmp", "app/tmp", "app/a/b/tmp", "app/a/b/tmp"),
+    ("dist", "app/dist", "app/dist.old", "app/dist"),
+    ("dist", "app/dist/x", "docs/x", "app/dist/x"),
+    ("dist", "app", "app.old", "app"),
+  )
+  with_machine(() => {
+    add_output_watcher(output)
+    result = changing_in_the_walk("-p 7 -t 1 app", () => io.rename(path_of(from), path_of(to)))
+    expect (result.exit_code, result.stderr) == (3, moved_warning("/here/{reported}"))
+  })
+}
+
+test "there's none for unwatched files and folders that come and go" with scenarios {
+  with_machine(() => {
+    output = each("dist", "tmp")
+    add_output_watcher(output)
+    write_file("app/padding/old", "")
+    result = changing_in_the_walk("-p 7 -t 1 app", () => {
+      for path in ["app/new", "app/{output}/new", "app/more/new"] { write_file(path, "") }
+      io.remove("app/padding/old")
+      io.rename("app/a", "app/b")
+    })
+
+    expect result.exit_code == 0 and result.stderr == ""
+    expect paragraph(result, 3)[1] == "Excluding 1 folder saves 2 watches and leaves 1."
+    expect rows_of(result) == ["2  /here/app/{output}"]
+  })
+}
+
 // This disk never reuses an inode number. To the program, a rename that ends the file's watches
 // looks just the same.
 test "a watch isn't put under a new folder that got its folder's inode" with scenarios {
