@@ -1609,6 +1609,53 @@ test "there's none for unwatched files and folders that come and go" with scenar
   })
 }
 
+test "whatever is moved during the walk, the answer is the one for afterwards or there's a warning" (
+  seed: u32,
+) with scenarios {
+  var rng = random.new(Int(seed)), folders: List<Text> = ["app", "lib", "outside"]
+  for at in 0..8 {
+    folders.push("{folders[rng.below(folders.size)]}/{rng.below(10)}-{at}")
+  }
+
+  files = rng.sample(folders, 3).map(folder => "{folder}/{rng.below(10)}.js")
+  watched = rng.sample(folders + files, rng.between(1, 6))
+
+  from = (folders + files)[rng.below(folders.size + files.size)]
+  places = folders.filter(folder => not is_within(folder, from)) + ["."]
+  to = "{places[rng.below(places.size)]}/{rng.below(10)}-moved"
+  is_replaced = rng.below(3) == 0
+
+  // By then the walk is in the padding at the latest.
+  operation = rng.between(1, 120)
+  arguments = "-p 7 --list app lib padding"
+  scenarios.run(main, autostart: false, () => {
+    for at in 0..60 { io.make_folders("padding/{at}") }
+    for folder in folders { io.make_folders(path_of(folder)) }
+    for file in files { write_file(file, "") }
+    add_process(7, "code", [watching(watched.map(path_of))])
+    _ = tasks.sleep(1m)
+
+    before = run_command(arguments)
+    (result, _) = sim.pause_at_file_operation(
+      operation,
+      1m,
+      () => run_command(arguments),
+      _ => {
+        io.rename(path_of(from), path_of(to))
+        if is_replaced { io.make_folders(path_of(from)) }
+      },
+    )
+
+    if result != run_command(arguments) {
+      if watched.any(path => is_within(path, from)) {
+        expect result.exit_code == 3 and result.stderr != ""
+      } else {
+        expect result == before
+      }
+    }
+  })
+}
+
 // This disk never reuses an inode number. To the program, a rename that ends the file's watches
 // looks just the same.
 test "a watch isn't put under a new folder that got its folder's inode" with scenarios {
