@@ -25,7 +25,7 @@
 8. The walk lists nothing in a folder that I skip, so its size doesn't slow the run.
 9. Without `--skip`, every report is as it was before there was such an option.
 10. I'm never told, without a caution, that a target which can be met is out of reach because a folder
-    was skipped.
+    was skipped or renamed.
 
 ## Other rules that a user would notice
 - Only inotify watches count. Marks made with fanotify have a limit of their own. An instance with no
@@ -84,6 +84,11 @@
   A path exists as written even if it's a file or a broken link.
 - An essential pattern's matches have changed if one is added, removed or replaced, or so is a link
   on the way to one, at any time from before the processes are read until the walk has ended.
+- A watched file that's renamed or moved during the walk gives the same warning as a folder. So does a
+  skipped folder, if a watched file wasn't found or has a hard link that wasn't. A watch that has ended
+  gives none.
+- A rename that leaves a named folder missing when it's next looked up is refused, as a run afterwards
+  would be. That's so for an essential folder, and a project folder that the walk hasn't come to.
 - A folder to skip is known by its real path and by its inode, as they were before the processes were
   read. So it's still skipped if it's renamed or made again, and under each name that a bind mount
   gives it, with a line for each.

@@ -65,11 +65,12 @@ table Outcome  | exit_code: u8 {
 }
 
 fn run(options: Options) -> Outcome {
-  // If anything couldn't be read, the exit code says so.
+  // If anything couldn't be read, or was moved meanwhile, the exit code says so.
   claim if succeeds and result is :done | :out_of_reach {
     (every processes.survey(_) returned read { read.warnings.is_empty() })
       and (every projects.walk(_, _, _, _, _) returned walked { walked.warnings.is_empty() })
-      and every processes.confirm(_) returned read { read.warnings.is_empty() }
+      and (every processes.confirm(_) returned read { read.warnings.is_empty() })
+      and every Projects.moves_under(_, _) returned warnings { warnings.is_empty() }
   }
 
   // No process is read unless the folders to skip were accepted.
@@ -103,6 +104,9 @@ fn run(options: Options) -> Outcome {
   for warning in survey.warnings { complain(warning) }
   if survey.processes.is_empty() { return :failed }
 
+  moves = found.moves_under(survey.watches)
+  for warning in moves { complain(warning) }
+
   placed = census.place(survey.watches, found.tree.nodes)
   outcome = if options.list {
     io.with_stdout(add => for watch in placed { add(report.listed(watch, found.tree)) })
@@ -111,8 +115,10 @@ fn run(options: Options) -> Outcome {
     print_report(options, survey.processes, found, placed)
   }
 
-  is_complete =
-    first.warnings.is_empty() and found.warnings.is_empty() and survey.warnings.is_empty()
+  is_complete = first.warnings.is_empty()
+    and found.warnings.is_empty()
+    and survey.warnings.is_empty()
+    and moves.is_empty()
   if is_complete { outcome } else { :incomplete }
 }
 

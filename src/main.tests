@@ -1592,6 +1592,21 @@ test "there's a warning if a watched folder is renamed or moved during the walk"
   })
 }
 
+test "or if a skipped folder is, and a watch may be in it" with scenarios {
+  (output, reported) = each(("tmp", "app/old"), ("dist", "app/dist"))
+  has_a_watch = each(true, false)
+  with_machine(() => {
+    add_output_watcher(output)
+    add_watched_folders(if has_a_watch { ["app/{output}/x"] } else { ["app"] })
+    result = changing_in_the_walk(
+      "-p 7 --list --skip app/{output} app",
+      () => io.rename(path_of("app/{output}"), "app/old"),
+    )
+    expect (result.exit_code, result.stderr)
+      == if has_a_watch { (3, moved_warning("/here/{reported}")) } else { (0, "") }
+  })
+}
+
 test "there's none for unwatched files and folders that come and go" with scenarios {
   with_machine(() => {
     output = each("dist", "tmp")

@@ -1,8 +1,10 @@
 // Walks the project folders.
+part moves
+
 import file_details
 import file_trees
 import io
-import system
+import system { FileTime }
 import unix { Metadata }
 import ./aliases { Aliases }
 import ./btrfs { Volume }
@@ -10,8 +12,9 @@ import ./identity { FileId }
 import ./named { Mark }
 import ./patterns { Doubts, Pattern }
 import ./plan
+import ./processes { Watch }
 import ./quoting { shown }
-import ./real_paths { RealPath, find_real_path, joined, lineage, real_path }
+import ./real_paths { RealPath, find_real_path, joined, lineage, name_of, real_path }
 import ./skips { Skips }
 import ./tree { Node, Tree }
 import ./wildcards { Wildcard }
@@ -27,6 +30,8 @@ pub type Projects {
   pub readonly behind_links: Map<Pattern, List<u8>> = Map(),
   unread_essentials: Set<RealPath> = Set(),
   hard_links: Map<FileId, Int> = Map(),  // how many each file in the tree has, if several
+  change_times: List<FileTime> = [],     // for each node, as the walk came to it
+  moved: Map<FileId, RealPath> = Map(),  // watched files that moved, each with what took it along
   marks_seen: Set<FileId> = Set(),
   has_btrfs_watches: Bool,
   volumes: Map<Int, Volume?> = Map(),  // by the device that stat gives
@@ -87,7 +92,8 @@ pub fn walk(
   ways = ProjectWays.of(folders, tops)
 
   var found = Projects { has_btrfs_watches: watched.any(file => file.subvolume is not none) }
-  var walked = Map<RealPath, Size>()
+  var walked = Map<RealPath, Size>(), routes = Map<Size, List<u8>>()
+  began = Clock.now()
   for at, top in tops {
     // This one isn't opened, so it needn't be readable.
     if skips.around(top) is not none { continue }
@@ -96,10 +102,12 @@ pub fn walk(
     outward = lineage(top)
     if walked.has(top) or outward[1..].any(above => projects.has(above)) { continue }
     walked[top] = found.tree.nodes.size
+    routes[found.tree.nodes.size] = folders[at].route
     is_in_a_mark = outward.any(path => marked_paths.has(path))
     found.add(folders[at].path, folder, is_in_a_mark, watched, marked, ways, skips)
   }
 
+  found.find_moves(routes, began, watched, skips)
   found.doubts.patterns = ways.patterns(walked)
   aliases = Aliases.of((folders + marks).flat_map(mark => mark.links), walked)
   found.look_behind_links(aliases, walked, ways.paths, marked_paths)
@@ -120,6 +128,19 @@ pub fn walk(
   }
 
   found
+}
+
+// Returns a warning for each thing that was moved with any of these watches on or beneath it. A
+// watch that has ended may have lost its inode number to another file, so it mustn't be among them.
+pub fn Projects.moves_under(self, watches: [Watch]) -> List<Text> {
+  var paths = Set<RealPath>()
+  for watch in watches {
+    if not watch.is_new and @moved.get(watch.file) is some(path) { paths.add(path) }
+  }
+
+  paths.keys().map(
+    path => "{shown(path)} was renamed or moved during the walk, so the report may be wrong: run again"
+  )
 }
 
 // Returns the watched files that have more hard links than the walk found.
@@ -248,7 +269,7 @@ fn Projects.add(
   }
 
   // The folders that lead to the current entry, with one for each depth.
-  var trail: List<Size> = [@tree.add(top_node)]
+  var trail: List<Size> = [@record(top_node, top_metadata)]
   if skips.has(top, FileId.of(top_metadata)) { return @skip(trail[0]) }
 
   file_trees.walk_in(folder, entry => {
@@ -284,8 +305,7 @@ fn Projects.add(
         is_named_link,
       }
 
-      trail.push(@tree.add(node))
-      if not is_folder and metadata.links > 1 { @hard_links[file] = metadata.links }
+      trail.push(@record(node, metadata))
     }
 
     if is_folder and skips.has(joined(top, entry.relative_path), FileId.of(metadata)) {
@@ -295,6 +315,13 @@ fn Projects.add(
 
     :enter
   })
+}
+
+// Returns the new node's position.
+fn Projects.record(edit self, take node: Node, metadata: Metadata) -> Size {
+  @change_times.push(metadata.changed)
+  if not node.is_folder and metadata.links > 1 { @hard_links[node.file] = metadata.links }
+  @tree.add(node)
 }
 
 // Returns the file's identity as fdinfo would give it.

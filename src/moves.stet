@@ -1,0 +1,201 @@
+// Finds what was renamed or moved during the walk. Each folder is looked up again, and only those
+// that have changed are listed again.
+part of projects
+
+// A folder that keeps changing its name may slip past one listing. So the changed folders are
+// listed this many times, or until that has come to this many entries.
+const max_listings = 20
+const max_relisted = 10_000
+
+// `routes` has the path that each outermost project folder was named by, since its real path may
+// not lead there. The walk began at `began`.
+fn Projects.find_moves(
+  edit self,
+  routes: Map<Size, List<u8>>,
+  began: Moment,
+  watched: Set<FileId>,
+  skips: Skips,
+) {
+  // Only these can be in a folder that the walk missed, or in one that it skipped.
+  found = Set.of(@tree.nodes.map(node => node.file).filter(file => watched.has(file)))
+  sought = watched.difference(found).union(@partly_found())
+
+  // If there's none, only what has a watch on or beneath it matters.
+  var matters = @tree.nodes.map(node => not sought.is_empty() or watched.has(node.file))
+  for at, node in reverse @tree.nodes {
+    if matters[at] and node.parent is some(folder) { matters[folder] = true }
+  }
+
+  var review = @review(matters, routes, began)
+  for at, node in @tree.nodes {
+    if review.left_with[at] is some(outermost) and watched.has(node.file) {
+      _ = @moved.get_or_insert_by(node.file, () => @tree.path(outermost))
+    }
+  }
+
+  if sought.is_empty() { return }
+
+  for at in @skipped {
+    if review.left_with[at] is some(outermost) { review.moved_skip = @tree.path(outermost) }
+  }
+
+  for _ in 0..max_listings {
+    for at, path in copy review.changed { @list_again(edit review, at, path, sought, skips) }
+    if review.entries_listed >= max_relisted or not @moved.is_empty() { break }
+  }
+
+  if review.moved_skip is some(path) {
+    for file in sought { _ = @moved.get_or_insert(file, path) }
+  }
+
+  // What can't be read may have been met several times.
+  @warnings = Set.of(@warnings).keys()
+}
+
+// `left_with` has, for each node that's no longer at its path, the outermost node that took it
+// along. `changed` has a path to each folder that may have other entries now, and `stayed` has each
+// such folder with each of its nodes' files that it still has.
+data Review {
+  left_with: List<Size?> = [],
+  changed: Map<Size, List<u8>> = Map(),
+  stayed: Set<(Size, FileId)> = Set(),
+  moved_skip: RealPath? = none,
+  entries_listed: Int = 0,
+}
+
+fn Projects.review(
+  edit self,
+  matters: [Bool],
+  routes: Map<Size, List<u8>>,
+  began: Moment,
+) -> Review {
+  skipped = Set.of(@skipped)
+  var review = Review {}, finder = Finder {}
+
+  // The nodes are in the walk's order, so a node's path is a part of the one before, and a name.
+  var path = List<u8>(), ends = List<Size>()
+  for at in 0..@tree.nodes.size {
+    Node { parent, file, is_folder, .. } = @tree.nodes[at]
+    if parent is some(folder) {
+      path.truncate(ends[folder])
+      path.push('/')
+      path.extend(@tree.nodes[at].name)
+    } else {
+      path = concat([routes[at], "/."])
+    }
+
+    ends.push(path.size)
+    review.left_with.push(if parent is some(folder) { review.left_with[folder] } else { none })
+    if not matters[at] or review.left_with[at] is not none { continue }
+    is_in_a_changed_folder = parent is some(folder) and review.changed.has(folder)
+    if not is_folder and not is_in_a_changed_folder { continue }
+
+    now = @look_again(edit finder, at, path) catch e {
+      @warn(@tree.path(at), e.reason)
+      continue
+    }
+
+    metadata = now else {
+      review.left_with[at] = at
+      continue
+    }
+
+    if is_in_a_changed_folder and parent is some(folder) { review.stayed.add((folder, file)) }
+    may_differ = metadata.changed != @change_times[at] or is_recent(metadata.changed, began)
+    if is_folder and may_differ and not skipped.has(at) { review.changed[at] = path }
+  }
+
+  review
+}
+
+// Returns none unless `path` still leads to the node's file, and a project folder has its real
+// path.
+fn Projects.look_again(edit self, edit finder: Finder, at: Size, path: [u8]) -> Metadata? {
+  metadata = try finder.look_up(path)
+  if @identify(metadata, path, []) != @tree.nodes[at].file { return none }
+  is_top = @tree.nodes[at].parent is none
+  if is_top and find_real_path(named.path_of(path)) != @tree.nodes[at].name { return none }
+  metadata
+}
+
+// Whether a change after `began` could have left a folder with this same time, since a disk's clock
+// moves in steps. One that keeps only seconds may take two at once.
+fn is_recent(time: FileTime, began: Moment) -> Bool {
+  step = if time.subsecond_nanos == 0 { 2s } else { 0s }
+  time >= FileTime.of(began - step - 20ms)
+}
+
+// Looks for the `sought` files and the skipped folders among all that's new in a folder.
+fn Projects.list_again(
+  edit self,
+  edit review: Review,
+  at: Size,
+  path: [u8],
+  sought: Set<FileId>,
+  skips: Skips,
+) {
+  top = @tree.path(at)
+  folder = open_folder(path) catch e { return @warn_unless_gone(top, e.reason) }
+  file_trees.walk_in(folder, entry => {
+    if entry.event is :failed(reason) {
+      @warn_unless_gone(joined(top, entry.relative_path), reason)
+    }
+
+    if entry.event is not :found(kind) { return :skip }
+
+    review.entries_listed += 1
+    metadata = (file_trees.metadata_of(entry) else return :skip) catch e {
+      @warn_unless_gone(joined(top, entry.relative_path), e.reason)
+      return :skip
+    }
+
+    file = @identify(metadata, top, entry.relative_path)
+    if entry.depth == 1 and review.stayed.has((at, file)) { return :skip }
+
+    arrival = joined(top, entry.relative_path.cut('/').0)
+    if sought.has(file) { _ = @moved.get_or_insert(file, arrival) }
+    if kind is :folder and skips.has(joined(top, entry.relative_path), FileId.of(metadata)) {
+      if review.moved_skip is none { review.moved_skip = arrival }
+      return :skip
+    }
+
+    :enter
+  }) catch e {
+    @warn_unless_gone(top, e.reason)
+  }
+}
+
+// What's changing may well be removed or replaced as it's listed.
+fn Projects.warn_unless_gone(edit self, path: [u8], reason: system.FsError) {
+  if reason is not :missing | :not_folder | :link | :busy { @warn(path, reason) }
+}
+
+// The kernel takes no path that's much longer.
+const max_path = 4000
+
+// Looks up paths of any length. For the long ones, it keeps the latest one's folder open.
+type Finder { folder: io.Folder? = none, path: List<u8> = [] }
+
+fn Finder.look_up(edit self, path: [u8]) -> Metadata? {
+  if path.size <= max_path {
+    return file_details.metadata(named.path_of(path), follow: false)
+  }
+
+  above = path.cut_last('/').0
+  folder = match (@folder.take(), above.strip_prefix(concat([@path, "/"]))) {
+    (some(latest), _) if above == @path => latest
+    (some(latest), some(below)) => latest.subfolder(system.decode_file_name(below))
+    else => open_folder(above)
+  }
+
+  found = file_details.metadata_in(folder, system.decode_file_name(name_of(path)))
+  (@folder, @path) = (folder, above)
+  found
+}
+
+fn open_folder(path: [u8]) -> io.Folder {
+  if path.size <= max_path { return io.Folder.open_to_read(named.path_of(path)) }
+  start = path[..max_path].cut_last('/').0
+  io.Folder.open_to_read(named.path_of(start))
+    .subfolder(system.decode_file_name(path[start.size + 1..]))
+}
