@@ -1088,6 +1088,32 @@ test "there's a caution too if a watch that can't be saved may have a skipped na
   })
 }
 
+test "a watch isn't promised as a saving if its file may have a skipped, essential name"
+    with scenarios {
+  with_machine(() => {
+    write_file("app/src/big/f", "")
+    io.make_folders("app/cache")
+    file_details.make_hard_link("app/src/big/f", "app/cache/f")
+    watched: List<Path> = ["app", "app/src", "app/src/big", "app/src/big/f"]
+    add_process(7, "code", [watching(watched)])
+    arguments = "-p 7 -t 3 -e app/src --skip app/src/big app"
+    expect paragraph(run_command(arguments), 0)[0]
+      == "4 watches in 1 process: 3 in the project folders, 1 unresolved."
+    expect proposal(arguments) == (1, ["The target is at most 3 watches.", missed_line(1)])
+
+    // Only the same process's watch on the folder counts.
+    add_process(8, "tsc", [watching(["app/cache"])])
+    expect run_command("{arguments} -p 8").stdout.contains("4 in the project folders, 1 unresolved")
+
+    add_process(7, "code", [watching(watched + ["app/cache"])])
+    result = run_command(arguments)
+    expect paragraph(result, 0)[0]
+      == "5 watches in 1 process: 5 in the project folders, 0 unresolved."
+    expect paragraph(result, 3)[1] == "Excluding 1 folder saves 2 watches and leaves 3."
+    expect result.exit_code == 0 and rows_of(result) == ["2  /here/app/cache"]
+  })
+}
+
 // Whether the path lies in one of the folders, and isn't that folder itself.
 fn is_below(path: Str, folders: [Route]) -> Bool {
   folders.any(folder => path.starts_with("{folder.end}/"))
