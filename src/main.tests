@@ -1176,6 +1176,7 @@ test "on a drawn disk, --skip prints what a plain model does" (seed: u32) with s
   layout.add_namesakes(edit rng)
   if each(false, true) { layout.name_through_links(edit rng) }
   skipped = layout.draw_skips(edit rng)
+  _ = layout.link_into(skipped, edit rng)
   words = layout.projects.map(project => project.text)
     + layout.marks.map(mark => "-e {mark.text}")
     + skipped.map(folder => "--skip {folder.text}")
@@ -1187,10 +1188,14 @@ test "on a drawn disk, --skip prints what a plain model does" (seed: u32) with s
     output = run_command("{words.join(" ")} -p 7 --list").stdout
     listed = output.lines().map(line => Text(line.cut('\t').1 else panic("each line has a tab")))
     expect listed.size == watched.size
+    skips_an_essential = skipped.any(folder => layout.is_essential(folder.end))
     for at, path in watched {
       names = layout.names_of(path)
         .filter(name => layout.is_in_a_project(name) and not is_below(name, skipped))
-      expect if names.is_empty() {
+      may_be_essential = skips_an_essential
+        and names.size < layout.names_of(path).size
+        and not names.any(name => layout.is_essential(name) or watched.has(name.cut_last('/').0))
+      expect if names.is_empty() or may_be_essential {
         listed[at].starts_with("unresolved: ")
       } else {
         names.has(listed[at])
@@ -1240,6 +1245,29 @@ test "on a drawn disk, a target that's met without --skip is met with it, or the
           and result.stdout.contains("\nSkipped ")
           and not result.stdout.contains(" 0 unresolved."))
     }
+  })
+}
+
+test "on a drawn disk, a tool that watches only what's essential has nothing to save" (seed: u32)
+    with scenarios {
+  var layout = Layout.draw(seed), rng = random.new(Int(seed) + 1)
+  skipped = layout.draw_skips(edit rng)
+  _ = layout.link_into(skipped, edit rng)
+  layout.marks += rng.sample(skipped, 1).filter(folder => not folder.goes_below(skipped))
+  words = layout.projects.map(project => project.text)
+    + layout.marks.map(mark => "-e {mark.text}")
+    + skipped.map(folder => "--skip {folder.text}")
+  watched = layout.entries.keys().filter(path => {
+    layout.entries[path] is not :link(_)
+      and layout.is_essential(path)
+      and layout.is_in_a_project(path)
+  })
+
+  scenarios.run(main, autostart: false, () => {
+    layout.make()
+    add_process(7, "code", [watching(watched.map(path_of))])
+    result = run_command("{words.join(" ")} -p 7 -t 0")
+    expect result.stderr == "" and rows_of(result) == []
   })
 }
 
