@@ -95,7 +95,8 @@
 - A folder to skip is refused if it can't be looked up, even if it lies in another skipped one.
 - A project folder may be skipped, or lie in a skipped folder, if it's below another project folder.
   It isn't walked then, and it's still never covered.
-- A name in a skipped folder doesn't count among a file's names, even if it's essential. So a watch on
-  a file that has a hard link outside goes under that one.
+- A name in a skipped folder doesn't count among a file's names. So a watch on a file that has a hard
+  link outside goes under that one, unless README.md's rule for essential folders leaves it unresolved.
+  That rule holds in every project, whichever has the skipped folder.
 - Paths are printed in full, with links resolved. One that has a control character or isn't UTF-8 is
   quoted as `$'…'`.

@@ -34,20 +34,40 @@ spec fn is_home(watches: [Watch], nodes: [Node], pid: Pid, at: Int) -> Bool {
   }
 }
 
-pub fn place(watches: [Watch], nodes: [Node]) -> List<Placed> {
+// Whether the file has a name that's essential, or directly in a folder which the process watches.
+pub spec fn has_a_likely_name(watches: [Watch], nodes: [Node], pid: Pid, file: FileId) -> Bool {
+  any node in nodes {
+    node.file == file and (node.is_essential or is_in_a_watched_folder(watches, nodes, pid, node))
+  }
+}
+
+// A watch is unresolved if it's new, since the file that the walk saw with its inode number may
+// have been another. It also is if the tree has no name for its file, or only unlikely ones while
+// the file may have an essential one elsewhere.
+spec fn is_unresolved(
+  watches: [Watch],
+  nodes: [Node],
+  maybe_essential: Set<FileId>,
+  watch: Watch,
+) -> Bool {
+  watch.is_new
+    or (every node in nodes { node.file != watch.file })
+    or (maybe_essential.has(watch.file)
+      and not has_a_likely_name(watches, nodes, watch.pid, watch.file))
+}
+
+// The files in `maybe_essential` may have an essential name that isn't among the nodes.
+pub fn place(watches: [Watch], nodes: [Node], maybe_essential: Set<FileId>) -> List<Placed> {
   // Each watch appears exactly once.
   claim result.size == watches.size
   claim every at, placed in result {
     placed.pid == watches[at].pid and placed.file == watches[at].file
   }
 
-  // It's under a name of the very file that it's on. It's unresolved just if the tree has none, or
-  // the watch is new, since the file that the walk saw with its inode number may have been another.
+  // It's under a name of the very file that it's on, unless it has to be unresolved.
   claim every i, placed in result {
-    match placed.node {
-      some(at) => at < nodes.size and nodes[at].file == placed.file and not watches[i].is_new
-      none => watches[i].is_new or every node in nodes { node.file != placed.file }
-    }
+    (placed.node is none) == is_unresolved(watches, nodes, maybe_essential, watches[i])
+      and if placed.node is some(at) { at < nodes.size and nodes[at].file == placed.file }
   }
 
   claim every placed in result {
@@ -57,7 +77,7 @@ pub fn place(watches: [Watch], nodes: [Node]) -> List<Placed> {
   names = names_by_file(nodes)
 
   // Most projects have no file with several names, and needn't pay for this.
-  has_a_choice = names.any((_, choices) => choices.size > 1)
+  has_a_choice = not maybe_essential.is_empty() or names.any((_, choices) => choices.size > 1)
   watched = if has_a_choice { files_by_process(watches) } else { Set<(Pid, FileId)>() }
 
   var all = List<Placed>()
@@ -68,10 +88,8 @@ pub fn place(watches: [Watch], nodes: [Node]) -> List<Placed> {
     }
 
     invariant every i, placed in all {
-      match placed.node {
-        some(at) => at < nodes.size and nodes[at].file == placed.file and not watches[i].is_new
-        none => watches[i].is_new or every node in nodes { node.file != placed.file }
-      }
+      (placed.node is none) == is_unresolved(watches, nodes, maybe_essential, watches[i])
+        and if placed.node is some(at) { at < nodes.size and nodes[at].file == placed.file }
     }
 
     invariant every placed in all {
@@ -79,7 +97,8 @@ pub fn place(watches: [Watch], nodes: [Node]) -> List<Placed> {
     }
 
     node: Size? = if not watch.is_new and names.get(watch.file) is some(choices) {
-      choose(choices, nodes, watch.pid, watched)
+      likely = likely_name(choices, nodes, watch.pid, watched)
+      if likely is none and not maybe_essential.has(watch.file) { choices[0] } else { likely }
     } else {
       none
     }
@@ -93,12 +112,10 @@ pub fn place(watches: [Watch], nodes: [Node]) -> List<Placed> {
 // Chooses among the names that a file has by hard links or bind mounts, since the kernel doesn't
 // say which was used. An essential one comes first, since the file stays watched there whatever is
 // excluded. Otherwise, a tool most likely came to the file through a folder that it watches.
-fn choose(names: [Size], nodes: [Node], pid: Pid, watched: Set<(Pid, FileId)>) -> Size {
-  names.first_where(at => nodes[at].is_essential)
-    else names.first_where(
-      at => nodes[at].parent is some(folder) and watched.has((pid, nodes[folder].file))
-    )
-    else names[0]
+fn likely_name(names: [Size], nodes: [Node], pid: Pid, watched: Set<(Pid, FileId)>) -> Size? {
+  names.first_where(at => nodes[at].is_essential) else names.first_where(
+    at => nodes[at].parent is some(folder) and watched.has((pid, nodes[folder].file))
+  )
 }
 
 // Each file's names are in the order that they were found.

@@ -107,7 +107,7 @@ fn run(options: Options) -> Outcome {
   moves = found.moves_under(survey.watches)
   for warning in moves { complain(warning) }
 
-  placed = census.place(survey.watches, found.tree.nodes)
+  placed = census.place(survey.watches, found.tree.nodes, found.maybe_essential())
   outcome = if options.list {
     io.with_stdout(add => for watch in placed { add(report.listed(watch, found.tree)) })
     Outcome.done

@@ -1,7 +1,8 @@
 // Chooses the folders to exclude.
 part proofs/plan
 
-import ./census { Placed }
+import ./census { Placed, has_a_likely_name }
+import ./identity { FileId }
 import ./processes { Watch }
 import ./tree {
   Tree, covering_is_transitive, essential_all_the_way_down, lies_in, overlap_means_nesting,
@@ -186,18 +187,27 @@ pub proof fn paths_keep_the_rules(tree: Tree, placed: [Placed], target: Int, pla
 }
 
 // A file that has an essential name stays watched, so its watches are never promised as a saving,
-// whatever other names it has.
+// whatever other names it has. Nor are those on one that may have, unless the tree has a likely
+// name.
 pub proof fn essential_files_are_never_promised(
   tree: Tree,
   watches: [Watch],
+  maybe_essential: Set<FileId>,
   target: Int,
   placed: [Placed],
   plan: Plan,
 ) {
-  require placed == census.place(watches, tree.nodes), plan == propose(tree, placed, target)
+  require placed == census.place(watches, tree.nodes, maybe_essential),
+    plan == propose(tree, placed, target)
   claim every watch in placed {
     if any node in tree.nodes { node.file == watch.file and node.is_essential } {
       not is_excluded(tree, watch, plan.exclusions)
+    }
+  }
+
+  claim every watch in placed {
+    if maybe_essential.has(watch.file) and is_excluded(tree, watch, plan.exclusions) {
+      has_a_likely_name(watches, tree.nodes, watch.pid, watch.file)
     }
   }
 }

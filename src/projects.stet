@@ -143,6 +143,11 @@ pub fn Projects.moves_under(self, watches: [Watch]) -> List<Text> {
   )
 }
 
+// Returns the watched files that may have an essential name in a skipped folder.
+pub fn Projects.maybe_essential(self) -> Set<FileId> {
+  if @skipped.any(at => @tree.nodes[at].is_essential) { @partly_found() } else { Set() }
+}
+
 // Returns the watched files that have more hard links than the walk found.
 pub fn Projects.partly_found(self) -> Set<FileId> {
   var unfound = copy @hard_links, names = Set<(FileId, List<u8>)>()

@@ -155,6 +155,23 @@ test "a skipped folder puts its project's patterns in doubt just if it's essenti
     == Doubts { projects: if is_in_doubt { Set.of([1]) } else { Set() } }
 }
 
+test "a file may have an essential name just if one is skipped and a hard link is unfound" {
+  (skipped, other_name, is_doubtful): (Str, Path, Bool) = each(
+    ("app/a/b", "app/a/b/link.js", true),
+    ("app/a", "apple/link.js", true),  // Where it is can't be known.
+    ("app/a/b", "app/link.js", false),
+    ("app/other", "app/other/link.js", false),
+  )
+  io.make_folders("app/other")
+  file_details.make_hard_link("app/c/main.js", other_name)
+  file = id_of("app/c/main.js")
+
+  // A folder has several links too, but only one name.
+  watched = Set.of([file, id_of("app/c")])
+  found = walk(marks_of(["app"]), watched, marks_of(["app/a"]), skips: skips_of([skipped]))
+  expect found.maybe_essential() == if is_doubtful { Set.of([file]) } else { Set() }
+}
+
 test "the calls to the disk don't depend on what's in a skipped folder" {
   budget = 1000
   Fs.failing_calls = [budget]

@@ -67,7 +67,7 @@ pub fn Sample.of(sketches: [Sketch]) -> Sample {
     watches.grow_by(sketch.by_builder, Watch { pid: 2, number: 1, file })
   }
 
-  sample.placed = census.place(watches, sample.tree.nodes)
+  sample.placed = census.place(watches, sample.tree.nodes, Set())
   sample
 }
 
