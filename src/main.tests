@@ -282,6 +282,22 @@ test "an essential folder is refused if a link on the way to it can't be seen" w
   })
 }
 
+test "a hard-linked copy of such a link isn't spared" with scenarios {
+  with_machine(() => {
+    for folder in ["app/packages/ours", "copy/packages/ours"] { io.make_folders(path_of(folder)) }
+    add_watched_folders(["copy", "copy/node_modules", "copy/node_modules/x"])
+    file_details.make_symlink("../packages/ours", "app/node_modules/ours")
+    file_details.make_hard_link("app/node_modules/ours", "copy/node_modules/ours")
+    (exit_code, lines) = proposal("-p 7 -t 1 -e app/node_modules/ours app copy")
+    expect exit_code == 0 and lines.last() == "    2  /here/copy/node_modules"
+
+    // Nor does finding the copy count as finding the link.
+    file_details.chmod("app/node_modules", 0o100)
+    result = run_command("-p 7 -t 1 -e app/node_modules/ours app copy")
+    expect result.exit_code == 2 and result.stderr.contains("wasn't found in the project folders")
+  })
+}
+
 test "a file with an essential name isn't promised as a saving under another" with scenarios {
   with_machine(() => {
     add_editor_and_builder()
