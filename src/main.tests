@@ -552,6 +552,32 @@ test "on a drawn disk, no pattern matches what has to stay, by the path that was
   })
 }
 
+test "on a drawn disk, hard-linked copies of the links change nothing" (seed: u32) with scenarios {
+  var layout = Layout.draw(seed), rng = random.new(Int(seed) + 1)
+  layout.add_namesakes(edit rng)
+  if each(false, true) { layout.name_through_links(edit rng) }
+  words = layout.projects.map(project => project.text) + layout.marks.map(mark => "-e {mark.text}")
+  arguments = "{words.join(" ")} -p 7 -t 0 {each("", "--patterns")}"
+
+  // A copy may have its link's folder or its name, or the name of a pattern.
+  var copies = Map<Text, Text>()
+  for link in layout.entries.keys().filter(path => layout.entries[path] is :link(_)) {
+    (own_folder, some(own_name)) = link.cut_last('/') else panic("it begins with a slash")
+    for folder in rng.sample(layout.folders(), 2) + [Text(own_folder)] {
+      path = "{folder}/{[own_name, "a", "b"][rng.below(3)]}"
+      if not layout.entries.has(path) { copies[path] = link }
+    }
+  }
+
+  scenarios.run(main, autostart: false, () => {
+    layout.make()
+    add_process(7, "code", [watching(layout.folders().map(path_of))])
+    expected = run_command(arguments)
+    for path, link in copies { file_details.make_hard_link(path_of(link), path_of(path)) }
+    expect run_command(arguments) == expected
+  })
+}
+
 test "on a drawn disk, an exclusion frees all that it promises of a tool that watches one subtree" (
   seed: u32,
 ) with scenarios {
