@@ -76,7 +76,8 @@
   ours is a link, never proposes app/node_modules, though it may propose the folders in that.
 - A link inside an essential folder doesn't make its target essential.
 - Each symbolic link that an essential folder's path goes through is essential too, whether it was
-  typed or is in another link's target. A folder that the path only enters and leaves by `..` isn't.
+  typed or is in another link's target. A hard-linked copy of it isn't, and nor is a folder that the
+  path only enters and leaves by `..`.
 - An essential folder is refused unless it's found in a project folder, holds one, or is reached by
   a link in one. It's also refused if one of its links is in a part of a project that can't be read,
   or if it or one of its links is replaced during the walk.

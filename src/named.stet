@@ -10,9 +10,14 @@ import ./identity { FileId }
 // hide the very path that was marked. `route` is the path's bytes.
 pub data Mark { path: Path, route: List<u8>, folder: FileId, links: List<Link> }
 
+// A mark's folder, or one of its links. A link may have hard links, which lead elsewhere and aren't
+// marked, so it's known by its place too.
+pub data Part { file: FileId, place: Place? = none }
+pub data Place { folder: FileId, name: List<u8> }
+
 // `folder` is where the link itself is. `climbs` is how far above the link's target the path then
 // goes, by `..`.
-pub data Link { file: FileId, folder: Path, name: List<u8>, climbs: Size = 0 }
+pub data Link { id: Part, folder: Path, name: List<u8>, climbs: Size = 0 }
 
 // The way from the link's folder to the folder that holds all that the path reaches by the link.
 pub fn Link.exit(self) -> List<u8> { concat([@name, "/..".repeat(@climbs)]) }
@@ -34,10 +39,10 @@ pub fn Mark.of_project(given: Setting) -> Mark {
 // inode numbers may have gone to other files.
 pub fn Mark.is_unchanged(self) -> Bool {
   now = Mark.follow(@path, @route)
-  now.files() == @files()
+  now.parts() == @parts()
 }
 
-pub fn Mark.files(self) -> List<FileId> { @links.map(link => link.file) + [@folder] }
+pub fn Mark.parts(self) -> List<Part> { @links.map(link => link.id) + [Part { file: @folder }] }
 
 fn Mark.follow(path: Path, route: [u8]) -> Mark {
   metadata = file_details.metadata(path, follow: true) else fail io.error(path, :missing)
@@ -63,7 +68,10 @@ fn Mark.add_links(edit self, start: [u8], route: [u8]) {
       if @links.size == max_links { fail io.error(@path, :changed) }
       latest = @links.size
       depth = 0
-      @links.push(Link { file: FileId.of(metadata), folder: path_of(folder), name })
+      holder =
+        file_details.metadata(path_of(folder), follow: true) else fail io.error(@path, :changed)
+      id = Part { file: FileId.of(metadata), place: Place { folder: FileId.of(holder), name } }
+      @links.push(Link { id, folder: path_of(folder), name })
 
       // One such as /proc/PID/cwd jumps straight to its folder, and may not be read.
       if not io.is_within(path_of(folder), "/proc") {

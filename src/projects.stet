@@ -9,7 +9,7 @@ import unix { Metadata }
 import ./aliases { Aliases }
 import ./btrfs { Volume }
 import ./identity { FileId }
-import ./named { Mark }
+import ./named { Mark, Part, Place }
 import ./patterns { Doubts, Pattern }
 import ./plan
 import ./processes { Watch }
@@ -32,7 +32,7 @@ pub type Projects {
   hard_links: Map<FileId, Int> = Map(),  // how many each file in the tree has, if several
   change_times: List<FileTime> = [],     // for each node, as the walk came to it
   moved: Map<FileId, RealPath> = Map(),  // watched files that moved, each with what took it along
-  marks_seen: Set<FileId> = Set(),
+  marks_seen: Set<Part> = Set(),
   has_btrfs_watches: Bool,
   volumes: Map<Int, Volume?> = Map(),  // by the device that stat gives
 }
@@ -87,7 +87,7 @@ pub fn walk(
   marks = plain_marks + wildcards.flat_map(wildcard => wildcard.marks)
   tops = folders.map(folder => real_path(folder.path))
   projects = Set.of(tops)
-  marked = Set.of(marks.flat_map(mark => mark.files()))
+  marked = Set.of(marks.flat_map(mark => mark.parts())).keys().group_by(each => each.file)
   marked_paths = Set.of(marks.filter_map(mark => find_real_path(mark.path)))
   ways = ProjectWays.of(folders, tops)
 
@@ -234,18 +234,18 @@ fn is_accounted_for(
   mark: Mark,
   projects: Set<RealPath>,
   holding_a_project: Set<RealPath>,
-  seen: Set<FileId>,
+  seen: Set<Part>,
 ) -> Bool {
   for link in mark.links {
-    if not seen.has(link.file) and is_in_a_project(link.folder, projects) { return false }
+    if not seen.has(link.id) and is_in_a_project(link.folder, projects) { return false }
   }
 
-  if seen.has(mark.folder) { return true }
+  if seen.has(Part { file: mark.folder }) { return true }
   if is_in_a_project(mark.path, projects) { return false }
 
   // It isn't in a project, but it may hold one, or be reached by a link in one.
   (find_real_path(mark.path) is some(path) and holding_a_project.has(path))
-    or mark.links.any(link => seen.has(link.file))
+    or mark.links.any(link => seen.has(link.id))
 }
 
 fn is_in_a_project(path: Path, projects: Set<RealPath>) -> Bool {
@@ -258,7 +258,7 @@ fn Projects.add(
   folder: io.Folder,
   is_in_a_mark: Bool,
   watched: Set<FileId>,
-  marked: Set<FileId>,
+  marked: Map<FileId, List<Part>>,
   ways: ProjectWays,
   skips: Skips,
 ) {
@@ -269,12 +269,13 @@ fn Projects.add(
     parent: none,
     file: @identify(top_metadata, top, []),
     is_folder: true,
-    is_essential: @notice_mark(top_metadata, marked) or is_in_a_mark,
+    is_essential: @notice_mark(top_metadata, none, marked) or is_in_a_mark,
     leads_to_project: true,
   }
 
   // The folders that lead to the current entry, with one for each depth.
   var trail: List<Size> = [@record(top_node, top_metadata)]
+  var trail_files: List<FileId> = [FileId.of(top_metadata)]  // as stat gives them
   if skips.has(top, FileId.of(top_metadata)) { return @skip(trail[0]) }
 
   file_trees.walk_in(folder, entry => {
@@ -290,8 +291,15 @@ fn Projects.add(
       return :skip
     }
 
+    // A link that has just one place is known by its file, even where names may differ in case.
+    place: Place? = if kind is :link and metadata.links > 1 {
+      Place { folder: trail_files[entry.depth - 1], name: entry.name }
+    } else {
+      none
+    }
+
     file = @identify(metadata, top, entry.relative_path)
-    (is_folder, is_essential) = (kind is :folder, @notice_mark(metadata, marked))
+    (is_folder, is_essential) = (kind is :folder, @notice_mark(metadata, place, marked))
     is_named_link =
       kind is :link and (is_essential or ways.links.has(joined(top, entry.relative_path)))
     if is_folder or is_essential or is_named_link or watched.has(file) {
@@ -311,6 +319,8 @@ fn Projects.add(
       }
 
       trail.push(@record(node, metadata))
+      trail_files.truncate(entry.depth)
+      trail_files.push(FileId.of(metadata))
     }
 
     if is_folder and skips.has(joined(top, entry.relative_path), FileId.of(metadata)) {
@@ -353,11 +363,17 @@ fn Projects.identify(edit self, metadata: Metadata, top: [u8], below: [u8]) -> F
   FileId { ..file, device: volume.device, subvolume: volume.subvolume }
 }
 
-// Returns whether the file is marked, and if so remembers that it was seen.
-fn Projects.notice_mark(edit self, metadata: Metadata, marked: Set<FileId>) -> Bool {
-  file = FileId.of(metadata)
-  if marked.has(file) { @marks_seen.add(file) }
-  marked.has(file)
+// Returns whether the file is marked there, and if so remembers that it was seen.
+fn Projects.notice_mark(
+  edit self,
+  metadata: Metadata,
+  place: Place?,
+  marked: Map<FileId, List<Part>>,
+) -> Bool {
+  parts = marked.get(FileId.of(metadata)) else return false
+  here = parts.filter(each => place is none or each.place == place)
+  @marks_seen.extend(here)
+  not here.is_empty()
 }
 
 // A folder of any name may be hidden in what can't be read. That only matters if it's essential,

@@ -79,6 +79,13 @@ test "a link that a project folder was named through is found, though it isn't w
   expect found.tree.nodes[4].is_named_link
 }
 
+test "a marked link is found on a disk that ignores case" {
+  file_details.make_symlink("../../apple", "app/c/out")
+  Fs.ignores_case = true
+  found = walk(marks_of(["app"]), Set(), marks_of(["app/c/OUT"]))
+  expect found.paths().last() == "/here/app/c/out" and found.tree.nodes[4].is_essential
+}
+
 test "what can't be read puts a project's patterns in doubt just if it may hide essential folders" {
   (unreadable, mode, marked, is_in_doubt): (Str, Int, Str, Bool) = each(
     ("app/a", 0, "app/a", true),

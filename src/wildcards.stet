@@ -4,8 +4,7 @@ import glob
 import io
 import system { Setting }
 import unix { Metadata }
-import ./identity { FileId }
-import ./named { Mark }
+import ./named { Mark, Part }
 
 // `marks` has one for each folder that it matches.
 pub data Wildcard { pattern: Text, marks: List<Mark> }
@@ -51,8 +50,8 @@ pub fn Wildcard.confirm(self) {
   }
 }
 
-fn fingerprint(marks: [Mark]) -> List<(List<u8>, List<FileId>)> {
-  marks.map(mark => (copy mark.route, mark.files()))
+fn fingerprint(marks: [Mark]) -> List<(List<u8>, List<Part>)> {
+  marks.map(mark => (copy mark.route, mark.parts()))
 }
 
 fn exists_as_written(pattern: Str) -> Bool {
