@@ -87,7 +87,8 @@
   on the way to one, at any time from before the processes are read until the walk has ended.
 - A watched file that's renamed or moved during the walk gives the same warning as a folder. So does a
   skipped folder, if a watched file wasn't found or has a hard link that wasn't. A watch that has ended
-  gives none.
+  gives none. If a watched file wasn't found, there's a warning too if a folder keeps changing its name
+  too quickly to be looked into.
 - A rename that leaves a named folder missing when it's next looked up is refused, as a run afterwards
   would be. That's so for an essential folder, and a project folder that the walk hasn't come to.
 - A folder to skip is known by its real path and by its inode, as they were before the processes were

@@ -2,8 +2,8 @@
 // that have changed are listed again.
 part of projects
 
-// A folder that keeps changing its name may slip past one listing. So the changed folders are
-// listed this many times, or until that has come to this many entries.
+// A folder that keeps moving may slip past one listing. So the changed folders are listed this many
+// times. Once that has come to this many entries, only those that have never been seen whole are.
 const max_listings = 20
 const max_relisted = 10_000
 
@@ -29,7 +29,7 @@ fn Projects.find_moves(
   var review = @review(matters, routes, began)
   for at, node in @tree.nodes {
     if review.left_with[at] is some(outermost) and watched.has(node.file) {
-      _ = @moved.get_or_insert_by(node.file, () => @tree.path(outermost))
+      _ = @moved.get_or_insert_by(node.file, () => shown(@tree.path(outermost)))
     }
   }
 
@@ -39,13 +39,14 @@ fn Projects.find_moves(
     if review.left_with[at] is some(outermost) { review.moved_skip = @tree.path(outermost) }
   }
 
-  for _ in 0..max_listings {
-    for at, path in copy review.changed { @list_again(edit review, at, path, sought, skips) }
-    if review.entries_listed >= max_relisted or not @moved.is_empty() { break }
-  }
+  restless = @search(edit review, sought, skips)
 
+  // There's no telling what's in these.
   if review.moved_skip is some(path) {
-    for file in sought { _ = @moved.get_or_insert(file, path) }
+    for file in sought { _ = @moved.get_or_insert(file, shown(path)) }
+  } else if @moved.is_empty() and restless is some(at) {
+    subject = "a folder in {shown(@tree.path(at))}"
+    for file in sought { @moved[file] = subject }
   }
 
   // What can't be read may have been met several times.
@@ -125,7 +126,36 @@ fn is_recent(time: FileTime, began: Moment) -> Bool {
   time >= FileTime.of(began - step - 20ms)
 }
 
-// Looks for the `sought` files and the skipped folders among all that's new in a folder.
+// Lists the changed folders again. Returns one that was never seen whole, if there is one.
+fn Projects.search(edit self, edit review: Review, sought: Set<FileId>, skips: Skips) -> Size? {
+  changed = copy review.changed
+  var restless = Set.of(changed.keys())
+  for _ in 0..max_listings {
+    for at, path in changed {
+      if review.entries_listed >= max_relisted and not restless.has(at) { continue }
+      is_whole = @list_again(edit review, at, path, sought, skips) catch e {
+        Node { parent, file, .. } = @tree.nodes[at]
+        if not is_gone(e.reason) {
+          @warn(@tree.path(at), e.reason)
+        } else if parent is some(above) and review.stayed.swap_remove((above, file)) {
+          // It hasn't stayed after all, so it has to be found in the folder above.
+          restless.add(above)
+        }
+
+        true
+      }
+
+      if is_whole { _ = restless.swap_remove(at) }
+    }
+
+    if not @moved.is_empty() { break }
+  }
+
+  restless.keys().first()
+}
+
+// Looks for the `sought` files and the skipped folders among all that's new in a folder. Returns
+// false if a folder in it got away between being listed and being looked at.
 fn Projects.list_again(
   edit self,
   edit review: Review,
@@ -133,42 +163,54 @@ fn Projects.list_again(
   path: [u8],
   sought: Set<FileId>,
   skips: Skips,
-) {
-  top = @tree.path(at)
-  folder = open_folder(path) catch e { return @warn_unless_gone(top, e.reason) }
+) -> Bool {
+  (top, began) = (@tree.path(at), Clock.now())
+  folder = open_folder(path)
+  at_first = count_subfolders(folder)
+  var subfolders = 0
   file_trees.walk_in(folder, entry => {
-    if entry.event is :failed(reason) {
-      @warn_unless_gone(joined(top, entry.relative_path), reason)
+    if entry.depth == 1 and entry.event is :leaving(..) { subfolders += 1 }
+    if entry.event is :failed(reason) and not is_gone(reason) {
+      @warn(joined(top, entry.relative_path), reason)
+      if entry.depth == 1 { subfolders += 1 }
     }
 
     if entry.event is not :found(kind) { return :skip }
 
     review.entries_listed += 1
     metadata = (file_trees.metadata_of(entry) else return :skip) catch e {
-      @warn_unless_gone(joined(top, entry.relative_path), e.reason)
+      if not is_gone(e.reason) { @warn(joined(top, entry.relative_path), e.reason) }
       return :skip
     }
 
     file = @identify(metadata, top, entry.relative_path)
-    if entry.depth == 1 and review.stayed.has((at, file)) { return :skip }
+    if entry.depth == 1 and review.stayed.has((at, file)) {
+      if kind is :folder { subfolders += 1 }
+      return :skip
+    }
 
     arrival = joined(top, entry.relative_path.cut('/').0)
-    if sought.has(file) { _ = @moved.get_or_insert(file, arrival) }
+    if sought.has(file) { _ = @moved.get_or_insert(file, shown(arrival)) }
     if kind is :folder and skips.has(joined(top, entry.relative_path), FileId.of(metadata)) {
       if review.moved_skip is none { review.moved_skip = arrival }
       return :skip
     }
 
     :enter
-  }) catch e {
-    @warn_unless_gone(top, e.reason)
-  }
+  })
+
+  subfolders >= min(at_first, count_subfolders(folder))
+    or not is_recent(file_details.metadata_of(folder).changed, began)
+}
+
+// On most file systems, a folder has two links, and one more for each folder in it. This asks
+// twice, since ext4 has one too few for an instant during a rename.
+fn count_subfolders(folder: io.Folder) -> Int {
+  max(file_details.metadata_of(folder).links, file_details.metadata_of(folder).links) - 2
 }
 
 // What's changing may well be removed or replaced as it's listed.
-fn Projects.warn_unless_gone(edit self, path: [u8], reason: system.FsError) {
-  if reason is not :missing | :not_folder | :link | :busy { @warn(path, reason) }
-}
+fn is_gone(reason: system.FsError) -> Bool { reason is :missing | :not_folder | :link | :busy }
 
 // The kernel takes no path that's much longer.
 const max_path = 4000

@@ -31,7 +31,7 @@ pub type Projects {
   unread_essentials: Set<RealPath> = Set(),
   hard_links: Map<FileId, Int> = Map(),  // how many each file in the tree has, if several
   change_times: List<FileTime> = [],     // for each node, as the walk came to it
-  moved: Map<FileId, RealPath> = Map(),  // watched files that moved, each with what took it along
+  moved: Map<FileId, Text> = Map(),      // for each watched file that may have moved, what did
   marks_seen: Set<Part> = Set(),
   has_btrfs_watches: Bool,
   volumes: Map<Int, Volume?> = Map(),  // by the device that stat gives
@@ -133,13 +133,13 @@ pub fn walk(
 // Returns a warning for each thing that was moved with any of these watches on or beneath it. A
 // watch that has ended may have lost its inode number to another file, so it mustn't be among them.
 pub fn Projects.moves_under(self, watches: [Watch]) -> List<Text> {
-  var paths = Set<RealPath>()
+  var subjects = Set<Text>()
   for watch in watches {
-    if not watch.is_new and @moved.get(watch.file) is some(path) { paths.add(path) }
+    if not watch.is_new and @moved.get(watch.file) is some(subject) { subjects.add(subject) }
   }
 
-  paths.keys().map(
-    path => "{shown(path)} was renamed or moved during the walk, so the report may be wrong: run again"
+  subjects.keys().map(
+    subject => "{subject} was renamed or moved during the walk, so the report may be wrong: run again"
   )
 }
 

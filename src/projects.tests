@@ -245,3 +245,10 @@ test "the calls to the disk grow no faster than the folders and marks that are n
   found = walk(folders, Set(), marks)
   expect found.warnings.is_empty() and not Fs.failing_calls.is_empty()
 }
+
+test "a folder's time isn't trusted if the disk's clock may not have moved on since" {
+  began = Moment.from_ms(100_500)
+  for (ms, is_trusted) in [(100_490, false), (100_400, true), (99_000, false), (98_000, true)] {
+    expect is_recent(FileTime.of(Moment.from_ms(ms)), began) != is_trusted
+  }
+}

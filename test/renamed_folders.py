@@ -4,6 +4,7 @@ import os
 import select
 import signal
 import subprocess
+import threading
 
 from watching import expect, libc, run, watch
 
@@ -81,6 +82,26 @@ expect(
     report[-4:],
     ["Excluding 1 folder saves 2 watches and leaves 1.", "", "SAVES  EXCLUDE", f"    2  {app}/dist"],
 )
+
+# A folder that keeps changing its name can slip past the walk, and past a second listing too.
+os.makedirs("restless/one/x")
+command = [os.environ["PROGRAM"], "-p", str(hold(["restless/one/x"])), "-t", "0", "restless"]
+is_done = threading.Event()
+
+
+def keep_renaming():
+    while not is_done.is_set():
+        os.rename("restless/one", "restless/other")
+        os.rename("restless/other", "restless/one")
+
+
+renamer = threading.Thread(target=keep_renaming, daemon=True)
+renamer.start()
+results = [subprocess.run(command, capture_output=True, text=True) for _ in range(30)]
+is_done.set()
+renamer.join()
+for result in results:
+    assert result.returncode == 3 or "saves 1 watch and leaves 0." in result.stdout, result
 
 # Folders whose paths are too long for the kernel haven't moved.
 os.mkdir("deep")
