@@ -1,14 +1,9 @@
 # Notes
 
 ## Open questions about the spec
-- **What if an essential folder, or a link on the way to it, lies in a skipped folder?** It's refused,
-  like any other that the walk doesn't find. The message names the skipped folder.
-- **May there be patterns if a skipped folder is essential, or lies in one that is?** Not in that
-  project, since any pattern might match a folder in there, against rule 4. The report doesn't say
-  why it has none.
-- **Does `--skip` keep an `-e` pattern out of a folder?** No, only the walk, or a match in there could
-  be covered, against rule 4. So `-e 'app/*/*' --skip app/data` still lists app/data, and
-  `-e 'app/*/src'` is still refused if app/data can't be searched.
+- **Should there be a caution if a skipped folder hides only a name, and no watch is unresolved?** A
+  watched file may have one name in a skipped folder, and another where nothing may be excluded. The
+  ticket's sentence doesn't apply then, but rule 10 does, so the report adds a line of its own.
 
 ## Rules that must always hold
 1. Every watch that's held after the walk is counted once, under a path or as unresolved.
@@ -89,12 +84,15 @@
   skipped folder, if a watched file wasn't found or has a hard link that wasn't. A watch that has ended
   gives none. If a watched file wasn't found, there's a warning too if a folder keeps changing its name
   too quickly to be looked into.
-- A rename that leaves a named folder missing when it's next looked up is refused, as a run afterwards
-  would be. That's so for an essential folder, and a project folder that the walk hasn't come to.
+- If a rename during the walk leaves an essential folder missing, or a project folder that the walk
+  hasn't come to, the run is refused, as one afterwards would be.
 - A folder to skip is known by its real path and by its inode, as they were before the processes were
   read. So it's still skipped if it's renamed or made again, and under each name that a bind mount
   gives it, with a line for each.
 - A folder to skip is refused if it can't be looked up, even if it lies in another skipped one.
+- If an essential folder is refused for lying in a skipped one, the message names the skipped folder.
+- `-e 'app/*/*' --skip app/data` still lists app/data, and `-e 'app/*/src'` is still refused if app/data
+  can't be searched.
 - A project folder may be skipped, or lie in a skipped folder, if it's below another project folder.
   It isn't walked then, and it's still never covered.
 - A name in a skipped folder doesn't count among a file's names. So a watch on a file that has a hard

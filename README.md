@@ -52,6 +52,12 @@ The processes are read before the walk and after it, and the report shows them a
 afterwards. A watch that began in between is unresolved, since its path can't be trusted, so run
 again once the tools are idle. One that ended is left out, and so is a tool that exited.
 
+The folders are looked at again after the walk too. If one that has a watch on it or beneath it was
+renamed or moved meanwhile, there's a warning, so run again. Unwatched files that come and go give
+none. This check can miss a folder that's moved once more while it runs. It also goes by the times
+that the disk keeps for its folders, so it can miss a move on a disk whose times are coarse and
+behind this machine's clock, or cached, as over a network. A move after the check isn't seen.
+
 | Option | Meaning |
 |-|-|
 | `-p`, `--pid PIDS` | The processes, with commas between them. It can be repeated. |
@@ -63,8 +69,8 @@ again once the tools are idle. One that ended is left out, and so is a tool that
 | `--list` | In place of the report, print a line for each watch: its process, a tab and its path. |
 
 It exits with 0 if the target is met or can be, 1 if it can't, and 2 if there's no report. If it
-warned that something couldn't be read or told apart, or that watches began or ended while it ran,
-it exits with 3, whatever the target.
+warned that something couldn't be read or told apart, that watches began or ended while it ran, or
+that something was moved, it exits with 3, whatever the target.
 
 ## Skipping a folder
 
@@ -78,7 +84,15 @@ Skipped /home/ann/app/data, so any watches in it are unresolved.
 
 The folder itself is still found. A watch on it is counted there, and it may be proposed. A watch on
 something that's only inside it is unresolved, so it counts against the target and is never promised
-as a saving.
+as a saving. So if the target is missed and any watch is unresolved, the report doesn't call it out
+of reach:
+
+```text
+The target is missed by 4, but unresolved watches may be in a skipped folder. Run again without --skip.
+```
+
+If none is unresolved, it still says to run again if hard links in a skipped folder might make up
+the difference.
 
 The folder may be spelled in any way, even through a link, and `*` isn't special. It's refused if
 it's missing, isn't a folder, or isn't below a project folder once links are resolved.
@@ -87,6 +101,13 @@ An essential folder is refused if it, or a link on the way to it, lies in a skip
 skip a folder that is or lies in an essential one, but `--patterns` then offers no pattern in that
 project, since any might match a folder in there. Only the walk skips: an `-e` pattern still looks
 wherever its `*` leads.
+
+A skipped folder that is or lies in an essential one may also hide a file's essential name. A watch
+on a file with more hard links than the walk found is then unresolved, unless one of the names that
+were found is essential, or directly in a folder which the same process watches. That can be wrong
+either way. The unfound link may be anywhere, as in a package store, so a real saving may be passed
+over. And if the process does watch the folder of another name, the watch is promised there, though
+it stays for the essential one.
 
 ## Patterns
 
@@ -118,6 +139,13 @@ may have the name. If something unreadable or skipped leaves that in doubt, ther
 project folder's own path is printed as it is, so escape any character in it that your tool takes as
 special.
 
+What's behind a link that you named any folder through counts as lying at that link too. So if
+app/node_modules/ours is a link to a package beside app, `-e app/node_modules/ours/dist` rules out
+`app/**/dist/**`. If an essential folder there wasn't walked, the link's project gets no patterns at
+all. Give the package as another project folder to get the harmless ones back. Other links aren't
+followed, even in an essential folder, so a pattern may match what's behind one of those. Nor is a
+watch behind a link counted in what a pattern saves.
+
 Each line is the one that saves the most watches not yet saved. Lines may overlap in part, so SAVES
 is what a line adds to those above it. This needn't be the shortest possible list with patterns. But
 if the list without `--patterns` is shorter, you get that one.
@@ -129,19 +157,19 @@ walk found. Reading the watches, building and marking the tree, and printing the
 tested. That limits every rule below:
 - The tree has nothing from inside a folder that's skipped or can't be read, and may lack one that's
   renamed during the walk. Watches there are unresolved, and no exclusion is taken to save them. So a
-  target that's called out of reach may not be.
-- The tree has only real paths, and none that goes through a link. So if you name a folder through a
-  link that leads out of its project, a pattern may still match the path that you typed. That's a
-  known bug, which REVIEWS.md describes.
+  target that's missed may be within reach. That you're then cautioned is only tested.
+- The tree has only real paths, and none that goes through a link. That no pattern matches a folder
+  by the path that you typed is only tested.
 - A file with several names is counted under one of those in the tree, and that's a guess. So an
   exclusion may free fewer watches than it promises.
 
 **Proved,** for any watches and any tree:
-- Each watch is counted once, under a file with its device and inode. It's unresolved only if the tree
-  has no such file, or the watch was found to have begun during the run. Device numbers are decoded
-  exactly.
-- A watch on a file with several names goes under the one that the rule above chooses. If the tree
-  has an essential name for the file, its watches are never promised as a saving.
+- Each watch is counted once, under a file with its device and inode. It's unresolved just if the tree
+  has no such file, the watch was found to have begun during the run, or the rule for a hidden
+  essential name says so. Finding the files that may have such a name is only tested. Device numbers
+  are decoded exactly.
+- If a file has several names, a watch that's resolved goes under the one that the rule chooses. If
+  the tree has an essential name for the file, its watches are never promised as a saving.
 - No exclusion or pattern covers what the tree has as essential, as a project folder or as on the way
   to one. None reaches into an essential folder.
 - Without `--patterns`:
@@ -159,8 +187,8 @@ tested. That limits every rule below:
   - Each line saves something, and matches a folder that the other lines don't cover.
   - The list is never longer than the one without `--patterns`, and meets the target just when that does.
   - No pattern has the name of a link in its project that you named a folder through, or is one that
-    something unreadable or skipped leaves in doubt. Finding those links and doubts, and passing them
-    on, are only tested.
+    something unreadable, skipped or behind such a link leaves in doubt. Finding those links and
+    doubts, and passing them on, are only tested.
 
 **Proved of single steps:**
 - Two descriptors are taken for one inotify instance, or for two, only on the kernel's word, unless
@@ -175,9 +203,9 @@ tested. That limits every rule below:
 - No process is read until the folders to skip have been checked. The step that records a skipped
   folder also rules out its project's patterns if that folder is essential. Which folders are accepted
   and skipped, and that the walk stays out of them, are only tested.
-- If reading /proc or the walk gave a warning, the run doesn't count as complete. The step that prints
-  a report with `--target` answers "met" just when the exclusions meet it. That each failure gives a
-  warning, and turning those answers into exit codes, are only tested.
+- If reading /proc, the walk or the check for moves gave a warning, the run doesn't count as
+  complete. The step that prints a report with `--target` answers "met" just when the exclusions meet
+  it. That each failure gives a warning, and turning those answers into exit codes, are only tested.
 
 **Checked when it's built:** the Stet code may only read files, and may not run programs or use the
 network.
@@ -194,21 +222,28 @@ network.
   whose new file has the old one's inode and watch numbers. A descriptor that's closed before it has
   been read is skipped, so an instance that moves to a new one every few milliseconds can be missed
   with no warning.
+- Moves during the walk. A drawn folder or file is moved at a drawn step, on a simulated disk. A script
+  renames real folders in the middle of the walk, and one without pause. By hand, a folder that was
+  moved between two others without pause was missed, with no warning, in about 2 runs of 100. The
+  check added up to a quarter to the time for 300,000 unwatched folders.
 - Walking the folders, and finding the essential ones, the project folders that lie in others, and
   the links that lead to either. Drawn disks with chains of links, `..`, hard links, overlapping
-  project folders and several marks are run through the whole program. The scripts in test/ try
+  project folders and several marks are run through the whole program, and hard-linked copies of their
+  links are checked to change nothing. The scripts in test/ try
   fixed cases and a large project with real watches. By hand, 206,000 watches on 137,000 paths took
   1.5 to 3 s, depending on the machine. An instance is read through each process that holds it, so
   41 processes that shared 60,000 watches took 11 s.
 - What an essential pattern matches, against a plain search of drawn disks, and its refusals, with
   its matches changed at each step of a run.
 - The whole list with `--patterns`, and the "No pattern for" lines, against a plain model on drawn
-  trees and disks. Unreadable folders have only been tried on a simulated disk. A script tries both
-  kinds of pattern on 2,000 packages with real watches. By hand, with 200,000 watches, that took
-  2.5 s, about as long as a plain run.
+  trees and disks, where each pattern is also matched against the paths as they were typed.
+  Unreadable folders have only been tried on a simulated disk. A script tries both kinds of pattern
+  on 2,000 packages with real watches. By hand, with 200,000 watches, that took 2.5 s, about as long
+  as a plain run.
 - `--skip`: its refusals, its lines, the paths and the exclusions, against a plain model on drawn
-  disks. A script has the real kernel confirm that a skipped folder is never opened. By hand, with
-  50,000 watches, skipping a million files took a run from 2.8 s to 0.7 s.
+  disks, where its cautions are also checked against a run without it. A script has the real kernel
+  confirm that a skipped folder is never opened. By hand, with 50,000 watches, skipping a million
+  files took a run from 2.8 s to 0.7 s.
 - That a failed read is reported, by failing each of one run's calls to a simulated disk in turn,
   and by refusing each of its file handles.
 - Which folder wins a tie, the default target, the totals for subtrees, and the printing of every
