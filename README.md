@@ -228,11 +228,11 @@ network.
   check added up to a quarter to the time for 300,000 unwatched folders.
 - Walking the folders, and finding the essential ones, the project folders that lie in others, and
   the links that lead to either. Drawn disks with chains of links, `..`, hard links, overlapping
-  project folders and several marks are run through the whole program, and hard-linked copies of their
-  links are checked to change nothing. The scripts in test/ try
-  fixed cases and a large project with real watches. By hand, 206,000 watches on 137,000 paths took
-  1.5 to 3 s, depending on the machine. An instance is read through each process that holds it, so
-  41 processes that shared 60,000 watches took 11 s.
+  project folders and several marks are run through the whole program, and hard-linked copies of
+  their links are checked to change nothing. The scripts in test/ try fixed cases and a large project
+  with real watches. By hand, 206,000 watches on 137,000 paths took 1.5 to 3 s, depending on the
+  machine. An instance is read through each process that holds it, so 41 processes that shared 60,000
+  watches took 11 s.
 - What an essential pattern matches, against a plain search of drawn disks, and its refusals, with
   its matches changed at each step of a run.
 - The whole list with `--patterns`, and the "No pattern for" lines, against a plain model on drawn
