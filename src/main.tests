@@ -1720,9 +1720,7 @@ test "there's none for unwatched files and folders that come and go" with scenar
   })
 }
 
-test "whatever is moved during the walk, the answer is the one for afterwards or there's a warning" (
-  seed: u32,
-) with scenarios {
+fn try_a_drawn_move(seed: u32) {
   var rng = random.new(Int(seed)), folders: List<Text> = ["app", "lib", "outside"]
   for at in 0..8 {
     folders.push("{folders[rng.below(folders.size)]}/{rng.below(10)}-{at}")
@@ -1760,11 +1758,26 @@ test "whatever is moved during the walk, the answer is the one for afterwards or
     if result != run_command(arguments) {
       if watched.any(path => is_within(path, from)) {
         expect result.exit_code == 3 and result.stderr != ""
+      } else if is_replaced and result.exit_code == 3 {
+        // The walk can't read a folder that's replaced just as it's opened, and says so.
+        expect result.stdout == before.stdout
+        expect result.stderr == "watch-budget: couldn't look at \"/here/{from}\": it's busy\n"
       } else {
         expect result == before
       }
     }
   })
+}
+
+test "whatever is moved during the walk, the answer is the one for afterwards or there's a warning" (
+  seed: u32,
+) with scenarios {
+  try_a_drawn_move(seed)
+}
+
+test "even an unwatched folder gives a warning if it's replaced just as it's opened"
+    with scenarios {
+  try_a_drawn_move(2279803290)
 }
 
 // This disk never reuses an inode number. To the program, a rename that ends the file's watches
