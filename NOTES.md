@@ -1,26 +1,19 @@
 # Notes
 
-## Open questions about the spec
-- **Should there be a caution if a skipped folder hides only a name, and no watch is unresolved?** A
-  watched file may have one name in a skipped folder, and another where nothing may be excluded. The
-  ticket's sentence doesn't apply then, but rule 10 does, so the report adds a line of its own.
-
 ## Rules that must always hold
 1. Every watch that's held after the walk is counted once, under a path or as unresolved.
 2. A watch is never put under a path that isn't the file it's on.
 3. No exclusion that I'm offered lies wholly inside the others. Only a pattern may overlap another.
-4. No exclusion covers a folder that I named, as a project or as essential, however I spelled it.
-   No pattern matches one, or anything that covers one or lies in an essential folder, by its real
-   path or by the path that I typed.
+4. No exclusion covers a folder that I named, as a project or as essential, however I spelled it, and
+   none lies in an essential folder. That goes for all that a pattern matches too, by its real path
+   or by the path that I typed.
 5. The savings that I'm promised add up to the watches that were seen beneath the exclusions, each
    counted once.
-6. If excluding folders can reach my target, I'm offered as few as will do it. If it can't, I'm told.
-   `--patterns` never gives me a longer list, or misses a target that's reached without it.
+6. If excluding folders can reach my target, I'm offered as few as will do it. If it can't, I'm told,
+   but never without a caution if that's only because a folder was skipped or renamed. `--patterns`
+   never gives me a longer list, or misses a target that's reached without it.
 7. If something couldn't be read, I'm told, unless I skipped it. Nothing on my machine is changed.
 8. The walk lists nothing in a folder that I skip, so its size doesn't slow the run.
-9. Without `--skip`, every report is as it was before there was such an option.
-10. I'm never told, without a caution, that a target which can be met is out of reach because a folder
-    was skipped or renamed.
 
 ## Other rules that a user would notice
 - Only inotify watches count. Marks made with fanotify have a limit of their own. An instance with no
@@ -66,7 +59,6 @@
 - When one of a file's names is chosen, a process watches a folder if any instance that it holds
   does, even one that's counted under another process. A watch that began during the run doesn't
   count.
-- No exclusion lies inside an essential folder.
 - A link that a project folder was named through is spared. So `app app/node_modules/ours`, where
   ours is a link, never proposes app/node_modules, though it may propose the folders in that.
 - A link inside an essential folder doesn't make its target essential.
@@ -98,5 +90,7 @@
 - A name in a skipped folder doesn't count among a file's names. So a watch on a file that has a hard
   link outside goes under that one, unless README.md's rule for essential folders leaves it unresolved.
   That rule holds in every project, whichever has the skipped folder.
+- If the target is missed and no watch is unresolved, there's still a caution to run again without
+  `--skip` if enough of the watches that can't be saved are on files that may have a skipped name.
 - Paths are printed in full, with links resolved. One that has a control character or isn't UTF-8 is
   quoted as `$'…'`.
