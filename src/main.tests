@@ -1335,9 +1335,24 @@ test "whichever call to the disk fails, a skipped folder isn't entered" with sce
   })
 }
 
-test "--help describes --skip" with scenarios {
+test "--help describes every option" with scenarios {
+  expected = """
+    usage: watch-budget [options] FOLDER...
+    Shows which paths the file watches of some processes are on, and which folders to exclude.
+      FOLDER                  the project folders
+      -p, --pid PIDS          the processes to look at, with commas between them (can be repeated)
+      -t, --target N          the most watches that may remain, or else 80% of the kernel's limit (at least 0)
+      -e, --essential FOLDER  a folder that has to stay watched, with * for any part of a name (can be repeated)
+      --skip FOLDER           a folder that isn't walked, so watches in it are unresolved (can be repeated)
+      --patterns              propose patterns too, such as app/**/dist/**
+      --depth N               how many levels of subfolders to show (at least 0) (2 by default)
+      --top N                 how many subfolders to show for each folder (at least 0) (10 by default)
+      --list                  print each watch's process and path in place of the report
+      -h, --help
+
+    """
   with_machine(() => {
-    expect run_command("--help").stdout.contains("--skip FOLDER")
+    expect run_command("--help") == CommandResult { stdout: expected }
   })
 }
 
@@ -2348,6 +2363,22 @@ test "refusals name their cause, with skips and patterns together" with scenario
       ("--skip app/db -e 'app/*/lib'", "app/*/lib"),
     ] {
       result = run_command("-p 2147483647 {arguments} app")
+      expect result.exit_code == 2 and result.stdout == "" and result.stderr.contains(cause)
+    }
+  })
+}
+
+test "of several mistakes, the one that's checked first is named" with scenarios {
+  scenarios.run(main, autostart: false, () => {
+    for path in ["app/src/main.js", "app/data/rows.csv"] { write_file(path, "") }
+    for (arguments, cause) in [
+      ("-p 0 app", "--pid"),
+      ("-p 2147483647 --depth -1 app", "--depth"),
+      ("-p 2147483647 -e 'app/*/lib' --skip app/gone app", "app/gone"),
+      ("-p 2147483647 -e app/gone app nowhere", "running"),
+      ("-p 2147483647 --skip app/data app nowhere", "nowhere"),
+    ] {
+      result = run_command(arguments)
       expect result.exit_code == 2 and result.stdout == "" and result.stderr.contains(cause)
     }
   })
