@@ -2,7 +2,7 @@
 // of the link's project may match it.
 import ./named { Link }
 import ./patterns { Pattern }
-import ./real_paths { RealPath, find_real_path, joined, lineage, name_of }
+import ./real_paths { RealPath, as_path, find_real_path, joined, lineage, name_of }
 
 // A path in the outermost project folder `project`, which goes through such a link.
 pub data Alias { project: Size, path: List<u8> }
@@ -22,11 +22,12 @@ pub type Aliases {
 pub fn Aliases.of(links: [Link], walked: Map<RealPath, Size>) -> Aliases {
   var aliases = Aliases {}, exits_below = Map<RealPath, Set<List<u8>>>()
   for link in links {
-    folder = find_real_path(link.folder) else continue
-    aliases.links.add(joined(folder, link.name))
-    for above in lineage(folder) {
-      exits_below.get_or_insert(above, Set()).add(joined(folder, link.exit()))
-    }
+    path = link.real_path() else continue
+    aliases.links.add(path)
+
+    // This leads to the folder that holds all that the named path reaches by the link.
+    exit = concat([path, "/..".repeat(link.climbs)])
+    for above in lineage(path)[1..] { exits_below.get_or_insert(above, Set()).add(exit) }
   }
 
   for top, project in walked {
@@ -34,7 +35,7 @@ pub fn Aliases.of(links: [Link], walked: Map<RealPath, Size>) -> Aliases {
     var pending: List<(RealPath, List<u8>)> = [(top, top)], reached = Set<RealPath>()
     while pending.pop() is some((folder, path)) {
       for exit in exits_below.get(folder) else continue {
-        target = find_real_path(named.path_of(exit)) else {
+        target = find_real_path(as_path(exit)) else {
           aliases.lost.add(project)
           continue
         }

@@ -3,7 +3,7 @@ import cli
 import io
 import system
 import ./census { Placed }
-import ./named { Mark }
+import ./named { NamedFolder }
 import ./patterns
 import ./plan
 import ./processes { Pid, Process }
@@ -95,8 +95,8 @@ fn run(options: Options) -> Outcome {
   if first.processes.is_empty() { return :failed }
 
   watched = Set.of(first.watches.map(watch => watch.file))
-  marks = plain_paths.map(folder => Mark.of(folder.setting()))
-  folders = options.folders.map(folder => Mark.of_project(folder.setting()))
+  marks = plain_paths.map(folder => NamedFolder.of(folder.path()))
+  folders = options.folders.map(folder => NamedFolder.of_project(folder.path()))
   found = projects.walk(folders, watched, marks, wildcards, to_skip)
   for warning in found.warnings { complain(warning) }
 

@@ -115,7 +115,7 @@ fn Projects.look_again(edit self, edit finder: Finder, at: Size, path: [u8]) -> 
   metadata = try finder.look_up(path)
   if @identify(metadata, path, []) != @tree.nodes[at].file { return none }
   is_top = @tree.nodes[at].parent is none
-  if is_top and find_real_path(named.path_of(path)) != @tree.nodes[at].name { return none }
+  if is_top and find_real_path(as_path(path)) != @tree.nodes[at].name { return none }
   metadata
 }
 
@@ -219,9 +219,7 @@ const max_path = 4000
 type Finder { folder: io.Folder? = none, path: List<u8> = [] }
 
 fn Finder.look_up(edit self, path: [u8]) -> Metadata? {
-  if path.size <= max_path {
-    return file_details.metadata(named.path_of(path), follow: false)
-  }
+  if path.size <= max_path { return file_details.metadata(as_path(path), follow: false) }
 
   above = path.cut_last('/').0
   folder = match (@folder.take(), above.strip_prefix(concat([@path, "/"]))) {
@@ -236,8 +234,7 @@ fn Finder.look_up(edit self, path: [u8]) -> Metadata? {
 }
 
 fn open_folder(path: [u8]) -> io.Folder {
-  if path.size <= max_path { return io.Folder.open_to_read(named.path_of(path)) }
+  if path.size <= max_path { return io.Folder.open_to_read(as_path(path)) }
   start = path[..max_path].cut_last('/').0
-  io.Folder.open_to_read(named.path_of(start))
-    .subfolder(system.decode_file_name(path[start.size + 1..]))
+  io.Folder.open_to_read(as_path(start)).subfolder(system.decode_file_name(path[start.size + 1..]))
 }

@@ -2,80 +2,83 @@
 // and not by how they were spelled.
 import file_details
 import io
-import system { Setting }
 import ./identity { FileId }
+import ./real_paths { RealPath, as_path, bytes_of, find_real_path, joined }
 
-// `links` are all the symbolic links that the path goes through, including those in other links'
-// targets. In node_modules/ours, where ours is a link to a workspace, excluding node_modules would
-// hide the very path that was marked. `route` is the path's bytes.
-pub data Mark { path: Path, route: List<u8>, folder: FileId, links: List<Link> }
+// `path` is as it was typed. `links` are all the symbolic links that it goes through, including
+// those in other links' targets. In node_modules/ours, where ours is a link to a workspace,
+// excluding node_modules would hide the very path that was named.
+pub data NamedFolder { path: Path, file: FileId, links: List<Link> }
 
-// A mark's folder, or one of its links. A link may have hard links, which lead elsewhere and aren't
-// marked, so it's known by its place too.
-pub data Part { file: FileId, place: Place? = none }
-pub data Place { folder: FileId, name: List<u8> }
+// A file that a named path depends on: one of its links, or the folder that it ends at. A link may
+// have hard-linked copies, which lead elsewhere, so it's known by its entry too.
+pub data Waypoint { file: FileId, entry: FolderEntry? = none }
+
+// One name in one folder.
+pub data FolderEntry { folder: FileId, name: List<u8> }
 
 // `folder` is where the link itself is. `climbs` is how far above the link's target the path then
 // goes, by `..`.
-pub data Link { id: Part, folder: Path, name: List<u8>, climbs: Size = 0 }
+pub data Link { id: Waypoint, folder: Path, name: List<u8>, climbs: Size = 0 }
 
-// The way from the link's folder to the folder that holds all that the path reaches by the link.
-pub fn Link.exit(self) -> List<u8> { concat([@name, "/..".repeat(@climbs)]) }
+// Returns where the link itself is, and not where it leads.
+pub fn Link.real_path(self) -> RealPath? { joined(try find_real_path(@folder), @name) }
 
 // Linux follows no more than this for one path, so only links that change as they're read reach it.
 const max_links = 40
 
-pub fn Mark.of(given: Setting) -> Mark { Mark.follow("{given}", given.exact_bytes()) }
+pub fn NamedFolder.of(path: Path) -> NamedFolder {
+  var named = NamedFolder { path, file: folder_id(path), links: [] }
+  named.add_links(".", bytes_of(path))
+  named
+}
 
-pub fn Mark.of_route(route: [u8]) -> Mark { Mark.follow(path_of(route), route) }
-
-pub fn Mark.of_project(given: Setting) -> Mark {
+pub fn NamedFolder.of_project(path: Path) -> NamedFolder {
   // If the path goes through a file, this says so, where `of` only says that it's missing.
-  _ = io.real_path("{given}")
-  Mark.of(given)
+  _ = io.real_path(path)
+  NamedFolder.of(path)
+}
+
+// Fails unless the path leads to a folder.
+pub fn folder_id(path: Path) -> FileId {
+  metadata = file_details.metadata(path, follow: true) else fail io.error(path, :missing)
+  if metadata.kind is not :folder { fail io.error(path, :not_folder) }
+  FileId.of(metadata)
 }
 
 // Whether the path still leads to the same folder through the same links. If it doesn't, their
 // inode numbers may have gone to other files.
-pub fn Mark.is_unchanged(self) -> Bool {
-  now = Mark.follow(@path, @route)
-  now.parts() == @parts()
-}
+pub fn NamedFolder.is_unchanged(self) -> Bool { NamedFolder.of(@path).waypoints() == @waypoints() }
 
-pub fn Mark.parts(self) -> List<Part> { @links.map(link => link.id) + [Part { file: @folder }] }
-
-fn Mark.follow(path: Path, route: [u8]) -> Mark {
-  metadata = file_details.metadata(path, follow: true) else fail io.error(path, :missing)
-  if metadata.kind is not :folder { fail io.error(path, :not_folder) }
-
-  var mark = Mark { path, route, folder: FileId.of(metadata), links: [] }
-  mark.add_links(".", route)
-  mark
+pub fn NamedFolder.waypoints(self) -> List<Waypoint> {
+  @links.map(link => link.id) + [Waypoint { file: @file }]
 }
 
 // Adds the links that `route` goes through, if it's followed from the folder `start`. Each `..` is
 // left for the kernel, since after a link it doesn't lead back to the name before.
-fn Mark.add_links(edit self, start: [u8], route: [u8]) {
+fn NamedFolder.add_links(edit self, start: [u8], route: [u8]) {
   var folder: List<u8> = if route.starts_with("/") { "/".bytes } else { start }
 
-  // The latest of this route's own links, and how far below its exit `folder` is.
+  // The latest of this route's own links, and how far `folder` is below the highest folder that the
+  // route has come to since.
   var latest: Size? = none, depth = 0
   for name in route.split('/') {
     if name.is_empty() { continue }
-    next = concat([folder, if folder == "/" { "" } else { "/" }, name])
-    found = file_details.metadata(path_of(next), follow: false)
+    next = joined(folder, name)
+    found = file_details.metadata(as_path(next), follow: false)
     if found is some(metadata) and metadata.kind is :link {
       if @links.size == max_links { fail io.error(@path, :changed) }
       latest = @links.size
       depth = 0
-      holder =
-        file_details.metadata(path_of(folder), follow: true) else fail io.error(@path, :changed)
-      id = Part { file: FileId.of(metadata), place: Place { folder: FileId.of(holder), name } }
-      @links.push(Link { id, folder: path_of(folder), name })
+      above =
+        file_details.metadata(as_path(folder), follow: true) else fail io.error(@path, :changed)
+      entry = FolderEntry { folder: FileId.of(above), name }
+      id = Waypoint { file: FileId.of(metadata), entry }
+      @links.push(Link { id, folder: as_path(folder), name })
 
       // One such as /proc/PID/cwd jumps straight to its folder, and may not be read.
-      if not io.is_within(path_of(folder), "/proc") {
-        @add_links(folder, file_details.link_target(path_of(next)))
+      if not io.is_within(as_path(folder), "/proc") {
+        @add_links(folder, file_details.link_target(as_path(next)))
       }
     } else if name == ".." and depth == 0 {
       if latest is some(at) { @links[at].climbs += 1 }
@@ -86,7 +89,3 @@ fn Mark.add_links(edit self, start: [u8], route: [u8]) {
     folder = next
   }
 }
-
-// A link's target or a pattern's match may be any path. It's only looked at, as the kernel or a
-// shell would do.
-pub fn path_of(bytes: [u8]) -> Path { system.any_path(system.decode_file_name(bytes)) }

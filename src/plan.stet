@@ -143,15 +143,15 @@ pub proof fn paths_keep_the_rules(tree: Tree, placed: [Placed], target: Int, pla
   require tree.has_real_names(), plan == propose(tree, placed, target)
   claim every i, one in plan.exclusions {
     every j, other in plan.exclusions {
-      i == j or not lies_in(tree.path_of(one.folder), tree.path_of(other.folder))
+      i == j or not lies_in(tree.spec_path(one.folder), tree.spec_path(other.folder))
     }
   }
 
   claim every exclusion in plan.exclusions {
     every at, node in tree.nodes {
       if node.is_essential {
-        not lies_in(tree.path_of(at), tree.path_of(exclusion.folder))
-          and not lies_in(tree.path_of(exclusion.folder), tree.path_of(at))
+        not lies_in(tree.spec_path(at), tree.spec_path(exclusion.folder))
+          and not lies_in(tree.spec_path(exclusion.folder), tree.spec_path(at))
       }
     }
   }
@@ -159,19 +159,19 @@ pub proof fn paths_keep_the_rules(tree: Tree, placed: [Placed], target: Int, pla
   claim every exclusion in plan.exclusions {
     every at, node in tree.nodes {
       if node.leads_to_project {
-        not lies_in(tree.path_of(at), tree.path_of(exclusion.folder))
+        not lies_in(tree.spec_path(at), tree.spec_path(exclusion.folder))
       }
     }
   }
 
   claim every exclusion in plan.exclusions {
     exclusion.saving
-      == placed.count(watch => is_listed_in(tree, watch, tree.path_of(exclusion.folder)))
+      == placed.count(watch => is_listed_in(tree, watch, tree.spec_path(exclusion.folder)))
   }
 
   prove every outer in 0..tree.nodes.size {
     every inner in 0..tree.nodes.size {
-      lies_in(tree.path_of(inner), tree.path_of(outer)) == tree.covers(outer, inner)
+      lies_in(tree.spec_path(inner), tree.spec_path(outer)) == tree.covers(outer, inner)
     }
   } by {
     paths_show_nesting(tree, outer, inner)
@@ -213,7 +213,7 @@ pub proof fn essential_files_are_never_promised(
 }
 
 spec fn is_listed_in(tree: Tree, watch: Placed, path: [u8]) -> Bool {
-  watch.node is some(at) and at < tree.nodes.size and lies_in(tree.path_of(at), path)
+  watch.node is some(at) and at < tree.nodes.size and lies_in(tree.spec_path(at), path)
 }
 
 // A folder that doesn't nest with the others shares no watch with them.

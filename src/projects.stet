@@ -9,12 +9,14 @@ import unix { Metadata }
 import ./aliases { Aliases }
 import ./btrfs { Volume }
 import ./identity { FileId }
-import ./named { Mark, Part, Place }
+import ./named { NamedFolder, Waypoint, FolderEntry }
 import ./patterns { Doubts, Pattern }
 import ./plan
 import ./processes { Watch }
 import ./quoting { shown }
-import ./real_paths { RealPath, find_real_path, joined, lineage, name_of, real_path }
+import ./real_paths {
+  RealPath, as_path, bytes_of, find_real_path, joined, lineage, name_of, real_path,
+}
 import ./skips { Skips }
 import ./tree { Node, Tree }
 import ./wildcards { Wildcard }
@@ -32,7 +34,7 @@ pub type Projects {
   hard_links: Map<FileId, Int> = Map(),  // how many each file in the tree has, if several
   change_times: List<FileTime> = [],     // for each node, as the walk came to it
   moved: Map<FileId, Text> = Map(),      // for each watched file that may have moved, what did
-  marks_seen: Set<Part> = Set(),
+  marks_seen: Set<Waypoint> = Set(),
   has_btrfs_watches: Bool,
   volumes: Map<Int, Volume?> = Map(),  // by the device that stat gives
 }
@@ -70,9 +72,9 @@ Changed is Shown {
 // project folder. One that's given twice, or lies inside another, is only walked once. It finds
 // nothing inside a skipped folder.
 pub fn walk(
-  folders: [Mark],
+  folders: [NamedFolder],
   watched: Set<FileId>,
-  plain_marks: [Mark] = [],
+  plain_marks: [NamedFolder] = [],
   wildcards: [Wildcard] = [],
   skips: Skips = Skips {},
 ) -> Projects {
@@ -87,7 +89,7 @@ pub fn walk(
   marks = plain_marks + wildcards.flat_map(wildcard => wildcard.marks)
   tops = folders.map(folder => real_path(folder.path))
   projects = Set.of(tops)
-  marked = Set.of(marks.flat_map(mark => mark.parts())).keys().group_by(each => each.file)
+  marked = Set.of(marks.flat_map(mark => mark.waypoints())).keys().group_by(each => each.file)
   marked_paths = Set.of(marks.filter_map(mark => find_real_path(mark.path)))
   ways = ProjectWays.of(folders, tops)
 
@@ -102,7 +104,7 @@ pub fn walk(
     outward = lineage(top)
     if walked.has(top) or outward[1..].any(above => projects.has(above)) { continue }
     walked[top] = found.tree.nodes.size
-    routes[found.tree.nodes.size] = folders[at].route
+    routes[found.tree.nodes.size] = bytes_of(folders[at].path)
     is_in_a_mark = outward.any(path => marked_paths.has(path))
     found.add(folders[at].path, folder, is_in_a_mark, watched, marked, ways, skips)
   }
@@ -166,15 +168,13 @@ pub fn Projects.partly_found(self) -> Set<FileId> {
 // `files` if it has another real path, as by a bind mount. `links` has those links themselves.
 data ProjectWays { paths: Set<RealPath>, files: Set<FileId>, links: Set<RealPath> }
 
-fn ProjectWays.of(folders: [Mark], tops: [RealPath]) -> ProjectWays {
-  links = folders
-    .flat_map(folder => folder.links)
-    .filter_map(link => joined(try find_real_path(link.folder), link.name))
+fn ProjectWays.of(folders: [NamedFolder], tops: [RealPath]) -> ProjectWays {
+  links = folders.flat_map(folder => folder.links).filter_map(link => link.real_path())
   ProjectWays {
     paths: Set.of(
       tops.flat_map(top => lineage(top)) + links.flat_map(link => copy lineage(link)[1..])
     ),
-    files: Set.of(folders.map(folder => folder.folder)),
+    files: Set.of(folders.map(folder => folder.file)),
     links: Set.of(links),
   }
 }
@@ -219,28 +219,26 @@ fn Projects.look_behind_links(
 }
 
 // Returns a skipped folder that has the marked folder or one of its links inside it.
-fn hiding_place(mark: Mark, skips: Skips) -> RealPath? {
+fn hiding_place(mark: NamedFolder, skips: Skips) -> RealPath? {
   if skips.paths.is_empty() { return none }
   for link in mark.links {
-    if find_real_path(link.folder) is some(path) and skips.around(path) is some(folder) {
-      return folder
-    }
+    if link.real_path() is some(path) and skips.hiding(path) is some(folder) { return folder }
   }
 
-  skips.around(try lineage(try find_real_path(mark.path)).get(1))
+  skips.hiding(try find_real_path(mark.path))
 }
 
 fn is_accounted_for(
-  mark: Mark,
+  mark: NamedFolder,
   projects: Set<RealPath>,
   holding_a_project: Set<RealPath>,
-  seen: Set<Part>,
+  seen: Set<Waypoint>,
 ) -> Bool {
   for link in mark.links {
     if not seen.has(link.id) and is_in_a_project(link.folder, projects) { return false }
   }
 
-  if seen.has(Part { file: mark.folder }) { return true }
+  if seen.has(Waypoint { file: mark.file }) { return true }
   if is_in_a_project(mark.path, projects) { return false }
 
   // It isn't in a project, but it may hold one, or be reached by a link in one.
@@ -258,7 +256,7 @@ fn Projects.add(
   folder: io.Folder,
   is_in_a_mark: Bool,
   watched: Set<FileId>,
-  marked: Map<FileId, List<Part>>,
+  marked: Map<FileId, List<Waypoint>>,
   ways: ProjectWays,
   skips: Skips,
 ) {
@@ -292,8 +290,8 @@ fn Projects.add(
     }
 
     // A link that has just one place is known by its file, even where names may differ in case.
-    place: Place? = if kind is :link and metadata.links > 1 {
-      Place { folder: trail_files[entry.depth - 1], name: entry.name }
+    place: FolderEntry? = if kind is :link and metadata.links > 1 {
+      FolderEntry { folder: trail_files[entry.depth - 1], name: entry.name }
     } else {
       none
     }
@@ -367,11 +365,11 @@ fn Projects.identify(edit self, metadata: Metadata, top: [u8], below: [u8]) -> F
 fn Projects.notice_mark(
   edit self,
   metadata: Metadata,
-  place: Place?,
-  marked: Map<FileId, List<Part>>,
+  place: FolderEntry?,
+  marked: Map<FileId, List<Waypoint>>,
 ) -> Bool {
   parts = marked.get(FileId.of(metadata)) else return false
-  here = parts.filter(each => place is none or each.place == place)
+  here = parts.filter(each => place is none or each.entry == place)
   @marks_seen.extend(here)
   not here.is_empty()
 }

@@ -25,8 +25,8 @@ fn id_of(path: Path) -> FileId {
   FileId.of(file_details.metadata(path, follow: false) else panic("the test made this file"))
 }
 
-fn marks_of(paths: [Str]) -> List<Mark> {
-  paths.map(path => Mark.of_project(system.any_setting(path)))
+fn marks_of(paths: [Str]) -> List<NamedFolder> {
+  paths.map(path => NamedFolder.of_project(path_of(path)))
 }
 
 fn walk_paths(paths: [Str], watched: Set<FileId>) -> Projects { walk(marks_of(paths), watched) }
@@ -54,7 +54,7 @@ test "folders that overlap are walked once, however they're spelled" {
 test "a project folder is recognized under another real path" {
   // This disk has no bind mounts, but apple stands for one of app/a/b.
   [app, apple] = marks_of(["app", "apple"]) else panic("there are two")
-  found = walk([app, Mark { ..apple, folder: id_of("app/a/b") }], Set())
+  found = walk([app, NamedFolder { ..apple, file: id_of("app/a/b") }], Set())
   expect found.paths()[2] == "/here/app/a/b" and found.tree.nodes[2].leads_to_project
 }
 
@@ -205,7 +205,7 @@ test "just the marked folders, their contents and their links are essential" (se
   layout = Layout.draw(seed)
   layout.make()
   folders = marks_of(layout.projects.map(project => project.text[..]))
-  marks = layout.marks.map(mark => Mark.of(system.any_setting(mark.text)))
+  marks = layout.marks.map(mark => NamedFolder.of(path_of(mark.text)))
   everything = Set.of(layout.entries.keys().map(path => id_of(path_of(path))))
   if layout.marks.any(mark => layout.is_stray(mark)) {
     expect walk(folders, everything, marks) fails NotFound { .. }
@@ -232,12 +232,12 @@ test "the calls to the disk grow no faster than the folders and marks that are n
   projects = each(["p"], ["p", "p/."], ["p/src", "p"])
   marked = each("p/src", ".", "p/link")
   count = 60
-  var folders = List<Mark>(), marks = List<Mark>()
+  var folders = List<NamedFolder>(), marks = List<NamedFolder>()
   for at in 0..count {
     io.make_folders("all/{at}/p/src")
     file_details.make_symlink("/here/apple", "all/{at}/p/link")
     for project in projects { folders += marks_of(["all/{at}/{project}"]) }
-    marks.push(Mark.of(system.any_setting("all/{at}/{marked}")))
+    marks.push(NamedFolder.of(path_of("all/{at}/{marked}")))
   }
 
   // The first call past the budget would fail.

@@ -1,4 +1,4 @@
-// Paths with their links resolved, which can be compared as bytes.
+// Paths as bytes. Those with their links resolved can be compared.
 import io
 import system
 
@@ -11,6 +11,12 @@ pub fn real_path(path: Path) -> RealPath { system.raw_name_bytes(io.real_path(pa
 pub fn find_real_path(path: Path) -> RealPath? {
   real_path(path) catch io.Error { reason: :missing, .. } { return none }
 }
+
+// A link's target or a pattern's match may be any path. It's only looked at, as the kernel or a
+// shell would do.
+pub fn as_path(bytes: [u8]) -> Path { system.any_path(system.decode_file_name(bytes)) }
+
+pub fn bytes_of(path: Path) -> List<u8> { system.raw_name_bytes(path.display()) }
 
 // Returns the path, and then each folder above it in turn.
 pub fn lineage(path: [u8]) -> List<RealPath> {

@@ -1,8 +1,8 @@
 // The folders that the walk doesn't go into.
-import file_details
 import io
 import system { Setting }
 import ./identity { FileId }
+import ./named
 import ./real_paths { RealPath, lineage, real_path }
 
 // `paths` tells a folder even if it's made again, and `files` even if it's renamed or has another
@@ -29,7 +29,7 @@ pub fn Skips.of(given: [Setting], projects: [Setting]) -> Skips {
   tops = Set.of(projects.map(project => real_path("{project}")))
   for folder in given {
     typed = system.decode_file_name(folder.exact_bytes())
-    (path, file) = look_up("{folder}") catch e {
+    (path, file) = (real_path("{folder}"), named.folder_id("{folder}")) catch e {
       fail Refused { typed, reason: :unreachable(e.reason) }
     }
 
@@ -44,16 +44,13 @@ pub fn Skips.of(given: [Setting], projects: [Setting]) -> Skips {
   skips
 }
 
-fn look_up(folder: Path) -> (RealPath, FileId) {
-  path = real_path(folder)
-  metadata = file_details.metadata(folder, follow: true) else fail io.error(folder, :missing)
-  if metadata.kind is not :folder { fail io.error(folder, :not_folder) }
-  (path, FileId.of(metadata))
-}
-
 pub fn Skips.has(self, path: [u8], file: FileId) -> Bool { @paths.has(path) or @files.has(file) }
 
 // Returns the outermost skipped folder that the path is or lies in.
 pub fn Skips.around(self, path: [u8]) -> RealPath? {
   lineage(path).last_where(folder => @paths.has(folder))
 }
+
+// Returns the outermost skipped folder that keeps the walk from finding the path. A skipped folder
+// is found itself.
+pub fn Skips.hiding(self, path: [u8]) -> RealPath? { @around(try lineage(path).get(1)) }

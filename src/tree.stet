@@ -106,13 +106,13 @@ spec fn with_slash(path: [u8]) -> [u8] {
   if path == "/" { path } else { path + ['/'] }
 }
 
-// A node's path is its parent's, then a slash, and then its own name.
-pub spec fn Tree.path_of(self, at: Int) -> [u8] {
+// What `path` has to return: the parent's path, then a slash, and then the node's own name.
+pub spec fn Tree.spec_path(self, at: Int) -> [u8] {
   decreases max(at, 0)
 
   node = @nodes.get(at) else return []
   if node.parent is some(parent) and parent < at {
-    with_slash(@path_of(parent)) + node.name
+    with_slash(@spec_path(parent)) + node.name
   } else {
     node.name
   }
@@ -120,7 +120,7 @@ pub spec fn Tree.path_of(self, at: Int) -> [u8] {
 
 pub fn Tree.path(self, at: Size) -> List<u8> {
   require at < @nodes.size
-  claim result == @path_of(at)
+  claim result == @spec_path(at)
 
   var below = List<Size>(), top = at
   while @nodes[top].parent is some(parent) {
@@ -135,7 +135,7 @@ pub fn Tree.path(self, at: Size) -> List<u8> {
 
   var path = copy @nodes[top].name
   for i, step in reverse below {
-    invariant path == @path_of((below + [top])[i])
+    invariant path == @spec_path((below + [top])[i])
 
     if path != "/" { path.push('/') }
     path.extend(@nodes[step].name)
@@ -173,7 +173,9 @@ pub spec fn Tree.has_real_names(self) -> Bool {
 // So what's proved about positions in the tree is true of the paths that are printed.
 pub proof fn paths_show_nesting(tree: Tree, outer: Int, inner: Int) {
   require tree.has_real_names(), 0 <= outer < tree.nodes.size, 0 <= inner < tree.nodes.size
-  claim lies_in(tree.path_of(inner), tree.path_of(outer)) == tree.covers(outer, inner)
+  claim lies_in(tree.spec_path(inner), tree.spec_path(outer)) == tree.covers(outer, inner)
 
-  if lies_in(tree.path_of(inner), tree.path_of(outer)) { inner_path_is_covered(tree, outer, inner) }
+  if lies_in(tree.spec_path(inner), tree.spec_path(outer)) {
+    inner_path_is_covered(tree, outer, inner)
+  }
 }

@@ -3,11 +3,11 @@ import file_details
 import glob
 import io
 import system { Setting }
-import unix { Metadata }
-import ./named { Mark, Part }
+import ./named { NamedFolder, Waypoint }
+import ./real_paths { as_path }
 
 // `marks` has one for each folder that it matches.
-pub data Wildcard { pattern: Text, marks: List<Mark> }
+pub data Wildcard { pattern: Text, marks: List<NamedFolder> }
 
 pub type Reason = double_star | no_match | unreadable(io.Error) | changed
 pub data Refused { pattern: Text, reason: Reason }
@@ -28,7 +28,7 @@ pub fn Wildcard.of(given: Setting) -> Wildcard? {
   pattern = system.decode_file_name(given.exact_bytes())
   if not pattern.has('*') { return none }
   marks = {
-    if exists_as_written(pattern) { return none }
+    if exists_as_written("{given}") { return none }
     if pattern.contains("**") { fail Refused { pattern, reason: :double_star } }
     find_marks(pattern)
   } catch io.Error(error) {
@@ -50,34 +50,43 @@ pub fn Wildcard.confirm(self) {
   }
 }
 
-fn fingerprint(marks: [Mark]) -> List<(List<u8>, List<Part>)> {
-  marks.map(mark => (copy mark.route, mark.parts()))
+fn fingerprint(marks: [NamedFolder]) -> List<(Text, List<Waypoint>)> {
+  marks.map(mark => (mark.path.display(), mark.waypoints()))
 }
 
-fn exists_as_written(pattern: Str) -> Bool {
+fn exists_as_written(pattern: Path) -> Bool {
   // It's invalid if a name is too long, or if it goes through a link that loops.
-  found = look_up(pattern, follow: false) catch io.Error { reason: :invalid, .. } { none }
+  found = file_details.metadata(pattern, follow: false) catch io.Error { reason: :invalid, .. } {
+    none
+  }
+
   found is not none
 }
 
 // Each folder is spelled as the pattern is, with a name in place of each part that has a `*`.
-fn find_marks(pattern: Str) -> List<Mark> {
-  var routes: List<Text> = [if pattern.starts_with("/") { "/" } else { "" }]
+fn find_marks(pattern: Str) -> List<NamedFolder> {
+  var routes: List<List<u8>> = [if pattern.starts_with("/") { "/".bytes } else { [] }]
   for part in pattern.split('/') {
     if part.is_empty() { continue }
-    routes = routes.flat_map(route => routes_from(route, part)).filter(leads_to_a_folder)
+    routes = routes
+      .flat_map(route => routes_from(route, part))
+      .filter(route => leads_to_a_folder(as_path(route)))
   }
 
-  routes.map(route => Mark.of_route(system.raw_name_bytes(route)))
+  routes.map(route => NamedFolder.of(as_path(route)))
 }
 
 // A folder is only listed if the next part of the pattern has a `*`.
-fn routes_from(route: Str, part: Str) -> List<Text> {
-  start = if route is "" | "/" { Text(route) } else { "{route}/" }
-  if not part.has('*') { return [start + part] }
-  io.list_names(path_of(if route.is_empty() { "." } else { route }))
-    .filter(name => fits(name, part))
-    .map(name => start + name)
+fn routes_from(route: [u8], part: Str) -> List<List<u8>> {
+  names: List<Text> = if part.has('*') {
+    io.list_names(if route.is_empty() { "." } else { as_path(route) })
+      .filter(name => fits(name, part))
+  } else {
+    [part]
+  }
+
+  separator = if route.is_empty() or route == "/" { "" } else { "/" }
+  names.map(name => concat([route, separator, system.raw_name_bytes(name)]))
 }
 
 // Only `*` is special.
@@ -85,16 +94,15 @@ fn fits(name: Str, part: Str) -> Bool {
   glob.matches_wildcard(part.replace(`\`, `\\`).replace("?", `\?`), name)
 }
 
-fn leads_to_a_folder(route: Str) -> Bool {
-  found = look_up(route, follow: true) catch e {
+fn leads_to_a_folder(path: Path) -> Bool {
+  found = file_details.metadata(path, follow: true) catch e {
     // A link that loops is broken, like one whose target is missing.
-    if e.reason is :invalid and look_up(route, follow: false)?.kind == :link { return false }
+    if e.reason is :invalid and file_details.metadata(path, follow: false)?.kind == :link {
+      return false
+    }
+
     fail e
   }
 
   found?.kind == :folder
 }
-
-fn look_up(route: Str, follow: Bool) -> Metadata? { file_details.metadata(path_of(route), follow) }
-
-fn path_of(route: Str) -> Path { named.path_of(system.raw_name_bytes(route)) }

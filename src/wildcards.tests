@@ -1,6 +1,6 @@
 import random
 import system { FakeDisk }
-import ./layouts { Layout }
+import ./layouts { Layout, path_of }
 
 with Fs, Disk, FileInfo, FileControl = FakeDisk.new()
 
@@ -8,7 +8,7 @@ fn read_wildcard(pattern: Str) -> Wildcard? { Wildcard.of(system.any_setting(pat
 
 fn matches(pattern: Str) -> List<Text> {
   wildcard = read_wildcard(pattern) else panic("it's a pattern")
-  wildcard.marks.map(mark => mark.route.utf8_lossy())
+  wildcard.marks.map(mark => mark.path.display())
 }
 
 fn make(folders: [Str]) {

@@ -1,7 +1,7 @@
 // Why one path lies in another just when its node does.
 part of tree
 
-spec fn Tree.prefix_of(self, at: Int) -> [u8] { with_slash(@path_of(at)) }
+spec fn Tree.prefix_of(self, at: Int) -> [u8] { with_slash(@spec_path(at)) }
 
 proof fn inner_path_is_covered(tree: Tree, outer: Int, inner: Int) {
   require tree.has_real_names(), 0 <= outer < tree.nodes.size, 0 <= inner < tree.nodes.size
