@@ -50,7 +50,7 @@ fn Projects.find_moves(
   }
 
   // What can't be read may have been met several times.
-  @warnings = Set.of(@warnings).keys()
+  @inspector.drop_repeated_warnings()
 }
 
 // `left_with` has, for each node that's no longer at its path, the outermost node that took it
@@ -71,7 +71,7 @@ fn Projects.review(
   began: Moment,
 ) -> Review {
   skipped = Set.of(@skipped)
-  var review = Review {}, finder = Finder {}
+  var review = Review {}, cursor = Cursor()
 
   // The nodes are in the walk's order, so a node's path is a part of the one before, and a name.
   var path = List<u8>(), ends = List<Size>()
@@ -91,8 +91,8 @@ fn Projects.review(
     is_in_a_changed_folder = parent is some(folder) and review.changed.has(folder)
     if not is_folder and not is_in_a_changed_folder { continue }
 
-    now = @look_again(edit finder, at, path) catch e {
-      @warn(@tree.path(at), e.reason)
+    now = @look_again(edit cursor, at, path) catch e {
+      @inspector.warn(@tree.path(at), e.reason)
       continue
     }
 
@@ -111,9 +111,9 @@ fn Projects.review(
 
 // Returns none unless `path` still leads to the node's file, and a project folder has its real
 // path.
-fn Projects.look_again(edit self, edit finder: Finder, at: Size, path: [u8]) -> Metadata? {
-  metadata = try finder.look_up(path)
-  if @identify(metadata, path, []) != @tree.nodes[at].file { return none }
+fn Projects.look_again(edit self, edit cursor: Cursor, at: Size, path: [u8]) -> Metadata? {
+  metadata = try cursor.look_up(path)
+  if @inspector.identify(metadata, path) != @tree.nodes[at].file { return none }
   is_top = @tree.nodes[at].parent is none
   if is_top and find_real_path(as_path(path)) != @tree.nodes[at].name { return none }
   metadata
@@ -135,8 +135,8 @@ fn Projects.search(edit self, edit review: Review, sought: Set<FileId>, skips: S
       if review.entries_listed >= max_relisted and not restless.has(at) { continue }
       is_whole = @list_again(edit review, at, path, sought, skips) catch e {
         Node { parent, file, .. } = @tree.nodes[at]
-        if not is_gone(e.reason) {
-          @warn(@tree.path(at), e.reason)
+        if not gone.has(e.reason) {
+          @inspector.warn(@tree.path(at), e.reason)
         } else if parent is some(above) and review.stayed.swap_remove((above, file)) {
           // It hasn't stayed after all, so it has to be found in the folder above.
           restless.add(above)
@@ -170,28 +170,21 @@ fn Projects.list_again(
   var subfolders = 0
   file_trees.walk_in(folder, entry => {
     if entry.depth == 1 and entry.event is :leaving(..) { subfolders += 1 }
-    if entry.event is :failed(reason) and not is_gone(reason) {
-      @warn(joined(top, entry.relative_path), reason)
-      if entry.depth == 1 { subfolders += 1 }
+    if entry.depth == 1 and entry.event is :failed(reason) and not gone.has(reason) {
+      subfolders += 1
     }
 
-    if entry.event is not :found(kind) { return :skip }
-
-    review.entries_listed += 1
-    metadata = (file_trees.metadata_of(entry) else return :skip) catch e {
-      if not is_gone(e.reason) { @warn(joined(top, entry.relative_path), e.reason) }
-      return :skip
-    }
-
-    file = @identify(metadata, top, entry.relative_path)
+    if entry.event is :found(_) { review.entries_listed += 1 }
+    found = @inspector.inspect(entry, top, expected: gone) else return :skip
+    file = found.file
     if entry.depth == 1 and review.stayed.has((at, file)) {
-      if kind is :folder { subfolders += 1 }
+      if found.is_folder { subfolders += 1 }
       return :skip
     }
 
     arrival = joined(top, entry.relative_path.cut('/').0)
     if sought.has(file) { _ = @moved.get_or_insert(file, shown(arrival)) }
-    if kind is :folder and skips.has(joined(top, entry.relative_path), FileId.of(metadata)) {
+    if found.is_skipped(skips) {
       if review.moved_skip is none { review.moved_skip = arrival }
       return :skip
     }
@@ -210,31 +203,4 @@ fn count_subfolders(folder: io.Folder) -> Int {
 }
 
 // What's changing may well be removed or replaced as it's listed.
-fn is_gone(reason: system.FsError) -> Bool { reason is :missing | :not_folder | :link | :busy }
-
-// The kernel takes no path that's much longer.
-const max_path = 4000
-
-// Looks up paths of any length. For the long ones, it keeps the latest one's folder open.
-type Finder { folder: io.Folder? = none, path: List<u8> = [] }
-
-fn Finder.look_up(edit self, path: [u8]) -> Metadata? {
-  if path.size <= max_path { return file_details.metadata(as_path(path), follow: false) }
-
-  above = path.cut_last('/').0
-  folder = match (@folder.take(), above.strip_prefix(concat([@path, "/"]))) {
-    (some(latest), _) if above == @path => latest
-    (some(latest), some(below)) => latest.subfolder(system.decode_file_name(below))
-    else => open_folder(above)
-  }
-
-  found = file_details.metadata_in(folder, system.decode_file_name(name_of(path)))
-  (@folder, @path) = (folder, above)
-  found
-}
-
-fn open_folder(path: [u8]) -> io.Folder {
-  if path.size <= max_path { return io.Folder.open_to_read(as_path(path)) }
-  start = path[..max_path].cut_last('/').0
-  io.Folder.open_to_read(as_path(start)).subfolder(system.decode_file_name(path[start.size + 1..]))
-}
+const gone: List<system.FsError> = [:missing, :not_folder, :link, :busy]

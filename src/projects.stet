@@ -7,8 +7,9 @@ import io
 import system { FileTime }
 import unix { Metadata }
 import ./aliases { Aliases }
-import ./btrfs { Volume }
 import ./identity { FileId }
+import ./inspector { Inspector }
+import ./long_paths { Cursor, open_folder }
 import ./named { NamedFolder, Waypoint, FolderEntry }
 import ./patterns { Doubts, Pattern }
 import ./plan
@@ -35,8 +36,7 @@ pub type Projects {
   change_times: List<FileTime> = [],     // for each node, as the walk came to it
   moved: Map<FileId, Text> = Map(),      // for each watched file that may have moved, what did
   marks_seen: Set<Waypoint> = Set(),
-  has_btrfs_watches: Bool,
-  volumes: Map<Int, Volume?> = Map(),  // by the device that stat gives
+  inspector: Inspector,
 }
 
 // The walk didn't come across an essential folder, or a link on the way to it. It's probably a
@@ -93,7 +93,7 @@ pub fn walk(
   marked_paths = Set.of(marks.filter_map(mark => find_real_path(mark.path)))
   ways = ProjectWays.of(folders, tops)
 
-  var found = Projects { has_btrfs_watches: watched.any(file => file.subvolume is not none) }
+  var found = Projects { inspector: Inspector(watched) }
   var walked = Map<RealPath, Size>(), routes = Map<Size, List<u8>>()
   began = Clock.now()
   for at, top in tops {
@@ -110,6 +110,7 @@ pub fn walk(
   }
 
   found.find_moves(routes, began, watched, skips)
+  found.warnings = found.inspector.warnings
   found.doubts.patterns = ways.patterns(walked)
   aliases = Aliases.of((folders + marks).flat_map(mark => mark.links), walked)
   found.look_behind_links(aliases, walked, ways.paths, marked_paths)
@@ -265,7 +266,7 @@ fn Projects.add(
   top_node = Node {
     name: top,
     parent: none,
-    file: @identify(top_metadata, top, []),
+    file: @inspector.identify(top_metadata, top),
     is_folder: true,
     is_essential: @notice_mark(top_metadata, none, marked) or is_in_a_mark,
     leads_to_project: true,
@@ -277,35 +278,27 @@ fn Projects.add(
   if skips.has(top, FileId.of(top_metadata)) { return @skip(trail[0]) }
 
   file_trees.walk_in(folder, entry => {
-    if entry.event is :failed(reason) {
-      @warn(joined(top, entry.relative_path), reason)
+    if entry.event is :failed(_) {
       @notice_unread(trail, entry.depth, joined(top, entry.relative_path))
     }
 
-    if entry.event is not :found(kind) { return :skip }
-
-    metadata = (file_trees.metadata_of(entry) else return :skip) catch e {
-      @warn(joined(top, entry.relative_path), e.reason)
-      return :skip
-    }
+    found = @inspector.inspect(entry, top) else return :skip
+    (metadata, file) = (found.metadata, found.file)
 
     // A link that has just one place is known by its file, even where names may differ in case.
-    place: FolderEntry? = if kind is :link and metadata.links > 1 {
+    place: FolderEntry? = if found.is_link and metadata.links > 1 {
       FolderEntry { folder: trail_files[entry.depth - 1], name: entry.name }
     } else {
       none
     }
 
-    file = @identify(metadata, top, entry.relative_path)
-    (is_folder, is_essential) = (kind is :folder, @notice_mark(metadata, place, marked))
-    is_named_link =
-      kind is :link and (is_essential or ways.links.has(joined(top, entry.relative_path)))
+    (is_folder, is_essential) = (found.is_folder, @notice_mark(metadata, place, marked))
+    is_named_link = found.is_link and (is_essential or ways.links.has(found.path()))
     if is_folder or is_essential or is_named_link or watched.has(file) {
       trail.truncate(entry.depth)
       parent = trail[entry.depth - 1]
-      leads_to_project = is_folder
-        and (ways.files.has(FileId.of(metadata))
-          or ways.paths.has(joined(top, entry.relative_path)))
+      leads_to_project =
+        is_folder and (ways.files.has(FileId.of(metadata)) or ways.paths.has(found.path()))
       node = Node {
         name: entry.name,
         parent,
@@ -321,7 +314,7 @@ fn Projects.add(
       trail_files.push(FileId.of(metadata))
     }
 
-    if is_folder and skips.has(joined(top, entry.relative_path), FileId.of(metadata)) {
+    if found.is_skipped(skips) {
       @skip(trail[entry.depth])
       return :skip
     }
@@ -335,30 +328,6 @@ fn Projects.record(edit self, take node: Node, metadata: Metadata) -> Size {
   @change_times.push(metadata.changed)
   if not node.is_folder and metadata.links > 1 { @hard_links[node.file] = metadata.links }
   @tree.add(node)
-}
-
-// Returns the file's identity as fdinfo would give it.
-fn Projects.identify(edit self, metadata: Metadata, top: [u8], below: [u8]) -> FileId {
-  if not @volumes.has(metadata.device) {
-    path = joined(top, below)
-    @volumes[metadata.device] = btrfs.volume_of(path) catch e {
-      match e {
-        io.Error(_) =>
-          @warnings.push("couldn't find the btrfs mount of {shown(path)} in /proc/self/mountinfo")
-        btrfs.NoHandle(_) => if @has_btrfs_watches {
-          @warnings.push(
-            "the kernel wouldn't say whether {shown(path)} is on btrfs, so watches there may be unresolved"
-          )
-        }
-      }
-
-      none
-    }
-  }
-
-  file = FileId.of(metadata)
-  volume = @volumes[metadata.device] else return file
-  FileId { ..file, device: volume.device, subvolume: volume.subvolume }
 }
 
 // Returns whether the file is marked there, and if so remembers that it was seen.
@@ -402,8 +371,4 @@ fn Projects.skip(edit self, at: Size) {
     @doubts.projects.add(@tree.project_of(at))
     @unread_essentials.add(@tree.path(at))
   }
-}
-
-fn Projects.warn(edit self, path: [u8], reason: system.FsError) {
-  @warnings.push("couldn't look at {io.Error { path: system.decode_file_name(path), reason }}")
 }
