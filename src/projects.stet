@@ -7,6 +7,7 @@ import io
 import system { FileTime }
 import unix { Metadata }
 import ./aliases { Aliases }
+import ./essentials { Essentials }
 import ./identity { FileId }
 import ./inspector { Inspector }
 import ./long_paths { Cursor, open_folder }
@@ -14,6 +15,7 @@ import ./named { NamedFolder, Waypoint, FolderEntry }
 import ./patterns { Doubts, Pattern }
 import ./plan
 import ./processes { Watch }
+import ./project_folders { ProjectFolders }
 import ./quoting { shown }
 import ./real_paths {
   RealPath, as_path, bytes_of, find_real_path, joined, lineage, name_of, real_path,
@@ -39,35 +41,6 @@ pub type Projects {
   inspector: Inspector,
 }
 
-// The walk didn't come across an essential folder, or a link on the way to it. It's probably a
-// slip, and if it's below a folder that can't be read, an exclusion might cover it unnoticed.
-pub data NotFound { path: Text }
-
-NotFound is Shown {
-  fn text(self) -> LogLine {
-    "the essential folder {@path} wasn't found in the project folders"
-  }
-}
-
-// An essential folder, or a link on the way to it, lies in a skipped folder. An exclusion might
-// cover it there, even if the walk found it under another name.
-pub data Hidden { path: Text, skipped: Text }
-
-Hidden is Shown {
-  fn text(self) -> LogLine {
-    "the essential folder {@path} wasn't found, since the way to it is in the skipped folder {@skipped}"
-  }
-}
-
-// An essential folder, or a link on the way to it, was replaced during the walk.
-pub data Changed { path: Text }
-
-Changed is Shown {
-  fn text(self) -> LogLine {
-    "the essential folder {@path} changed meanwhile, so try again"
-  }
-}
-
 // Finds every folder, and each other file that's watched or marked. It follows no link below a
 // project folder. One that's given twice, or lies inside another, is only walked once. It finds
 // nothing inside a skipped folder.
@@ -86,50 +59,39 @@ pub fn walk(
     }
   }
 
-  marks = plain_marks + wildcards.flat_map(wildcard => wildcard.marks)
-  tops = folders.map(folder => real_path(folder.path))
-  projects = Set.of(tops)
-  marked = Set.of(marks.flat_map(mark => mark.waypoints())).keys().group_by(each => each.file)
-  marked_paths = Set.of(marks.filter_map(mark => find_real_path(mark.path)))
-  ways = ProjectWays.of(folders, tops)
-
+  projects = ProjectFolders.of(folders)
+  essentials = Essentials.of(plain_marks, wildcards)
   var found = Projects { inspector: Inspector(watched) }
   var walked = Map<RealPath, Size>(), routes = Map<Size, List<u8>>()
   began = Clock.now()
-  for at, top in tops {
+  for project in projects.all {
+    top = project.real_path
+
     // This one isn't opened, so it needn't be readable.
     if skips.around(top) is not none { continue }
 
-    folder = io.Folder.open_to_read(folders[at].path)
-    outward = lineage(top)
-    if walked.has(top) or outward[1..].any(above => projects.has(above)) { continue }
+    folder = io.Folder.open_to_read(project.named.path)
+    if walked.has(top) or projects.is_below_one(top) { continue }
     walked[top] = found.tree.nodes.size
-    routes[found.tree.nodes.size] = bytes_of(folders[at].path)
-    is_in_a_mark = outward.any(path => marked_paths.has(path))
-    found.add(folders[at].path, folder, is_in_a_mark, watched, marked, ways, skips)
+    routes[found.tree.nodes.size] = bytes_of(project.named.path)
+    found.add(
+      project.named.path,
+      folder,
+      essentials.contains(top),
+      watched,
+      essentials,
+      projects,
+      skips,
+    )
   }
 
   found.find_moves(routes, began, watched, skips)
   found.warnings = found.inspector.warnings
-  found.doubts.patterns = ways.patterns(walked)
-  aliases = Aliases.of((folders + marks).flat_map(mark => mark.links), walked)
-  found.look_behind_links(aliases, walked, ways.paths, marked_paths)
-  for wildcard in wildcards { wildcard.confirm() }
-  for mark in plain_marks {
-    if not mark.is_unchanged() { fail Changed { path: mark.path.display() } }
-  }
-
-  holding_a_project = Set.of(tops.flat_map(top => lineage(top)))
-  for mark in marks {
-    if hiding_place(mark, skips) is some(folder) {
-      fail Hidden { path: mark.path.display(), skipped: system.decode_file_name(folder) }
-    }
-
-    if not is_accounted_for(mark, projects, holding_a_project, found.marks_seen) {
-      fail NotFound { path: mark.path.display() }
-    }
-  }
-
+  found.doubts.patterns = patterns_on_the_ways(projects, walked)
+  aliases = Aliases.of((folders + essentials.all).flat_map(mark => mark.links), walked)
+  found.look_behind_links(aliases, walked, projects.ways, essentials.real_paths)
+  essentials.confirm_unchanged()
+  essentials.confirm_found(found.marks_seen, projects, skips)
   found
 }
 
@@ -164,26 +126,11 @@ pub fn Projects.partly_found(self) -> Set<FileId> {
   Set.of(unfound.keys().filter(file => unfound[file] > 0))
 }
 
-// How to tell the project folders, and the folders that hold one or a link that one was named
-// through. `paths` works even if the walk can't reach a project folder or it's made again, and
-// `files` if it has another real path, as by a bind mount. `links` has those links themselves.
-data ProjectWays { paths: Set<RealPath>, files: Set<FileId>, links: Set<RealPath> }
-
-fn ProjectWays.of(folders: [NamedFolder], tops: [RealPath]) -> ProjectWays {
-  links = folders.flat_map(folder => folder.links).filter_map(link => link.real_path())
-  ProjectWays {
-    paths: Set.of(
-      tops.flat_map(top => lineage(top)) + links.flat_map(link => copy lineage(link)[1..])
-    ),
-    files: Set.of(folders.map(folder => folder.file)),
-    links: Set.of(links),
-  }
-}
-
-// Returns the patterns that would match one of these folders or links, even one that the walk
-// couldn't reach, or that was gone just then. `walked` has each outermost project folder's node.
-fn ProjectWays.patterns(self, walked: Map<RealPath, Size>) -> Set<Pattern> {
-  Set.of(@paths.union(@links).filter_map(path => {
+// Returns the patterns that would match a folder or link on the way to a project folder, even one
+// that the walk couldn't reach, or that was gone just then. `walked` has each outermost project
+// folder's node.
+fn patterns_on_the_ways(projects: ProjectFolders, walked: Map<RealPath, Size>) -> Set<Pattern> {
+  Set.of(projects.ways.union(projects.links).filter_map(path => {
     project = try lineage(path)[1..].filter_map(above => walked.get(above)).first()
     Pattern { project, name: try path.cut_last('/').1 }
   }))
@@ -219,46 +166,14 @@ fn Projects.look_behind_links(
   }
 }
 
-// Returns a skipped folder that has the marked folder or one of its links inside it.
-fn hiding_place(mark: NamedFolder, skips: Skips) -> RealPath? {
-  if skips.paths.is_empty() { return none }
-  for link in mark.links {
-    if link.real_path() is some(path) and skips.hiding(path) is some(folder) { return folder }
-  }
-
-  skips.hiding(try find_real_path(mark.path))
-}
-
-fn is_accounted_for(
-  mark: NamedFolder,
-  projects: Set<RealPath>,
-  holding_a_project: Set<RealPath>,
-  seen: Set<Waypoint>,
-) -> Bool {
-  for link in mark.links {
-    if not seen.has(link.id) and is_in_a_project(link.folder, projects) { return false }
-  }
-
-  if seen.has(Waypoint { file: mark.file }) { return true }
-  if is_in_a_project(mark.path, projects) { return false }
-
-  // It isn't in a project, but it may hold one, or be reached by a link in one.
-  (find_real_path(mark.path) is some(path) and holding_a_project.has(path))
-    or mark.links.any(link => seen.has(link.id))
-}
-
-fn is_in_a_project(path: Path, projects: Set<RealPath>) -> Bool {
-  find_real_path(path) is some(real) and lineage(real).any(folder => projects.has(folder))
-}
-
 fn Projects.add(
   edit self,
   path: Path,
   folder: io.Folder,
   is_in_a_mark: Bool,
   watched: Set<FileId>,
-  marked: Map<FileId, List<Waypoint>>,
-  ways: ProjectWays,
+  essentials: Essentials,
+  projects: ProjectFolders,
   skips: Skips,
 ) {
   top = real_path(path)
@@ -268,7 +183,7 @@ fn Projects.add(
     parent: none,
     file: @inspector.identify(top_metadata, top),
     is_folder: true,
-    is_essential: @notice_mark(top_metadata, none, marked) or is_in_a_mark,
+    is_essential: @notice_mark(top_metadata, none, essentials) or is_in_a_mark,
     leads_to_project: true,
   }
 
@@ -292,13 +207,12 @@ fn Projects.add(
       none
     }
 
-    (is_folder, is_essential) = (found.is_folder, @notice_mark(metadata, place, marked))
-    is_named_link = found.is_link and (is_essential or ways.links.has(found.path()))
+    (is_folder, is_essential) = (found.is_folder, @notice_mark(metadata, place, essentials))
+    is_named_link = found.is_link and (is_essential or projects.links.has(found.path()))
     if is_folder or is_essential or is_named_link or watched.has(file) {
       trail.truncate(entry.depth)
       parent = trail[entry.depth - 1]
-      leads_to_project =
-        is_folder and (ways.files.has(FileId.of(metadata)) or ways.paths.has(found.path()))
+      leads_to_project = is_folder and projects.leads_to_one(found.path(), FileId.of(metadata))
       node = Node {
         name: entry.name,
         parent,
@@ -334,11 +248,10 @@ fn Projects.record(edit self, take node: Node, metadata: Metadata) -> Size {
 fn Projects.notice_mark(
   edit self,
   metadata: Metadata,
-  place: FolderEntry?,
-  marked: Map<FileId, List<Waypoint>>,
+  entry: FolderEntry?,
+  essentials: Essentials,
 ) -> Bool {
-  parts = marked.get(FileId.of(metadata)) else return false
-  here = parts.filter(each => place is none or each.entry == place)
+  here = essentials.waypoints_at(FileId.of(metadata), entry)
   @marks_seen.extend(here)
   not here.is_empty()
 }

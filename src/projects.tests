@@ -1,4 +1,5 @@
 import system { FakeDisk }
+import ./essentials { NotFound }
 import ./kernel { Comparison, HandleLookup, Kernel }
 import ./layouts { Layout, path_of }
 

@@ -6,8 +6,7 @@ import system { Setting }
 import ./named { NamedFolder, Waypoint }
 import ./real_paths { as_path }
 
-// `marks` has one for each folder that it matches.
-pub data Wildcard { pattern: Text, marks: List<NamedFolder> }
+pub data Wildcard { pattern: Text, matches: List<NamedFolder> }
 
 pub type Reason = double_star | no_match | unreadable(io.Error) | changed
 pub data Refused { pattern: Text, reason: Reason }
@@ -27,31 +26,31 @@ Refused is Shown {
 pub fn Wildcard.of(given: Setting) -> Wildcard? {
   pattern = system.decode_file_name(given.exact_bytes())
   if not pattern.has('*') { return none }
-  marks = {
+  matches = {
     if exists_as_written("{given}") { return none }
     if pattern.contains("**") { fail Refused { pattern, reason: :double_star } }
-    find_marks(pattern)
+    find_matches(pattern)
   } catch io.Error(error) {
     fail Refused { pattern, reason: :unreadable(error) }
   }
 
-  if marks.is_empty() { fail Refused { pattern, reason: :no_match } }
-  Wildcard { pattern, marks }
+  if matches.is_empty() { fail Refused { pattern, reason: :no_match } }
+  Wildcard { pattern, matches }
 }
 
 // Fails unless it still matches the same folders, by the same names and through the same links.
 pub fn Wildcard.confirm(self) {
-  now = find_marks(@pattern) catch error {
+  now = find_matches(@pattern) catch error {
     fail Refused { pattern: @pattern, reason: :unreadable(error) }
   }
 
-  if fingerprint(now) != fingerprint(@marks) {
+  if fingerprint(now) != fingerprint(@matches) {
     fail Refused { pattern: @pattern, reason: :changed }
   }
 }
 
-fn fingerprint(marks: [NamedFolder]) -> List<(Text, List<Waypoint>)> {
-  marks.map(mark => (mark.path.display(), mark.waypoints()))
+fn fingerprint(matches: [NamedFolder]) -> List<(Text, List<Waypoint>)> {
+  matches.map(folder => (folder.path.display(), folder.waypoints()))
 }
 
 fn exists_as_written(pattern: Path) -> Bool {
@@ -64,7 +63,7 @@ fn exists_as_written(pattern: Path) -> Bool {
 }
 
 // Each folder is spelled as the pattern is, with a name in place of each part that has a `*`.
-fn find_marks(pattern: Str) -> List<NamedFolder> {
+fn find_matches(pattern: Str) -> List<NamedFolder> {
   var routes: List<List<u8>> = [if pattern.starts_with("/") { "/".bytes } else { [] }]
   for part in pattern.split('/') {
     if part.is_empty() { continue }

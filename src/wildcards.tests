@@ -8,7 +8,7 @@ fn read_wildcard(pattern: Str) -> Wildcard? { Wildcard.of(system.any_setting(pat
 
 fn matches(pattern: Str) -> List<Text> {
   wildcard = read_wildcard(pattern) else panic("it's a pattern")
-  wildcard.marks.map(mark => mark.path.display())
+  wildcard.matches.map(folder => folder.path.display())
 }
 
 fn make(folders: [Str]) {
