@@ -1,25 +1,61 @@
 // What's behind a link that a folder was named through lies at that link too, where the patterns
 // of the link's project may match it.
+import ./essentials { Essentials }
 import ./named { Link }
-import ./patterns { Pattern }
+import ./patterns { Doubts, Pattern }
+import ./project_folders { ProjectFolders }
 import ./real_paths { RealPath, as_path, find_real_path, joined, lineage, name_of }
+import ./tree { Tree }
+
+// Returns the patterns that might match, through such a link, something that has to stay.
+// `outermost` has each outermost project folder's node, and `essential_gaps` the essential folders
+// that the walk found but didn't see into.
+pub fn find_doubts(
+  tree: Tree,
+  outermost: Map<RealPath, Size>,
+  projects: ProjectFolders,
+  essentials: Essentials,
+  essential_gaps: [RealPath],
+) -> Doubts {
+  links = projects.all.flat_map(folder => folder.named.links)
+    + essentials.all.flat_map(folder => folder.links)
+  aliases = Aliases.of(links, outermost)
+  var doubts = Doubts { projects: aliases.lost }
+  if aliases.targets.is_empty() { return doubts }
+
+  // An essential folder that wasn't walked may hold a folder of any name.
+  var unwalked =
+    essentials.real_paths.filter(path => not lineage(path).any(above => outermost.has(above)))
+  unwalked.extend(essential_gaps)
+  doubts.projects.add_all(aliases.projects_reaching(unwalked, outermost))
+
+  for at in patterns.find_staying(tree) {
+    for alias in aliases.below_targets(tree.path(at)) { doubts.add(alias.pattern(), alias.path) }
+  }
+
+  // The walk may not have come to these.
+  for path in projects.ways.union(Set.of(aliases.links.keys().flat_map(link => lineage(link)))) {
+    for alias in aliases.below_targets(path) { doubts.add(alias.pattern()) }
+  }
+
+  doubts
+}
 
 // A path in the outermost project folder `project`, which goes through such a link.
-pub data Alias { project: Size, path: List<u8> }
+data Alias { project: Size, path: List<u8> }
 
 // The pattern that would match it.
-pub fn Alias.pattern(self) -> Pattern { Pattern { project: @project, name: name_of(@path) } }
+fn Alias.pattern(self) -> Pattern { Pattern { project: @project, name: name_of(@path) } }
 
 // `links` has the links' own real paths. `targets` has the folders that they lead to, with an alias
 // in each other project that leads there. In the projects in `lost`, one leads to no real path.
-pub type Aliases {
-  pub readonly links: Set<RealPath> = Set(),
-  pub readonly targets: Map<RealPath, List<Alias>> = Map(),
-  pub readonly lost: Set<Size> = Set(),
+type Aliases {
+  links: Set<RealPath> = Set(),
+  targets: Map<RealPath, List<Alias>> = Map(),
+  lost: Set<Size> = Set(),
 }
 
-// `walked` has each outermost project folder's node.
-pub fn Aliases.of(links: [Link], walked: Map<RealPath, Size>) -> Aliases {
+fn Aliases.of(links: [Link], outermost: Map<RealPath, Size>) -> Aliases {
   var aliases = Aliases {}, exits_below = Map<RealPath, Set<List<u8>>>()
   for link in links {
     path = link.real_path() else continue
@@ -30,7 +66,7 @@ pub fn Aliases.of(links: [Link], walked: Map<RealPath, Size>) -> Aliases {
     for above in lineage(path)[1..] { exits_below.get_or_insert(above, Set()).add(exit) }
   }
 
-  for top, project in walked {
+  for top, project in outermost {
     // There may be more links behind a link.
     var pending: List<(RealPath, List<u8>)> = [(top, top)], reached = Set<RealPath>()
     while pending.pop() is some((folder, path)) {
@@ -52,7 +88,7 @@ pub fn Aliases.of(links: [Link], walked: Map<RealPath, Size>) -> Aliases {
 }
 
 // Returns the aliases that the path has by lying below a link's target.
-pub fn Aliases.below_targets(self, path: RealPath) -> List<Alias> {
+fn Aliases.below_targets(self, path: RealPath) -> List<Alias> {
   var found = List<Alias>()
   for above in lineage(path)[1..] {
     for alias in @targets.get(above) else continue {
@@ -64,17 +100,17 @@ pub fn Aliases.below_targets(self, path: RealPath) -> List<Alias> {
 }
 
 // Returns the projects that have all or a part of one of these folders behind their links. That
-// leaves out any part that's in one of the `walked` folders inside it.
-pub fn Aliases.projects_reaching(
+// leaves out any part that's in an outermost project folder inside it.
+fn Aliases.projects_reaching(
   self,
   folders: Set<RealPath>,
-  walked: Map<RealPath, Size>,
+  outermost: Map<RealPath, Size>,
 ) -> Set<Size> {
   holding_one = Set.of(folders.keys().flat_map(folder => lineage(folder)))
   var projects = Set<Size>()
   for target, aliases in @targets {
     outward = lineage(target)
-    nearest = outward.first_where(above => folders.has(above) or walked.has(above))
+    nearest = outward.first_where(above => folders.has(above) or outermost.has(above))
     if holding_one.has(target) or (nearest is some(above) and folders.has(above)) {
       for alias in aliases { projects.add(alias.project) }
     }

@@ -164,7 +164,7 @@ fn print_report(
   ]
 
   if options.patterns {
-    obstacles = patterns.obstacles_for(proposed, tree, found.behind_links)
+    obstacles = patterns.obstacles_for(proposed, tree, found.doubts)
     if not obstacles.is_empty() { sections.push(report.missing_patterns(obstacles)) }
   }
 

@@ -19,9 +19,16 @@ pub fn Pattern.of(tree: Tree, at: Size) -> Pattern {
   Pattern { project: tree.project_of(at), name: tree.nodes[at].name }
 }
 
-// The patterns that the tree can't vouch for, since the walk may have missed a folder that they
-// mustn't match. That goes for all the patterns of each of `projects`.
-pub data Doubts { projects: Set<Size> = Set(), patterns: Set<Pattern> = Set() }
+// The patterns that the tree can't vouch for, since it may lack a path that they mustn't match.
+// That goes for all the patterns of each of `projects`. Each of `patterns` comes with that path, if
+// it goes through a link to something that the walk found.
+pub data Doubts { projects: Set<Size> = Set(), patterns: Map<Pattern, List<u8>?> = Map() }
+
+// A pattern keeps the first path that it's given.
+pub fn Doubts.add(edit self, take pattern: Pattern, take path: List<u8>? = none) {
+  edit known = @patterns.get_or_insert(pattern, none)
+  if known is none { known = path }
+}
 
 spec fn pattern_for(tree: Tree, at: Size) -> Pattern {
   Pattern {
@@ -180,18 +187,14 @@ fn choose(tree: Tree, doubts: Doubts, placed: [Placed], target: Int) -> Plan {
 }
 
 // For each name that two of the plan's folders in one project share, returns the path of the first
-// folder or link there that rules out its pattern, or else the one in `behind_links`. They're in
+// folder or link there that rules out its pattern, or else the one in `doubts`. They're in
 // the plan's order. A name that isn't plain has none.
-pub fn obstacles_for(
-  proposed: Plan,
-  tree: Tree,
-  behind_links: Map<Pattern, List<u8>>,
-) -> List<List<u8>> {
+pub fn obstacles_for(proposed: Plan, tree: Tree, doubts: Doubts) -> List<List<u8>> {
   obstacles = first_obstacles(tree)
   count_namesakes(tree, proposed.exclusions).filter_map((pattern, count) => {
     if count < 2 or not is_plain(pattern.name) { return none }
     if obstacles.get(pattern) is some(at) { return tree.path(at) }
-    copy try behind_links.get(pattern)
+    copy try doubts.patterns.get(pattern)
   })
 }
 
@@ -271,16 +274,31 @@ fn is_plain(name: [u8]) -> Bool {
   name.all(byte => byte is 'a'..='z' | 'A'..='Z' | '0'..='9' | '.' | '_' | '-')
 }
 
+// Returns the folders and links that have to stay, in the walk's order.
+pub fn find_staying(tree: Tree) -> List<Size> {
+  claim every at in result { at < tree.nodes.size }
+  claim every at, _ in tree.nodes {
+    if is_obstacle(tree, at) { result.has(at) }
+  }
+
+  is_kept = plan.find_kept(tree)
+  var staying = List<Size>()
+  for at, node in tree.nodes {
+    if node.is_named_link or (node.is_folder and is_kept[at]) { staying.push(at) }
+  }
+
+  staying
+}
+
 // Returns, for each pattern that would match a folder or a link that has to stay, the first one.
 fn first_obstacles(tree: Tree) -> Map<Pattern, Size> {
   claim every at, _ in tree.nodes {
     if is_obstacle(tree, at) { result.has(pattern_for(tree, at)) }
   }
 
-  is_kept = plan.find_kept(tree)
   var obstacles = Map<Pattern, Size>()
-  for at, node in tree.nodes {
-    if node.parent is not none and (node.is_named_link or (node.is_folder and is_kept[at])) {
+  for at in find_staying(tree) {
+    if tree.nodes[at].parent is not none {
       pattern = Pattern.of(tree, at)
       if not obstacles.has(pattern) { obstacles[pattern] = at }
     }

@@ -58,7 +58,7 @@ fn Scene.rows(self, target: Int, doubts: Doubts = Doubts {}) -> List<(Int, Text)
 }
 
 fn Scene.reasons(self, target: Int, doubts: Doubts = Doubts {}) -> List<Text> {
-  obstacles = obstacles_for(propose(@tree, doubts, @placed, target), @tree, Map())
+  obstacles = obstacles_for(propose(@tree, doubts, @placed, target), @tree, doubts)
   report.missing_patterns(obstacles).lines().map(line => Text(line))
 }
 
@@ -108,7 +108,7 @@ test "a file with its name doesn't, and nor does the project folder itself" {
 test "a pattern that's in doubt isn't proposed" {
   doubts = each(
     Doubts { projects: Set.of([0]) },
-    Doubts { patterns: Set.of([Pattern { project: 0, name: "dist".bytes }]) },
+    Doubts { patterns: Map.of_pairs([(Pattern { project: 0, name: "dist".bytes }, none)]) },
   )
   expect Scene.of(twins("/a", "dist") + twins("/b", "dist")).rows(0, doubts)
     == [(2, "/b/**/dist/**"), (1, "/a/dist"), (1, "/a/pkg/dist")]

@@ -6,14 +6,13 @@ import file_trees
 import io
 import system { FileTime }
 import unix { Metadata }
-import ./aliases { Aliases }
+import ./doubts { Gap }
 import ./essentials { Essentials }
 import ./identity { FileId }
 import ./inspector { Inspector }
 import ./long_paths { Cursor, open_folder }
 import ./named { NamedFolder, Waypoint, FolderEntry }
-import ./patterns { Doubts, Pattern }
-import ./plan
+import ./patterns { Doubts }
 import ./processes { Watch }
 import ./project_folders { ProjectFolders }
 import ./quoting { shown }
@@ -25,15 +24,13 @@ import ./tree { Node, Tree }
 import ./wildcards { Wildcard }
 
 // `warnings` names what couldn't be read, and `skipped` has the folders that were found but not
-// entered. Any watches in either will be unresolved. `behind_links` has, for some of the patterns
-// in doubt, a path through a link to a folder or link that the walk found, and which rules it out.
+// entered. Any watches in either will be unresolved.
 pub type Projects {
   pub readonly tree: Tree = Tree(),
   pub readonly warnings: List<Text> = [],
   pub readonly skipped: List<Size> = [],
   pub readonly doubts: Doubts = Doubts {},
-  pub readonly behind_links: Map<Pattern, List<u8>> = Map(),
-  unread_essentials: Set<RealPath> = Set(),
+  gaps: List<Gap> = [],
   hard_links: Map<FileId, Int> = Map(),  // how many each file in the tree has, if several
   change_times: List<FileTime> = [],     // for each node, as the walk came to it
   moved: Map<FileId, Text> = Map(),      // for each watched file that may have moved, what did
@@ -85,11 +82,10 @@ pub fn walk(
     )
   }
 
+  found.skipped = found.gaps.filter(gap => gap.is_skipped).map(gap => gap.node)
   found.find_moves(routes, began, watched, skips)
   found.warnings = found.inspector.warnings
-  found.doubts.patterns = patterns_on_the_ways(projects, walked)
-  aliases = Aliases.of((folders + essentials.all).flat_map(mark => mark.links), walked)
-  found.look_behind_links(aliases, walked, projects.ways, essentials.real_paths)
+  found.doubts = doubts.find(found.tree, found.gaps, walked, projects, essentials)
   essentials.confirm_unchanged()
   essentials.confirm_found(found.marks_seen, projects, skips)
   found
@@ -126,46 +122,6 @@ pub fn Projects.partly_found(self) -> Set<FileId> {
   Set.of(unfound.keys().filter(file => unfound[file] > 0))
 }
 
-// Returns the patterns that would match a folder or link on the way to a project folder, even one
-// that the walk couldn't reach, or that was gone just then. `walked` has each outermost project
-// folder's node.
-fn patterns_on_the_ways(projects: ProjectFolders, walked: Map<RealPath, Size>) -> Set<Pattern> {
-  Set.of(projects.ways.union(projects.links).filter_map(path => {
-    project = try lineage(path)[1..].filter_map(above => walked.get(above)).first()
-    Pattern { project, name: try path.cut_last('/').1 }
-  }))
-}
-
-// Rules out the patterns that would match, through a link, something that has to stay.
-fn Projects.look_behind_links(
-  edit self,
-  aliases: Aliases,
-  walked: Map<RealPath, Size>,
-  ways: Set<RealPath>,
-  marked_paths: Set<RealPath>,
-) {
-  @doubts.projects.add_all(aliases.lost)
-  if aliases.targets.is_empty() { return }
-
-  outside = marked_paths.filter(path => not lineage(path).any(above => walked.has(above)))
-  @doubts.projects.add_all(aliases.projects_reaching(outside.union(@unread_essentials), walked))
-
-  is_kept = plan.find_kept(@tree)
-  for at, node in @tree.nodes {
-    if not (node.is_named_link or (node.is_folder and is_kept[at])) { continue }
-    for alias in aliases.below_targets(@tree.path(at)) {
-      _ = @behind_links.get_or_insert(alias.pattern(), alias.path)
-    }
-  }
-
-  @doubts.patterns.extend(@behind_links.keys())
-
-  // The walk may not have come to these.
-  for path in ways.union(Set.of(aliases.links.keys().flat_map(link => lineage(link)))) {
-    for alias in aliases.below_targets(path) { @doubts.patterns.add(alias.pattern()) }
-  }
-}
-
 fn Projects.add(
   edit self,
   path: Path,
@@ -190,7 +146,9 @@ fn Projects.add(
   // The folders that lead to the current entry, with one for each depth.
   var trail: List<Size> = [@record(top_node, top_metadata)]
   var trail_files: List<FileId> = [FileId.of(top_metadata)]  // as stat gives them
-  if skips.has(top, FileId.of(top_metadata)) { return @skip(trail[0]) }
+  if skips.has(top, FileId.of(top_metadata)) {
+    return @gaps.push(Gap { node: trail[0], path: top, is_skipped: true })
+  }
 
   file_trees.walk_in(folder, entry => {
     if entry.event is :failed(_) {
@@ -229,7 +187,7 @@ fn Projects.add(
     }
 
     if found.is_skipped(skips) {
-      @skip(trail[entry.depth])
+      @gaps.push(Gap { node: trail[entry.depth], path: found.path(), is_skipped: true })
       return :skip
     }
 
@@ -256,32 +214,7 @@ fn Projects.notice_mark(
   not here.is_empty()
 }
 
-// A folder of any name may be hidden in what can't be read. That only matters if it's essential,
-// since a marked folder has to be found, and the ways to the project folders are known.
 fn Projects.notice_unread(edit self, trail: [Size], depth: Int, path: [u8]) {
-  // It has no node of its own if it couldn't even be looked up.
-  nearest = if trail.get(depth) is some(at) and @tree.path(at) == path {
-    at
-  } else {
-    trail[depth - 1]
-  }
-
-  if @tree.nodes[nearest].is_essential {
-    @doubts.projects.add(trail[0])
-    @unread_essentials.add(path)
-  }
-}
-
-// What's in a skipped folder is as hidden as what can't be read.
-fn Projects.skip(edit self, at: Size) {
-  require at < @tree.nodes.size
-
-  // No pattern is vouched for that might match a folder in there which is essential.
-  claim if @tree.nodes[at].is_essential { @doubts.projects.has(@tree.top_of(at)) }
-
-  @skipped.push(at)
-  if @tree.nodes[at].is_essential {
-    @doubts.projects.add(@tree.project_of(at))
-    @unread_essentials.add(@tree.path(at))
-  }
+  node = if trail.get(depth) is some(at) and @tree.path(at) == path { at } else { trail[depth - 1] }
+  @gaps.push(Gap { node, path, is_skipped: false })
 }

@@ -2,6 +2,7 @@ import system { FakeDisk }
 import ./essentials { NotFound }
 import ./kernel { Comparison, HandleLookup, Kernel }
 import ./layouts { Layout, path_of }
+import ./patterns { Pattern }
 
 data KernelWithoutHandles {}
 
@@ -108,7 +109,9 @@ test "the names on the way to a project folder are in doubt even if the walk can
   file_details.make_symlink("../../../apple", "app/a/b/out")
   file_details.chmod("app/a", 0o100)
   expect walk_paths(["app", "app/a/b/out", "app/c"], Set()).doubts == Doubts {
-    patterns: Set.of(["a", "b", "out", "c"].map(name => Pattern { project: 0, name: name.bytes })),
+    patterns: Map.of_pairs(
+      ["a", "b", "out", "c"].map(name => (Pattern { project: 0, name: name.bytes }, none))
+    ),
   }
 }
 
