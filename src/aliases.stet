@@ -5,18 +5,17 @@ import ./named { Link }
 import ./patterns { Doubts, Pattern }
 import ./project_folders { ProjectFolders }
 import ./real_paths { RealPath, as_path, find_real_path, joined, lineage, name_of }
-import ./tree { Tree }
+import ./walk { Walk }
 
 // Returns the patterns that might match, through such a link, something that has to stay.
-// `outermost` has each outermost project folder's node, and `essential_gaps` the essential folders
-// that the walk found but didn't see into.
+// `essential_gaps` has the essential folders that the walk found but didn't see into.
 pub fn find_doubts(
-  tree: Tree,
-  outermost: Map<RealPath, Size>,
+  walked: Walk,
   projects: ProjectFolders,
   essentials: Essentials,
   essential_gaps: [RealPath],
 ) -> Doubts {
+  Walk { tree, outermost, .. } = walked
   links = projects.all.flat_map(folder => folder.named.links)
     + essentials.all.flat_map(folder => folder.links)
   aliases = Aliases.of(links, outermost)
@@ -55,6 +54,7 @@ type Aliases {
   lost: Set<Size> = Set(),
 }
 
+// `outermost` has each outermost project folder's node.
 fn Aliases.of(links: [Link], outermost: Map<RealPath, Size>) -> Aliases {
   var aliases = Aliases {}, exits_below = Map<RealPath, Set<List<u8>>>()
   for link in links {

@@ -3,6 +3,7 @@ import cli
 import io
 import system
 import ./census { Placed }
+import ./moves { Moves }
 import ./named { NamedFolder }
 import ./patterns
 import ./plan
@@ -68,9 +69,9 @@ fn run(options: Options) -> Outcome {
   // If anything couldn't be read, or was moved meanwhile, the exit code says so.
   claim if succeeds and result is :done | :out_of_reach {
     (every processes.survey(_) returned read { read.warnings.is_empty() })
-      and (every projects.walk(_, _, _, _, _) returned walked { walked.warnings.is_empty() })
+      and (every projects.examine(_, _, _, _, _) returned walked { walked.warnings.is_empty() })
       and (every processes.confirm(_) returned read { read.warnings.is_empty() })
-      and every Projects.moves_under(_, _) returned warnings { warnings.is_empty() }
+      and every Moves.warnings(_, _) returned warnings { warnings.is_empty() }
   }
 
   // No process is read unless the folders to skip were accepted.
@@ -97,14 +98,14 @@ fn run(options: Options) -> Outcome {
   watched = Set.of(first.watches.map(watch => watch.file))
   marks = plain_paths.map(folder => NamedFolder.of(folder.path()))
   folders = options.folders.map(folder => NamedFolder.of_project(folder.path()))
-  found = projects.walk(folders, watched, marks, wildcards, to_skip)
+  found = projects.examine(folders, watched, marks, wildcards, to_skip)
   for warning in found.warnings { complain(warning) }
 
   survey = processes.confirm(first)
   for warning in survey.warnings { complain(warning) }
   if survey.processes.is_empty() { return :failed }
 
-  moves = found.moves_under(survey.watches)
+  moves = found.moves.warnings(survey.watches)
   for warning in moves { complain(warning) }
 
   placed = census.place(survey.watches, found.tree.nodes, found.maybe_essential())
@@ -180,7 +181,7 @@ fn caution(found: Projects, placed: [Placed], excess: Int) -> Caution? {
   // A watch that can't be saved under its file's name might be under a name that was skipped.
   nodes = found.tree.nodes
   if found.skipped.all(at => nodes[at].is_essential) { return none }
-  (is_kept, partly_found) = (plan.find_kept(found.tree), found.partly_found())
+  (is_kept, partly_found) = (plan.find_kept(found.tree), found.partly_found)
   unsaved = placed.count(watch => {
     partly_found.has(watch.file)
       and watch.node is some(at)

@@ -1,3 +1,5 @@
+import file_details
+import io
 import system { FakeDisk }
 import ./essentials { NotFound }
 import ./kernel { Comparison, HandleLookup, Kernel }
@@ -31,7 +33,7 @@ fn marks_of(paths: [Str]) -> List<NamedFolder> {
   paths.map(path => NamedFolder.of_project(path_of(path)))
 }
 
-fn walk_paths(paths: [Str], watched: Set<FileId>) -> Projects { walk(marks_of(paths), watched) }
+fn walk_paths(paths: [Str], watched: Set<FileId>) -> Projects { examine(marks_of(paths), watched) }
 
 fn Projects.paths(self) -> List<Text> {
   List.filled_by(@tree.nodes.size, at => @tree.path(at).utf8_lossy())
@@ -56,7 +58,7 @@ test "folders that overlap are walked once, however they're spelled" {
 test "a project folder is recognized under another real path" {
   // This disk has no bind mounts, but apple stands for one of app/a/b.
   [app, apple] = marks_of(["app", "apple"]) else panic("there are two")
-  found = walk([app, NamedFolder { ..apple, file: id_of("app/a/b") }], Set())
+  found = examine([app, NamedFolder { ..apple, file: id_of("app/a/b") }], Set())
   expect found.paths()[2] == "/here/app/a/b" and found.tree.nodes[2].leads_to_project
 }
 
@@ -84,7 +86,7 @@ test "a link that a project folder was named through is found, though it isn't w
 test "a marked link is found on a disk that ignores case" {
   file_details.make_symlink("../../apple", "app/c/out")
   Fs.ignores_case = true
-  found = walk(marks_of(["app"]), Set(), marks_of(["app/c/OUT"]))
+  found = examine(marks_of(["app"]), Set(), marks_of(["app/c/OUT"]))
   expect found.paths().last() == "/here/app/c/out" and found.tree.nodes[4].is_essential
 }
 
@@ -100,7 +102,7 @@ test "what can't be read puts a project's patterns in doubt just if it may hide 
   )
   marks = marks_of([marked])
   file_details.chmod(path_of(unreadable), mode)
-  found = walk(marks_of(["apple", "app"]), Set(), marks)
+  found = examine(marks_of(["apple", "app"]), Set(), marks)
   expect not found.warnings.is_empty() and found.paths()[1] == "/here/app"
   expect found.doubts == Doubts { projects: if is_in_doubt { Set.of([1]) } else { Set() } }
 }
@@ -120,7 +122,7 @@ fn skips_of(paths: [Str]) -> Skips {
 }
 
 fn walk_skipping(skips: Skips, projects: [Str] = ["app"], marked: [Str] = []) -> Projects {
-  walk(marks_of(projects), Set(), marks_of(marked), skips: skips)
+  examine(marks_of(projects), Set(), marks_of(marked), skips: skips)
 }
 
 const folders_without_b: List<Text> = ["/here/app", "/here/app/a", "/here/app/c"]
@@ -179,7 +181,7 @@ test "a file may have an essential name just if one is skipped and a hard link i
 
   // A folder has several links too, but only one name.
   watched = Set.of([file, id_of("app/c")])
-  found = walk(marks_of(["app"]), watched, marks_of(["app/a"]), skips: skips_of([skipped]))
+  found = examine(marks_of(["app"]), watched, marks_of(["app/a"]), skips: skips_of([skipped]))
   expect found.maybe_essential() == if is_doubtful { Set.of([file]) } else { Set() }
 }
 
@@ -212,11 +214,11 @@ test "just the marked folders, their contents and their links are essential" (se
   marks = layout.marks.map(mark => NamedFolder.of(path_of(mark.text)))
   everything = Set.of(layout.entries.keys().map(path => id_of(path_of(path))))
   if layout.marks.any(mark => layout.is_stray(mark)) {
-    expect walk(folders, everything, marks) fails NotFound { .. }
+    expect examine(folders, everything, marks) fails NotFound { .. }
     return
   }
 
-  found = walk(folders, everything, marks)
+  found = examine(folders, everything, marks)
   paths = found.paths()
   expect paths.sorted()
     == layout.entries.keys().filter(path => layout.is_in_a_project(path)).sorted()
@@ -246,13 +248,6 @@ test "the calls to the disk grow no faster than the folders and marks that are n
 
   // The first call past the budget would fail.
   Fs.failing_calls = [100 * count]
-  found = walk(folders, Set(), marks)
+  found = examine(folders, Set(), marks)
   expect found.warnings.is_empty() and not Fs.failing_calls.is_empty()
-}
-
-test "a folder's time isn't trusted if the disk's clock may not have moved on since" {
-  began = Moment.from_ms(100_500)
-  for (ms, is_trusted) in [(100_490, false), (100_400, true), (99_000, false), (98_000, true)] {
-    expect is_recent(FileTime.of(Moment.from_ms(ms)), began) != is_trusted
-  }
 }
