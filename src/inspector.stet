@@ -89,5 +89,3 @@ pub fn Inspector.identify(edit self, metadata: Metadata, top: [u8], below: [u8] 
 pub fn Inspector.warn(edit self, path: [u8], reason: FsError) {
   @warnings.push("couldn't look at {io.Error { path: system.decode_file_name(path), reason }}")
 }
-
-pub fn Inspector.drop_repeated_warnings(edit self) { @warnings = Set.of(@warnings).keys() }

@@ -1,249 +1,200 @@
-// Finds what was renamed or moved during the walk. Each folder is looked up again, and only those
-// that have changed are listed again.
+// Finds what was renamed or moved during the walk, with a watch on it or beneath it.
+//
+// What the walk found has moved if it's no longer at its path. A watched file that the walk didn't
+// find may have moved from ahead of the walk to behind it, so the folders that have changed are
+// listed again to look for it.
 import file_details
 import file_trees
 import io
-import system { FileTime }
-import unix { Metadata }
+import system { FsError }
+import ./changes { Changes, is_recent }
 import ./identity { FileId }
-import ./inspector { Inspector }
-import ./long_paths { Cursor, open_folder }
+import ./inspector { Entry, Inspector }
+import ./long_paths { open_folder }
 import ./processes { Watch }
 import ./quoting { shown }
-import ./real_paths { RealPath, as_path, bytes_of, find_real_path, joined }
+import ./real_paths { RealPath, joined }
 import ./skips { Skips }
+import ./tree { Tree }
 import ./walk { Walk }
-import ./tree
 
-// Has, for each watched file that may have moved, what did.
-pub type Moves { moved: Map<FileId, Text> = Map() }
+type Move =
+  | of(RealPath)      // what had this path, or has it now
+  | within(RealPath)  // some folder in this one, which was renamed too quickly to be looked into
+
+fn Move.warning(self) -> Text {
+  subject = match self {
+    :of(path) => shown(path)
+    :within(folder) => "a folder in {shown(folder)}"
+  }
+
+  "{subject} was renamed or moved during the walk, so the report may be wrong: run again"
+}
+
+// `by_file` has the move that may have taken each watched file along.
+pub type Moves { by_file: Map<FileId, Move> = Map() }
 
 // Returns a warning for each thing that was moved with any of these watches on or beneath it. A
 // watch that has ended may have lost its inode number to another file, so it mustn't be among them.
 pub fn Moves.warnings(self, watches: [Watch]) -> List<Text> {
-  var subjects = Set<Text>()
+  var moves = Set<Move>()
   for watch in watches {
-    if not watch.is_new and @moved.get(watch.file) is some(subject) { subjects.add(subject) }
+    if not watch.is_new and @by_file.get(watch.file) is some(move) { moves.add(move) }
   }
 
-  subjects.keys().map(
-    subject => "{subject} was renamed or moved during the walk, so the report may be wrong: run again"
-  )
+  moves.keys().map(move => move.warning())
 }
 
+// `missing` has the files that may have a name which the walk didn't find.
 pub fn Moves.find(
   walked: Walk,
   watched: Set<FileId>,
+  missing: Set<FileId>,
   skips: Skips,
   edit inspector: Inspector,
 ) -> Moves {
-  var moves = Moves {}
-  moves.find_moves(walked, edit inspector, watched, skips)
-  moves
-}
+  tree = walked.tree
 
-// A folder that keeps moving may slip past one listing. So the changed folders are listed this many
-// times. Once that has come to this many entries, only those that have never been seen whole are.
-const max_listings = 20
-const max_relisted = 10_000
-
-fn Moves.find_moves(
-  edit self,
-  walked: Walk,
-  edit inspector: Inspector,
-  watched: Set<FileId>,
-  skips: Skips,
-) {
-  // Only these can be in a folder that the walk missed, or in one that it skipped.
-  found = Set.of(walked.tree.nodes.map(node => node.file).filter(file => watched.has(file)))
-  sought = watched.difference(found).union(walked.partly_found)
-
-  // If there's none, only what has a watch on or beneath it matters.
-  var matters = walked.tree.nodes.map(node => not sought.is_empty() or watched.has(node.file))
-  for at, node in reverse walked.tree.nodes {
-    if matters[at] and node.parent is some(folder) { matters[folder] = true }
+  // A missing file may have come to any folder.
+  should_check = if missing.is_empty() {
+    find_watched(tree, watched)
+  } else {
+    List.filled(tree.nodes.size, true)
   }
 
-  var review = @review(walked, edit inspector, matters)
-  for at, node in walked.tree.nodes {
-    if review.left_with[at] is some(outermost) and watched.has(node.file) {
-      _ = @moved.get_or_insert_by(node.file, () => shown(walked.tree.path(outermost)))
+  changes = Changes.since(walked, should_check, edit inspector)
+
+  var moves = Moves {}
+  for at, node in tree.nodes {
+    if changes.left_with[at] is some(outermost) and watched.has(node.file) {
+      _ = moves.by_file.get_or_insert_by(node.file, () => Move.of(tree.path(outermost)))
     }
   }
 
-  if sought.is_empty() { return }
-
-  for at in walked.skipped() {
-    if review.left_with[at] is some(outermost) { review.moved_skip = walked.tree.path(outermost) }
+  if missing.is_empty() { return moves }
+  moved_skip = walked.skipped().filter_map(at => changes.left_with[at]).last()
+  var relisting = Relisting {
+    tree,
+    missing,
+    skips,
+    moves,
+    stayed: changes.stayed,
+    moved_skip: moved_skip.map(at => tree.path(at)),
+    incomplete: Set.of(changes.folders.keys()),
   }
 
-  restless = @search(walked, edit inspector, edit review, sought, skips)
-
-  // There's no telling what's in these.
-  if review.moved_skip is some(path) {
-    for file in sought { _ = @moved.get_or_insert(file, shown(path)) }
-  } else if @moved.is_empty() and restless is some(at) {
-    subject = "a folder in {shown(walked.tree.path(at))}"
-    for file in sought { @moved[file] = subject }
-  }
-
-  // What can't be read may have been met several times.
-  inspector.drop_repeated_warnings()
+  relisting.list_repeatedly(changes.folders, edit inspector)
+  relisting.finish()
 }
 
-// `left_with` has, for each node that's no longer at its path, the outermost node that took it
-// along. `changed` has a path to each folder that may have other entries now, and `stayed` has each
-// such folder with each of its nodes' files that it still has.
-data Review {
-  left_with: List<Size?> = [],
-  changed: Map<Size, List<u8>> = Map(),
-  stayed: Set<(Size, FileId)> = Set(),
-  moved_skip: RealPath? = none,
+// Flags each node that has a watch on it or beneath it.
+fn find_watched(tree: Tree, watched: Set<FileId>) -> List<Bool> {
+  var is_watched = tree.nodes.map(node => watched.has(node.file))
+  for at, node in reverse tree.nodes {
+    if is_watched[at] and node.parent is some(folder) { is_watched[folder] = true }
+  }
+
+  is_watched
+}
+
+// A search of the changed folders for the `missing` files and the skipped folders.
+type Relisting {
+  tree: read Tree,
+  missing: read Set<FileId>,
+  skips: read Skips,
+  moves: Moves,
+  stayed: Set<(Size, FileId)>,  // what needn't be looked into, as in Changes
+  moved_skip: RealPath?,        // something that was moved with a skipped folder in it, or is one
+  incomplete: Set<Size>,        // the folders that no listing has yet shown all the subfolders of
   entries_listed: Int = 0,
 }
 
-fn Moves.review(edit self, walked: Walk, edit inspector: Inspector, matters: [Bool]) -> Review {
-  skipped = Set.of(walked.skipped())
-  var review = Review {}, cursor = Cursor()
+// A folder that's moved back and forth can be absent from any one listing. So the changed folders
+// are all listed again and again, for up to this many rounds, until some move is found.
+const max_rounds = 20
 
-  // The nodes are in the walk's order, so a node's path is a part of the one before, and a name.
-  var path = List<u8>(), ends = List<Size>()
-  for at in 0..walked.tree.nodes.size {
-    tree.Node { parent, file, is_folder, .. } = walked.tree.nodes[at]
-    if parent is some(folder) {
-      path.truncate(ends[folder])
-      path.push('/')
-      path.extend(walked.tree.nodes[at].name)
-    } else {
-      path = concat([bytes_of(walked.typed_paths[at]), "/."])
-    }
+// That would be slow for large folders. So once this many entries have been listed in all, a folder
+// is only listed again if it hasn't yet had a complete listing.
+const entry_budget = 10_000
 
-    ends.push(path.size)
-    review.left_with.push(if parent is some(folder) { review.left_with[folder] } else { none })
-    if not matters[at] or review.left_with[at] is not none { continue }
-    is_in_a_changed_folder = parent is some(folder) and review.changed.has(folder)
-    if not is_folder and not is_in_a_changed_folder { continue }
+// What's changing may well be removed or replaced as it's listed, and then fails in these ways.
+const gone: List<FsError> = [:missing, :not_folder, :link, :busy]
 
-    now = @look_again(walked, edit inspector, edit cursor, at, path) catch e {
-      inspector.warn(walked.tree.path(at), e.reason)
-      continue
-    }
-
-    metadata = now else {
-      review.left_with[at] = at
-      continue
-    }
-
-    if is_in_a_changed_folder and parent is some(folder) { review.stayed.add((folder, file)) }
-    may_differ =
-      metadata.changed != walked.change_times[at] or is_recent(metadata.changed, walked.began)
-    if is_folder and may_differ and not skipped.has(at) { review.changed[at] = path }
-  }
-
-  review
-}
-
-// Returns none unless `path` still leads to the node's file, and a project folder has its real
-// path.
-fn Moves.look_again(
-  edit self,
-  walked: Walk,
-  edit inspector: Inspector,
-  edit cursor: Cursor,
-  at: Size,
-  path: [u8],
-) -> Metadata? {
-  metadata = try cursor.look_up(path)
-  if inspector.identify(metadata, path) != walked.tree.nodes[at].file { return none }
-  is_top = walked.tree.nodes[at].parent is none
-  if is_top and find_real_path(as_path(path)) != walked.tree.nodes[at].name { return none }
-  metadata
-}
-
-// Whether a change after `began` could have left a folder with this same time, since a disk's clock
-// moves in steps. One that keeps only seconds may take two at once.
-fn is_recent(time: FileTime, began: Moment) -> Bool {
-  step = if time.subsecond_nanos == 0 { 2s } else { 0s }
-  time >= FileTime.of(began - step - 20ms)
-}
-
-// Lists the changed folders again. Returns one that was never seen whole, if there is one.
-fn Moves.search(
-  edit self,
-  walked: Walk,
-  edit inspector: Inspector,
-  edit review: Review,
-  sought: Set<FileId>,
-  skips: Skips,
-) -> Size? {
-  changed = copy review.changed
-  var restless = Set.of(changed.keys())
-  for _ in 0..max_listings {
-    for at, path in changed {
-      if review.entries_listed >= max_relisted and not restless.has(at) { continue }
-      is_whole = @list_again(walked, edit inspector, edit review, at, path, sought, skips) catch e {
-        tree.Node { parent, file, .. } = walked.tree.nodes[at]
-        if not gone.has(e.reason) {
-          inspector.warn(walked.tree.path(at), e.reason)
-        } else if parent is some(above) and review.stayed.swap_remove((above, file)) {
-          // It hasn't stayed after all, so it has to be found in the folder above.
-          restless.add(above)
-        }
-
+fn Relisting.list_repeatedly(edit self, folders: Map<Size, List<u8>>, edit inspector: Inspector) {
+  for _ in 0..max_rounds {
+    for at, path in folders {
+      if @entries_listed >= entry_budget and not @incomplete.has(at) { continue }
+      is_settled = @list(at, path, edit inspector) catch e {
+        if gone.has(e.reason) { @notice_gone(at) } else { inspector.warn(@tree.path(at), e.reason) }
         true
       }
 
-      if is_whole { _ = restless.swap_remove(at) }
+      if is_settled { _ = @incomplete.swap_remove(at) }
     }
 
-    if not @moved.is_empty() { break }
+    if not @moves.by_file.is_empty() { break }
   }
-
-  restless.keys().first()
 }
 
-// Looks for the `sought` files and the skipped folders among all that's new in a folder. Returns
-// false if a folder in it got away between being listed and being looked at.
-fn Moves.list_again(
-  edit self,
-  walked: Walk,
-  edit inspector: Inspector,
-  edit review: Review,
-  at: Size,
-  path: [u8],
-  sought: Set<FileId>,
-  skips: Skips,
-) -> Bool {
-  (top, began) = (walked.tree.path(at), Clock.now())
+// The folder hasn't stayed after all, so it has to be looked for in the one above.
+fn Relisting.notice_gone(edit self, at: Size) {
+  node = @tree.nodes[at]
+  if node.parent is some(above) and @stayed.swap_remove((above, node.file)) {
+    @incomplete.add(above)
+  }
+}
+
+// Walks all that's new in a folder. Returns whether the listing was complete, which it isn't if a
+// subfolder got away between being listed and being looked at.
+fn Relisting.list(edit self, at: Size, path: [u8], edit inspector: Inspector) -> Bool {
+  (top, began) = (@tree.path(at), Clock.now())
   folder = open_folder(path)
-  at_first = count_subfolders(folder)
-  var subfolders = 0
-  file_trees.walk_in(folder, entry => {
-    if entry.depth == 1 and entry.event is :leaving(..) { subfolders += 1 }
-    if entry.depth == 1 and entry.event is :failed(reason) and not gone.has(reason) {
-      subfolders += 1
+  subfolders_at_first = count_subfolders(folder)
+
+  // A subfolder is accounted for if it was walked to its end, was warned of, or has stayed.
+  var accounted_for = 0
+  file_trees.walk_in(folder, step => {
+    is_direct = step.depth == 1
+    match step.event {
+      :found(_) => @entries_listed += 1
+      :leaving(..) => if is_direct { accounted_for += 1 }
+      :failed(reason) => if is_direct and not gone.has(reason) { accounted_for += 1 }
     }
 
-    if entry.event is :found(_) { review.entries_listed += 1 }
-    found = inspector.inspect(entry, top, expected: gone) else return :skip
-    file = found.file
-    if entry.depth == 1 and review.stayed.has((at, file)) {
-      if found.is_folder { subfolders += 1 }
+    entry = inspector.inspect(step, top, expected: gone) else return :skip
+    if is_direct and @stayed.has((at, entry.file)) {
+      if entry.is_folder { accounted_for += 1 }
       return :skip
     }
 
-    arrival = joined(top, entry.relative_path.cut('/').0)
-    if sought.has(file) { _ = @moved.get_or_insert(file, shown(arrival)) }
-    if found.is_skipped(skips) {
-      if review.moved_skip is none { review.moved_skip = arrival }
-      return :skip
-    }
-
-    :enter
+    @notice_new(entry)
   })
 
-  subfolders >= min(at_first, count_subfolders(folder))
+  accounted_for >= min(subfolders_at_first, count_subfolders(folder))
     or not is_recent(file_details.metadata_of(folder).changed, began)
+}
+
+// Returns whether to walk into the entry.
+fn Relisting.notice_new(edit self, entry: Entry) -> file_trees.WalkAction {
+  // This is what has come into the changed folder, and is the entry or holds it.
+  arrival = joined(entry.top, entry.below.cut('/').0)
+  if @missing.has(entry.file) { _ = @moves.by_file.get_or_insert(entry.file, :of(arrival)) }
+  if not entry.is_skipped(@skips) { return :enter }
+  if @moved_skip is none { @moved_skip = arrival }
+  :skip
+}
+
+// There's no telling what's in a skipped folder that moved, or in a folder that kept getting away,
+// so any missing file may be there.
+fn Relisting.finish(take self) -> Moves {
+  if @moved_skip is some(path) {
+    for file in @missing { _ = @moves.by_file.get_or_insert(file, :of(path)) }
+  } else if @moves.by_file.is_empty() and @incomplete.keys().first() is some(at) {
+    move = Move.within(@tree.path(at))
+    for file in @missing { @moves.by_file[file] = move }
+  }
+
+  @moves
 }
 
 // On most file systems, a folder has two links, and one more for each folder in it. This asks
@@ -251,6 +202,3 @@ fn Moves.list_again(
 fn count_subfolders(folder: io.Folder) -> Int {
   max(file_details.metadata_of(folder).links, file_details.metadata_of(folder).links) - 2
 }
-
-// What's changing may well be removed or replaced as it's listed.
-const gone: List<system.FsError> = [:missing, :not_folder, :link, :busy]

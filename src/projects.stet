@@ -54,21 +54,17 @@ pub fn examine(
   essentials = Essentials.of(plain_essentials, wildcards)
   var inspector = Inspector(watched)
   walked = Walk.of(projects, essentials, skips, watched, edit inspector)
-  moved = Moves.find(walked, watched, skips, edit inspector)
+  missing = walked.missing(watched)
+  moved = Moves.find(walked, watched, missing, skips, edit inspector)
   in_doubt = doubts.find(walked, projects, essentials)
   essentials.confirm_unchanged()
   essentials.confirm_found(walked.waypoints, projects, skips)
 
+  // The search for missing files lists folders again, so it may meet one failure many times.
+  warnings = if missing.is_empty() { inspector.warnings } else { Set.of(inspector.warnings).keys() }
   skipped = walked.skipped()
   Walk { tree, partly_found, .. } = take walked
-  Projects {
-    tree,
-    warnings: inspector.warnings,
-    skipped,
-    partly_found,
-    doubts: in_doubt,
-    moves: moved,
-  }
+  Projects { tree, warnings, skipped, partly_found, doubts: in_doubt, moves: moved }
 }
 
 // Returns the watched files that may have an essential name in a skipped folder.

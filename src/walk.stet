@@ -58,6 +58,12 @@ pub fn Walk.of(
 // Returns the nodes of the folders that were skipped, in the walk's order.
 pub fn Walk.skipped(self) -> List<Size> { @gaps.filter(gap => gap.is_skipped).map(gap => gap.node) }
 
+// Returns the watched files that it didn't find, and the files that it didn't find every name of.
+pub fn Walk.missing(self, watched: Set<FileId>) -> Set<FileId> {
+  found = Set.of(@tree.nodes.map(node => node.file).filter(file => watched.has(file)))
+  watched.difference(found).union(@partly_found)
+}
+
 // A walk that's under way.
 type Walker {
   projects: read ProjectFolders,
