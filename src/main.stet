@@ -2,6 +2,7 @@
 import cli
 import io
 import system
+import ./cautions { Caution }
 import ./census { Placed }
 import ./moves { Moves }
 import ./named { NamedFolder }
@@ -9,7 +10,7 @@ import ./patterns
 import ./plan
 import ./processes { Pid, Process }
 import ./projects { Projects }
-import ./report { Caution }
+import ./report
 import ./skips { Skips }
 import ./target { Target }
 import ./usage
@@ -91,41 +92,36 @@ fn run(options: Options) -> Outcome {
     }
   }
 
-  first = processes.survey(options.pids.flat_map(list => list.pids))
-  for warning in first.warnings { complain(warning) }
-  if first.processes.is_empty() { return :failed }
+  var warnings = Warnings {}
+  before_walk = processes.survey(options.pids.flat_map(list => list.pids))
+  warnings.print(before_walk.warnings)
+  if before_walk.processes.is_empty() { return :failed }
 
-  watched = Set.of(first.watches.map(watch => watch.file))
-  marks = plain_paths.map(folder => NamedFolder.of(folder.path()))
+  watched = Set.of(before_walk.watches.map(watch => watch.file))
+  essentials = plain_paths.map(folder => NamedFolder.of(folder.path()))
   folders = options.folders.map(folder => NamedFolder.of_project(folder.path()))
-  found = projects.examine(folders, watched, marks, wildcards, to_skip)
-  for warning in found.warnings { complain(warning) }
+  found = projects.examine(folders, watched, essentials, wildcards, to_skip)
+  warnings.print(found.warnings)
 
-  survey = processes.confirm(first)
-  for warning in survey.warnings { complain(warning) }
-  if survey.processes.is_empty() { return :failed }
+  after_walk = processes.confirm(before_walk)
+  warnings.print(after_walk.warnings)
+  if after_walk.processes.is_empty() { return :failed }
+  warnings.print(found.moves.warnings(after_walk.watches))
 
-  moves = found.moves.warnings(survey.watches)
-  for warning in moves { complain(warning) }
-
-  placed = census.place(survey.watches, found.tree.nodes, found.maybe_essential())
+  placed = census.place(after_walk.watches, found.tree.nodes, found.maybe_essential())
   outcome = if options.list {
     io.with_stdout(add => for watch in placed { add(report.listed(watch, found.tree)) })
     Outcome.done
   } else {
-    print_report(options, survey.processes, found, placed)
+    print_report(options, after_walk.processes, found, placed)
   }
 
-  is_complete = first.warnings.is_empty()
-    and found.warnings.is_empty()
-    and survey.warnings.is_empty()
-    and moves.is_empty()
-  if is_complete { outcome } else { :incomplete }
+  if warnings.has_printed { :incomplete } else { outcome }
 }
 
 fn print_report(
   options: Options,
-  holders: [Process],
+  surveyed: [Process],
   found: Projects,
   placed: [Placed],
 ) -> Outcome {
@@ -153,15 +149,11 @@ fn print_report(
     plan.propose(tree, placed, target.watches)
   }
 
+  excess = proposed.excess(target.watches)
   var sections: List<Text> = [
-    report.overview(holders, placed, found.skipped.map(at => tree.path(at))),
-    report.subtrees(tree, usage.by_subtree(tree, placed), holders, options.depth, options.top),
-    report.proposal(
-      proposed,
-      target,
-      tree,
-      caution(found, placed, proposed.remaining - target.watches),
-    ),
+    report.overview(surveyed, placed, found.skipped.map(at => tree.path(at))),
+    report.subtrees(tree, usage.by_subtree(tree, placed), surveyed, options.depth, options.top),
+    report.proposal(proposed, target, tree, Caution.of(found, placed, excess)),
   ]
 
   if options.patterns {
@@ -170,27 +162,17 @@ fn print_report(
   }
 
   io.with_stdout(add => add(sections.join("\n")))
-  if proposed.remaining <= target.watches { :done } else { :out_of_reach }
+  if excess > 0 { :out_of_reach } else { :done }
 }
 
-// `excess` is how many watches too many the exclusions leave.
-fn caution(found: Projects, placed: [Placed], excess: Int) -> Caution? {
-  if excess <= 0 or found.skipped.is_empty() { return none }
-  if placed.any(watch => watch.node is none) { return :unresolved_watches }
+// Prints warnings as they come, and remembers whether there was one.
+type Warnings { has_printed: Bool = false }
 
-  // A watch that can't be saved under its file's name might be under a name that was skipped.
-  nodes = found.tree.nodes
-  if found.skipped.all(at => nodes[at].is_essential) { return none }
-  (is_kept, partly_found) = (plan.find_kept(found.tree), found.partly_found)
-  unsaved = placed.count(watch => {
-    partly_found.has(watch.file)
-      and watch.node is some(at)
-      and not nodes[at].is_essential
-      and nodes[at].parent is some(folder)
-      and is_kept[folder]
-  })
+fn Warnings.print(edit self, warnings: [Text]) {
+  claim @has_printed == (old @has_printed or not warnings.is_empty())
 
-  if unsaved >= excess { :unfound_names } else { none }
+  for warning in warnings { complain(warning) }
+  if not warnings.is_empty() { @has_printed = true }
 }
 
 fn complain(message: Str) { Log.line("watch-budget: {system.unquoted_line(message)}") }

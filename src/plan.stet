@@ -15,6 +15,9 @@ pub data Exclusion { folder: Size, saving: Int, is_pattern: Bool = false }
 // `remaining` is how many watches the exclusions leave, unresolved ones included.
 pub data Plan { exclusions: List<Exclusion>, remaining: Int }
 
+// How many watches too many it leaves. That's 0 or less if it meets the target.
+pub fn Plan.excess(self, target: Int) -> Int { @remaining - target }
+
 pub spec fn is_beneath(tree: Tree, watch: Placed, folder: Int) -> Bool {
   watch.node is some(at) and tree.covers(folder, at)
 }

@@ -1,5 +1,6 @@
 // Words the findings for a person. Nothing here uses a port.
 import unicode
+import ./cautions { Caution }
 import ./census { Placed }
 import ./identity { FileId }
 import ./plan { Exclusion, Plan }
@@ -92,9 +93,6 @@ fn usage_row(label: Str, usage: Usage, names: Map<Pid, Text>) -> List<Text> {
   ]
 }
 
-// Why a target that's missed might be met without --skip.
-pub type Caution = unresolved_watches | unfound_names
-
 pub fn proposal(plan: Plan, target: Target, tree: Tree, caution: Caution?) -> Text {
   var text = "The target is at most {watches(target.watches)}"
   if target.allowance is some(allowance) {
@@ -103,7 +101,7 @@ pub fn proposal(plan: Plan, target: Target, tree: Tree, caution: Caution?) -> Te
     )
   }
 
-  excess = plan.remaining - target.watches
+  excess = plan.excess(target.watches)
   if plan.exclusions.is_empty() {
     return text
       + if excess > 0 {
