@@ -5,7 +5,7 @@ import unix { Metadata }
 import ./identity { FileId }
 import ./inspector { Inspector }
 import ./long_paths { Cursor }
-import ./real_paths { as_path, bytes_of, find_real_path }
+import ./real_paths { as_path, find_real_path }
 import ./tree { Node }
 import ./walk { Walk }
 
@@ -33,7 +33,7 @@ pub fn Changes.since(walked: Walk, should_check: [Bool], edit inspector: Inspect
     } else {
       // This goes by the typed path, since the real one may not lead there, as in a container. If
       // that ends in a link, the "/." makes the lookup find the folder and not the link.
-      path = concat([bytes_of(walked.typed_paths[at]), "/."])
+      path = concat([walked.typed_paths[at], "/."])
     }
 
     path_sizes.push(path.size)

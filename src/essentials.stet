@@ -20,7 +20,7 @@ pub fn Essentials.of(plain: [NamedFolder], wildcards: [Wildcard]) -> Essentials 
   all = plain + wildcards.flat_map(wildcard => wildcard.matches)
   waypoints = Set.of(all.flat_map(folder => folder.waypoints())).keys()
   Essentials {
-    real_paths: Set.of(all.filter_map(folder => find_real_path(folder.path))),
+    real_paths: Set.of(all.filter_map(folder => find_real_path(folder.path()))),
     plain,
     wildcards,
     waypoints: waypoints.group_by(waypoint => waypoint.file),
@@ -73,7 +73,7 @@ Changed is Shown {
 pub fn Essentials.confirm_unchanged(self) {
   for wildcard in @wildcards { wildcard.confirm() }
   for folder in @plain {
-    if not folder.is_unchanged() { fail Changed { path: folder.path.display() } }
+    if not folder.is_unchanged() { fail Changed { path: folder.path().display() } }
   }
 }
 
@@ -82,11 +82,11 @@ pub fn Essentials.confirm_unchanged(self) {
 pub fn Essentials.confirm_found(self, seen: Set<Waypoint>, projects: ProjectFolders, skips: Skips) {
   for folder in @all {
     if hiding_place(folder, skips) is some(skipped) {
-      fail Hidden { path: folder.path.display(), skipped: system.decode_file_name(skipped) }
+      fail Hidden { path: folder.path().display(), skipped: system.decode_file_name(skipped) }
     }
 
     if not is_accounted_for(folder, seen, projects) {
-      fail NotFound { path: folder.path.display() }
+      fail NotFound { path: folder.path().display() }
     }
   }
 }
@@ -98,7 +98,7 @@ fn hiding_place(folder: NamedFolder, skips: Skips) -> RealPath? {
     if link.real_path() is some(path) and skips.hiding(path) is some(skipped) { return skipped }
   }
 
-  skips.hiding(try find_real_path(folder.path))
+  skips.hiding(try find_real_path(folder.path()))
 }
 
 fn is_accounted_for(folder: NamedFolder, seen: Set<Waypoint>, projects: ProjectFolders) -> Bool {
@@ -108,7 +108,7 @@ fn is_accounted_for(folder: NamedFolder, seen: Set<Waypoint>, projects: ProjectF
   }
 
   if seen.has(Waypoint { file: folder.file }) { return true }
-  if find_real_path(folder.path) is some(path) {
+  if find_real_path(folder.path()) is some(path) {
     if projects.contains(path) { return false }
     if projects.is_or_holds_one(path) { return true }
   }

@@ -98,8 +98,8 @@ fn run(options: Options) -> Outcome {
   if before_walk.processes.is_empty() { return :failed }
 
   watched = Set.of(before_walk.watches.map(watch => watch.file))
-  essentials = plain_paths.map(folder => NamedFolder.of(folder.path()))
-  folders = options.folders.map(folder => NamedFolder.of_project(folder.path()))
+  essentials = plain_paths.map(folder => NamedFolder.of(folder.setting().exact_bytes()))
+  folders = options.folders.map(folder => NamedFolder.of_project(folder.setting().exact_bytes()))
   found = projects.examine(folders, watched, essentials, wildcards, to_skip)
   warnings.print(found.warnings)
 

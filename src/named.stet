@@ -3,12 +3,15 @@
 import file_details
 import io
 import ./identity { FileId }
-import ./real_paths { RealPath, as_path, bytes_of, find_real_path, joined }
+import ./real_paths { RealPath, as_path, find_real_path, joined }
 
-// `path` is as it was typed. `links` are all the symbolic links that it goes through, including
-// those in other links' targets. In node_modules/ours, where ours is a link to a workspace,
-// excluding node_modules would hide the very path that was named.
-pub data NamedFolder { path: Path, file: FileId, links: List<Link> }
+// `typed` is its path as it was given, in bytes, since a Path would drop each "/./". `links` are
+// all the symbolic links that it goes through, including those in other links' targets. In
+// node_modules/ours, where ours is a link to a workspace, excluding node_modules would hide the
+// very path that was named.
+pub data NamedFolder { typed: List<u8>, file: FileId, links: List<Link> }
+
+pub fn NamedFolder.path(self) -> Path { as_path(@typed) }
 
 // A file that a named path depends on: one of its links, or the folder that it ends at. A link may
 // have hard-linked copies, which lead elsewhere, so it's known by its entry too.
@@ -27,16 +30,16 @@ pub fn Link.real_path(self) -> RealPath? { joined(try find_real_path(@folder), @
 // Linux follows no more than this for one path, so only links that change as they're read reach it.
 const max_links = 40
 
-pub fn NamedFolder.of(path: Path) -> NamedFolder {
-  var named = NamedFolder { path, file: folder_id(path), links: [] }
-  named.add_links(".", bytes_of(path))
+pub fn NamedFolder.of(typed: [u8]) -> NamedFolder {
+  var named = NamedFolder { typed, file: folder_id(as_path(typed)), links: [] }
+  named.add_links(".", typed)
   named
 }
 
-pub fn NamedFolder.of_project(path: Path) -> NamedFolder {
+pub fn NamedFolder.of_project(typed: [u8]) -> NamedFolder {
   // If the path goes through a file, this says so, where `of` only says that it's missing.
-  _ = io.real_path(path)
-  NamedFolder.of(path)
+  _ = io.real_path(as_path(typed))
+  NamedFolder.of(typed)
 }
 
 // Fails unless the path leads to a folder.
@@ -48,7 +51,7 @@ pub fn folder_id(path: Path) -> FileId {
 
 // Whether the path still leads to the same folder through the same links. If it doesn't, their
 // inode numbers may have gone to other files.
-pub fn NamedFolder.is_unchanged(self) -> Bool { NamedFolder.of(@path).waypoints() == @waypoints() }
+pub fn NamedFolder.is_unchanged(self) -> Bool { NamedFolder.of(@typed).waypoints() == @waypoints() }
 
 pub fn NamedFolder.waypoints(self) -> List<Waypoint> {
   @links.map(link => link.id) + [Waypoint { file: @file }]
@@ -67,11 +70,11 @@ fn NamedFolder.add_links(edit self, start: [u8], route: [u8]) {
     next = joined(folder, name)
     found = file_details.metadata(as_path(next), follow: false)
     if found is some(metadata) and metadata.kind is :link {
-      if @links.size == max_links { fail io.error(@path, :changed) }
+      if @links.size == max_links { fail io.error(@path(), :changed) }
       latest = @links.size
       depth = 0
       above =
-        file_details.metadata(as_path(folder), follow: true) else fail io.error(@path, :changed)
+        file_details.metadata(as_path(folder), follow: true) else fail io.error(@path(), :changed)
       entry = FolderEntry { folder: FileId.of(above), name }
       id = Waypoint { file: FileId.of(metadata), entry }
       @links.push(Link { id, folder: as_path(folder), name })

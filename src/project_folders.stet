@@ -19,7 +19,7 @@ pub type ProjectFolders {
 }
 
 pub fn ProjectFolders.of(folders: [NamedFolder]) -> ProjectFolders {
-  all = folders.map(named => ProjectFolder { named, real_path: real_path(named.path) })
+  all = folders.map(named => ProjectFolder { named, real_path: real_path(named.path()) })
   links = folders.flat_map(folder => folder.links).filter_map(link => link.real_path())
   paths_and_above = Set.of(all.flat_map(folder => lineage(folder.real_path)))
   ProjectFolders {

@@ -29,9 +29,7 @@ fn id_of(path: Path) -> FileId {
   FileId.of(file_details.metadata(path, follow: false) else panic("the test made this file"))
 }
 
-fn marks_of(paths: [Str]) -> List<NamedFolder> {
-  paths.map(path => NamedFolder.of_project(path_of(path)))
-}
+fn marks_of(paths: [Str]) -> List<NamedFolder> { paths.map(path => NamedFolder.of_project(path)) }
 
 fn walk_paths(paths: [Str], watched: Set<FileId>) -> Projects { examine(marks_of(paths), watched) }
 
@@ -204,6 +202,12 @@ test "a project folder has to be a folder" {
   expect walk_paths(["app/c/main.js/x"], Set()) fails io.Error { reason: :not_folder, .. }
 }
 
+test "each step of a typed path is taken, even one that a Path would drop" {
+  file_details.chmod("app/a", 0o400)
+  expect NamedFolder.of("app/a/") succeeds
+  expect NamedFolder.of("app/a/./") fails io.Error { reason: :denied, .. }
+}
+
 test "the root's path has one slash" { expect walk_paths(["/"], Set()).paths().has("/here/app") }
 
 test "just the marked folders, their contents and their links are essential" (seed: u32)
@@ -211,7 +215,7 @@ test "just the marked folders, their contents and their links are essential" (se
   layout = Layout.draw(seed)
   layout.make()
   folders = marks_of(layout.projects.map(project => project.text[..]))
-  marks = layout.marks.map(mark => NamedFolder.of(path_of(mark.text)))
+  marks = layout.marks.map(mark => NamedFolder.of(mark.text))
   everything = Set.of(layout.entries.keys().map(path => id_of(path_of(path))))
   if layout.marks.any(mark => layout.is_stray(mark)) {
     expect examine(folders, everything, marks) fails NotFound { .. }
@@ -243,7 +247,7 @@ test "the calls to the disk grow no faster than the folders and marks that are n
     io.make_folders("all/{at}/p/src")
     file_details.make_symlink("/here/apple", "all/{at}/p/link")
     for project in projects { folders += marks_of(["all/{at}/{project}"]) }
-    marks.push(NamedFolder.of(path_of("all/{at}/{marked}")))
+    marks.push(NamedFolder.of("all/{at}/{marked}"))
   }
 
   // The first call past the budget would fail.

@@ -12,11 +12,9 @@ pub fn find_real_path(path: Path) -> RealPath? {
   real_path(path) catch io.Error { reason: :missing, .. } { return none }
 }
 
-// A link's target or a pattern's match may be any path. It's only looked at, as the kernel or a
-// shell would do.
+// A folder that the user named, a link's target or a pattern's match may be any path. It's only
+// read, as the kernel or a shell would do.
 pub fn as_path(bytes: [u8]) -> Path { system.any_path(system.decode_file_name(bytes)) }
-
-pub fn bytes_of(path: Path) -> List<u8> { system.raw_name_bytes(path.display()) }
 
 // Returns the path, and then each folder above it in turn.
 pub fn lineage(path: [u8]) -> List<RealPath> {

@@ -17,8 +17,8 @@ import ./tree { Node, Tree }
 pub data Walk {
   began: Moment,
   tree: Tree = Tree(),
-  outermost: Map<RealPath, Size> = Map(),  // each outermost project folder's node
-  typed_paths: Map<Size, Path> = Map(),    // what each of those nodes was named by
+  outermost: Map<RealPath, Size> = Map(),    // each outermost project folder's node
+  typed_paths: Map<Size, List<u8>> = Map(),  // what each of those nodes was named by
   gaps: List<Gap> = [],
   waypoints: Set<Waypoint> = Set(),   // the essential folders and links
   change_times: List<FileTime> = [],  // for each node, as the walk came to it
@@ -41,12 +41,12 @@ pub fn Walk.of(
 ) -> Walk {
   var walker = Walker { projects, essentials, skips, watched, walk: Walk { began: Clock.now() } }
   for project in projects.all {
-    (path, top) = (project.named.path, project.real_path)
+    top = project.real_path
 
     // This one isn't opened, so it needn't be readable.
     if skips.around(top) is not none { continue }
 
-    folder = io.Folder.open_to_read(path)
+    folder = io.Folder.open_to_read(project.named.path())
     if walker.walk.outermost.has(top) or projects.is_below_one(top) { continue }
     walker.add_project(project, folder, edit inspector)
   }
@@ -84,7 +84,7 @@ fn Walker.add_project(
   folder: io.Folder,
   edit inspector: Inspector,
 ) {
-  top = real_path(project.named.path)
+  top = real_path(project.named.path())
   metadata = file_details.metadata_of(folder)
   is_marked = @notice_waypoints(FileId.of(metadata), none)
   node = Node {
@@ -98,7 +98,7 @@ fn Walker.add_project(
 
   at = @add_node(node, metadata, 0)
   @walk.outermost[project.real_path] = at
-  @walk.typed_paths[at] = project.named.path
+  @walk.typed_paths[at] = project.named.typed
   if @skips.has(top, FileId.of(metadata)) { return @add_gap(0, top, is_skipped: true) }
 
   file_trees.walk_in(folder, step => {

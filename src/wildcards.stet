@@ -49,8 +49,8 @@ pub fn Wildcard.confirm(self) {
   }
 }
 
-fn fingerprint(matches: [NamedFolder]) -> List<(Text, List<Waypoint>)> {
-  matches.map(folder => (folder.path.display(), folder.waypoints()))
+fn fingerprint(matches: [NamedFolder]) -> List<(List<u8>, List<Waypoint>)> {
+  matches.map(folder => (copy folder.typed, folder.waypoints()))
 }
 
 fn exists_as_written(pattern: Path) -> Bool {
@@ -72,7 +72,7 @@ fn find_matches(pattern: Str) -> List<NamedFolder> {
       .filter(route => leads_to_a_folder(as_path(route)))
   }
 
-  routes.map(route => NamedFolder.of(as_path(route)))
+  routes.map(route => NamedFolder.of(route))
 }
 
 // A folder is only listed if the next part of the pattern has a `*`.

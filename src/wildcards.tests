@@ -8,7 +8,7 @@ fn read_wildcard(pattern: Str) -> Wildcard? { Wildcard.of(system.any_setting(pat
 
 fn matches(pattern: Str) -> List<Text> {
   wildcard = read_wildcard(pattern) else panic("it's a pattern")
-  wildcard.matches.map(folder => folder.path.display())
+  wildcard.matches.map(folder => folder.typed.utf8_lossy())
 }
 
 fn make(folders: [Str]) {
