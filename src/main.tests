@@ -10,6 +10,7 @@ import ./holdings { Holdings }
 import ./kernel { Comparison, FileHandle, HandleLookup, Kernel }
 import ./layouts { Layout, Route, is_within, path_of }
 import ./pattern_model { Model }
+import ./scenes/output { Proposal, Section, listed_paths, listed_watches, proposal, section }
 
 // `shared_files` lists the (pid, fd) pairs that all lead to one open file, unless `open_files` says
 // where every pair leads. `subvolumes` has the paths at which btrfs subvolumes of mount 40 begin.
@@ -135,15 +136,10 @@ fn add_editor_and_builder() {
   ])
 }
 
-// Returns the part of a report that comes after this many blank lines.
-fn paragraph(result: CommandResult, index: Int) -> List<Text> {
-  (result.stdout.split_text("\n\n").get(index) else "").lines().map(line => Text(line))
-}
-
 test "shows which subtrees are watched, by whom and how many times over" with scenarios {
   with_machine(() => {
     add_editor_and_builder()
-    expect paragraph(run_command("app docs -p 7,8"), 2) == [
+    expect section(run_command("app docs -p 7,8"), :subtrees) == [
       "WATCHES  PATHS  TIMES  SUBTREE         WATCHED BY",
       "     13      8    1.6  /here/app       code[7] 7, tsc[8] 6",
       "      9      4    2.3    node_modules  tsc[8] 5, code[7] 4",
@@ -153,7 +149,7 @@ test "shows which subtrees are watched, by whom and how many times over" with sc
       "      1      1    1.0    build         code[7] 1",
       "      0      0         /here/docs",
     ]
-    expect paragraph(run_command("app -p 7,8 --depth 1 --top 1"), 2) == [
+    expect section(run_command("app -p 7,8 --depth 1 --top 1"), :subtrees) == [
       "WATCHES  PATHS  TIMES  SUBTREE             WATCHED BY",
       "     13      8    1.6  /here/app           code[7] 7, tsc[8] 6",
       "      9      4    2.3    node_modules      tsc[8] 5, code[7] 4",
@@ -162,65 +158,47 @@ test "shows which subtrees are watched, by whom and how many times over" with sc
   })
 }
 
-// Returns the exit code, and the lines of the report from the target on.
-fn proposal(arguments: Str) -> (Int, List<Text>) {
-  result = run_command(arguments)
-  expect result.stderr == ""
-  (result.exit_code, paragraph(result, 3) + paragraph(result, 4))
-}
-
 test "proposes just enough exclusions to reach the target" with scenarios {
   with_machine(() => {
     add_editor_and_builder()
-    expect proposal("app -p 7,8 --target 13")
-      == (0, ["The target is at most 13 watches.", "It's already met, so nothing needs excluding."])
-    expect proposal("app -p 7,8 --target 4")
-      == (
-        0,
-        [
-          "The target is at most 4 watches.",
-          "Excluding 1 folder saves 9 watches and leaves 4.",
-          "SAVES  EXCLUDE",
-          "    9  /here/app/node_modules",
-        ],
-      )
-    expect proposal("app -p 7,8 --target 3").1.last() == "    2  /here/app/src"
+    expect proposal("app -p 7,8 --target 13") == Proposal {
+      target: "The target is at most 13 watches.",
+      verdict: ["It's already met, so nothing needs excluding."],
+    }
+
+    expect proposal("app -p 7,8 --target 4") == Proposal {
+      target: "The target is at most 4 watches.",
+      verdict: ["Excluding 1 folder saves 9 watches and leaves 4."],
+      rows: ["9  /here/app/node_modules"],
+    }
+
+    expect proposal("app -p 7,8 --target 3").rows.last() == "2  /here/app/src"
   })
 }
 
 test "says when the target is out of reach" with scenarios {
   with_machine(() => {
     add_editor_and_builder()
-    expect proposal("app -p 7,8 --target 0")
-      == (
-        1,
-        [
-          "The target is at most 0 watches.",
-          "Excluding 3 folders saves 12 watches and leaves 1.",
-          "That's still 1 too many, and nothing else may be excluded.",
-          "SAVES  EXCLUDE",
-          "    9  /here/app/node_modules",
-          "    2  /here/app/src",
-          "    1  /here/app/build",
-        ],
-      )
-    expect proposal("docs -p 7,8 --target 12")
-      == (
-        1,
-        [
-          "The target is at most 12 watches.",
-          "It can't be reached: no watch is in a folder that may be excluded.",
-        ],
-      )
+    expect proposal("app -p 7,8 --target 0") == Proposal {
+      exit_code: 1,
+      target: "The target is at most 0 watches.",
+      verdict: [
+        "Excluding 3 folders saves 12 watches and leaves 1.",
+        "That's still 1 too many, and nothing else may be excluded.",
+      ],
+      rows: ["9  /here/app/node_modules", "2  /here/app/src", "1  /here/app/build"],
+    }
+
+    expect proposal("docs -p 7,8 --target 12") == Proposal {
+      exit_code: 1,
+      target: "The target is at most 12 watches.",
+      verdict: ["It can't be reached: no watch is in a folder that may be excluded."],
+    }
   })
 }
 
 // Returns the rows of the exclusions that are proposed when all that can be saved is wanted.
-fn exclusions(arguments: Str) -> List<Text> {
-  proposal("{arguments} -p 7,8 --target 0").1
-    .filter(line => line.contains("  /here/"))
-    .map(line => line.trim())
-}
+fn exclusions(arguments: Str) -> List<Text> { proposal("{arguments} -p 7,8 --target 0").rows }
 
 test "an essential folder isn't covered, however it's spelled" with scenarios {
   with_machine(() => {
@@ -288,8 +266,8 @@ test "a hard-linked copy of such a link isn't spared" with scenarios {
     add_watched_folders(["copy", "copy/node_modules", "copy/node_modules/x"])
     file_details.make_symlink("../packages/ours", "app/node_modules/ours")
     file_details.make_hard_link("app/node_modules/ours", "copy/node_modules/ours")
-    (exit_code, lines) = proposal("-p 7 -t 1 -e app/node_modules/ours app copy")
-    expect exit_code == 0 and lines.last() == "    2  /here/copy/node_modules"
+    proposed = proposal("-p 7 -t 1 -e app/node_modules/ours app copy")
+    expect proposed.exit_code == 0 and proposed.rows.last() == "2  /here/copy/node_modules"
 
     // Nor does finding the copy count as finding the link.
     file_details.chmod("app/node_modules", 0o100)
@@ -323,23 +301,22 @@ test "a project folder in another isn't covered, however it's spelled" with scen
       "app alias",
       "app app/pkg/deps/../src/.",
     ] {
-      expect proposal("-p 7 -t 0 {folders}")
-        == (
-          1,
-          [
-            "The target is at most 0 watches.",
-            "Excluding 2 folders saves 2 watches and leaves 3.",
-            "That's still 3 too many, and nothing else may be excluded.",
-            "SAVES  EXCLUDE",
-            "    1  /here/app/pkg/deps",
-            "    1  /here/app/pkg/src/gen",
-          ],
-        )
-      expect paragraph(run_command("-p 7 {folders}"), 2) == paragraph(run_command("-p 7 app"), 2)
+      expect proposal("-p 7 -t 0 {folders}") == Proposal {
+        exit_code: 1,
+        target: "The target is at most 0 watches.",
+        verdict: [
+          "Excluding 2 folders saves 2 watches and leaves 3.",
+          "That's still 3 too many, and nothing else may be excluded.",
+        ],
+        rows: ["1  /here/app/pkg/deps", "1  /here/app/pkg/src/gen"],
+      }
+
+      expect section(run_command("-p 7 {folders}"), :subtrees)
+        == section(run_command("-p 7 app"), :subtrees)
     }
 
-    (exit_code, lines) = proposal("-p 7 -t 1 app")
-    expect exit_code == 0 and lines.last() == "    4  /here/app/pkg"
+    proposed = proposal("-p 7 -t 1 app")
+    expect proposed.exit_code == 0 and proposed.rows.last() == "4  /here/app/pkg"
   })
 }
 
@@ -362,7 +339,7 @@ test "nor is one that's made again during a run" with scenarios {
         io.rename("app/pkg/src", "app/old")
         io.make_folders("app/pkg/src")
       },
-      result => { expect paragraph(result, 4).has("    1  /here/app/pkg/deps") },
+      result => { expect Proposal.of(result).rows.has("1  /here/app/pkg/deps") },
     )
   )
 }
@@ -391,7 +368,7 @@ fn Layout.excludable(self) -> List<Text> {
 }
 
 // Returns the rows that should be proposed for a target of 0, given each watch's listed path.
-fn Layout.all_exclusions(self, listed: [Str]) -> List<Text> {
+fn Layout.all_exclusions(self, listed: [Text]) -> List<Text> {
   allowed = @excludable()
   allowed
     .filter(folder => allowed.count(other => is_within(folder, other)) == 1)
@@ -409,13 +386,12 @@ test "on a drawn disk, the printed paths and savings keep the rules" (seed: u32)
     layout.make()
     add_process(7, "code", [watching(editor.map(path => path_of(path)))])
     add_process(8, "tsc", [watching(builder.map(path => path_of(path)))])
-    output = run_command("{words.join(" ")} -p 7,8 --list").stdout
-    listed = output.lines().map(line => line.cut('\t').1 else panic("each line has a tab"))
+    listed = listed_paths(run_command("{words.join(" ")} -p 7,8 --list"))
     expect listed.size == editor.size + builder.size
     for at, watched in editor + builder {
       names = layout.names_of(watched).filter(name => layout.is_in_a_project(name))
       if names.is_empty() {
-        expect listed[at].starts_with("unresolved: ")
+        expect listed[at] == "unresolved"
       } else {
         expect names.has(listed[at])
         expect layout.is_essential(listed[at]) == names.any(name => layout.is_essential(name))
@@ -463,7 +439,7 @@ fn Layout.pattern_model(self, listed: [Text], skipped: [Route] = []) -> Model {
 // Returns the lines that follow the list. A path that leads out of its project is given as the real
 // one, since there may be several such paths to one folder.
 fn reasons_of(result: CommandResult, model: Model) -> List<Text> {
-  paragraph(result, 5).map(line => {
+  Proposal.of(result).reasons.map(line => {
     (start, some(path)) = line.trim_suffix(".").cut_text("match ") else panic("each has a path")
     (folder, some(name)) = path.cut_last('/') else panic("it begins with a slash")
     real = "{io.real_path(path_of(folder))}/{name}"
@@ -481,10 +457,6 @@ fn Layout.add_namesakes(edit self, edit rng: random.Rng) {
   }
 }
 
-fn rows_of(result: CommandResult) -> List<Text> {
-  paragraph(result, 4).filter(row => row.has('/')).map(row => Text(row.trim()))
-}
-
 test "on a drawn disk, --patterns prints what a plain model does" (seed: u32) with scenarios {
   var layout = Layout.draw(seed), rng = random.new(Int(seed) + 1)
   layout.marks = layout.marks.filter(mark => not layout.is_stray(mark))
@@ -496,13 +468,12 @@ test "on a drawn disk, --patterns prints what a plain model does" (seed: u32) wi
   scenarios.run(main, autostart: false, () => {
     layout.make()
     add_process(7, "code", [watching(watched.map(path_of))])
-    listed =
-      listed_watches(run_command("{words.join(" ")} -p 7 --list")).map(((_, path)) => copy path)
+    listed = listed_paths(run_command("{words.join(" ")} -p 7 --list"))
     model = layout.pattern_model(listed)
     for target in [0, rng.below(watched.size + 1)] {
       result = run_command("{words.join(" ")} -p 7 --patterns -t {target}")
       rows = model.rows(target)
-      expect rows_of(result) == rows.map(((saving, text)) => "{saving}  {text}")
+      expect Proposal.of(result).rows == rows.map(((saving, text)) => "{saving}  {text}")
       expect reasons_of(result, model) == model.reasons(rows)
       expect result.exit_code == run_command("{words.join(" ")} -p 7 -t {target}").exit_code
     }
@@ -541,7 +512,7 @@ test "on a drawn disk, no pattern matches what has to stay, by the path that was
 
     result = run_command("{words.join(" ")} -p 7 --patterns -t 0")
     expect result.exit_code is 0 | 1
-    for row in rows_of(result) {
+    for row in Proposal.of(result).rows {
       (start, some(name)) = row.trim_suffix("/**").cut_text("/**/") else continue
       [_, project] = start.words().list() else panic("no drawn name has a space")
       matched = kept.filter(
@@ -592,7 +563,7 @@ test "on a drawn disk, an exclusion frees all that it promises of a tool that wa
   scenarios.run(main, autostart: false, () => {
     layout.make()
     for at, paths in tools { add_process(7 + at, "tool", [watching(paths.map(path_of))]) }
-    for row in paragraph(run_command(". -p 7,8,9 -t 0"), 4).filter(row => row.has('/')) {
+    for row in proposal(". -p 7,8,9 -t 0").rows {
       [saving, folder] = row.words().list() else panic("no drawn name has a space")
       expect saving.to_int() == tools.sum(paths => paths.count(path => is_within(path, folder)))
     }
@@ -637,15 +608,15 @@ test "an essential pattern marks each folder that it matches" with scenarios {
     result = run_command("-p 7 -t 0 -e 'm/pkg/*/src' m")
     expect result == run_command("-p 7 -t 0 -e m/pkg/a/src -e m/pkg/b/src -e m/pkg/c/src m")
     expect result.exit_code == 1
-      and paragraph(result, 3)[1] == "Excluding 7 folders saves 9 watches and leaves 8."
-    expect paragraph(result, 4)[1..] == [
-      "    3  /here/m/node_modules",
-      "    1  /here/m/pkg/a/dist",
-      "    1  /here/m/pkg/a/node_modules",
-      "    1  /here/m/pkg/b/dist",
-      "    1  /here/m/pkg/b/node_modules",
-      "    1  /here/m/pkg/c/dist",
-      "    1  /here/m/pkg/c/node_modules",
+      and Proposal.of(result).verdict[0] == "Excluding 7 folders saves 9 watches and leaves 8."
+    expect Proposal.of(result).rows == [
+      "3  /here/m/node_modules",
+      "1  /here/m/pkg/a/dist",
+      "1  /here/m/pkg/a/node_modules",
+      "1  /here/m/pkg/b/dist",
+      "1  /here/m/pkg/b/node_modules",
+      "1  /here/m/pkg/c/dist",
+      "1  /here/m/pkg/c/node_modules",
     ]
   })
 }
@@ -680,62 +651,70 @@ test "an essential pattern is refused before any process is read" with scenarios
   })
 }
 
-// Returns the exit code, and the lines that come after the target, for the repository in m.
-fn with_patterns(arguments: Str) -> (Int, List<Text>) {
-  result = run_command("-p 7 --patterns -e 'm/pkg/*/src' m {arguments}")
-  expect result.stderr == ""
-  (result.exit_code, paragraph(result, 3)[1..] + paragraph(result, 4) + paragraph(result, 5))
+// Runs the program with --patterns on that repository, whose sources are essential.
+fn with_patterns(arguments: Str) -> Proposal {
+  proposal("-p 7 --patterns -e 'm/pkg/*/src' m {arguments}")
 }
 
 test "--patterns proposes a pattern in place of the folders that have one name" with scenarios {
   with_machine(() => {
     add_repository()
     sentence = "Excluding 2 patterns saves 9 watches and leaves 8."
-    table_rows: List<Text> = [
-      "SAVES  EXCLUDE",
-      "    6  /here/m/**/node_modules/**",
-      "    3  /here/m/**/dist/**",
-    ]
-    expect with_patterns("-t 8") == (0, [sentence] + table_rows)
-    expect with_patterns("-t 11")
-      == (0, ["Excluding 1 pattern saves 6 watches and leaves 11."] + table_rows[..2])
-    expect with_patterns("-t 0")
-      == (1, [sentence, "That's still 8 too many, and nothing else may be excluded."] + table_rows)
-    expect with_patterns("-t 17") == (0, ["It's already met, so nothing needs excluding."])
+    rows: List<Text> = ["6  /here/m/**/node_modules/**", "3  /here/m/**/dist/**"]
+    expect with_patterns("-t 8")
+      == Proposal { target: "The target is at most 8 watches.", verdict: [sentence], rows }
+    expect with_patterns("-t 11") == Proposal {
+      target: "The target is at most 11 watches.",
+      verdict: ["Excluding 1 pattern saves 6 watches and leaves 11."],
+      rows: rows[..1],
+    }
+
+    expect with_patterns("-t 0") == Proposal {
+      exit_code: 1,
+      target: "The target is at most 0 watches.",
+      verdict: [sentence, "That's still 8 too many, and nothing else may be excluded."],
+      rows,
+    }
+
+    expect with_patterns("-t 17") == Proposal {
+      target: "The target is at most 17 watches.",
+      verdict: ["It's already met, so nothing needs excluding."],
+    }
   })
 }
 
 test "a line saves what it adds to those above it" with scenarios {
   with_machine(() => {
     add_repository(List.filled_by(4, at => "m/pkg/a/dist/{at}"))
-    (exit_code, lines) = with_patterns("-t 8")
-    expect exit_code == 0
-      and lines == [
-        "Excluding 2 patterns saves 13 watches and leaves 8.",
-        "SAVES  EXCLUDE",
-        "    8  /here/m/**/dist/**",
-        "    5  /here/m/**/node_modules/**",
-      ]
+    expect with_patterns("-t 8") == Proposal {
+      target: "The target is at most 8 watches.",
+      verdict: ["Excluding 2 patterns saves 13 watches and leaves 8."],
+      rows: ["8  /here/m/**/dist/**", "5  /here/m/**/node_modules/**"],
+    }
   })
 }
 
 const rows_without_dist: List<Text> = [
-  "SAVES  EXCLUDE",
-  "    6  /here/m/**/node_modules/**",
-  "    1  /here/m/pkg/a/dist",
-  "    1  /here/m/pkg/b/dist",
+  "6  /here/m/**/node_modules/**",
+  "1  /here/m/pkg/a/dist",
+  "1  /here/m/pkg/b/dist",
 ]
 
 test "it says which essential folder rules out a pattern for two listed folders" with scenarios {
   with_machine(() => {
     add_repository()
     io.make_folders("m/pkg/b/src/dist")
-    (exit_code, lines) = with_patterns("-t 9")
-    expect exit_code == 0
-      and lines[0] == "Excluding 1 pattern and 2 folders saves 8 watches and leaves 9."
-    expect lines[1..]
-      == rows_without_dist + ["No pattern for dist: it would match /here/m/pkg/b/src/dist."]
-    expect with_patterns("-t 10").1[1..] == rows_without_dist[..3]
+    expect with_patterns("-t 9") == Proposal {
+      target: "The target is at most 9 watches.",
+      verdict: ["Excluding 1 pattern and 2 folders saves 8 watches and leaves 9."],
+      rows: rows_without_dist,
+      reasons: ["No pattern for dist: it would match /here/m/pkg/b/src/dist."],
+    }
+
+    shorter = with_patterns("-t 10")
+    expect shorter.verdict.size == 1
+      and shorter.rows == rows_without_dist[..2]
+      and shorter.reasons == []
     expect not run_command("-p 7 -t 0 -e 'm/pkg/*/src' m").stdout.contains("No pattern")
   })
 }
@@ -743,10 +722,16 @@ test "it says which essential folder rules out a pattern for two listed folders"
 test "or which project folder does" with scenarios {
   with_machine(() => {
     add_repository()
-    (exit_code, lines) = with_patterns("-t 0 m/pkg/c/dist")
-    expect exit_code == 1 and lines[0].ends_with("leaves 9.")
-    expect lines[2..]
-      == rows_without_dist + ["No pattern for dist: it would match /here/m/pkg/c/dist."]
+    expect with_patterns("-t 0 m/pkg/c/dist") == Proposal {
+      exit_code: 1,
+      target: "The target is at most 0 watches.",
+      verdict: [
+        "Excluding 1 pattern and 2 folders saves 8 watches and leaves 9.",
+        "That's still 9 too many, and nothing else may be excluded.",
+      ],
+      rows: rows_without_dist,
+      reasons: ["No pattern for dist: it would match /here/m/pkg/c/dist."],
+    }
   })
 }
 
@@ -755,8 +740,9 @@ test "or which link does, if something was named through it" with scenarios {
     add_repository()
     file_details.make_symlink("../../docs", "m/pkg/dist")
     file_details.make_symlink("../../../../docs", "m/pkg/a/src/dist")
-    expect with_patterns("-t 0").1.last() == "    3  /here/m/**/dist/**"
-    expect with_patterns("-t 0 {each("m/pkg/dist", "-e m/pkg/dist", "-e 'm/*/d*'")}").1.last()
+    unnamed = with_patterns("-t 0")
+    expect unnamed.rows.last() == "3  /here/m/**/dist/**" and unnamed.reasons == []
+    expect with_patterns("-t 0 {each("m/pkg/dist", "-e m/pkg/dist", "-e 'm/*/d*'")}").reasons.last()
       == "No pattern for dist: it would match /here/m/pkg/dist."
   })
 }
@@ -780,10 +766,10 @@ test "no pattern matches a folder that was named through a link out of the proje
     add_linked_package("dist")
     result = run_command("-p 7 -t 1 --patterns -e 'app/*/src' app {named}")
     expect result.exit_code == 0 and result.stderr == ""
-    expect paragraph(result, 3)[1] == "Excluding 2 folders saves 2 watches and leaves 1."
-    expect rows_of(result) == ["1  /here/app/a/dist", "1  /here/app/b/dist"]
+    expect Proposal.of(result).verdict[0] == "Excluding 2 folders saves 2 watches and leaves 1."
+    expect Proposal.of(result).rows == ["1  /here/app/a/dist", "1  /here/app/b/dist"]
     reason = "No pattern for dist: it would match /here/app/node_modules/ours/dist."
-    expect paragraph(result, 5).join("") == if is_found { reason } else { "" }
+    expect Proposal.of(result).reasons.join("") == if is_found { reason } else { "" }
   })
 }
 
@@ -815,17 +801,17 @@ test "an essential folder that can't be read stops patterns at a link to it" wit
     io.make_folders("ours/lib/private/dist")
     file_details.chmod("ours/lib/private", 0)
     result = run_command("-p 7 -t 1 --patterns -e 'app/*/src' -e app/node_modules/ours app ours")
-    expect result.exit_code == 3 and rows_of(result).size == 2
+    expect result.exit_code == 3 and Proposal.of(result).rows.size == 2
   })
 }
 
 test "a pattern is still offered if nothing behind the link has its name" with scenarios {
   with_machine(() => {
     add_linked_package("lib")
-    (exit_code, lines) =
-      proposal("-p 7 -t 1 --patterns -e 'app/*/src' -e app/node_modules/ours/lib app ours")
-    expect exit_code == 0 and lines[1] == "Excluding 1 pattern saves 2 watches and leaves 1."
-    expect lines.last() == "    2  /here/app/**/dist/**"
+    proposed = proposal("-p 7 -t 1 --patterns -e 'app/*/src' -e app/node_modules/ours/lib app ours")
+    expect proposed.exit_code == 0
+      and proposed.verdict[0] == "Excluding 1 pattern saves 2 watches and leaves 1."
+    expect proposed.rows.last() == "2  /here/app/**/dist/**"
   })
 }
 
@@ -837,17 +823,15 @@ test "if the list without patterns is shorter, that's the one that's given" with
     }
 
     add_watched_folders(folders)
-    (exit_code, lines) = proposal("-p 7 --patterns -t 6 -e n/k/src n")
-    expect exit_code == 0
-      and lines[1..] == [
-        "Excluding 1 pattern and 1 folder saves 9 watches and leaves 6.",
-        "SAVES  EXCLUDE",
-        "    6  /here/n/**/gen/**",
-        "    3  /here/n/a",
-      ]
+    expect proposal("-p 7 --patterns -t 6 -e n/k/src n") == Proposal {
+      target: "The target is at most 6 watches.",
+      verdict: ["Excluding 1 pattern and 1 folder saves 9 watches and leaves 6."],
+      rows: ["6  /here/n/**/gen/**", "3  /here/n/a"],
+    }
+
     result = run_command("-p 7 --patterns -t 5 -e n/k/src n")
     expect result.exit_code == 0 and result == run_command("-p 7 -t 5 -e n/k/src n")
-    expect paragraph(result, 4)[1..] == ["    5  /here/n/a", "    5  /here/n/b"]
+    expect Proposal.of(result).rows == ["5  /here/n/a", "5  /here/n/b"]
   })
 }
 
@@ -855,9 +839,9 @@ test "--patterns leaves the other tables and --list alone" with scenarios {
   with_machine(() => {
     add_repository()
     arguments = "-p 7 -t 0 -e 'm/pkg/*/src' m"
-    for index in 0..3 {
-      expect paragraph(run_command("--patterns {arguments}"), index)
-        == paragraph(run_command(arguments), index)
+    for which in [Section.overview, :processes, :subtrees] {
+      expect section(run_command("--patterns {arguments}"), which)
+        == section(run_command(arguments), which)
     }
 
     expect run_command("--patterns --list {arguments}") == run_command("--list {arguments}")
@@ -868,9 +852,9 @@ test "a pattern for the root has one slash, and one in an odd folder is quoted" 
   with_machine(() => {
     add_watched_folders(["o\td/dist", "o\td/pkg/dist"])
     io.make_folders("o\td/pkg/src")
-    expect proposal("-p 7 --patterns -t 0 -e 'o*d/pkg/src' /").1.last() == "    2  /**/dist/**"
-    expect proposal("-p 7 --patterns -t 0 -e 'o*d/pkg/src' 'o\td'").1.last()
-      == `    2  $'/here/o\x09d/**/dist/**'`
+    expect proposal("-p 7 --patterns -t 0 -e 'o*d/pkg/src' /").rows.last() == "2  /**/dist/**"
+    expect proposal("-p 7 --patterns -t 0 -e 'o*d/pkg/src' 'o\td'").rows.last()
+      == `2  $'/here/o\x09d/**/dist/**'`
   })
 }
 
@@ -884,8 +868,8 @@ test "a folder that can't be read stops patterns just if it's essential" with sc
     io.make_folders(path_of("{unreadable}/dist"))
     file_details.chmod(path_of(unreadable), 0)
     result = run_command("-p 7 --patterns -t 8 -e 'm/pkg/*/src' m")
-    expect result.exit_code == 3 and paragraph(result, 3)[1] == sentence
-    expect paragraph(result, 5).is_empty()
+    expect result.exit_code == 3 and Proposal.of(result).verdict[0] == sentence
+    expect Proposal.of(result).reasons.is_empty()
   })
 }
 
@@ -899,7 +883,7 @@ test "whichever call to the disk fails, no pattern matches what has to stay" wit
     file_details.make_symlink("../../docs", "m/q/theirs")
     arguments = "-p 7 --patterns -t 0 -e 'm/q*/ours' m m/q/project m/q/theirs"
     expected = run_command(arguments)
-    expect expected.exit_code == 0 and paragraph(expected, 4).size == 9
+    expect expected.exit_code == 0 and Proposal.of(expected).rows.size == 8
 
     var calls_before = 0, is_past_the_end = false
     while not is_past_the_end {
@@ -966,12 +950,11 @@ test "a skipped folder keeps its own watch, and those in it are unresolved" with
 
       """
     expect run_command("-p 7 -t 5 -e app/src {skipping} app") == CommandResult { stdout: expected }
-    expect paragraph(run_command("-p 7 -t 4 -e app/src {skipping} app"), 4).last()
-      == "    1  /here/app/data"
+    expect proposal("-p 7 -t 4 -e app/src {skipping} app").rows.last() == "1  /here/app/data"
 
     listed = run_command("-p 7 -t 5 -e app/src {skipping} --list app")
     expect listed.exit_code == 0
-      and listed_watches(listed).map(((_, path)) => copy path)
+      and listed_paths(listed).sorted()
         == ["", "/data", "/dist", "/dist/x", "/src"].map(below => "/here/app{below}")
           + ["unresolved", "unresolved"]
   })
@@ -984,12 +967,12 @@ test "skipping a folder that can't be read isn't a warning" with scenarios {
     file_details.chmod("app/data", 0)
     result = run_command("-p 7 -t 2 --skip app/data app")
     expect result.exit_code == 0 and result.stderr == ""
-    expect paragraph(result, 0) == [
+    expect section(result, :overview) == [
       "4 watches in 1 process: 4 in the project folders, 0 unresolved.",
       skipped_line("/here/app/data"),
     ]
-    expect paragraph(result, 3)[1] == "Excluding 1 folder saves 2 watches and leaves 2."
-    expect paragraph(result, 4)[1..] == ["    2  /here/app/dist"]
+    expect Proposal.of(result).verdict[0] == "Excluding 1 folder saves 2 watches and leaves 2."
+    expect Proposal.of(result).rows == ["2  /here/app/dist"]
 
     unskipped = run_command("-p 7 -t 2 app")
     expect unskipped.exit_code == 3 and unskipped.stderr.contains("/here/app/data")
@@ -1000,7 +983,7 @@ test "the skipped folders are printed like other paths, in the walk's order" wit
   with_machine(() => {
     add_watched_folders(["app/*", "app/o\td", "docs/old"])
     result = run_command("-p 7 --skip 'app/o\td' --skip 'app/*' --skip docs/old docs app")
-    expect paragraph(result, 0)[1..]
+    expect section(result, :overview)[1..]
       == ["/here/docs/old", "/here/app/*", `$'/here/app/o\x09d'`].map(path => skipped_line(path))
   })
 }
@@ -1033,11 +1016,12 @@ test "no pattern is offered that might match what's skipped in an essential fold
   with_machine(() => {
     add_repository()
     for folder in ["m/pkg/b/src/big/dist", "m/pkg/b/big/dist"] { io.make_folders(path_of(folder)) }
-    (exit_code, lines) = with_patterns("-t 8 --skip {each("m/pkg/b/src", "m/pkg/b/src/big")}")
-    expect exit_code == 0 and lines[0] == "Excluding 7 folders saves 9 watches and leaves 8."
+    proposed = with_patterns("-t 8 --skip {each("m/pkg/b/src", "m/pkg/b/src/big")}")
+    expect proposed.exit_code == 0
+      and proposed.verdict[0] == "Excluding 7 folders saves 9 watches and leaves 8."
 
     io.remove_tree("m/pkg/b/src/big")
-    expect with_patterns("-t 8 --skip m/pkg/b/big").1[0]
+    expect with_patterns("-t 8 --skip m/pkg/b/big").verdict[0]
       == "Excluding 2 patterns saves 9 watches and leaves 8."
   })
 }
@@ -1089,23 +1073,24 @@ test "a target isn't called out of reach if unresolved watches may be skipped" w
   with_machine(() => {
     packages = List.filled_by(5, at => "app/node_modules/{at}")
     add_watched_folders(packages + ["app"])
+    target = "The target is at most 2 watches."
     expect proposal("-p 7 -t 2 --skip app/node_modules app")
-      == (1, ["The target is at most 2 watches.", missed_line(4)])
+      == Proposal { exit_code: 1, target, verdict: [missed_line(4)] }
 
     add_watched_folders(packages + ["app", "app/node_modules"])
     sentence = "Excluding 1 folder saves 1 watch and leaves 6."
-    rows: List<Text> = ["SAVES  EXCLUDE", "    1  /here/app/node_modules"]
+    rows: List<Text> = ["1  /here/app/node_modules"]
     expect proposal("-p 7 -t 2 --skip app/node_modules app {each("", "--patterns")}")
-      == (1, ["The target is at most 2 watches.", sentence, missed_line(4)] + rows)
+      == Proposal { exit_code: 1, target, verdict: [sentence, missed_line(4)], rows }
     expect proposal("-p 7 -t 6 --skip app/node_modules app")
-      == (0, ["The target is at most 6 watches.", sentence] + rows)
+      == Proposal { target: "The target is at most 6 watches.", verdict: [sentence], rows }
   })
 }
 
 test "it still is if every watch was found" with scenarios {
   with_machine(() => {
     add_watched_folders(["app", "app/build"])
-    expect proposal("-p 7 -t 0 --skip app/node_modules app").1[2]
+    expect proposal("-p 7 -t 0 --skip app/node_modules app").verdict[1]
       == "That's still 1 too many, and nothing else may be excluded."
   })
 }
@@ -1114,10 +1099,10 @@ test "there's a caution too if a watch that can't be saved may have a skipped na
   with_machine(() => {
     file_details.make_hard_link("app/build/out.js", "app/out.js")
     add_process(7, "code", [watching(["app", "app/build", "app/build/out.js"])])
-    expect proposal("-p 7 -t 1 app").0 == 0
-    (exit_code, lines) = proposal("-p 7 -t 1 --skip app/build app")
-    expect exit_code == 1
-      and lines[2..4] == [
+    expect proposal("-p 7 -t 1 app").exit_code == 0
+    proposed = proposal("-p 7 -t 1 --skip app/build app")
+    expect proposed.exit_code == 1
+      and proposed.verdict[1..] == [
         "That's still 1 too many, and nothing else may be excluded.",
         "But a watched file may have another name in a skipped folder. Run again without --skip.",
       ]
@@ -1139,9 +1124,13 @@ test "a watch isn't promised as a saving if its file may have a skipped, essenti
     watched: List<Path> = ["app", "app/src", "app/src/big", "app/src/big/f"]
     add_process(7, "code", [watching(watched)])
     arguments = "-p 7 -t 3 -e app/src --skip app/src/big app"
-    expect paragraph(run_command(arguments), 0)[0]
+    expect section(run_command(arguments), :overview)[0]
       == "4 watches in 1 process: 3 in the project folders, 1 unresolved."
-    expect proposal(arguments) == (1, ["The target is at most 3 watches.", missed_line(1)])
+    expect proposal(arguments) == Proposal {
+      exit_code: 1,
+      target: "The target is at most 3 watches.",
+      verdict: [missed_line(1)],
+    }
 
     // Only the same process's watch on the folder counts.
     add_process(8, "tsc", [watching(["app/cache"])])
@@ -1149,10 +1138,10 @@ test "a watch isn't promised as a saving if its file may have a skipped, essenti
 
     add_process(7, "code", [watching(watched + ["app/cache"])])
     result = run_command(arguments)
-    expect paragraph(result, 0)[0]
+    expect section(result, :overview)[0]
       == "5 watches in 1 process: 5 in the project folders, 0 unresolved."
-    expect paragraph(result, 3)[1] == "Excluding 1 folder saves 2 watches and leaves 3."
-    expect result.exit_code == 0 and rows_of(result) == ["2  /here/app/cache"]
+    expect Proposal.of(result).verdict[0] == "Excluding 1 folder saves 2 watches and leaves 3."
+    expect result.exit_code == 0 and Proposal.of(result).rows == ["2  /here/app/cache"]
   })
 }
 
@@ -1227,8 +1216,7 @@ test "on a drawn disk, --skip prints what a plain model does" (seed: u32) with s
   scenarios.run(main, autostart: false, () => {
     layout.make()
     add_process(7, "code", [watching(watched.map(path_of))])
-    output = run_command("{words.join(" ")} -p 7 --list").stdout
-    listed = output.lines().map(line => Text(line.cut('\t').1 else panic("each line has a tab")))
+    listed = listed_paths(run_command("{words.join(" ")} -p 7 --list"))
     expect listed.size == watched.size
     skips_an_essential = skipped.any(folder => layout.is_essential(folder.end))
     for at, path in watched {
@@ -1238,7 +1226,7 @@ test "on a drawn disk, --skip prints what a plain model does" (seed: u32) with s
         and names.size < layout.names_of(path).size
         and not names.any(name => layout.is_essential(name) or watched.has(name.cut_last('/').0))
       expect if names.is_empty() or may_be_essential {
-        listed[at].starts_with("unresolved: ")
+        listed[at] == "unresolved"
       } else {
         names.has(listed[at])
       }
@@ -1251,12 +1239,12 @@ test "on a drawn disk, --skip prints what a plain model does" (seed: u32) with s
 
     plain = run_command("{words.join(" ")} -p 7 -t 0")
     expect plain.stderr == ""
-      and paragraph(plain, 0)[1..] == reached.map(path => skipped_line(path))
-    expect rows_of(plain).sorted() == layout.all_exclusions(listed.map(path => path[..])).sorted()
+      and section(plain, :overview)[1..] == reached.map(path => skipped_line(path))
+    expect Proposal.of(plain).rows.sorted() == layout.all_exclusions(listed).sorted()
 
     result = run_command("{words.join(" ")} -p 7 -t 0 --patterns")
     rows = model.rows(0)
-    expect rows_of(result) == rows.map(((saving, text)) => "{saving}  {text}")
+    expect Proposal.of(result).rows == rows.map(((saving, text)) => "{saving}  {text}")
     expect reasons_of(result, model) == model.reasons(rows) and result.exit_code == plain.exit_code
   })
 }
@@ -1309,7 +1297,7 @@ test "on a drawn disk, a tool that watches only what's essential has nothing to 
     layout.make()
     add_process(7, "code", [watching(watched.map(path_of))])
     result = run_command("{words.join(" ")} -p 7 -t 0")
-    expect result.stderr == "" and rows_of(result) == []
+    expect result.stderr == "" and Proposal.of(result).rows == []
   })
 }
 
@@ -1471,13 +1459,12 @@ fn add_linked_checkouts() {
 test "a hard-linked file is counted in the checkout that its process watches" with scenarios {
   with_machine(() => {
     add_linked_checkouts()
-    (exit_code, lines) = proposal("-p 7 -t 1 shop blog")
-    expect exit_code == 0
-      and lines[1..] == [
-        "Excluding 1 folder saves 4 watches and leaves 1.",
-        "SAVES  EXCLUDE",
-        "    4  /here/blog/deps",
-      ]
+    expect proposal("-p 7 -t 1 shop blog") == Proposal {
+      target: "The target is at most 1 watch.",
+      verdict: ["Excluding 1 folder saves 4 watches and leaves 1."],
+      rows: ["4  /here/blog/deps"],
+    }
+
     expect run_command("-p 7 --list shop blog").stdout.lines() == [
       "7\t/here/blog",
       "7\t/here/blog/deps",
@@ -1491,9 +1478,10 @@ test "a hard-linked file is counted in the checkout that its process watches" wi
 test "an essential name comes before one in a watched folder" with scenarios {
   with_machine(() => {
     add_linked_checkouts()
-    (exit_code, lines) = proposal("-p 7 -t 1 -e shop/deps shop blog")
-    expect exit_code == 1 and lines[1] == "Excluding 1 folder saves 1 watch and leaves 4."
-    expect lines.last() == "    1  /here/blog/deps"
+    proposed = proposal("-p 7 -t 1 -e shop/deps shop blog")
+    expect proposed.exit_code == 1
+      and proposed.verdict[0] == "Excluding 1 folder saves 1 watch and leaves 4."
+    expect proposed.rows.last() == "1  /here/blog/deps"
     expect run_command("-p 7 --list -e shop/deps shop blog").stdout.lines()[2..]
       == ["7\t/here/shop/deps/f1", "7\t/here/shop/deps/f2", "7\t/here/shop/deps/f3"]
   })
@@ -1504,15 +1492,15 @@ test "two processes' watches on one file may go under different names" with scen
     add_linked_checkouts()
     result = run_command("-p 7,8 -t 2 shop blog")
     expect result.exit_code == 0
-      and paragraph(result, 2) == [
+      and section(result, :subtrees) == [
         "WATCHES  PATHS  TIMES  SUBTREE     WATCHED BY",
         "      5      5    1.0  /here/shop  shop[8] 5",
         "      4      4    1.0    deps      shop[8] 4",
         "      5      5    1.0  /here/blog  blog[7] 5",
         "      4      4    1.0    deps      blog[7] 4",
       ]
-    expect paragraph(result, 3)[1] == "Excluding 2 folders saves 8 watches and leaves 2."
-    expect paragraph(result, 4)[1..] == ["    4  /here/shop/deps", "    4  /here/blog/deps"]
+    expect Proposal.of(result).verdict[0] == "Excluding 2 folders saves 8 watches and leaves 2."
+    expect Proposal.of(result).rows == ["4  /here/shop/deps", "4  /here/blog/deps"]
     for pids in ["9", "7,9", "7,8,9"] {
       expect run_command("-p {pids} --list shop blog").stdout.ends_with("9\t/here/shop/deps/f1\n")
     }
@@ -1559,7 +1547,7 @@ test "whichever call to the disk fails, the answer is the same or there's a warn
 
       // Even a report that's incomplete spares what's essential.
       for folder in ["node_modules", "src", "build"] {
-        expect not paragraph(result, 4).any(row => row.ends_with("/here/app/{folder}"))
+        expect not Proposal.of(result).rows.any(row => row.ends_with("/here/app/{folder}"))
       }
 
       main_host().edit_disk(disk => is_past_the_end = not disk.failing_calls.is_empty())
@@ -1621,10 +1609,10 @@ test "a watch that begins during the walk is counted, as unresolved" with scenar
     result = changing_in_the_walk("-p 7 -t 2 app", () => add_process(7, "code", [
       watching(["app/b", "app/c", "app/d", "app/e"], 2),
     ]))
-    expect paragraph(result, 0)
+    expect section(result, :overview)
       == ["4 watches in 1 process: 2 in the project folders, 2 unresolved."]
-    expect paragraph(result, 3)[1] == "Excluding 2 folders saves 2 watches and leaves 2."
-    expect paragraph(result, 4)[1..] == ["    1  /here/app/b", "    1  /here/app/c"]
+    expect Proposal.of(result).verdict[0] == "Excluding 2 folders saves 2 watches and leaves 2."
+    expect Proposal.of(result).rows == ["1  /here/app/b", "1  /here/app/c"]
     expect result.stderr == ended_warning("1 watch") + began_warning("2 watches")
     expect result.exit_code == 3
   })
@@ -1671,7 +1659,7 @@ test "a new instance isn't mistaken for an old one that has the same watches" wi
     })
 
     // These are the last columns: instances, watches and unresolved.
-    expect paragraph(result, 1)[1..].map(row => row.words().list()[2..5].join(" "))
+    expect section(result, :processes)[1..].map(row => row.words().list()[2..5].join(" "))
       == [if is_shared { "2 2 1" } else { "1 1 1" }, "2 2 1", "0 0 0", "1 1 1"]
     expect result.stderr == ended_warning("1 watch") + began_warning("3 watches")
   })
@@ -1730,8 +1718,8 @@ test "there's none for unwatched files and folders that come and go" with scenar
     })
 
     expect result.exit_code == 0 and result.stderr == ""
-    expect paragraph(result, 3)[1] == "Excluding 1 folder saves 2 watches and leaves 1."
-    expect rows_of(result) == ["2  /here/app/{output}"]
+    expect Proposal.of(result).verdict[0] == "Excluding 1 folder saves 2 watches and leaves 1."
+    expect Proposal.of(result).rows == ["2  /here/app/{output}"]
   })
 }
 
@@ -1908,10 +1896,10 @@ test "whatever changes during a run, the watches that are listed were really hel
     )
 
     at_last = changed else at_first
-    listed = result.stdout.lines().map(line => line.cut('\t').1 else panic("each line has a tab"))
-    placed = listed.filter(path => not path.starts_with("unresolved"))
+    listed = listed_paths(result)
+    placed = listed.filter(path => path != "unresolved")
     expect listed.size - placed.size <= at_last.count(path => not at_first.has(path))
-    for path in placed + (at_first + at_last).map(path => path[..]) {
+    for path in placed + at_first + at_last {
       (first, last) = (at_first.count(each => each == path), at_last.count(each => each == path))
       expect min(first, last) <= listed.count(each => each == path) <= max(first, last)
     }
@@ -1944,16 +1932,6 @@ fn Holdings.install(self) {
       }
     }
   }
-}
-
-// Returns the process and the path on each line of a list, in sorted order.
-fn listed_watches(result: CommandResult) -> List<(Text, Text)> {
-  result.stdout.lines()
-    .map(line => {
-      (pid, some(path)) = line.cut('\t') else panic("each line has a tab")
-      (Text(pid), Text(path.cut(':').0))
-    })
-    .sorted()
 }
 
 test "whatever changes during the walk, just the watches that are held after it are counted" (
@@ -1990,7 +1968,7 @@ test "whatever changes during the walk, just the watches that are held after it 
   with_machine(() => {
     before.install()
     result = changing_in_the_walk("app -p 7,8,9 --list", () => after.install())
-    expect listed_watches(result) == expected.sorted() and result.stderr == warnings
+    expect listed_watches(result).sorted() == expected.sorted() and result.stderr == warnings
     expect result.exit_code == if warnings == "" { 0 } else { 3 }
   })
 }
@@ -2046,7 +2024,7 @@ test "an instance is counted once even if its descriptors never stop changing" w
     }
 
     result = run_command("app -p 7")
-    expect paragraph(result, 1)[1] == "  7  tool             1        1           0"
+    expect section(result, :processes)[1] == "  7  tool             1        1           0"
     expect result.exit_code == 3 and result.stderr.contains("descriptors kept changing")
   })
 }
@@ -2134,7 +2112,7 @@ test "an essential folder that's made again during a run isn't covered" with sce
         io.rename("app/pkg/dist", "app/tmp/other")
         io.make_folders("app/pkg/dist")
       },
-      result => { expect paragraph(result, 4).is_empty() },
+      result => { expect Proposal.of(result).rows.is_empty() },
     )
   )
 }
@@ -2160,8 +2138,8 @@ test "whichever part of an essential path is replaced during a run, none is cove
         make_essential_path()
       },
       result => {
-        expect result.exit_code == 2 or paragraph(result, 4).has("    1  /here/app/build")
-        expect not paragraph(result, 4).any(row => parts.any(part => row.ends_with(part)))
+        expect result.exit_code == 2 or Proposal.of(result).rows.has("1  /here/app/build")
+        expect not Proposal.of(result).rows.any(row => parts.any(part => row.ends_with(part)))
       },
     )
   )
@@ -2243,7 +2221,7 @@ test "a change that leaves its matches alone doesn't refuse a pattern" with scen
       "app -p 7 -t 0 -e 'app/*/src'",
       () => add_packages_and_a_link(),
       () => for folder in ["app/a/src/new", "app/d/lib"] { io.make_folders(path_of(folder)) },
-      result => { expect paragraph(result, 4)[1..] == ["    1  /here/app/c"] },
+      result => { expect Proposal.of(result).rows == ["1  /here/app/c"] },
     )
   )
 }
