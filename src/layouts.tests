@@ -14,7 +14,12 @@ pub data Exit { link: Text, behind: Text }
 pub type Kind = folder | file(original: Text) | link(Route)
 
 // `entries` has all that's in /here, by its real path.
-pub data Layout { entries: Map<Text, Kind>, projects: List<Route> = [], marks: List<Route> = [] }
+pub data Layout {
+  entries: Map<Text, Kind>,
+  projects: List<Route> = [],
+  marks: List<Route> = [],
+  skipped: List<Route> = [],
+}
 
 // Some names begin with others, which a comparison of paths could mistake for nesting.
 const names: List<Text> = ["a", "ab", "a.b", "b", "..b"]
@@ -23,6 +28,15 @@ const names: List<Text> = ["a", "ab", "a.b", "b", "..b"]
 const max_links = 20
 
 pub fn is_within(inner: Str, outer: Str) -> Bool { "{inner}/".starts_with("{outer}/") }
+
+// Whether the path lies in one of the folders, and isn't that folder itself.
+pub fn is_below(path: Str, folders: [Route]) -> Bool {
+  folders.any(folder => path.starts_with("{folder.end}/"))
+}
+
+pub fn Route.goes_below(self, folders: [Route]) -> Bool {
+  (@links + [@end]).any(path => is_below(path, folders))
+}
 
 fn parent_of(path: Str) -> Str { path.cut_last('/').0 }
 
@@ -126,6 +140,47 @@ pub fn Layout.name_through_links(edit self, edit rng: Rng) {
   }
 }
 
+// More namesakes make for more patterns.
+pub fn Layout.add_namesakes(edit self, edit rng: Rng) {
+  for folder in @folders() {
+    for name in rng.sample(["a", "b"], rng.below(3)) {
+      _ = @entries.get_or_insert("{folder}/{name}", :folder)
+    }
+  }
+}
+
+// Drops the marks that would be refused for having nothing to do with the project folders.
+pub fn Layout.drop_stray_marks(edit self) { @marks = @marks.filter(mark => not @is_stray(mark)) }
+
+// Skips some folders that may be skipped, and drops the marks that would then be refused.
+pub fn Layout.draw_skips(edit self, edit rng: Rng) {
+  @skipped = List
+    .filled_by(4, _ => @wander("/here", rng.below(2), edit rng))
+    .filter(folder => is_below(folder.end, @projects))
+  @marks = @marks.filter(mark => not @is_stray(mark) and not mark.goes_below(@skipped))
+}
+
+// Gives some files a name in a skipped folder, and another anywhere. Returns the first names.
+pub fn Layout.link_into_skips(edit self, edit rng: Rng) -> List<Text> {
+  var hidden = List<Text>()
+  for at, folder in @skipped {
+    path = "{folder.end}/f{at}"
+    @entries[path] = :file(path)
+    @entries["{rng.choice(@folders()) else panic("there's /here")}/g{at}"] = :file(path)
+    hidden.push(path)
+  }
+
+  hidden
+}
+
+// Returns the part of a command line that names its projects, its marks and the folders to skip.
+pub fn Layout.arguments(self) -> Text {
+  words = @projects.map(project => project.text)
+    + @marks.map(mark => "-e {mark.text}")
+    + @skipped.map(folder => "--skip {folder.text}")
+  words.join(" ")
+}
+
 // Makes it on the test's disk.
 pub fn Layout.make(self) {
   for path, kind in @entries {
@@ -140,6 +195,11 @@ pub fn Layout.make(self) {
 
 pub fn Layout.folders(self) -> List<Text> {
   @entries.keys().filter(path => @entries[path] is :folder)
+}
+
+// Returns its folders and files. A watch that's put on a link is on the link's target.
+pub fn Layout.watchable(self) -> List<Text> {
+  @entries.keys().filter(path => @entries[path] is not :link(_))
 }
 
 pub fn Layout.names_of(self, path: Str) -> List<Text> {
@@ -173,4 +233,23 @@ pub fn Layout.behind_links(self, project: Str) -> List<Text> {
   }
 
   folders.split_off(1)
+}
+
+pub fn Layout.excludable(self) -> List<Text> {
+  @folders().filter(folder => {
+    @is_in_a_project(folder)
+      and not @projects.any(
+        project => (project.links + [project.end]).any(path => is_within(path, folder))
+      )
+      and not @entries.any((path, _) => is_within(path, folder) and @is_essential(path))
+  })
+}
+
+// Returns the rows that should be proposed for a target of 0, given each watch's listed path.
+pub fn Layout.all_exclusions(self, listed: [Text]) -> List<Text> {
+  allowed = @excludable()
+  allowed
+    .filter(folder => allowed.count(other => is_within(folder, other)) == 1)
+    .map(folder => "{listed.count(path => is_within(path, folder))}  {folder}")
+    .filter(row => not row.starts_with("0 "))
 }

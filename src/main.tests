@@ -8,7 +8,7 @@ import tasks
 import server/scenarios { CommandResult, main_host, run_command, start_command, write_file }
 import ./holdings { Holdings }
 import ./kernel { Comparison, FileHandle, HandleLookup, Kernel }
-import ./layouts { Layout, Route, is_within, path_of }
+import ./layouts { Layout, Route, is_below, is_within, path_of }
 import ./pattern_model { Model }
 import ./scenes/output { Proposal, Section, listed_paths, listed_watches, proposal, section }
 
@@ -357,36 +357,16 @@ test "nor is a link that a project folder was named through" with scenarios {
   })
 }
 
-fn Layout.excludable(self) -> List<Text> {
-  @folders().filter(folder => {
-    @is_in_a_project(folder)
-      and not @projects.any(
-        project => (project.links + [project.end]).any(path => is_within(path, folder))
-      )
-      and not @entries.any((path, _) => is_within(path, folder) and @is_essential(path))
-  })
-}
-
-// Returns the rows that should be proposed for a target of 0, given each watch's listed path.
-fn Layout.all_exclusions(self, listed: [Text]) -> List<Text> {
-  allowed = @excludable()
-  allowed
-    .filter(folder => allowed.count(other => is_within(folder, other)) == 1)
-    .map(folder => "{listed.count(path => is_within(path, folder))}  {folder}")
-    .filter(row => not row.starts_with("0 "))
-}
-
 test "on a drawn disk, the printed paths and savings keep the rules" (seed: u32) with scenarios {
   var layout = Layout.draw(seed), rng = random.new(Int(seed) + 1)
-  layout.marks = layout.marks.filter(mark => not layout.is_stray(mark))
-  words = layout.projects.map(project => project.text) + layout.marks.map(mark => "-e {mark.text}")
-  watchable = layout.entries.keys().filter(path => layout.entries[path] is not :link(_))
+  layout.drop_stray_marks()
+  watchable = layout.watchable()
   (editor, builder) = (watchable, rng.sample(watchable, watchable.size / 2))
   scenarios.run(main, autostart: false, () => {
     layout.make()
     add_process(7, "code", [watching(editor.map(path => path_of(path)))])
     add_process(8, "tsc", [watching(builder.map(path => path_of(path)))])
-    listed = listed_paths(run_command("{words.join(" ")} -p 7,8 --list"))
+    listed = listed_paths(run_command("{layout.arguments()} -p 7,8 --list"))
     expect listed.size == editor.size + builder.size
     for at, watched in editor + builder {
       names = layout.names_of(watched).filter(name => layout.is_in_a_project(name))
@@ -398,42 +378,8 @@ test "on a drawn disk, the printed paths and savings keep the rules" (seed: u32)
       }
     }
 
-    expect exclusions(words.join(" ")).sorted() == layout.all_exclusions(listed).sorted()
+    expect exclusions(layout.arguments()).sorted() == layout.all_exclusions(listed).sorted()
   })
-}
-
-// It sees the whole disk, so it spares what the walk can't see.
-fn Layout.pattern_model(self, listed: [Text], skipped: [Route] = []) -> Model {
-  ends = Set.of(@projects.map(project => project.end)).keys()
-  outermost = ends.filter(end => ends.count(other => is_within(end, other)) == 1)
-  in_walk_order = (@folders() + (@projects + @marks).flat_map(route => route.links)).sorted_by(
-    path => path.replace("/", " ")
-  )
-  entries = outermost.flat_map(top => in_walk_order.filter(path => is_within(path, top)))
-  var model = Model { outermost, entries, excludable: @excludable(), watches: listed }
-  model.hidden = entries.filter(path => is_below(path, skipped))
-
-  named = (@projects + @marks).flat_map(route => route.links + [route.end])
-  kept = (entries + in_walk_order.filter(path => not @is_in_a_project(path))).filter(
-    path => @is_essential(path) or named.any(other => is_within(other, path))
-  )
-  unwalked = @folders().filter(folder => {
-    @is_essential(folder)
-      and (not @is_in_a_project(folder) or skipped.any(other => is_within(folder, other.end)))
-  })
-
-  for top in outermost {
-    targets = @behind_links(top)
-    model.behind[top] = kept.filter(path => {
-      not path.starts_with("{top}/") and targets.any(target => path.starts_with("{target}/"))
-    })
-
-    if unwalked.any(folder => (targets + [top]).any(above => is_within(folder, above))) {
-      model.in_doubt.push(top)
-    }
-  }
-
-  model
 }
 
 // Returns the lines that follow the list. A path that leads out of its project is given as the real
@@ -448,34 +394,24 @@ fn reasons_of(result: CommandResult, model: Model) -> List<Text> {
   })
 }
 
-// More namesakes make for more patterns.
-fn Layout.add_namesakes(edit self, edit rng: random.Rng) {
-  for folder in @folders() {
-    for name in rng.sample(["a", "b"], rng.below(3)) {
-      _ = @entries.get_or_insert("{folder}/{name}", :folder)
-    }
-  }
-}
-
 test "on a drawn disk, --patterns prints what a plain model does" (seed: u32) with scenarios {
   var layout = Layout.draw(seed), rng = random.new(Int(seed) + 1)
-  layout.marks = layout.marks.filter(mark => not layout.is_stray(mark))
+  layout.drop_stray_marks()
   layout.add_namesakes(edit rng)
   if each(false, true) { layout.name_through_links(edit rng) }
-  words = layout.projects.map(project => project.text) + layout.marks.map(mark => "-e {mark.text}")
-  watchable = layout.entries.keys().filter(path => layout.entries[path] is not :link(_))
+  watchable = layout.watchable()
   watched = rng.sample(watchable, watchable.size * 3 / 4)
   scenarios.run(main, autostart: false, () => {
     layout.make()
     add_process(7, "code", [watching(watched.map(path_of))])
-    listed = listed_paths(run_command("{words.join(" ")} -p 7 --list"))
-    model = layout.pattern_model(listed)
+    listed = listed_paths(run_command("{layout.arguments()} -p 7 --list"))
+    model = Model.of(layout, listed)
     for target in [0, rng.below(watched.size + 1)] {
-      result = run_command("{words.join(" ")} -p 7 --patterns -t {target}")
+      result = run_command("{layout.arguments()} -p 7 --patterns -t {target}")
       rows = model.rows(target)
       expect Proposal.of(result).rows == rows.map(((saving, text)) => "{saving}  {text}")
       expect reasons_of(result, model) == model.reasons(rows)
-      expect result.exit_code == run_command("{words.join(" ")} -p 7 -t {target}").exit_code
+      expect result.exit_code == run_command("{layout.arguments()} -p 7 -t {target}").exit_code
     }
   })
 }
@@ -499,7 +435,6 @@ test "on a drawn disk, no pattern matches what has to stay, by the path that was
   var layout = Layout.draw(seed), rng = random.new(Int(seed) + 1)
   layout.add_namesakes(edit rng)
   layout.name_through_links(edit rng)
-  words = layout.projects.map(project => project.text) + layout.marks.map(mark => "-e {mark.text}")
   scenarios.run(main, autostart: false, () => {
     layout.make()
     add_process(7, "code", [watching(layout.folders().map(path_of))])
@@ -510,7 +445,7 @@ test "on a drawn disk, no pattern matches what has to stay, by the path that was
       }
     }
 
-    result = run_command("{words.join(" ")} -p 7 --patterns -t 0")
+    result = run_command("{layout.arguments()} -p 7 --patterns -t 0")
     expect result.exit_code is 0 | 1
     for row in Proposal.of(result).rows {
       (start, some(name)) = row.trim_suffix("/**").cut_text("/**/") else continue
@@ -527,8 +462,7 @@ test "on a drawn disk, hard-linked copies of the links change nothing" (seed: u3
   var layout = Layout.draw(seed), rng = random.new(Int(seed) + 1)
   layout.add_namesakes(edit rng)
   if each(false, true) { layout.name_through_links(edit rng) }
-  words = layout.projects.map(project => project.text) + layout.marks.map(mark => "-e {mark.text}")
-  arguments = "{words.join(" ")} -p 7 -t 0 {each("", "--patterns")}"
+  arguments = "{layout.arguments()} -p 7 -t 0 {each("", "--patterns")}"
 
   // A copy may have its link's folder or its name, or the name of a pattern.
   var copies = Map<Text, Text>()
@@ -553,7 +487,7 @@ test "on a drawn disk, an exclusion frees all that it promises of a tool that wa
   seed: u32,
 ) with scenarios {
   var layout = Layout.draw(seed), rng = random.new(Int(seed) + 1)
-  watchable = layout.entries.keys().filter(path => layout.entries[path] is not :link(_))
+  watchable = layout.watchable()
 
   // Each tool watches all of its subtree, but for the files that have two names there.
   tools = rng.sample(layout.folders(), 3).map(top => watchable.filter(path => {
@@ -1145,33 +1079,22 @@ test "a watch isn't promised as a saving if its file may have a skipped, essenti
   })
 }
 
-// Whether the path lies in one of the folders, and isn't that folder itself.
-fn is_below(path: Str, folders: [Route]) -> Bool {
-  folders.any(folder => path.starts_with("{folder.end}/"))
-}
-
-fn Route.goes_below(self, folders: [Route]) -> Bool {
-  (@links + [@end]).any(path => is_below(path, folders))
-}
-
 test "on a drawn disk, just the wrong folders to skip and the hidden marks are refused" (seed: u32)
     with scenarios {
   var layout = Layout.draw(seed), rng = random.new(Int(seed) + 1)
-  layout.marks = layout.marks.filter(mark => not layout.is_stray(mark))
-  skipped = List.filled_by(rng.between(1, 2), _ => layout.wander("/here", 0, edit rng))
-  words = layout.projects.map(project => project.text)
-    + layout.marks.map(mark => "-e {mark.text}")
-    + skipped.map(folder => "--skip {folder.text}")
+  layout.drop_stray_marks()
+  layout.skipped = List.filled_by(rng.between(1, 2), _ => layout.wander("/here", 0, edit rng))
   scenarios.run(main, autostart: false, () => {
     layout.make()
     add_process(7, "code", [])
-    result = run_command("{words.join(" ")} -p 7 -t 0")
-    if skipped.first_where(folder => not is_below(folder.end, layout.projects)) is some(wrong) {
+    result = run_command("{layout.arguments()} -p 7 -t 0")
+    if layout.skipped.first_where(folder => not is_below(folder.end, layout.projects))
+        is some(wrong) {
       expect result == CommandResult {
         exit_code: 2,
         stderr: "watch-budget: can't skip {wrong.text}: it isn't below a project folder\n",
       }
-    } else if layout.marks.any(mark => mark.goes_below(skipped)) {
+    } else if layout.marks.any(mark => mark.goes_below(layout.skipped)) {
       expect result.exit_code == 2 and result.stdout == ""
       expect result.stderr.contains("is in the skipped folder")
     } else {
@@ -1180,48 +1103,23 @@ test "on a drawn disk, just the wrong folders to skip and the hidden marks are r
   })
 }
 
-// Returns some folders that may be skipped, and drops the marks that would then be refused.
-fn Layout.draw_skips(edit self, edit rng: random.Rng) -> List<Route> {
-  skipped = List
-    .filled_by(4, _ => @wander("/here", rng.below(2), edit rng))
-    .filter(folder => is_below(folder.end, @projects))
-  @marks = @marks.filter(mark => not @is_stray(mark) and not mark.goes_below(skipped))
-  skipped
-}
-
-// Gives some files a name in a skipped folder, and another anywhere. Returns the first names.
-fn Layout.link_into(edit self, skipped: [Route], edit rng: random.Rng) -> List<Text> {
-  var hidden = List<Text>()
-  for at, folder in skipped {
-    path = "{folder.end}/f{at}"
-    @entries[path] = :file(path)
-    @entries["{rng.choice(@folders()) else panic("there's /here")}/g{at}"] = :file(path)
-    hidden.push(path)
-  }
-
-  hidden
-}
-
 test "on a drawn disk, --skip prints what a plain model does" (seed: u32) with scenarios {
   var layout = Layout.draw(seed), rng = random.new(Int(seed) + 1)
   layout.add_namesakes(edit rng)
   if each(false, true) { layout.name_through_links(edit rng) }
-  skipped = layout.draw_skips(edit rng)
-  _ = layout.link_into(skipped, edit rng)
-  words = layout.projects.map(project => project.text)
-    + layout.marks.map(mark => "-e {mark.text}")
-    + skipped.map(folder => "--skip {folder.text}")
-  watchable = layout.entries.keys().filter(path => layout.entries[path] is not :link(_))
+  layout.draw_skips(edit rng)
+  _ = layout.link_into_skips(edit rng)
+  watchable = layout.watchable()
   watched = rng.sample(watchable, watchable.size * 3 / 4)
   scenarios.run(main, autostart: false, () => {
     layout.make()
     add_process(7, "code", [watching(watched.map(path_of))])
-    listed = listed_paths(run_command("{words.join(" ")} -p 7 --list"))
+    listed = listed_paths(run_command("{layout.arguments()} -p 7 --list"))
     expect listed.size == watched.size
-    skips_an_essential = skipped.any(folder => layout.is_essential(folder.end))
+    skips_an_essential = layout.skipped.any(folder => layout.is_essential(folder.end))
     for at, path in watched {
       names = layout.names_of(path)
-        .filter(name => layout.is_in_a_project(name) and not is_below(name, skipped))
+        .filter(name => layout.is_in_a_project(name) and not is_below(name, layout.skipped))
       may_be_essential = skips_an_essential
         and names.size < layout.names_of(path).size
         and not names.any(name => layout.is_essential(name) or watched.has(name.cut_last('/').0))
@@ -1232,17 +1130,17 @@ test "on a drawn disk, --skip prints what a plain model does" (seed: u32) with s
       }
     }
 
-    model = layout.pattern_model(listed, skipped)
+    model = Model.of(layout, listed)
     reached = model.entries.filter(
-      path => skipped.any(folder => folder.end == path) and not model.hidden.has(path)
+      path => layout.skipped.any(folder => folder.end == path) and not model.hidden.has(path)
     )
 
-    plain = run_command("{words.join(" ")} -p 7 -t 0")
+    plain = run_command("{layout.arguments()} -p 7 -t 0")
     expect plain.stderr == ""
       and section(plain, :overview)[1..] == reached.map(path => skipped_line(path))
     expect Proposal.of(plain).rows.sorted() == layout.all_exclusions(listed).sorted()
 
-    result = run_command("{words.join(" ")} -p 7 -t 0 --patterns")
+    result = run_command("{layout.arguments()} -p 7 -t 0 --patterns")
     rows = model.rows(0)
     expect Proposal.of(result).rows == rows.map(((saving, text)) => "{saving}  {text}")
     expect reasons_of(result, model) == model.reasons(rows) and result.exit_code == plain.exit_code
@@ -1253,10 +1151,9 @@ test "on a drawn disk, a target that's met without --skip is met with it, or the
   seed: u32,
 ) with scenarios {
   var layout = Layout.draw(seed), rng = random.new(Int(seed) + 1)
-  skipped = layout.draw_skips(edit rng)
-  linked = layout.link_into(skipped, edit rng)
-  words = layout.projects.map(project => project.text) + layout.marks.map(mark => "-e {mark.text}")
-  skipping = skipped.map(folder => "--skip {folder.text}").join(" ")
+  layout.draw_skips(edit rng)
+  linked = layout.link_into_skips(edit rng)
+  unskipped = Layout { ..layout, skipped: [] }
 
   // With only a few watches, there's often none that's unresolved.
   watched = Set.of(linked + rng.sample(layout.folders(), each(1, 8))).keys()
@@ -1264,9 +1161,9 @@ test "on a drawn disk, a target that's met without --skip is met with it, or the
     layout.make()
     add_process(7, "code", [watching(watched.map(path_of))])
     for target in 0..watched.size {
-      arguments = "{words.join(" ")} -p 7 -t {target}"
-      result = run_command("{arguments} {skipping}")
-      if run_command(arguments).exit_code == 0 and result.exit_code != 0 {
+      result = run_command("{layout.arguments()} -p 7 -t {target}")
+      without_skips = run_command("{unskipped.arguments()} -p 7 -t {target}")
+      if without_skips.exit_code == 0 and result.exit_code != 0 {
         expect result.exit_code == 1 and result.stdout.contains("Run again without --skip.")
       }
 
@@ -1281,22 +1178,17 @@ test "on a drawn disk, a target that's met without --skip is met with it, or the
 test "on a drawn disk, a tool that watches only what's essential has nothing to save" (seed: u32)
     with scenarios {
   var layout = Layout.draw(seed), rng = random.new(Int(seed) + 1)
-  skipped = layout.draw_skips(edit rng)
-  _ = layout.link_into(skipped, edit rng)
-  layout.marks += rng.sample(skipped, 1).filter(folder => not folder.goes_below(skipped))
-  words = layout.projects.map(project => project.text)
-    + layout.marks.map(mark => "-e {mark.text}")
-    + skipped.map(folder => "--skip {folder.text}")
-  watched = layout.entries.keys().filter(path => {
-    layout.entries[path] is not :link(_)
-      and layout.is_essential(path)
-      and layout.is_in_a_project(path)
-  })
+  layout.draw_skips(edit rng)
+  _ = layout.link_into_skips(edit rng)
+  layout.marks += rng.sample(layout.skipped, 1)
+    .filter(folder => not folder.goes_below(layout.skipped))
+  watched =
+    layout.watchable().filter(path => layout.is_essential(path) and layout.is_in_a_project(path))
 
   scenarios.run(main, autostart: false, () => {
     layout.make()
     add_process(7, "code", [watching(watched.map(path_of))])
-    result = run_command("{words.join(" ")} -p 7 -t 0")
+    result = run_command("{layout.arguments()} -p 7 -t 0")
     expect result.stderr == "" and Proposal.of(result).rows == []
   })
 }

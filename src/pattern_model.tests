@@ -1,5 +1,5 @@
 // What --patterns should propose, worked out slowly from paths alone.
-import ./layouts { is_within }
+import ./layouts { Layout, is_below, is_within }
 
 // `entries` has the folders in the projects, and the links there that something was named through,
 // in the order of the walk. `watches` has the path of each, or "unresolved". `hidden` has the
@@ -14,6 +14,42 @@ pub data Model {
   hidden: List<Text> = [],
   in_doubt: List<Text> = [],
   behind: Map<Text, List<Text>> = Map(),
+}
+
+// `listed` has each watch's path. The model sees the whole disk, so it spares what the walk can't
+// see.
+pub fn Model.of(layout: Layout, listed: [Text]) -> Model {
+  ends = Set.of(layout.projects.map(project => project.end)).keys()
+  outermost = ends.filter(end => ends.count(other => is_within(end, other)) == 1)
+  in_walk_order = (
+    layout.folders() + (layout.projects + layout.marks).flat_map(route => route.links)
+  ).sorted_by(path => path.replace("/", " "))
+  entries = outermost.flat_map(top => in_walk_order.filter(path => is_within(path, top)))
+  var model = Model { outermost, entries, excludable: layout.excludable(), watches: listed }
+  model.hidden = entries.filter(path => is_below(path, layout.skipped))
+
+  named = (layout.projects + layout.marks).flat_map(route => route.links + [route.end])
+  kept = (entries + in_walk_order.filter(path => not layout.is_in_a_project(path))).filter(
+    path => layout.is_essential(path) or named.any(other => is_within(other, path))
+  )
+  unwalked = layout.folders().filter(folder => {
+    layout.is_essential(folder)
+      and (not layout.is_in_a_project(folder)
+        or layout.skipped.any(other => is_within(folder, other.end)))
+  })
+
+  for top in outermost {
+    targets = layout.behind_links(top)
+    model.behind[top] = kept.filter(path => {
+      not path.starts_with("{top}/") and targets.any(target => path.starts_with("{target}/"))
+    })
+
+    if unwalked.any(folder => (targets + [top]).any(above => is_within(folder, above))) {
+      model.in_doubt.push(top)
+    }
+  }
+
+  model
 }
 
 // `folders` are all that it matches.
