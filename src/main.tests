@@ -10,6 +10,7 @@ import ./holdings { Holdings }
 import ./kernel { Comparison, FileHandle, HandleLookup, Kernel }
 import ./layouts { Layout, Route, is_below, is_within, path_of }
 import ./pattern_model { Model }
+import ./scenes/disturbances { changing_in_the_walk, whenever_it_changes, whichever_call_fails }
 import ./scenes/output { Proposal, Section, listed_paths, listed_watches, proposal, section }
 
 // `shared_files` lists the (pid, fd) pairs that all lead to one open file, unless `open_files` says
@@ -819,17 +820,11 @@ test "whichever call to the disk fails, no pattern matches what has to stay" wit
     expected = run_command(arguments)
     expect expected.exit_code == 0 and Proposal.of(expected).rows.size == 8
 
-    var calls_before = 0, is_past_the_end = false
-    while not is_past_the_end {
-      main_host().edit_disk(disk => disk.failing_calls = [calls_before])
-      result = run_command(arguments)
-      expect result == expected or (result.exit_code is 2 | 3 and result.stderr != "")
+    runs = whichever_call_fails(arguments, expected, result => {
       expect not result.stdout.contains("**")
-      main_host().edit_disk(disk => is_past_the_end = not disk.failing_calls.is_empty())
-      calls_before += 1
-    }
+    })
 
-    expect calls_before > 50
+    expect runs > 50
   })
 }
 
@@ -1201,17 +1196,11 @@ test "whichever call to the disk fails, a skipped folder isn't entered" with sce
     expected = run_command(arguments)
     expect expected.exit_code == 0
 
-    var calls_before = 0, is_past_the_end = false
-    while not is_past_the_end {
-      main_host().edit_disk(disk => disk.failing_calls = [calls_before])
-      result = run_command(arguments)
-      expect result == expected or (result.exit_code is 2 | 3 and result.stderr != "")
+    runs = whichever_call_fails(arguments, expected, result => {
       expect not result.stdout.contains("/data/")
-      main_host().edit_disk(disk => is_past_the_end = not disk.failing_calls.is_empty())
-      calls_before += 1
-    }
+    })
 
-    expect calls_before > 30
+    expect runs > 30
   })
 }
 
@@ -1431,58 +1420,20 @@ test "whichever call to the disk fails, the answer is the same or there's a warn
     expected = run_command(arguments)
     expect expected.exit_code == 1 and expected.stderr == ""
 
-    var calls_before = 0, is_past_the_end = false
-    while not is_past_the_end {
-      main_host().edit_disk(disk => disk.failing_calls = [calls_before])
-      result = run_command(arguments)
-      expect result == expected or (result.exit_code is 2 | 3 and result.stderr != "")
-
+    runs = whichever_call_fails(arguments, expected, result => {
       // Even a report that's incomplete spares what's essential.
       for folder in ["node_modules", "src", "build"] {
         expect not Proposal.of(result).rows.any(row => row.ends_with("/here/app/{folder}"))
       }
+    })
 
-      main_host().edit_disk(disk => is_past_the_end = not disk.failing_calls.is_empty())
-      calls_before += 1
-    }
-
-    expect calls_before > 50
+    expect runs > 50
   })
-}
-
-// Runs the program once for each of its file operations, and makes `change` just before that one.
-// Each run is on a machine that `set_up` has put back as it was.
-fn whenever_it_changes(
-  arguments: Str,
-  set_up: fn(),
-  change: concurrent fn(),
-  check: fn(CommandResult),
-) {
-  var operation = 1
-  loop {
-    set_up()
-    (result, changed) =
-      sim.pause_at_file_operation(operation, 1m, () => run_command(arguments), _ => change())
-    check(result)
-    if changed is none { break }
-    operation += 1
-  }
-
-  expect operation > 20
 }
 
 fn start_afresh(folders: [Path]) {
   io.remove_tree("app")
   for folder in folders { io.make_folders(folder) }
-}
-
-// Runs the program, and makes `change` after it has read the processes and before its walk ends.
-fn changing_in_the_walk(arguments: Str, change: concurrent fn()) -> CommandResult {
-  for at in 0..60 { io.make_folders("app/padding/{at}") }
-  (result, changed) =
-    sim.pause_at_file_operation(100, 1m, () => run_command(arguments), _ => change())
-  expect changed is not none
-  result
 }
 
 fn ended_warning(watches: Str) -> Text {
@@ -2068,15 +2019,9 @@ test "a pattern whose matches change during the walk is refused" with scenarios 
   with_machine(() => {
     add_packages_and_a_link()
 
-    // The pattern has been followed by then, and the walk is in the padding.
-    for at in 0..60 { io.make_folders("app/padding/{at}") }
-    (result, _) = sim.pause_at_file_operation(
-      150,
-      1m,
-      () => run_command("app -p 7 -t 0 -e 'app/*/src'"),
-      _ => change.make(),
-    )
-
+    // The pattern has been followed by then.
+    result =
+      changing_in_the_walk("app -p 7 -t 0 -e 'app/*/src'", () => change.make(), operation: 150)
     expect result == CommandResult {
       exit_code: 2,
       stderr: "watch-budget: the matches of the essential pattern \"app/*/src\" changed meanwhile, "
