@@ -226,7 +226,7 @@ test "nothing in an essential folder is excluded" with scenarios {
   })
 }
 
-test "a link in an essential folder's path isn't covered either" with scenarios {
+test "a link in an essential folder's path isn't covered" with scenarios {
   with_machine(() => {
     add_editor_and_builder()
     file_details.make_symlink("../src", "app/node_modules/ours")
@@ -238,7 +238,7 @@ test "a link in an essential folder's path isn't covered either" with scenarios 
   })
 }
 
-test "nor is a link that another link leads through" with scenarios {
+test "a link that an essential folder's own link leads through isn't covered" with scenarios {
   with_machine(() => {
     write_file("app/real/src/main.js", "")
     write_file("app/links/notes", "")
@@ -261,7 +261,7 @@ test "an essential folder is refused if a link on the way to it can't be seen" w
   })
 }
 
-test "a hard-linked copy of such a link isn't spared" with scenarios {
+test "a hard-linked copy of a link to an essential folder isn't spared" with scenarios {
   with_machine(() => {
     for folder in ["app/packages/ours", "copy/packages/ours"] { io.make_folders(path_of(folder)) }
     add_watched_folders(["copy", "copy/node_modules", "copy/node_modules/x"])
@@ -321,7 +321,7 @@ test "a project folder in another isn't covered, however it's spelled" with scen
   })
 }
 
-test "nor is one that the walk can't reach" with scenarios {
+test "a project folder in another isn't covered even if the walk can't reach it" with scenarios {
   with_machine(() => {
     add_package_watcher()
     file_details.chmod("app/pkg", 0o100)
@@ -331,7 +331,8 @@ test "nor is one that the walk can't reach" with scenarios {
   })
 }
 
-test "nor is one that's made again during a run" with scenarios {
+test "a project folder in another isn't covered even if it's made again during a run"
+    with scenarios {
   with_machine(
     () => whenever_it_changes(
       "-p 7 -t 0 app app/pkg/src",
@@ -345,7 +346,7 @@ test "nor is one that's made again during a run" with scenarios {
   )
 }
 
-test "nor is a link that a project folder was named through" with scenarios {
+test "a link that a project folder was named through isn't covered" with scenarios {
   with_machine(() => {
     add_editor_and_builder()
     file_details.make_symlink("../../docs", "app/node_modules/manual")
@@ -556,7 +557,8 @@ test "an essential pattern marks each folder that it matches" with scenarios {
   })
 }
 
-test "a match keeps its links, and has to be found, as if it had its own -e" with scenarios {
+test "an essential pattern's match keeps its links and has to be found, as with its own -e"
+    with scenarios {
   with_machine(() => {
     add_editor_and_builder()
     file_details.make_symlink("../src", "app/node_modules/ours")
@@ -618,7 +620,7 @@ test "--patterns proposes a pattern in place of the folders that have one name" 
   })
 }
 
-test "a line saves what it adds to those above it" with scenarios {
+test "with --patterns, a line saves what it adds to those above it" with scenarios {
   with_machine(() => {
     add_repository(List.filled_by(4, at => "m/pkg/a/dist/{at}"))
     expect with_patterns("-t 8") == Proposal {
@@ -635,7 +637,8 @@ const rows_without_dist: List<Text> = [
   "1  /here/m/pkg/b/dist",
 ]
 
-test "it says which essential folder rules out a pattern for two listed folders" with scenarios {
+test "the report says which essential folder rules out a pattern for two listed folders"
+    with scenarios {
   with_machine(() => {
     add_repository()
     io.make_folders("m/pkg/b/src/dist")
@@ -654,7 +657,7 @@ test "it says which essential folder rules out a pattern for two listed folders"
   })
 }
 
-test "or which project folder does" with scenarios {
+test "the report says which project folder rules out a pattern" with scenarios {
   with_machine(() => {
     add_repository()
     expect with_patterns("-t 0 m/pkg/c/dist") == Proposal {
@@ -670,7 +673,8 @@ test "or which project folder does" with scenarios {
   })
 }
 
-test "or which link does, if something was named through it" with scenarios {
+test "the report says which link rules out a pattern, if a folder was named through it"
+    with scenarios {
   with_machine(() => {
     add_repository()
     file_details.make_symlink("../../docs", "m/pkg/dist")
@@ -740,7 +744,7 @@ test "an essential folder that can't be read stops patterns at a link to it" wit
   })
 }
 
-test "a pattern is still offered if nothing behind the link has its name" with scenarios {
+test "a pattern is offered if nothing behind a named link has its name" with scenarios {
   with_machine(() => {
     add_linked_package("lib")
     proposed = proposal("-p 7 -t 1 --patterns -e 'app/*/src' -e app/node_modules/ours/lib app ours")
@@ -1016,7 +1020,7 @@ test "a target isn't called out of reach if unresolved watches may be skipped" w
   })
 }
 
-test "it still is if every watch was found" with scenarios {
+test "with --skip, a target is called out of reach if every watch was found" with scenarios {
   with_machine(() => {
     add_watched_folders(["app", "app/build"])
     expect proposal("-p 7 -t 0 --skip app/node_modules app").verdict[1]
@@ -1024,7 +1028,7 @@ test "it still is if every watch was found" with scenarios {
   })
 }
 
-test "there's a caution too if a watch that can't be saved may have a skipped name" with scenarios {
+test "there's a caution if a watch that can't be saved may have a skipped name" with scenarios {
   with_machine(() => {
     file_details.make_hard_link("app/build/out.js", "app/out.js")
     add_process(7, "code", [watching(["app", "app/build", "app/build/out.js"])])
@@ -1356,7 +1360,7 @@ test "a hard-linked file is counted in the checkout that its process watches" wi
   })
 }
 
-test "an essential name comes before one in a watched folder" with scenarios {
+test "a hard-linked file's essential name comes before one in a watched folder" with scenarios {
   with_machine(() => {
     add_linked_checkouts()
     proposed = proposal("-p 7 -t 1 -e shop/deps shop blog")
@@ -1534,7 +1538,8 @@ test "there's a warning if a watched folder is renamed or moved during the walk"
   })
 }
 
-test "or if a skipped folder is, and a watch may be in it" with scenarios {
+test "there's a warning if a skipped folder is renamed in the walk and may hold a watch"
+    with scenarios {
   (output, reported) = each(("tmp", "app/old"), ("dist", "app/dist"))
   has_a_watch = each(true, false)
   with_machine(() => {
@@ -1549,7 +1554,8 @@ test "or if a skipped folder is, and a watch may be in it" with scenarios {
   })
 }
 
-test "there's none for unwatched files and folders that come and go" with scenarios {
+test "there's no warning for unwatched files and folders that come and go in the walk"
+    with scenarios {
   with_machine(() => {
     output = each("dist", "tmp")
     add_output_watcher(output)
@@ -1652,7 +1658,7 @@ fn watching_generation(path: Path, number: Int, generation: Int) -> Text {
     + " fhandle-bytes:8 fhandle-type:1 f_handle:00000000{generation.hex(8)}\n"
 }
 
-test "nor is a restarted watcher's watch put under the folder that had its inode" with scenarios {
+test "a restarted watcher's watch isn't put under the folder that had its inode" with scenarios {
   with_machine(() => {
     start_afresh(["app/dist/old", "app/src"])
     add_process(7, "code", [watching_generation("app/dist/old", 1, 1)])
@@ -1888,7 +1894,8 @@ test "a descriptor that changed in the walk and is then reused isn't counted twi
   })
 }
 
-test "nor is one that's reused in the same way in both readings" with scenarios {
+test "a descriptor that's reused in the same way in both readings isn't counted twice"
+    with scenarios {
   Kernel.shared_files = [(7, 3), (7, 4)]
   scenarios.run(count_watches, autostart: false, () => {
     write_file("app/file", "")
@@ -2030,7 +2037,7 @@ test "a pattern whose matches change during the walk is refused" with scenarios 
   })
 }
 
-test "whenever its matches change, it's refused or gives the answer for before or after"
+test "whenever a pattern's matches change, it's refused or gives the answer for before or after"
     with scenarios {
   change = each(MatchChange.all)
   arguments = "app -p 7 -t 0 -e 'app/*/src'"
@@ -2052,7 +2059,8 @@ test "whenever its matches change, it's refused or gives the answer for before o
   })
 }
 
-test "a change that leaves its matches alone doesn't refuse a pattern" with scenarios {
+test "an essential pattern isn't refused for a change that leaves its matches alone"
+    with scenarios {
   with_machine(
     () => whenever_it_changes(
       "app -p 7 -t 0 -e 'app/*/src'",

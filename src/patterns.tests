@@ -95,7 +95,7 @@ test "a folder or a link that has to stay rules out a pattern, in its own projec
     == [(2, "/b/**/dist/**"), (1, "/a/dist"), (1, "/a/pkg/dist")]
 }
 
-test "a file with its name doesn't, and nor does the project folder itself" {
+test "a pattern isn't ruled out by a file with its name, or by the project folder itself" {
   files: List<Entry> = [
     Entry { path: "/dist/pkg/src/dist", role: :file },
     Entry { path: "/dist/tools" },

@@ -82,7 +82,7 @@ fn expect_the_best_plans(sample: Sample) {
   }
 }
 
-test "nor is any in a tree that's too large to list the choices" (seed: u32) {
+test "no other choice is better in a tree that's too large to list the choices" (seed: u32) {
   var rng = random.new(Int(seed)), sketches = List<Sketch>()
   for at in 0..60 {
     // Few marks, and parents among the first folders, leave many folders to choose from.

@@ -145,7 +145,7 @@ test "a folder is still skipped if it's renamed, or made again" {
   expect found.paths() == folders_without_b + ["/here/app/old"] and found.skipped == [1, 3]
 }
 
-test "or if it's a project folder under another real path" {
+test "a project folder is skipped if it's a skipped folder under another real path" {
   // This disk has no bind mounts, but app stands for one of a skipped folder.
   found = walk_skipping(Skips { files: Set.of([id_of("app")]) })
   expect found.paths() == ["/here/app"] and found.skipped == [0]
