@@ -1,4 +1,4 @@
-// These tests run the real main on a simulated machine, whose /proc is made of ordinary files.
+// These tests run the real main on a simulated machine.
 import codec
 import file_details
 import io
@@ -7,98 +7,21 @@ import sim
 import tasks
 import server/scenarios { CommandResult, main_host, run_command, start_command, write_file }
 import ./holdings { Holdings }
-import ./kernel { Comparison, FileHandle, HandleLookup, Kernel }
+import ./kernel { Kernel }
 import ./layouts { Layout, Route, is_below, is_within, path_of }
 import ./pattern_model { Model }
 import ./scenes/disturbances { changing_in_the_walk, whenever_it_changes, whichever_call_fails }
-import ./scenes/output { Proposal, Section, listed_paths, listed_watches, proposal, section }
-
-// `shared_files` lists the (pid, fd) pairs that all lead to one open file, unless `open_files` says
-// where every pair leads. `subvolumes` has the paths at which btrfs subvolumes of mount 40 begin.
-// The kernel gives no handle for the paths in `refused`.
-shared type FakeKernel {
-  shared_files: List<(i32, i32)> = [],
-  open_files: Map<(i32, i32), Size>? = none,
-  has_kcmp: Bool = true,
-  subvolumes: Map<Text, u64> = Map(),
-  refused: List<Text> = [],
+import ./scenes/machine {
+  FakeKernel, add_editor_and_builder, add_process, add_repository, add_watched_folders,
+  btrfs_handle, exclusions, install, start_afresh, watch_line, watching, watching_elsewhere,
+  watching_generation, with_empty_machine, with_machine, with_patterns,
 }
-
-FakeKernel is Kernel {
-  fn compare(self, pid: i32, fd: i32, other_pid: i32, other_fd: i32) -> Comparison {
-    if not @has_kcmp { return :unknown }
-    if @open_files is some(files) {
-      one = files.get((pid, fd)) else return :unknown
-      other = files.get((other_pid, other_fd)) else return :unknown
-      return if one == other { :same } else { :different }
-    }
-
-    is_same = @shared_files.has((pid, fd)) and @shared_files.has((other_pid, other_fd))
-    if is_same { :same } else { :different }
-  }
-
-  fn compare_tables(self, _thread: i32, _other_thread: i32) -> Comparison {
-    panic("each process here has one thread")
-  }
-
-  fn file_handle(self, path: [u8]) -> HandleLookup {
-    if @refused.has(path.utf8_lossy()) { return :unknown }
-    subvolume = @subvolumes.get(path.utf8_lossy()) else return :unsupported
-    :found(FileHandle { mount: 40, kind: 0x4d, bytes: btrfs_handle(0, subvolume) })
-  }
-}
-
-fn btrfs_handle(inode: u64, subvolume: u64) -> List<u8> {
-  concat([inode.le_bytes(), subvolume.le_bytes(), [9, 0, 0, 0]])
+import ./scenes/output {
+  Proposal, Section, began_warning, ended_warning, listed_paths, listed_watches, proposal,
+  reasons_of, section,
 }
 
 with Kernel = FakeKernel {}
-
-const project_files: List<Text> = [
-  "app/build/out.js",
-  "app/node_modules/left/index.js",
-  "app/node_modules/right/lib/index.js",
-  "app/src/main.js",
-  "docs/index.md",
-]
-
-fn with_machine(scene: fn()) {
-  scenarios.run(main, autostart: false, () => {
-    for path in project_files { write_file(path, "") }
-    write_file("/proc/sys/fs/inotify/max_user_watches", "8192\n")
-    scene()
-  })
-}
-
-fn watch_line(number: Int, device: Int, inode: Int) -> Text {
-  "inotify wd:{number.hex(1)} ino:{inode.hex(1)} sdev:{device.hex(1)} mask:fff ignored_mask:0\n"
-}
-
-// Returns the fdinfo of an instance whose watches are on a disk that the machine doesn't have.
-fn watching_elsewhere(inodes: [Int]) -> Text {
-  inodes.map(inode => watch_line(inode, 0x7f0_0001, inode)).join("")
-}
-
-// Returns the fdinfo of an instance that watches these paths.
-fn watching(paths: [Path], first_number: Int = 1) -> Text {
-  var lines = ""
-  for index, path in paths {
-    metadata = file_details.metadata(path, follow: true) else panic("the test made this file")
-    (major, minor) = (metadata.device / 256, metadata.device % 256)
-    lines.add(watch_line(first_number + index, (major << 20) + minor, metadata.inode))
-  }
-
-  lines
-}
-
-// Adds a process whose descriptors, from 3 up, have this fdinfo.
-fn add_process(pid: Int, name: Str, descriptors: [Text]) {
-  write_file("/proc/{pid}/comm", "{name}\n")
-  write_file("/proc/{pid}/task/{pid}/fdinfo/0", "pos:\t0\nflags:\t02\n")
-  for index, lines in descriptors {
-    write_file("/proc/{pid}/task/{pid}/fdinfo/{index + 3}", "pos:\t0\nflags:\t00\n{lines}")
-  }
-}
 
 test "counts each process's watches, however often it's named" with scenarios {
   with_machine(() => {
@@ -120,21 +43,6 @@ test "counts each process's watches, however often it's named" with scenarios {
       """
     expect run_command("app -p 200,31 --pid 200") == CommandResult { stdout: expected }
   })
-}
-
-// An editor watches every folder in app, and a build tool some of them again.
-fn add_editor_and_builder() {
-  modules: List<Path> = [
-    "app/node_modules",
-    "app/node_modules/left",
-    "app/node_modules/right",
-    "app/node_modules/right/lib",
-  ]
-  add_process(7, "code", [watching(modules + ["app", "app/build", "app/src"])])
-  add_process(8, "tsc", [
-    watching(modules + ["app/src/main.js"]),
-    watching(["app/node_modules/right"]),
-  ])
 }
 
 test "shows which subtrees are watched, by whom and how many times over" with scenarios {
@@ -197,9 +105,6 @@ test "says when the target is out of reach" with scenarios {
     }
   })
 }
-
-// Returns the rows of the exclusions that are proposed when all that can be saved is wanted.
-fn exclusions(arguments: Str) -> List<Text> { proposal("{arguments} -p 7,8 --target 0").rows }
 
 test "an essential folder isn't covered, however it's spelled" with scenarios {
   with_machine(() => {
@@ -364,7 +269,7 @@ test "on a drawn disk, the printed paths and savings keep the rules" (seed: u32)
   layout.drop_stray_marks()
   watchable = layout.watchable()
   (editor, builder) = (watchable, rng.sample(watchable, watchable.size / 2))
-  scenarios.run(main, autostart: false, () => {
+  with_empty_machine(() => {
     layout.make()
     add_process(7, "code", [watching(editor.map(path => path_of(path)))])
     add_process(8, "tsc", [watching(builder.map(path => path_of(path)))])
@@ -384,18 +289,6 @@ test "on a drawn disk, the printed paths and savings keep the rules" (seed: u32)
   })
 }
 
-// Returns the lines that follow the list. A path that leads out of its project is given as the real
-// one, since there may be several such paths to one folder.
-fn reasons_of(result: CommandResult, model: Model) -> List<Text> {
-  Proposal.of(result).reasons.map(line => {
-    (start, some(path)) = line.trim_suffix(".").cut_text("match ") else panic("each has a path")
-    (folder, some(name)) = path.cut_last('/') else panic("it begins with a slash")
-    real = "{io.real_path(path_of(folder))}/{name}"
-    project = model.outermost.first_where(top => is_within(path, top)) else panic("it's in one")
-    if real.starts_with("{project}/") { copy line } else { "{start}match {real}." }
-  })
-}
-
 test "on a drawn disk, --patterns prints what a plain model does" (seed: u32) with scenarios {
   var layout = Layout.draw(seed), rng = random.new(Int(seed) + 1)
   layout.drop_stray_marks()
@@ -403,7 +296,7 @@ test "on a drawn disk, --patterns prints what a plain model does" (seed: u32) wi
   if each(false, true) { layout.name_through_links(edit rng) }
   watchable = layout.watchable()
   watched = rng.sample(watchable, watchable.size * 3 / 4)
-  scenarios.run(main, autostart: false, () => {
+  with_empty_machine(() => {
     layout.make()
     add_process(7, "code", [watching(watched.map(path_of))])
     listed = listed_paths(run_command("{layout.arguments()} -p 7 --list"))
@@ -437,7 +330,7 @@ test "on a drawn disk, no pattern matches what has to stay, by the path that was
   var layout = Layout.draw(seed), rng = random.new(Int(seed) + 1)
   layout.add_namesakes(edit rng)
   layout.name_through_links(edit rng)
-  scenarios.run(main, autostart: false, () => {
+  with_empty_machine(() => {
     layout.make()
     add_process(7, "code", [watching(layout.folders().map(path_of))])
     var kept = layout.projects.map(project => project.as_typed())
@@ -476,7 +369,7 @@ test "on a drawn disk, hard-linked copies of the links change nothing" (seed: u3
     }
   }
 
-  scenarios.run(main, autostart: false, () => {
+  with_empty_machine(() => {
     layout.make()
     add_process(7, "code", [watching(layout.folders().map(path_of))])
     expected = run_command(arguments)
@@ -496,7 +389,7 @@ test "on a drawn disk, an exclusion frees all that it promises of a tool that wa
     is_within(path, top) and layout.names_of(path).count(name => is_within(name, top)) == 1
   }))
 
-  scenarios.run(main, autostart: false, () => {
+  with_empty_machine(() => {
     layout.make()
     for at, paths in tools { add_process(7 + at, "tool", [watching(paths.map(path_of))]) }
     for row in proposal(". -p 7,8,9 -t 0").rows {
@@ -520,22 +413,6 @@ test "an essential folder that can't be found is refused" with scenarios {
       expect result.exit_code == 2 and result.stdout == "" and result.stderr.contains(message)
     }
   })
-}
-
-// Makes a repository with 17 folders, and any others. Process 7 watches each once.
-fn add_repository(others: [Text] = []) {
-  var folders: List<Text> = ["m", "m/node_modules", "m/node_modules/x", "m/node_modules/x/dist"]
-  folders.push("m/pkg")
-  for name in ["a", "b", "c"] {
-    folders += ["", "/dist", "/node_modules", "/src"].map(below => "m/pkg/{name}{below}")
-  }
-
-  add_watched_folders(folders + others)
-}
-
-fn add_watched_folders(folders: [Text]) {
-  for folder in folders { io.make_folders(path_of(folder)) }
-  add_process(7, "code", [watching(folders.map(path_of))])
 }
 
 test "an essential pattern marks each folder that it matches" with scenarios {
@@ -580,17 +457,12 @@ test "an essential pattern is refused before any process is read" with scenarios
     ("app/**/src", ["app/**/src/f"], "running"),
     ("app/gone", ["app/f"], "running"),
   )
-  scenarios.run(main, autostart: false, () => {
+  with_empty_machine(() => {
     for path in files { write_file(path, "") }
     result = run_command("-p 2147483647 {each("", "--patterns")} -e '{pattern}' app")
     expect result.exit_code == 2 and result.stdout == "" and result.stderr.contains(cause)
     expect result.stderr.lines().size == 1
   })
-}
-
-// Runs the program with --patterns on that repository, whose sources are essential.
-fn with_patterns(arguments: Str) -> Proposal {
-  proposal("-p 7 --patterns -e 'm/pkg/*/src' m {arguments}")
 }
 
 test "--patterns proposes a pattern in place of the folders that have one name" with scenarios {
@@ -933,7 +805,7 @@ test "a folder to skip is refused as it was typed, before any process is read" w
     ("app/broken", `can't skip "app/broken": no such file or folder`),
     ("/", "can't skip /: it isn't below a project folder"),
   )
-  scenarios.run(main, autostart: false, () => {
+  with_empty_machine(() => {
     for path in ["app/data/rows.csv", "app/src/main.js", "app2/data/rows.csv"] {
       write_file(path, "")
     }
@@ -1083,7 +955,7 @@ test "on a drawn disk, just the wrong folders to skip and the hidden marks are r
   var layout = Layout.draw(seed), rng = random.new(Int(seed) + 1)
   layout.drop_stray_marks()
   layout.skipped = List.filled_by(rng.between(1, 2), _ => layout.wander("/here", 0, edit rng))
-  scenarios.run(main, autostart: false, () => {
+  with_empty_machine(() => {
     layout.make()
     add_process(7, "code", [])
     result = run_command("{layout.arguments()} -p 7 -t 0")
@@ -1110,7 +982,7 @@ test "on a drawn disk, --skip prints what a plain model does" (seed: u32) with s
   _ = layout.link_into_skips(edit rng)
   watchable = layout.watchable()
   watched = rng.sample(watchable, watchable.size * 3 / 4)
-  scenarios.run(main, autostart: false, () => {
+  with_empty_machine(() => {
     layout.make()
     add_process(7, "code", [watching(watched.map(path_of))])
     listed = listed_paths(run_command("{layout.arguments()} -p 7 --list"))
@@ -1156,7 +1028,7 @@ test "on a drawn disk, a target that's met without --skip is met with it, or the
 
   // With only a few watches, there's often none that's unresolved.
   watched = Set.of(linked + rng.sample(layout.folders(), each(1, 8))).keys()
-  scenarios.run(main, autostart: false, () => {
+  with_empty_machine(() => {
     layout.make()
     add_process(7, "code", [watching(watched.map(path_of))])
     for target in 0..watched.size {
@@ -1184,7 +1056,7 @@ test "on a drawn disk, a tool that watches only what's essential has nothing to 
   watched =
     layout.watchable().filter(path => layout.is_essential(path) and layout.is_in_a_project(path))
 
-  scenarios.run(main, autostart: false, () => {
+  with_empty_machine(() => {
     layout.make()
     add_process(7, "code", [watching(watched.map(path_of))])
     result = run_command("{layout.arguments()} -p 7 -t 0")
@@ -1435,20 +1307,6 @@ test "whichever call to the disk fails, the answer is the same or there's a warn
   })
 }
 
-fn start_afresh(folders: [Path]) {
-  io.remove_tree("app")
-  for folder in folders { io.make_folders(folder) }
-}
-
-fn ended_warning(watches: Str) -> Text {
-  "watch-budget: left out {watches} that didn't last until the folders had been walked\n"
-}
-
-fn began_warning(watches: Str) -> Text {
-  "watch-budget: {watches} began during the run, and had to be left unresolved: "
-    + "run again once the tools are idle\n"
-}
-
 test "a watch that begins during the walk is counted, as unresolved" with scenarios {
   with_machine(() => {
     start_afresh(["app/a", "app/b", "app/c", "app/d", "app/e"])
@@ -1589,7 +1447,7 @@ fn try_a_drawn_move(seed: u32) {
   // By then the walk is in the padding at the latest.
   operation = rng.between(1, 120)
   arguments = "-p 7 --list app lib padding"
-  scenarios.run(main, autostart: false, () => {
+  with_empty_machine(() => {
     for at in 0..60 { io.make_folders("padding/{at}") }
     for folder in folders { io.make_folders(path_of(folder)) }
     for file in files { write_file(file, "") }
@@ -1649,13 +1507,6 @@ test "a watch isn't put under a new folder that got its folder's inode" with sce
       result => { expect not result.stdout.contains("/src/new") },
     )
   )
-}
-
-// Returns the fdinfo line of a watch, with the file handle that ext4 gives. A file that gets a used
-// inode number has another `generation`.
-fn watching_generation(path: Path, number: Int, generation: Int) -> Text {
-  watching([path], number).trim_end()
-    + " fhandle-bytes:8 fhandle-type:1 f_handle:00000000{generation.hex(8)}\n"
 }
 
 test "a restarted watcher's watch isn't put under the folder that had its inode" with scenarios {
@@ -1763,26 +1614,6 @@ test "whatever changes during a run, the watches that are listed were really hel
   })
 }
 
-// Gives the machine's processes these descriptors, in place of any that they had.
-fn Holdings.install(self) {
-  Kernel.open_files = @descriptors
-  for folder in holdings.folders { io.make_folders(path_of(folder)) }
-  for pid in holdings.pids {
-    add_process(pid, "tool", [])
-    for fd in holdings.fds {
-      path = "/proc/{pid}/task/{pid}/fdinfo/{fd}"
-      if @descriptors.get((pid, fd)) is some(at) {
-        lines = @instances[at].map(
-          held => watching_generation(path_of(held.folder), held.number, held.generation)
-        )
-        write_file(path, lines.join(""))
-      } else {
-        io.remove(path_of(path))
-      }
-    }
-  }
-}
-
 test "whatever changes during the walk, just the watches that are held after it are counted" (
   seed: u32,
 ) with scenarios {
@@ -1815,8 +1646,8 @@ test "whatever changes during the walk, just the watches that are held after it 
   }
 
   with_machine(() => {
-    before.install()
-    result = changing_in_the_walk("app -p 7,8,9 --list", () => after.install())
+    install(before)
+    result = changing_in_the_walk("app -p 7,8,9 --list", () => install(after))
     expect listed_watches(result).sorted() == expected.sorted() and result.stderr == warnings
     expect result.exit_code == if warnings == "" { 0 } else { 3 }
   })
@@ -1843,15 +1674,15 @@ test "if a descriptor is closed or reused in each reading, the count is one that
   // A reading takes up to 18 file operations.
   (early, late) = (rng.between(1, 20), rng.between(1, 20))
   scenarios.run(count_watches, autostart: false, () => {
-    at_first.install()
+    install(at_first)
     process = start_command("")
-    _ = sim.pause_at_file_operation(early, 1s, () => tasks.sleep(1s), _ => in_between.install())
-    in_between.install()
+    _ = sim.pause_at_file_operation(early, 1s, () => tasks.sleep(1s), _ => install(in_between))
+    install(in_between)
     _ = sim.pause_at_file_operation(
       late,
       1m,
       () => process.wait_for_exit(1h),
-      _ => at_last.install(),
+      _ => install(at_last),
     )
     count = process.stdout().trim().to_int()
     expect count == in_between.charges().size or count == at_last.charges().size
@@ -2173,7 +2004,7 @@ test "refusals name their cause, whatever the project folders" with scenarios {
 }
 
 test "refusals name their cause, with skips and patterns together" with scenarios {
-  scenarios.run(main, autostart: false, () => {
+  with_empty_machine(() => {
     for path in ["src/big/f", "a/src/main.js", "a/dist/main.js", "db/base/1"] {
       write_file("app/{path}", "")
     }
@@ -2192,7 +2023,7 @@ test "refusals name their cause, with skips and patterns together" with scenario
 }
 
 test "of several mistakes, the one that's checked first is named" with scenarios {
-  scenarios.run(main, autostart: false, () => {
+  with_empty_machine(() => {
     for path in ["app/src/main.js", "app/data/rows.csv"] { write_file(path, "") }
     for (arguments, cause) in [
       ("-p 0 app", "--pid"),

@@ -1,5 +1,8 @@
 // Reads back what the program printed.
+import io
 import server/scenarios { CommandResult, run_command }
+import /src/layouts { is_within, path_of }
+import /src/pattern_model { Model }
 
 // The paragraphs of a report, in their order.
 pub type Section = overview | processes | subtrees | verdict | exclusions | reasons
@@ -56,4 +59,25 @@ pub fn listed_watches(result: CommandResult) -> List<(Text, Text)> {
 
 pub fn listed_paths(result: CommandResult) -> List<Text> {
   listed_watches(result).map(((_, path)) => copy path)
+}
+
+// Returns the lines that follow the list. A path that leads out of its project is given as the real
+// one, since there may be several such paths to one folder.
+pub fn reasons_of(result: CommandResult, model: Model) -> List<Text> {
+  Proposal.of(result).reasons.map(line => {
+    (start, some(path)) = line.trim_suffix(".").cut_text("match ") else panic("each has a path")
+    (folder, some(name)) = path.cut_last('/') else panic("it begins with a slash")
+    real = "{io.real_path(path_of(folder))}/{name}"
+    project = model.outermost.first_where(top => is_within(path, top)) else panic("it's in one")
+    if real.starts_with("{project}/") { copy line } else { "{start}match {real}." }
+  })
+}
+
+pub fn ended_warning(watches: Str) -> Text {
+  "watch-budget: left out {watches} that didn't last until the folders had been walked\n"
+}
+
+pub fn began_warning(watches: Str) -> Text {
+  "watch-budget: {watches} began during the run, and had to be left unresolved: "
+    + "run again once the tools are idle\n"
 }
