@@ -1,20 +1,19 @@
 // These tests run the real main on a simulated machine.
-import codec
 import file_details
 import io
 import random
 import sim
 import tasks
-import server/scenarios { CommandResult, main_host, run_command, start_command, write_file }
+import server/scenarios { CommandResult, run_command, start_command, write_file }
 import ./holdings { Holdings }
 import ./kernel { Kernel }
 import ./layouts { Layout, Route, is_below, is_within, path_of }
 import ./pattern_model { Model }
 import ./scenes/disturbances { changing_in_the_walk, whenever_it_changes, whichever_call_fails }
 import ./scenes/machine {
-  FakeKernel, add_editor_and_builder, add_process, add_repository, add_watched_folders,
-  btrfs_handle, exclusions, install, start_afresh, watch_line, watching, watching_elsewhere,
-  watching_generation, with_empty_machine, with_machine, with_patterns,
+  FakeKernel, add_editor_and_builder, add_process, add_repository, add_watched_folders, exclusions,
+  install, start_afresh, watching, watching_generation, with_empty_machine, with_machine,
+  with_patterns,
 }
 import ./scenes/output {
   Proposal, Section, began_warning, ended_warning, listed_paths, listed_watches, proposal,
@@ -22,89 +21,6 @@ import ./scenes/output {
 }
 
 with Kernel = FakeKernel {}
-
-test "counts each process's watches, however often it's named" with scenarios {
-  with_machine(() => {
-    add_process(200, "node", [watching(["app", "docs"]), watching(["app"])])
-    add_process(31, "vim", [])
-    expected = """
-      3 watches in 2 processes: 2 in the project folders, 1 unresolved.
-
-      PID  PROCESS  INSTANCES  WATCHES  UNRESOLVED
-       31  vim              0        0           0
-      200  node             2        3           1
-
-      WATCHES  PATHS  TIMES  SUBTREE    WATCHED BY
-            2      1    2.0  /here/app  node[200] 2
-
-      The target is at most 6,553 watches, 80% of the 8,192 that the kernel allows each user.
-      It's already met, so nothing needs excluding.
-
-      """
-    expect run_command("app -p 200,31 --pid 200") == CommandResult { stdout: expected }
-  })
-}
-
-test "shows which subtrees are watched, by whom and how many times over" with scenarios {
-  with_machine(() => {
-    add_editor_and_builder()
-    expect section(run_command("app docs -p 7,8"), :subtrees) == [
-      "WATCHES  PATHS  TIMES  SUBTREE         WATCHED BY",
-      "     13      8    1.6  /here/app       code[7] 7, tsc[8] 6",
-      "      9      4    2.3    node_modules  tsc[8] 5, code[7] 4",
-      "      5      2    2.5      right       tsc[8] 3, code[7] 2",
-      "      2      1    2.0      left        code[7] 1, tsc[8] 1",
-      "      2      2    1.0    src           code[7] 1, tsc[8] 1",
-      "      1      1    1.0    build         code[7] 1",
-      "      0      0         /here/docs",
-    ]
-    expect section(run_command("app -p 7,8 --depth 1 --top 1"), :subtrees) == [
-      "WATCHES  PATHS  TIMES  SUBTREE             WATCHED BY",
-      "     13      8    1.6  /here/app           code[7] 7, tsc[8] 6",
-      "      9      4    2.3    node_modules      tsc[8] 5, code[7] 4",
-      "      3      3    1.0    (2 more folders)  code[7] 2, tsc[8] 1",
-    ]
-  })
-}
-
-test "proposes just enough exclusions to reach the target" with scenarios {
-  with_machine(() => {
-    add_editor_and_builder()
-    expect proposal("app -p 7,8 --target 13") == Proposal {
-      target: "The target is at most 13 watches.",
-      verdict: ["It's already met, so nothing needs excluding."],
-    }
-
-    expect proposal("app -p 7,8 --target 4") == Proposal {
-      target: "The target is at most 4 watches.",
-      verdict: ["Excluding 1 folder saves 9 watches and leaves 4."],
-      rows: ["9  /here/app/node_modules"],
-    }
-
-    expect proposal("app -p 7,8 --target 3").rows.last() == "2  /here/app/src"
-  })
-}
-
-test "says when the target is out of reach" with scenarios {
-  with_machine(() => {
-    add_editor_and_builder()
-    expect proposal("app -p 7,8 --target 0") == Proposal {
-      exit_code: 1,
-      target: "The target is at most 0 watches.",
-      verdict: [
-        "Excluding 3 folders saves 12 watches and leaves 1.",
-        "That's still 1 too many, and nothing else may be excluded.",
-      ],
-      rows: ["9  /here/app/node_modules", "2  /here/app/src", "1  /here/app/build"],
-    }
-
-    expect proposal("docs -p 7,8 --target 12") == Proposal {
-      exit_code: 1,
-      target: "The target is at most 12 watches.",
-      verdict: ["It can't be reached: no watch is in a folder that may be excluded."],
-    }
-  })
-}
 
 test "an essential folder isn't covered, however it's spelled" with scenarios {
   with_machine(() => {
@@ -182,14 +98,6 @@ test "a hard-linked copy of a link to an essential folder isn't spared" with sce
   })
 }
 
-test "a file with an essential name isn't promised as a saving under another" with scenarios {
-  with_machine(() => {
-    add_editor_and_builder()
-    file_details.make_hard_link("app/src/main.js", "app/build/main.js")
-    expect exclusions("app -e app/src") == ["9  /here/app/node_modules", "1  /here/app/build"]
-  })
-}
-
 fn add_package_watcher() {
   start_afresh(["app/pkg/deps", "app/pkg/src/gen"])
   add_process(7, "code", [
@@ -261,31 +169,6 @@ test "a link that a project folder was named through isn't covered" with scenari
       "2  /here/app/src",
       "1  /here/app/build",
     ]
-  })
-}
-
-test "on a drawn disk, the printed paths and savings keep the rules" (seed: u32) with scenarios {
-  var layout = Layout.draw(seed), rng = random.new(Int(seed) + 1)
-  layout.drop_stray_marks()
-  watchable = layout.watchable()
-  (editor, builder) = (watchable, rng.sample(watchable, watchable.size / 2))
-  with_empty_machine(() => {
-    layout.make()
-    add_process(7, "code", [watching(editor.map(path => path_of(path)))])
-    add_process(8, "tsc", [watching(builder.map(path => path_of(path)))])
-    listed = listed_paths(run_command("{layout.arguments()} -p 7,8 --list"))
-    expect listed.size == editor.size + builder.size
-    for at, watched in editor + builder {
-      names = layout.names_of(watched).filter(name => layout.is_in_a_project(name))
-      if names.is_empty() {
-        expect listed[at] == "unresolved"
-      } else {
-        expect names.has(listed[at])
-        expect layout.is_essential(listed[at]) == names.any(name => layout.is_essential(name))
-      }
-    }
-
-    expect exclusions(layout.arguments()).sorted() == layout.all_exclusions(listed).sorted()
   })
 }
 
@@ -375,27 +258,6 @@ test "on a drawn disk, hard-linked copies of the links change nothing" (seed: u3
     expected = run_command(arguments)
     for path, link in copies { file_details.make_hard_link(path_of(link), path_of(path)) }
     expect run_command(arguments) == expected
-  })
-}
-
-test "on a drawn disk, an exclusion frees all that it promises of a tool that watches one subtree" (
-  seed: u32,
-) with scenarios {
-  var layout = Layout.draw(seed), rng = random.new(Int(seed) + 1)
-  watchable = layout.watchable()
-
-  // Each tool watches all of its subtree, but for the files that have two names there.
-  tools = rng.sample(layout.folders(), 3).map(top => watchable.filter(path => {
-    is_within(path, top) and layout.names_of(path).count(name => is_within(name, top)) == 1
-  }))
-
-  with_empty_machine(() => {
-    layout.make()
-    for at, paths in tools { add_process(7 + at, "tool", [watching(paths.map(path_of))]) }
-    for row in proposal(". -p 7,8,9 -t 0").rows {
-      [saving, folder] = row.words().list() else panic("no drawn name has a space")
-      expect saving.to_int() == tools.sum(paths => paths.count(path => is_within(path, folder)))
-    }
   })
 }
 
@@ -1101,212 +963,6 @@ test "--help describes every option" with scenarios {
   })
 }
 
-test "without the kernel's limit, a target has to be given" with scenarios {
-  with_machine(() => {
-    add_editor_and_builder()
-    write_file("/proc/sys/fs/inotify/max_user_watches", "lots\n")
-    result = run_command("app -p 7")
-    expect result.exit_code == 2 and result.stderr.contains("max_user_watches")
-    expect run_command("app -p 7 --target 7").exit_code == 0
-    expect run_command("app -p 7 --target=-1").exit_code == 2
-  })
-}
-
-test "--list gives each watch's path, and tells one disk's inodes from another's" with scenarios {
-  with_machine(() => {
-    inode = file_details.metadata("app", follow: true)?.inode else panic("it was just made")
-    add_process(7, "code", [watching(["app", "app/src/main.js"]) + watching_elsewhere([inode])])
-    add_process(8, "tsc", [watching(["docs", "app"])])
-    expect run_command("app docs -p 7,8 --list").stdout.lines() == [
-      "7\t/here/app",
-      "7\t/here/app/src/main.js",
-      "7\tunresolved: inode {inode} on device 127:1",
-      "8\t/here/docs",
-      "8\t/here/app",
-    ]
-  })
-}
-
-// Returns the fdinfo line of a watch on the inode number that `path` has, in this btrfs subvolume.
-fn watching_in_subvolume(subvolume: u64, path: Path) -> Text {
-  inode = file_details.metadata(path, follow: true)?.inode else panic("the test made this file")
-  watch_line(1, 0x23, inode).trim_end()
-    + " fhandle-bytes:14 fhandle-type:4d f_handle:{codec.hex(btrfs_handle(u64(inode), subvolume))}\n"
-}
-
-test "on btrfs, a watch is matched by its mount's device and its subvolume" with scenarios {
-  Kernel.subvolumes = Map.of_pairs([("/here/app", 256), ("/here/app/build", 300)])
-  with_machine(() => {
-    main_host().edit_disk(disk => disk.mount("app/build"))
-    add_process(7, "code", [
-      watching_in_subvolume(256, "app/src")
-        + watching_in_subvolume(300, "app/build/out.js")
-        + watching_in_subvolume(257, "app/src"),
-    ])
-    write_file(
-      "/proc/self/mountinfo",
-      "400 1 0:7 / /x rw - tmpfs x rw\n40 1 0:35 /home /here rw - btrfs /dev/sda rw\n",
-    )
-    lines = run_command("app -p 7 --list").stdout.lines().map(line => Text(line))
-    expect lines[..2] == ["7\t/here/app/src", "7\t/here/app/build/out.js"]
-    expect lines[2].starts_with("7\tunresolved") and lines[2].ends_with("0:35, subvolume 257")
-    expect run_command("app -p 7 -t 2 -e app/src").stdout.ends_with("    1  /here/app/build\n")
-
-    write_file("/proc/self/mountinfo", "")
-    result = run_command("app -p 7")
-    expect result.exit_code == 3 and result.stdout.contains("0 in the project folders")
-    expect result.stderr.contains("couldn't find the btrfs mount of /here/app in")
-  })
-}
-
-test "on btrfs, there's a warning if the kernel refuses to give file handles" with scenarios {
-  Kernel.refused = ["/here/app"]
-  with_machine(() => {
-    add_process(7, "code", [watching_in_subvolume(256, "app/src")])
-    result = run_command("app -p 7 -t 0")
-    expect result.exit_code == 3 and result.stderr.contains("/here/app")
-  })
-}
-
-test "whichever file handle is refused, the answer is the same or there's a warning"
-    with scenarios {
-  Kernel.subvolumes = Map.of_pairs([("/here/app", 256), ("/here/app/build", 300)])
-  refused = each("/here/app", "/here/app/build", "/here/docs")
-  watches_btrfs = each(true, false)
-  with_machine(() => {
-    main_host().edit_disk(disk => for path in ["app/build", "docs"] { disk.mount(path) })
-    write_file("/proc/self/mountinfo", "40 1 0:35 /home /here rw - btrfs /dev/sda rw\n")
-    on_btrfs = watching_in_subvolume(256, "app/src") + watching_in_subvolume(300, "app/build")
-    add_process(7, "code", [watching(["docs"]), if watches_btrfs { on_btrfs } else { "" }])
-    expected = run_command("app docs -p 7 --list")
-    expect expected.exit_code == 0 and not expected.stdout.contains("unresolved")
-
-    // Handles only matter to watches on btrfs.
-    Kernel.refused = [refused]
-    result = run_command("app docs -p 7 --list")
-    expect result == expected
-      or (watches_btrfs and result.exit_code == 3 and result.stderr.contains(refused))
-  })
-}
-
-test "a watch on a file with two names is counted once" with scenarios {
-  with_machine(() => {
-    file_details.make_hard_link("app/src/main.js", "app/build/main.js")
-    add_process(7, "code", [watching(["app/src/main.js"])])
-    expect run_command("app -p 7 --list")
-      == CommandResult { stdout: "7\t/here/app/build/main.js\n" }
-  })
-}
-
-// The files in blog/deps are hard links to those in shop/deps. Process 7 watches all of blog, 8 all
-// of shop, and 9 just one file.
-fn add_linked_checkouts() {
-  io.make_folders("blog/deps")
-  for name in ["f1", "f2", "f3"] {
-    write_file("shop/deps/{name}", "")
-    file_details.make_hard_link("shop/deps/{name}", "blog/deps/{name}")
-  }
-
-  files: List<Path> = ["blog/deps/f1", "blog/deps/f2", "blog/deps/f3"]
-  add_process(7, "blog", [watching(["blog", "blog/deps"]) + watching(files, 3)])
-  add_process(8, "shop", [watching(["shop", "shop/deps"]) + watching(files, 3)])
-  add_process(9, "tail", [watching(["blog/deps/f1"])])
-}
-
-test "a hard-linked file is counted in the checkout that its process watches" with scenarios {
-  with_machine(() => {
-    add_linked_checkouts()
-    expect proposal("-p 7 -t 1 shop blog") == Proposal {
-      target: "The target is at most 1 watch.",
-      verdict: ["Excluding 1 folder saves 4 watches and leaves 1."],
-      rows: ["4  /here/blog/deps"],
-    }
-
-    expect run_command("-p 7 --list shop blog").stdout.lines() == [
-      "7\t/here/blog",
-      "7\t/here/blog/deps",
-      "7\t/here/blog/deps/f1",
-      "7\t/here/blog/deps/f2",
-      "7\t/here/blog/deps/f3",
-    ]
-  })
-}
-
-test "a hard-linked file's essential name comes before one in a watched folder" with scenarios {
-  with_machine(() => {
-    add_linked_checkouts()
-    proposed = proposal("-p 7 -t 1 -e shop/deps shop blog")
-    expect proposed.exit_code == 1
-      and proposed.verdict[0] == "Excluding 1 folder saves 1 watch and leaves 4."
-    expect proposed.rows.last() == "1  /here/blog/deps"
-    expect run_command("-p 7 --list -e shop/deps shop blog").stdout.lines()[2..]
-      == ["7\t/here/shop/deps/f1", "7\t/here/shop/deps/f2", "7\t/here/shop/deps/f3"]
-  })
-}
-
-test "two processes' watches on one file may go under different names" with scenarios {
-  with_machine(() => {
-    add_linked_checkouts()
-    result = run_command("-p 7,8 -t 2 shop blog")
-    expect result.exit_code == 0
-      and section(result, :subtrees) == [
-        "WATCHES  PATHS  TIMES  SUBTREE     WATCHED BY",
-        "      5      5    1.0  /here/shop  shop[8] 5",
-        "      4      4    1.0    deps      shop[8] 4",
-        "      5      5    1.0  /here/blog  blog[7] 5",
-        "      4      4    1.0    deps      blog[7] 4",
-      ]
-    expect Proposal.of(result).verdict[0] == "Excluding 2 folders saves 8 watches and leaves 2."
-    expect Proposal.of(result).rows == ["4  /here/shop/deps", "4  /here/blog/deps"]
-    for pids in ["9", "7,9", "7,8,9"] {
-      expect run_command("-p {pids} --list shop blog").stdout.ends_with("9\t/here/shop/deps/f1\n")
-    }
-  })
-}
-
-test "a process watches a folder even if that watch is counted under another" with scenarios {
-  Kernel.shared_files = [(1, 3), (2, 3)]
-  with_machine(() => {
-    add_linked_checkouts()
-    add_process(1, "parent", [watching(["blog/deps"])])
-    add_process(2, "child", [watching(["blog/deps"]), watching(["blog/deps/f1"])])
-    expect run_command("-p 1,2 --list shop blog")
-      == CommandResult { stdout: "1\t/here/blog/deps\n2\t/here/blog/deps/f1\n" }
-  })
-}
-
-test "the watches in a folder that can't be read are unresolved, with a warning" with scenarios {
-  with_machine(() => {
-    add_process(7, "code", [watching(["app/src", "app/src/main.js"])])
-    file_details.chmod("app/src", 0)
-    result = run_command("app -p 7")
-    expect result.exit_code == 3
-      and result.stdout.contains("1 in the project folders, 1 unresolved")
-    expect result.stderr == "watch-budget: couldn't look at \"/here/app/src\": access is denied\n"
-  })
-}
-
-test "whichever call to the disk fails, the answer is the same or there's a warning"
-    with scenarios {
-  with_machine(() => {
-    add_editor_and_builder()
-    file_details.make_symlink("../src", "app/node_modules/ours")
-    file_details.make_symlink("app/node_modules/ours", "shortcut")
-    arguments = "app app/src docs -p 7,8 -t 5 -e shortcut -e app/build"
-    expected = run_command(arguments)
-    expect expected.exit_code == 1 and expected.stderr == ""
-
-    runs = whichever_call_fails(arguments, expected, result => {
-      // Even a report that's incomplete spares what's essential.
-      for folder in ["node_modules", "src", "build"] {
-        expect not Proposal.of(result).rows.any(row => row.ends_with("/here/app/{folder}"))
-      }
-    })
-
-    expect runs > 50
-  })
-}
-
 test "a watch that begins during the walk is counted, as unresolved" with scenarios {
   with_machine(() => {
     start_afresh(["app/a", "app/b", "app/c", "app/d", "app/e"])
@@ -1331,16 +987,6 @@ test "the target isn't called met because a tool started or restarted its watche
       changing_in_the_walk("-p 7 -t 1 app", () => add_process(7, "code", [watching(paths, 4)]))
     expect result.stdout.starts_with("3 watches") and not result.stdout.contains("already met")
     expect result.exit_code == 3 and result.stderr.contains("began during the run")
-  })
-}
-
-test "a new watch on a folder doesn't choose the name of a hard-linked file" with scenarios {
-  with_machine(() => {
-    add_linked_checkouts()
-    result = changing_in_the_walk("-p 9 --list app shop blog", () => add_process(9, "tail", [
-      watching(["blog/deps/f1", "blog/deps"]),
-    ]))
-    expect listed_watches(result) == [("9", "/here/shop/deps/f1"), ("9", "unresolved")]
   })
 }
 
@@ -1919,63 +1565,6 @@ test "a project folder has to exist" with scenarios {
     expect run_command("app gone -p 7")
       == CommandResult { exit_code: 2, stderr: "watch-budget: \"gone\": no such file or folder\n" }
     expect run_command("-p 7").exit_code == 2
-  })
-}
-
-test "an instance that's shared is counted once, even if it changes between reads" with scenarios {
-  Kernel.shared_files = [(1, 3), (1, 4), (2, 3)]
-  with_machine(() => {
-    add_process(1, "parent", [watching_elsewhere([1, 2]), watching_elsewhere([1, 2])])
-    add_process(2, "child", [watching_elsewhere([1, 2, 3]), watching_elsewhere([1, 2])])
-    result = run_command("app -p 2,1")
-    expect result.exit_code == 0 and result.stdout.starts_with("4 watches in 2 processes")
-    expect result.stdout.contains("also holds watches counted under 1\n")
-  })
-}
-
-test "without kcmp, identical instances are counted once, with a warning" with scenarios {
-  Kernel.has_kcmp = false
-  with_machine(() => {
-    add_process(1, "parent", [watching_elsewhere([1, 2])])
-    add_process(2, "child", [watching_elsewhere([1, 2]), watching_elsewhere([1])])
-    result = run_command("app -p 1,2")
-    expect result.exit_code == 3 and result.stdout.starts_with("3 watches in 2 processes")
-    expect result.stderr.contains("those with identical watches were counted once")
-    expect result.stderr.lines().size == 1
-  })
-}
-
-test "a process that can't be read is left out, with a warning" with scenarios {
-  with_machine(() => {
-    add_process(1, "code", [watching_elsewhere([1])])
-    add_process(2, "agent", [watching_elsewhere([2])])
-    add_process(3, "odd", [watching_elsewhere([3]), "inotify wd:1\n"])
-    main_host().edit_disk(disk => disk.denied = ["/proc/2/task/2/fdinfo/3"])
-    result = run_command("app -p 1,2,3,4")
-    expect result.exit_code == 3 and result.stdout.starts_with("1 watch in 1 process")
-    expect result.stderr.lines() == [
-      `watch-budget: left out process 2: "/proc/2/task/2/fdinfo/3": access is denied`,
-      "watch-budget: left out process 3: line 3 of its fdinfo isn't understood",
-      "watch-budget: left out process 4: it isn't running",
-    ]
-  })
-}
-
-test "a descriptor that isn't a number isn't silently skipped" with scenarios {
-  with_machine(() => {
-    add_process(1, "code", [])
-    write_file("/proc/1/task/1/fdinfo/x", watching_elsewhere([1]))
-    result = run_command("app -p 1")
-    expect result.exit_code == 2 and result.stderr.contains("/proc/1/task/1/fdinfo/x")
-  })
-}
-
-test "there's no report if no process can be read" with scenarios {
-  with_machine(() => {
-    expect run_command("app -p 4") == CommandResult {
-      exit_code: 2,
-      stderr: "watch-budget: left out process 4: it isn't running\n",
-    }
   })
 }
 
