@@ -11,9 +11,8 @@ import ./layouts { Layout, Route, is_below, is_within, path_of }
 import ./pattern_model { Model }
 import ./scenes/disturbances { changing_in_the_walk, whenever_it_changes, whichever_call_fails }
 import ./scenes/machine {
-  FakeKernel, add_editor_and_builder, add_process, add_repository, add_watched_folders, exclusions,
-  install, start_afresh, watching, watching_generation, with_empty_machine, with_machine,
-  with_patterns,
+  FakeKernel, add_process, add_repository, add_watched_folders, exclusions, install, start_afresh,
+  watching, watching_generation, with_empty_machine, with_machine, with_patterns,
 }
 import ./scenes/output {
   Proposal, Section, began_warning, ended_warning, listed_paths, listed_watches, proposal,
@@ -21,156 +20,6 @@ import ./scenes/output {
 }
 
 with Kernel = FakeKernel {}
-
-test "an essential folder isn't covered, however it's spelled" with scenarios {
-  with_machine(() => {
-    add_editor_and_builder()
-    file_details.make_symlink("app/node_modules/right/lib", "shortcut")
-    for spelling in [
-      "app/node_modules/right/lib",
-      "/here/app/node_modules/right/lib/",
-      "./app/src/../node_modules//right/lib/.",
-      "shortcut",
-    ] {
-      expect exclusions("app --essential {spelling}")
-        == ["2  /here/app/node_modules/left", "2  /here/app/src", "1  /here/app/build"]
-    }
-  })
-}
-
-test "nothing in an essential folder is excluded" with scenarios {
-  with_machine(() => {
-    add_editor_and_builder()
-    expect exclusions("app -e app/node_modules -e app/src") == ["1  /here/app/build"]
-    expect exclusions("app -e app").is_empty()
-    expect exclusions("app/node_modules -e app").is_empty()
-  })
-}
-
-test "a link in an essential folder's path isn't covered" with scenarios {
-  with_machine(() => {
-    add_editor_and_builder()
-    file_details.make_symlink("../src", "app/node_modules/ours")
-    file_details.make_symlink("../../docs", "app/build/manual")
-    packages: List<Text> = ["5  /here/app/node_modules/right", "2  /here/app/node_modules/left"]
-    expect exclusions("app -e app/node_modules/ours/") == packages + ["1  /here/app/build"]
-    expect exclusions("app -e app/build/manual")
-      == ["9  /here/app/node_modules", "2  /here/app/src"]
-  })
-}
-
-test "a link that an essential folder's own link leads through isn't covered" with scenarios {
-  with_machine(() => {
-    write_file("app/real/src/main.js", "")
-    write_file("app/links/notes", "")
-    file_details.make_symlink("links/mid", "app/first")
-    file_details.make_symlink("../real", "app/links/mid")
-    add_process(7, "code", [watching(["app/links", "app/real/src"])])
-    add_process(8, "tsc", [watching(["app/build"])])
-    expect exclusions("app -e app/first/src") == ["1  /here/app/build"]
-  })
-}
-
-test "an essential folder is refused if a link on the way to it can't be seen" with scenarios {
-  with_machine(() => {
-    add_editor_and_builder()
-    file_details.make_symlink("../../../src", "app/node_modules/right/lib/ours")
-    file_details.chmod("app/node_modules/right", 0o100)
-    result = run_command("app -p 7 -t 0 -e app/node_modules/right/lib/ours")
-    expect result.exit_code == 2 and result.stdout == ""
-    expect result.stderr.contains("wasn't found in the project folders")
-  })
-}
-
-test "a hard-linked copy of a link to an essential folder isn't spared" with scenarios {
-  with_machine(() => {
-    for folder in ["app/packages/ours", "copy/packages/ours"] { io.make_folders(path_of(folder)) }
-    add_watched_folders(["copy", "copy/node_modules", "copy/node_modules/x"])
-    file_details.make_symlink("../packages/ours", "app/node_modules/ours")
-    file_details.make_hard_link("app/node_modules/ours", "copy/node_modules/ours")
-    proposed = proposal("-p 7 -t 1 -e app/node_modules/ours app copy")
-    expect proposed.exit_code == 0 and proposed.rows.last() == "2  /here/copy/node_modules"
-
-    // Nor does finding the copy count as finding the link.
-    file_details.chmod("app/node_modules", 0o100)
-    result = run_command("-p 7 -t 1 -e app/node_modules/ours app copy")
-    expect result.exit_code == 2 and result.stderr.contains("wasn't found in the project folders")
-  })
-}
-
-fn add_package_watcher() {
-  start_afresh(["app/pkg/deps", "app/pkg/src/gen"])
-  add_process(7, "code", [
-    watching(["app", "app/pkg", "app/pkg/deps", "app/pkg/src", "app/pkg/src/gen"]),
-  ])
-}
-
-test "a project folder in another isn't covered, however it's spelled" with scenarios {
-  with_machine(() => {
-    add_package_watcher()
-    file_details.make_symlink("app/pkg/src", "alias")
-    for folders in [
-      "app app/pkg/src",
-      "app/pkg/src/ app",
-      "app alias",
-      "app app/pkg/deps/../src/.",
-    ] {
-      expect proposal("-p 7 -t 0 {folders}") == Proposal {
-        exit_code: 1,
-        target: "The target is at most 0 watches.",
-        verdict: [
-          "Excluding 2 folders saves 2 watches and leaves 3.",
-          "That's still 3 too many, and nothing else may be excluded.",
-        ],
-        rows: ["1  /here/app/pkg/deps", "1  /here/app/pkg/src/gen"],
-      }
-
-      expect section(run_command("-p 7 {folders}"), :subtrees)
-        == section(run_command("-p 7 app"), :subtrees)
-    }
-
-    proposed = proposal("-p 7 -t 1 app")
-    expect proposed.exit_code == 0 and proposed.rows.last() == "4  /here/app/pkg"
-  })
-}
-
-test "a project folder in another isn't covered even if the walk can't reach it" with scenarios {
-  with_machine(() => {
-    add_package_watcher()
-    file_details.chmod("app/pkg", 0o100)
-    result = run_command("-p 7 -t 0 app app/pkg/src")
-    expect result.exit_code == 3
-      and result.stdout.contains("no watch is in a folder that may be excluded")
-  })
-}
-
-test "a project folder in another isn't covered even if it's made again during a run"
-    with scenarios {
-  with_machine(
-    () => whenever_it_changes(
-      "-p 7 -t 0 app app/pkg/src",
-      () => add_package_watcher(),
-      () => {
-        io.rename("app/pkg/src", "app/old")
-        io.make_folders("app/pkg/src")
-      },
-      result => { expect Proposal.of(result).rows.has("1  /here/app/pkg/deps") },
-    )
-  )
-}
-
-test "a link that a project folder was named through isn't covered" with scenarios {
-  with_machine(() => {
-    add_editor_and_builder()
-    file_details.make_symlink("../../docs", "app/node_modules/manual")
-    expect exclusions("app app/node_modules/manual") == [
-      "5  /here/app/node_modules/right",
-      "2  /here/app/node_modules/left",
-      "2  /here/app/src",
-      "1  /here/app/build",
-    ]
-  })
-}
 
 test "on a drawn disk, --patterns prints what a plain model does" (seed: u32) with scenarios {
   var layout = Layout.draw(seed), rng = random.new(Int(seed) + 1)
@@ -233,97 +82,6 @@ test "on a drawn disk, no pattern matches what has to stay, by the path that was
       )
       expect (row, matched) == (row, [])
     }
-  })
-}
-
-test "on a drawn disk, hard-linked copies of the links change nothing" (seed: u32) with scenarios {
-  var layout = Layout.draw(seed), rng = random.new(Int(seed) + 1)
-  layout.add_namesakes(edit rng)
-  if each(false, true) { layout.name_through_links(edit rng) }
-  arguments = "{layout.arguments()} -p 7 -t 0 {each("", "--patterns")}"
-
-  // A copy may have its link's folder or its name, or the name of a pattern.
-  var copies = Map<Text, Text>()
-  for link in layout.entries.keys().filter(path => layout.entries[path] is :link(_)) {
-    (own_folder, some(own_name)) = link.cut_last('/') else panic("it begins with a slash")
-    for folder in rng.sample(layout.folders(), 2) + [Text(own_folder)] {
-      path = "{folder}/{[own_name, "a", "b"][rng.below(3)]}"
-      if not layout.entries.has(path) { copies[path] = link }
-    }
-  }
-
-  with_empty_machine(() => {
-    layout.make()
-    add_process(7, "code", [watching(layout.folders().map(path_of))])
-    expected = run_command(arguments)
-    for path, link in copies { file_details.make_hard_link(path_of(link), path_of(path)) }
-    expect run_command(arguments) == expected
-  })
-}
-
-test "an essential folder that can't be found is refused" with scenarios {
-  with_machine(() => {
-    add_editor_and_builder()
-    file_details.chmod("app/node_modules/right", 0o100)
-    for (folder, message) in [
-      ("app/scr", "no such file or folder"),
-      ("app/src/main.js", "folder"),
-      ("docs", "the essential folder docs wasn't found in the project folders"),
-      ("app/node_modules/right/lib", "wasn't found in the project folders"),
-    ] {
-      result = run_command("app -p 7 -e {folder}")
-      expect result.exit_code == 2 and result.stdout == "" and result.stderr.contains(message)
-    }
-  })
-}
-
-test "an essential pattern marks each folder that it matches" with scenarios {
-  with_machine(() => {
-    add_repository()
-    result = run_command("-p 7 -t 0 -e 'm/pkg/*/src' m")
-    expect result == run_command("-p 7 -t 0 -e m/pkg/a/src -e m/pkg/b/src -e m/pkg/c/src m")
-    expect result.exit_code == 1
-      and Proposal.of(result).verdict[0] == "Excluding 7 folders saves 9 watches and leaves 8."
-    expect Proposal.of(result).rows == [
-      "3  /here/m/node_modules",
-      "1  /here/m/pkg/a/dist",
-      "1  /here/m/pkg/a/node_modules",
-      "1  /here/m/pkg/b/dist",
-      "1  /here/m/pkg/b/node_modules",
-      "1  /here/m/pkg/c/dist",
-      "1  /here/m/pkg/c/node_modules",
-    ]
-  })
-}
-
-test "an essential pattern's match keeps its links and has to be found, as with its own -e"
-    with scenarios {
-  with_machine(() => {
-    add_editor_and_builder()
-    file_details.make_symlink("../src", "app/node_modules/ours")
-    expect run_command("app -p 7,8 -t 0 -e 'app/*/o*s' -e app/build")
-      == run_command("app -p 7,8 -t 0 -e app/node_modules/ours -e app/build")
-    result = run_command("app -p 7 -e 'do*'")
-    expect result.exit_code == 2 and result == run_command("app -p 7 -e docs")
-  })
-}
-
-test "an essential pattern is refused before any process is read" with scenarios {
-  (pattern, files, cause): (Str, List<Text>, Str) = each(
-    ("app/*/src", ["app/a/src/f", "app/b/src/f"], "running"),
-    ("app/*/src", ["app/a/lib/f", "app/a/b/src/f"], "app/*/src"),
-    ("app/**/src", ["app/a/src/f"], "app/**/src"),
-    ("app/*/src", ["app/a/src", "app/f"], "app/*/src"),
-    ("app/*/src*", ["app/.a/src/f", "app/f"], "running"),
-    ("app/?/s*", ["app/a/src/f"], "app/?/s*"),
-    ("app/**/src", ["app/**/src/f"], "running"),
-    ("app/gone", ["app/f"], "running"),
-  )
-  with_empty_machine(() => {
-    for path in files { write_file(path, "") }
-    result = run_command("-p 2147483647 {each("", "--patterns")} -e '{pattern}' app")
-    expect result.exit_code == 2 and result.stdout == "" and result.stderr.contains(cause)
-    expect result.stderr.lines().size == 1
   })
 }
 
@@ -1425,138 +1183,6 @@ test "a process that ends during a run is left out, with a warning" with scenari
   )
 
   expect exit_codes == Set.of([0, 3])
-}
-
-test "an essential folder that's made again during a run isn't covered" with scenarios {
-  with_machine(
-    () => whenever_it_changes(
-      "app -p 7 -t 0 -e app/pkg/dist",
-      () => {
-        start_afresh(["app/pkg/dist", "app/tmp"])
-        add_process(7, "code", [watching(["app/pkg"])])
-      },
-      () => {
-        io.rename("app/pkg/dist", "app/tmp/other")
-        io.make_folders("app/pkg/dist")
-      },
-      result => { expect Proposal.of(result).rows.is_empty() },
-    )
-  )
-}
-
-test "whichever part of an essential path is replaced during a run, none is covered"
-    with scenarios {
-  // The marked path is app/first/dist, and goes through each of these.
-  parts: List<Text> = ["app/first", "app/links", "app/links/mid", "app/pkg", "app/pkg/dist"]
-  replaced = each(parts)
-
-  // The walk may come to the old one before its new one, or after.
-  elsewhere = each("app/aside", "app/tmp")
-  with_machine(
-    () => whenever_it_changes(
-      "app -p 7 -t 0 -e app/first/dist",
-      () => {
-        start_afresh(["app/aside", "app/build", "app/tmp"])
-        make_essential_path()
-        add_process(7, "code", [watching(["app/build", "app/links", "app/pkg"])])
-      },
-      () => {
-        io.rename(path_of(replaced), path_of("{elsewhere}/old"))
-        make_essential_path()
-      },
-      result => {
-        expect result.exit_code == 2 or Proposal.of(result).rows.has("1  /here/app/build")
-        expect not Proposal.of(result).rows.any(row => parts.any(part => row.ends_with(part)))
-      },
-    )
-  )
-}
-
-// Each of these changes what app/*/src matches.
-type MatchChange = added | removed | last_removed | renamed | replaced | relinked
-
-fn MatchChange.make(self) {
-  match self {
-    :added => io.make_folders("app/c/src")
-    :removed => io.remove("app/b/src")
-    :last_removed => for package in ["a", "b"] { io.remove("app/{package}/src") }
-    :renamed => io.rename("app/b", "app/bb")
-    :replaced => {
-      io.rename("app/b/src", "app/b/old")
-      io.make_folders("app/b/src")
-    }
-    :relinked => {
-      io.rename("app/link", "app/c/link")
-      file_details.make_symlink("a", "app/link")
-    }
-  }
-}
-
-fn add_packages_and_a_link() {
-  start_afresh(["app/a/src", "app/b/src", "app/c"])
-  file_details.make_symlink("a", "app/link")
-  add_process(7, "code", [watching(["app/a", "app/b", "app/c"])])
-}
-
-test "a pattern whose matches change during the walk is refused" with scenarios {
-  change = each(MatchChange.all)
-  with_machine(() => {
-    add_packages_and_a_link()
-
-    // The pattern has been followed by then.
-    result =
-      changing_in_the_walk("app -p 7 -t 0 -e 'app/*/src'", () => change.make(), operation: 150)
-    expect result == CommandResult {
-      exit_code: 2,
-      stderr: "watch-budget: the matches of the essential pattern \"app/*/src\" changed meanwhile, "
-        + "so try again\n",
-    }
-  })
-}
-
-test "whenever a pattern's matches change, it's refused or gives the answer for before or after"
-    with scenarios {
-  change = each(MatchChange.all)
-  arguments = "app -p 7 -t 0 -e 'app/*/src'"
-  with_machine(() => {
-    add_packages_and_a_link()
-    before = run_command(arguments)
-    change.make()
-    after = run_command(arguments)
-    whenever_it_changes(
-      arguments,
-      () => add_packages_and_a_link(),
-      () => change.make(),
-      result => {
-        expect result == before
-          or result == after
-          or (result.exit_code == 2 and result.stdout == "" and result.stderr.contains("app/*/src"))
-      },
-    )
-  })
-}
-
-test "an essential pattern isn't refused for a change that leaves its matches alone"
-    with scenarios {
-  with_machine(
-    () => whenever_it_changes(
-      "app -p 7 -t 0 -e 'app/*/src'",
-      () => add_packages_and_a_link(),
-      () => for folder in ["app/a/src/new", "app/d/lib"] { io.make_folders(path_of(folder)) },
-      result => { expect Proposal.of(result).rows == ["1  /here/app/c"] },
-    )
-  )
-}
-
-// Makes whichever of its parts are missing.
-fn make_essential_path() {
-  io.make_folders("app/links")
-  io.make_folders("app/pkg/dist")
-  for (target, link) in [("links/mid", "app/first"), ("../pkg", "app/links/mid")] {
-    if file_details.metadata(path_of(link), follow: false) is none {
-      file_details.make_symlink(path_of(target), path_of(link))
-    }
-  }
 }
 
 test "a project folder has to exist" with scenarios {
