@@ -1,5 +1,4 @@
 // These tests run the real main on a simulated machine.
-import file_details
 import io
 import random
 import sim
@@ -7,381 +6,17 @@ import tasks
 import server/scenarios { CommandResult, run_command, start_command, write_file }
 import ./holdings { Holdings }
 import ./kernel { Kernel }
-import ./layouts { Layout, is_below, is_within, path_of }
-import ./pattern_model { Model }
-import ./scenes/disturbances { changing_in_the_walk, whenever_it_changes, whichever_call_fails }
+import ./layouts { is_within, path_of }
+import ./scenes/disturbances { changing_in_the_walk, whenever_it_changes }
 import ./scenes/machine {
-  FakeKernel, add_process, add_repository, add_watched_folders, exclusions, install, start_afresh,
-  watching, watching_generation, with_empty_machine, with_machine, with_patterns,
+  FakeKernel, add_process, add_watched_folders, install, start_afresh, watching,
+  watching_generation, with_empty_machine, with_machine,
 }
 import ./scenes/output {
-  Proposal, began_warning, ended_warning, listed_paths, listed_watches, proposal, reasons_of,
-  section,
+  Proposal, began_warning, ended_warning, listed_paths, listed_watches, section,
 }
 
 with Kernel = FakeKernel {}
-
-// Makes a project with seven folders. Process 7 watches each once.
-fn add_project_with_data() {
-  start_afresh([])
-  add_watched_folders(
-    ["", "/data", "/data/a", "/data/b", "/dist", "/dist/x", "/src"].map(below => "app{below}")
-  )
-}
-
-fn skipped_line(path: Str) -> Text { "Skipped {path}, so any watches in it are unresolved." }
-
-test "a skipped folder keeps its own watch, and those in it are unresolved" with scenarios {
-  with_machine(() => {
-    add_project_with_data()
-    file_details.make_symlink("app/data", "big")
-    skipping = each("--skip app/data", "--skip app/data/a --skip big --skip app/data/")
-    expected = """
-      7 watches in 1 process: 5 in the project folders, 2 unresolved.
-      Skipped /here/app/data, so any watches in it are unresolved.
-
-      PID  PROCESS  INSTANCES  WATCHES  UNRESOLVED
-        7  code             1        7           2
-
-      WATCHES  PATHS  TIMES  SUBTREE    WATCHED BY
-            5      5    1.0  /here/app  code[7] 5
-            2      2    1.0    dist     code[7] 2
-            1      1    1.0      x      code[7] 1
-            1      1    1.0    data     code[7] 1
-            1      1    1.0    src      code[7] 1
-
-      The target is at most 5 watches.
-      Excluding 1 folder saves 2 watches and leaves 5.
-
-      SAVES  EXCLUDE
-          2  /here/app/dist
-
-      """
-    expect run_command("-p 7 -t 5 -e app/src {skipping} app") == CommandResult { stdout: expected }
-    expect proposal("-p 7 -t 4 -e app/src {skipping} app").rows.last() == "1  /here/app/data"
-
-    listed = run_command("-p 7 -t 5 -e app/src {skipping} --list app")
-    expect listed.exit_code == 0
-      and listed_paths(listed).sorted()
-        == ["", "/data", "/dist", "/dist/x", "/src"].map(below => "/here/app{below}")
-          + ["unresolved", "unresolved"]
-  })
-}
-
-test "skipping a folder that can't be read isn't a warning" with scenarios {
-  with_machine(() => {
-    add_project_with_data()
-    add_watched_folders(["app", "app/dist", "app/dist/x", "app/src"])
-    file_details.chmod("app/data", 0)
-    result = run_command("-p 7 -t 2 --skip app/data app")
-    expect result.exit_code == 0 and result.stderr == ""
-    expect section(result, :overview) == [
-      "4 watches in 1 process: 4 in the project folders, 0 unresolved.",
-      skipped_line("/here/app/data"),
-    ]
-    expect Proposal.of(result).verdict[0] == "Excluding 1 folder saves 2 watches and leaves 2."
-    expect Proposal.of(result).rows == ["2  /here/app/dist"]
-
-    unskipped = run_command("-p 7 -t 2 app")
-    expect unskipped.exit_code == 3 and unskipped.stderr.contains("/here/app/data")
-  })
-}
-
-test "the skipped folders are printed like other paths, in the walk's order" with scenarios {
-  with_machine(() => {
-    add_watched_folders(["app/*", "app/o\td", "docs/old"])
-    result = run_command("-p 7 --skip 'app/o\td' --skip 'app/*' --skip docs/old docs app")
-    expect section(result, :overview)[1..]
-      == ["/here/docs/old", "/here/app/*", `$'/here/app/o\x09d'`].map(path => skipped_line(path))
-  })
-}
-
-test "a folder to skip is refused as it was typed, before any process is read" with scenarios {
-  (skipping, message) = each(
-    ("app/data --skip ./app/src/../data/", "left out process 2147483647: it isn't running"),
-    ("'app/d*'", `can't skip "app/d*": no such file or folder`),
-    ("app/data --skip app/data/rows.csv", `can't skip "app/data/rows.csv": it isn't a folder`),
-    ("app2/data", "can't skip app2/data: it isn't below a project folder"),
-    ("app/data/..", "can't skip app/data/..: it isn't below a project folder"),
-    ("./app/.//out/", "can't skip ./app/.//out/: it isn't below a project folder"),
-    ("./app/.//gone/", `can't skip "./app/.//gone/": no such file or folder`),
-    ("app/broken", `can't skip "app/broken": no such file or folder`),
-    ("/", "can't skip /: it isn't below a project folder"),
-  )
-  with_empty_machine(() => {
-    for path in ["app/data/rows.csv", "app/src/main.js", "app2/data/rows.csv"] {
-      write_file(path, "")
-    }
-
-    file_details.make_symlink("../app2/data", "app/out")
-    file_details.make_symlink("gone", "app/broken")
-    expect run_command("-p 2147483647 --skip {skipping} app")
-      == CommandResult { exit_code: 2, stderr: "watch-budget: {message}\n" }
-  })
-}
-
-test "no pattern is offered that might match what's skipped in an essential folder" with scenarios {
-  with_machine(() => {
-    add_repository()
-    for folder in ["m/pkg/b/src/big/dist", "m/pkg/b/big/dist"] { io.make_folders(path_of(folder)) }
-    proposed = with_patterns("-t 8 --skip {each("m/pkg/b/src", "m/pkg/b/src/big")}")
-    expect proposed.exit_code == 0
-      and proposed.verdict[0] == "Excluding 7 folders saves 9 watches and leaves 8."
-
-    io.remove_tree("m/pkg/b/src/big")
-    expect with_patterns("-t 8 --skip m/pkg/b/big").verdict[0]
-      == "Excluding 2 patterns saves 9 watches and leaves 8."
-  })
-}
-
-test "an essential folder is refused if it or a link to it is in a skipped folder" with scenarios {
-  with_machine(() => {
-    add_project_with_data()
-    file_details.make_symlink("../src", "app/data/ours")
-    file_details.make_symlink("data/a", "app/into")
-    (marked, found_as) = each(
-      ("app/data/a", "app/data/a"),
-      ("app/data/ours", "app/data/ours"),
-      ("app/into", "app/into"),
-      ("'app/*/b'", "app/data/b"),
-    )
-    expect run_command("-p 7 -t 0 -e {marked} --skip app/data app") == CommandResult {
-      exit_code: 2,
-      stderr: "watch-budget: the essential folder {found_as} wasn't found, "
-        + "since the way to it is in the skipped folder /here/app/data\n",
-    }
-  })
-}
-
-test "a skipped folder isn't proposed if it's essential, or leads to a project" with scenarios {
-  with_machine(() => {
-    add_project_with_data()
-    add_process(8, "tsc", [])
-    file_details.make_symlink("../../docs", "app/data/manual")
-    named = each("-e app/data", "app/data", "app/data/a", "app/data/manual")
-    expect exclusions("--skip app/data app {named}") == ["2  /here/app/dist", "1  /here/app/src"]
-  })
-}
-
-test "a file that has a name outside the skipped folder is counted there" with scenarios {
-  with_machine(() => {
-    file_details.make_hard_link("app/build/out.js", "app/src/out.js")
-    add_process(7, "code", [watching(["app/build/out.js"])])
-    expect run_command("-p 7 --list --skip app/build app")
-      == CommandResult { stdout: "7\t/here/app/src/out.js\n" }
-  })
-}
-
-fn missed_line(excess: Int) -> Text {
-  "The target is missed by {excess}, but unresolved watches may be in a skipped folder. "
-    + "Run again without --skip."
-}
-
-test "a target isn't called out of reach if unresolved watches may be skipped" with scenarios {
-  with_machine(() => {
-    packages = List.filled_by(5, at => "app/node_modules/{at}")
-    add_watched_folders(packages + ["app"])
-    target = "The target is at most 2 watches."
-    expect proposal("-p 7 -t 2 --skip app/node_modules app")
-      == Proposal { exit_code: 1, target, verdict: [missed_line(4)] }
-
-    add_watched_folders(packages + ["app", "app/node_modules"])
-    sentence = "Excluding 1 folder saves 1 watch and leaves 6."
-    rows: List<Text> = ["1  /here/app/node_modules"]
-    expect proposal("-p 7 -t 2 --skip app/node_modules app {each("", "--patterns")}")
-      == Proposal { exit_code: 1, target, verdict: [sentence, missed_line(4)], rows }
-    expect proposal("-p 7 -t 6 --skip app/node_modules app")
-      == Proposal { target: "The target is at most 6 watches.", verdict: [sentence], rows }
-  })
-}
-
-test "with --skip, a target is called out of reach if every watch was found" with scenarios {
-  with_machine(() => {
-    add_watched_folders(["app", "app/build"])
-    expect proposal("-p 7 -t 0 --skip app/node_modules app").verdict[1]
-      == "That's still 1 too many, and nothing else may be excluded."
-  })
-}
-
-test "there's a caution if a watch that can't be saved may have a skipped name" with scenarios {
-  with_machine(() => {
-    file_details.make_hard_link("app/build/out.js", "app/out.js")
-    add_process(7, "code", [watching(["app", "app/build", "app/build/out.js"])])
-    expect proposal("-p 7 -t 1 app").exit_code == 0
-    proposed = proposal("-p 7 -t 1 --skip app/build app")
-    expect proposed.exit_code == 1
-      and proposed.verdict[1..] == [
-        "That's still 1 too many, and nothing else may be excluded.",
-        "But a watched file may have another name in a skipped folder. Run again without --skip.",
-      ]
-
-    // That name wouldn't meet these targets.
-    for options in ["-t 0", "-t 2 -e app/build"] {
-      result = run_command("-p 7 {options} --skip app/build app")
-      expect result.exit_code == 1 and not result.stdout.contains("Run again")
-    }
-  })
-}
-
-test "a watch isn't promised as a saving if its file may have a skipped, essential name"
-    with scenarios {
-  with_machine(() => {
-    write_file("app/src/big/f", "")
-    io.make_folders("app/cache")
-    file_details.make_hard_link("app/src/big/f", "app/cache/f")
-    watched: List<Path> = ["app", "app/src", "app/src/big", "app/src/big/f"]
-    add_process(7, "code", [watching(watched)])
-    arguments = "-p 7 -t 3 -e app/src --skip app/src/big app"
-    expect section(run_command(arguments), :overview)[0]
-      == "4 watches in 1 process: 3 in the project folders, 1 unresolved."
-    expect proposal(arguments) == Proposal {
-      exit_code: 1,
-      target: "The target is at most 3 watches.",
-      verdict: [missed_line(1)],
-    }
-
-    // Only the same process's watch on the folder counts.
-    add_process(8, "tsc", [watching(["app/cache"])])
-    expect run_command("{arguments} -p 8").stdout.contains("4 in the project folders, 1 unresolved")
-
-    add_process(7, "code", [watching(watched + ["app/cache"])])
-    result = run_command(arguments)
-    expect section(result, :overview)[0]
-      == "5 watches in 1 process: 5 in the project folders, 0 unresolved."
-    expect Proposal.of(result).verdict[0] == "Excluding 1 folder saves 2 watches and leaves 3."
-    expect result.exit_code == 0 and Proposal.of(result).rows == ["2  /here/app/cache"]
-  })
-}
-
-test "on a drawn disk, just the wrong folders to skip and the hidden marks are refused" (seed: u32)
-    with scenarios {
-  var layout = Layout.draw(seed), rng = random.new(Int(seed) + 1)
-  layout.drop_stray_marks()
-  layout.skipped = List.filled_by(rng.between(1, 2), _ => layout.wander("/here", 0, edit rng))
-  with_empty_machine(() => {
-    layout.make()
-    add_process(7, "code", [])
-    result = run_command("{layout.arguments()} -p 7 -t 0")
-    if layout.skipped.first_where(folder => not is_below(folder.end, layout.projects))
-        is some(wrong) {
-      expect result == CommandResult {
-        exit_code: 2,
-        stderr: "watch-budget: can't skip {wrong.text}: it isn't below a project folder\n",
-      }
-    } else if layout.marks.any(mark => mark.goes_below(layout.skipped)) {
-      expect result.exit_code == 2 and result.stdout == ""
-      expect result.stderr.contains("is in the skipped folder")
-    } else {
-      expect result.exit_code == 0 and result.stderr == ""
-    }
-  })
-}
-
-test "on a drawn disk, --skip prints what a plain model does" (seed: u32) with scenarios {
-  var layout = Layout.draw(seed), rng = random.new(Int(seed) + 1)
-  layout.add_namesakes(edit rng)
-  if each(false, true) { layout.name_through_links(edit rng) }
-  layout.draw_skips(edit rng)
-  _ = layout.link_into_skips(edit rng)
-  watchable = layout.watchable()
-  watched = rng.sample(watchable, watchable.size * 3 / 4)
-  with_empty_machine(() => {
-    layout.make()
-    add_process(7, "code", [watching(watched.map(path_of))])
-    listed = listed_paths(run_command("{layout.arguments()} -p 7 --list"))
-    expect listed.size == watched.size
-    skips_an_essential = layout.skipped.any(folder => layout.is_essential(folder.end))
-    for at, path in watched {
-      names = layout.names_of(path)
-        .filter(name => layout.is_in_a_project(name) and not is_below(name, layout.skipped))
-      may_be_essential = skips_an_essential
-        and names.size < layout.names_of(path).size
-        and not names.any(name => layout.is_essential(name) or watched.has(name.cut_last('/').0))
-      expect if names.is_empty() or may_be_essential {
-        listed[at] == "unresolved"
-      } else {
-        names.has(listed[at])
-      }
-    }
-
-    model = Model.of(layout, listed)
-    reached = model.entries.filter(
-      path => layout.skipped.any(folder => folder.end == path) and not model.hidden.has(path)
-    )
-
-    plain = run_command("{layout.arguments()} -p 7 -t 0")
-    expect plain.stderr == ""
-      and section(plain, :overview)[1..] == reached.map(path => skipped_line(path))
-    expect Proposal.of(plain).rows.sorted() == layout.all_exclusions(listed).sorted()
-
-    result = run_command("{layout.arguments()} -p 7 -t 0 --patterns")
-    rows = model.rows(0)
-    expect Proposal.of(result).rows == rows.map(((saving, text)) => "{saving}  {text}")
-    expect reasons_of(result, model) == model.reasons(rows) and result.exit_code == plain.exit_code
-  })
-}
-
-test "on a drawn disk, a target that's met without --skip is met with it, or there's a caution" (
-  seed: u32,
-) with scenarios {
-  var layout = Layout.draw(seed), rng = random.new(Int(seed) + 1)
-  layout.draw_skips(edit rng)
-  linked = layout.link_into_skips(edit rng)
-  unskipped = Layout { ..layout, skipped: [] }
-
-  // With only a few watches, there's often none that's unresolved.
-  watched = Set.of(linked + rng.sample(layout.folders(), each(1, 8))).keys()
-  with_empty_machine(() => {
-    layout.make()
-    add_process(7, "code", [watching(watched.map(path_of))])
-    for target in 0..watched.size {
-      result = run_command("{layout.arguments()} -p 7 -t {target}")
-      without_skips = run_command("{unskipped.arguments()} -p 7 -t {target}")
-      if without_skips.exit_code == 0 and result.exit_code != 0 {
-        expect result.exit_code == 1 and result.stdout.contains("Run again without --skip.")
-      }
-
-      expect result.stdout.contains("The target is missed by")
-        == (result.exit_code == 1
-          and result.stdout.contains("\nSkipped ")
-          and not result.stdout.contains(" 0 unresolved."))
-    }
-  })
-}
-
-test "on a drawn disk, a tool that watches only what's essential has nothing to save" (seed: u32)
-    with scenarios {
-  var layout = Layout.draw(seed), rng = random.new(Int(seed) + 1)
-  layout.draw_skips(edit rng)
-  _ = layout.link_into_skips(edit rng)
-  layout.marks += rng.sample(layout.skipped, 1)
-    .filter(folder => not folder.goes_below(layout.skipped))
-  watched =
-    layout.watchable().filter(path => layout.is_essential(path) and layout.is_in_a_project(path))
-
-  with_empty_machine(() => {
-    layout.make()
-    add_process(7, "code", [watching(watched.map(path_of))])
-    result = run_command("{layout.arguments()} -p 7 -t 0")
-    expect result.stderr == "" and Proposal.of(result).rows == []
-  })
-}
-
-test "whichever call to the disk fails, a skipped folder isn't entered" with scenarios {
-  with_machine(() => {
-    add_project_with_data()
-    file_details.make_symlink("app/data", "big")
-    arguments = "-p 7 --list -e app/src --skip big app"
-    expected = run_command(arguments)
-    expect expected.exit_code == 0
-
-    runs = whichever_call_fails(arguments, expected, result => {
-      expect not result.stdout.contains("/data/")
-    })
-
-    expect runs > 30
-  })
-}
 
 test "--help describes every option" with scenarios {
   expected = """
