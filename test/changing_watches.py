@@ -1,51 +1,27 @@
 #!/usr/bin/env python3
 """Stops the built program in the middle of its walk, and changes real watches meanwhile."""
 import os
-import signal
-import subprocess
-import time
 
-from watching import add_watches, expect, libc, watch
+from watching import add_watches, expect, finish, libc, stopped_in, watch
 
 app, padding = os.path.realpath("app"), os.path.realpath("padding")
-many = [f"{padding}/{number}" for number in range(3000)]
+many = [f"{padding}/many/{number}" for number in range(3000)]
 for folder in many + [f"{app}/{name}" for name in "abcde"]:
     os.makedirs(folder)
 
 
-def is_in_the_padding(pid):
-    descriptors = (f"/proc/{pid}/fd/{fd}" for fd in os.listdir(f"/proc/{pid}/fd"))
-    return any(os.readlink(each).startswith(f"{padding}/") for each in descriptors)
-
-
 def stopped_in_the_walk(*arguments):
     """Returns the program, stopped after it has walked app and before it has read /proc again."""
-    command = [os.environ["PROGRAM"], "--pid", str(os.getpid()), *arguments, app, padding]
-    for _ in range(100):
-        program = subprocess.Popen(
-            command, stdout=subprocess.PIPE, stderr=subprocess.PIPE, text=True
-        )
-        while True:
-            os.kill(program.pid, signal.SIGSTOP)
-            state = os.waitid(os.P_PID, program.pid, os.WSTOPPED | os.WEXITED | os.WNOWAIT)
-            if state.si_code != os.CLD_STOPPED:
-                break
-            if is_in_the_padding(program.pid):
-                return program
-            os.kill(program.pid, signal.SIGCONT)
-            time.sleep(0.001)
-        program.communicate()
-    raise AssertionError("the program was never caught in its walk")
+    return stopped_in(f"{padding}/many", *arguments, app, padding)
 
 
 def resume(program, ended, began):
     """Checks the warnings and the exit code, and returns the lines that are printed."""
-    os.kill(program.pid, signal.SIGCONT)
-    output, warnings = program.communicate()
-    expect(program.returncode, 3)
+    exit_code, warnings, lines = finish(program)
+    expect(exit_code, 3)
     expect(len(warnings.splitlines()), 2)
     assert f"left out {ended} that" in warnings and f" {began} began" in warnings, warnings
-    return output.splitlines()
+    return lines
 
 
 instance = watch(["app/a", "app/b", "app/c"])

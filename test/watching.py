@@ -1,7 +1,9 @@
 """Helpers for the scripts, which hold real inotify watches and run the built program on them."""
 import ctypes
 import os
+import signal
 import subprocess
+import time
 
 libc = ctypes.CDLL(None, use_errno=True)
 IN_MODIFY = 2
@@ -21,14 +23,51 @@ def add_watches(instance, paths):
         assert added >= 0, (path, os.strerror(ctypes.get_errno()))
 
 
-def run(*arguments, pids=(), exit_code=0):
-    """Runs the program on this process and any others, and returns the lines that it prints."""
+def start(*arguments, pids=()):
+    """Starts the program on this process and any others."""
     pid_list = ",".join(str(pid) for pid in (os.getpid(), *pids))
-    result = subprocess.run(
-        [os.environ["PROGRAM"], "--pid", pid_list, *arguments], capture_output=True, text=True
-    )
-    assert (result.returncode, result.stderr) == (exit_code, ""), result
-    return result.stdout.splitlines()
+    command = [os.environ["PROGRAM"], "--pid", pid_list, *arguments]
+    return subprocess.Popen(command, stdout=subprocess.PIPE, stderr=subprocess.PIPE, text=True)
+
+
+def finish(program):
+    """Lets the program run to its end, and returns its exit code, its warnings and its lines."""
+    os.kill(program.pid, signal.SIGCONT)
+    output, warnings = program.communicate()
+    return program.returncode, warnings, output.splitlines()
+
+
+def run(*arguments, pids=(), exit_code=0):
+    """Runs the program, which mustn't give a warning, and returns the lines that it prints."""
+    code, warnings, lines = finish(start(*arguments, pids=pids))
+    assert (code, warnings) == (exit_code, ""), (arguments, code, warnings, lines)
+    return lines
+
+
+def stopped_in(folder, *arguments):
+    """Returns the program, stopped while it walks this folder, which has to take it a while."""
+    folder = os.path.realpath(folder)
+    for _ in range(100):
+        program = start(*arguments)
+        while stop(program):
+            if folder in open_paths(program):
+                return program
+            os.kill(program.pid, signal.SIGCONT)
+            time.sleep(0.001)
+        finish(program)
+    raise AssertionError("the program was never caught in its walk")
+
+
+def stop(program):
+    """Returns False if it has ended instead."""
+    os.kill(program.pid, signal.SIGSTOP)
+    state = os.waitid(os.P_PID, program.pid, os.WSTOPPED | os.WEXITED | os.WNOWAIT)
+    return state.si_code == os.CLD_STOPPED
+
+
+def open_paths(program):
+    descriptors = f"/proc/{program.pid}/fd"
+    return [os.readlink(f"{descriptors}/{fd}") for fd in os.listdir(descriptors)]
 
 
 def expect(actual, expected):
