@@ -4,7 +4,7 @@ import os
 import random
 import time
 
-from watching import expect, run, watch
+from watching import exclusions, expect, run, watch
 
 # Half of the allowance is left for whatever else is running. WATCHES chooses another size.
 with open("/proc/sys/fs/inotify/max_user_watches") as limit:
@@ -39,9 +39,7 @@ started = time.monotonic()
 report = run("app", "--target", str(target), "--essential", essential)
 print(f"{len(watched)} watches in {time.monotonic() - started:.2f} s")
 
-words = [line.split() for line in report]
-rows = words[words.index(["SAVES", "EXCLUDE"]) + 1 :]
-savings = {path: int(saving.replace(",", "")) for saving, path in rows}
+savings = {path: saving for saving, path in exclusions(report)}
 for path, saving in savings.items():
     expect(saving, sum(covers(path, each) for each in watched))
     expect([other for other in savings if covers(other, path)], [path])

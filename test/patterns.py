@@ -3,7 +3,7 @@
 import os
 import time
 
-from watching import expect, run, watch
+from watching import exclusions, expect, run, watch
 
 # An eighth of the allowance leaves room for the other scripts. WATCHES chooses another size.
 with open("/proc/sys/fs/inotify/max_user_watches") as limit:
@@ -43,10 +43,8 @@ expected = [(count * (1 + 2 * dependencies), f"{repo}/**/node_modules/**")]
 expected.append((count, f"{repo}/**/dist/**"))
 for number, package in enumerate(packages):
     expected += [(1, f"{package}/gen"), (1, f"{package}/t{number}")]
-words = [line.split() for line in report]
-rows = words[words.index(["SAVES", "EXCLUDE"]) + 1 : -2]
-expect([(int(saving.replace(",", "")), text) for saving, text in rows], expected)
-expect(report[-1], f"No pattern for gen: it would match {packages[7]}/src/gen.")
+expect(exclusions(report), expected)
+expect(report[-2:], ["", f"No pattern for gen: it would match {packages[7]}/src/gen."])
 
 # The aim is twice as long at most. The rest allows for the scripts that run beside this one.
 assert seconds < 2 * plain_seconds + 2

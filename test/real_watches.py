@@ -3,7 +3,7 @@
 import os
 import subprocess
 
-from watching import expect, run, watch
+from watching import exclusions, expect, run, watch
 
 app = os.path.realpath("app")
 me = os.getpid()
@@ -63,7 +63,7 @@ os.symlink("../../outside", "app/modules/theirs")
 watch(["app/modules", "app/modules/big"])
 for spelling in ["alias/modules/ours", f"{app}/modules/ours/", "app/modules/theirs"]:
     report = run("app", "--target", "0", f"--essential={spelling}", exit_code=1)
-    excluded = [line.split()[1] for line in report[report.index("SAVES  EXCLUDE") + 1 :]]
+    excluded = [path for _, path in exclusions(report)]
     assert f"{app}/modules/big" in excluded and f"{app}/modules" not in excluded, report
     assert (f"{app}/src" in excluded) == ("theirs" in spelling), report
 
@@ -74,11 +74,11 @@ os.symlink(b"./links/./mid\xff/", "app/first")
 watch(["app/links"])
 for spelling in ["app/first", "app/./first/../first/.", f"/proc/{me}/cwd/alias/first"]:
     report = run("app", "--target", "0", f"--essential={spelling}", exit_code=1)
-    excluded = [line.split()[1] for line in report[report.index("SAVES  EXCLUDE") + 1 :]]
+    excluded = [path for _, path in exclusions(report)]
     expect(excluded, [f"{app}/modules", f"$'{app}/odd\\x0a\\xff'"])
 
 # A project folder in another isn't covered, however it's spelled.
 for spelling in ["app/modules/big", "alias/modules/big/", f"/proc/{me}/cwd/app/modules/big"]:
     report = run("app", spelling, "--target", "0", exit_code=1)
-    excluded = [line.split()[1] for line in report[report.index("SAVES  EXCLUDE") + 1 :]]
+    excluded = [path for _, path in exclusions(report)]
     expect(sorted(excluded), [f"$'{app}/odd\\x0a\\xff'", f"{app}/links", f"{app}/src"])

@@ -1,5 +1,6 @@
 """Helpers for the scripts, which hold real inotify watches and run the built program on them."""
 import ctypes
+import itertools
 import os
 import signal
 import subprocess
@@ -68,6 +69,14 @@ def stop(program):
 def open_paths(program):
     descriptors = f"/proc/{program.pid}/fd"
     return [os.readlink(f"{descriptors}/{fd}") for fd in os.listdir(descriptors)]
+
+
+def exclusions(report):
+    """Returns the saving and the path in each row of the report's table of exclusions."""
+    header = [line.lstrip() for line in report].index("SAVES  EXCLUDE")
+    rows = itertools.takewhile(bool, report[header + 1 :])
+    cells = (row.split(maxsplit=1) for row in rows)
+    return [(int(saving.replace(",", "")), path) for saving, path in cells]
 
 
 def expect(actual, expected):
