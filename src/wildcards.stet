@@ -78,7 +78,7 @@ fn find_matches(pattern: Str) -> List<NamedFolder> {
 // A folder is only listed if the next part of the pattern has a `*`.
 fn routes_from(route: [u8], part: Str) -> List<List<u8>> {
   names: List<Text> = if part.has('*') {
-    io.list_names(if route.is_empty() { "." } else { as_path(route) })
+    io.list_names(as_path(if route.is_empty() { ".".bytes } else { route }))
       .filter(name => fits(name, part))
   } else {
     [part]
